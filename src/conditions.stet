@@ -1,0 +1,167 @@
+// Evaluates the condition of an #if as C does, on signed 64-bit integers.
+import ./tokens { Symbol, Token }
+
+pub type Macro = plain(List<Token>) | with_parameters
+pub type Macros = Map<Text, Macro>
+
+pub data InvalidCondition { message: Text }
+
+pub fn is_true(condition: [Token], macros: Macros) -> Bool {
+  value = value_of(condition, macros) catch TooDeep {} { fail invalid("it's nested too deeply") }
+  value != 0
+}
+
+fn invalid(message: Str) -> InvalidCondition { InvalidCondition { message } }
+
+fn value_of(condition: [Token], macros: Macros) -> Int {
+  var expanded = List<Token>(), in_use = List<Text>()
+  substitute(condition, macros, edit in_use, edit expanded)
+  var parser = Parser { input: expanded }
+  value = parser.choice(true)
+  if parser.at < parser.input.size { fail parser.unexpected() }
+  value
+}
+
+// Replaces each `defined` with 0 or 1, and each macro with its tokens. `in_use` has the macros that
+// are being replaced, which stand for themselves if they turn up again.
+fn substitute(input: [Token], macros: Macros, edit in_use: List<Text>, edit output: List<Token>) {
+  max_depth 200
+
+  var rest = input
+  while rest.first() is some(token) {
+    rest = rest[1..]
+    match token {
+      :name("defined") => {
+        (name, size) = operand_of_defined(rest)
+        output.push(:number(truth(macros.has(name))))
+        rest = rest[size..]
+      }
+      :name(name) if macros.get(name) is some(:plain(body)) and not in_use.has(name) => {
+        in_use.push(name)
+        substitute(body, macros, edit in_use, edit output)
+        _ = in_use.pop()
+      }
+      else => output.push(token)
+    }
+  }
+}
+
+// Returns the name, and how many tokens it takes with its parentheses.
+fn operand_of_defined(input: [Token]) -> (Text, Int) {
+  match input {
+    [:name(name), ..] => (name, 1)
+    [:symbol(:open), :name(name), :symbol(:close), ..] => (name, 3)
+    else => fail invalid("`defined` needs a name")
+  }
+}
+
+// Its methods take `is_used`, which is false for an operand that &&, || or ?: passes over. Such an
+// operand has to be well formed, but it may divide by zero.
+type Parser { input: List<Token>, at: Size = 0 }
+
+fn Parser.eat(edit self, symbol: Symbol) -> Bool {
+  is_next = @input.get(@at) is some(:symbol(next)) and next == symbol
+  if is_next { @at += 1 }
+  is_next
+}
+
+fn Parser.unexpected(self) -> InvalidCondition {
+  match @input.get(@at) {
+    none => invalid("it ends too soon")
+    some(:number(value)) => invalid("unexpected {value}")
+    some(:symbol(symbol)) => invalid("unexpected {symbol.spelling}")
+    some(:name(text) | :other(text)) => invalid("unexpected {text}")
+  }
+}
+
+fn Parser.choice(edit self, is_used: Bool) -> Int {
+  max_depth 200
+
+  test_value = @binary(1, is_used)
+  if not @eat(:question) { return test_value }
+  if_true = @choice(is_used and test_value != 0)
+  if not @eat(:colon) { fail @unexpected() }
+  if_false = @choice(is_used and test_value == 0)
+  if test_value != 0 { if_true } else { if_false }
+}
+
+fn Parser.binary(edit self, min_precedence: Int, is_used: Bool) -> Int {
+  var left = @operand(is_used)
+  while @input.get(@at) is some(:symbol(symbol)) and symbol.precedence >= min_precedence {
+    @at += 1
+    is_decided = (symbol == :logical_and and left == 0) or (symbol == :logical_or and left != 0)
+    right = @binary(symbol.precedence + 1, is_used and not is_decided)
+    left = apply_if(is_used, left, symbol, right)
+  }
+
+  left
+}
+
+fn Parser.operand(edit self, is_used: Bool) -> Int {
+  max_depth 200
+
+  if @eat(:plus) { return @operand(is_used) }
+  if @eat(:minus) { return apply_if(is_used, 0, :minus, @operand(is_used)) }
+  if @eat(:logical_not) { return truth(@operand(is_used) == 0) }
+  if @eat(:bit_not) { return ~@operand(is_used) }
+  if @eat(:open) {
+    inner = @choice(is_used)
+    if not @eat(:close) { fail @unexpected() }
+    return inner
+  }
+
+  value = match @input.get(@at) {
+    some(:number(number)) => number
+    some(:name(name)) => @value_of_leftover(name, is_used)
+    else => fail @unexpected()
+  }
+
+  @at += 1
+  value
+}
+
+// A name that's left after substitution counts as 0, except where that would be a guess.
+fn Parser.value_of_leftover(self, name: Str, is_used: Bool) -> Int {
+  if @input.get(@at + 1) is some(:symbol(:open)) {
+    fail invalid("{name}(…) has arguments, which the watcher doesn't evaluate")
+  }
+
+  if is_used and (name.starts_with("__") or name.starts_with("GL_")) {
+    fail invalid("the compiler may define {name}, so give it a `predefined` line in the manifest")
+  }
+
+  0
+}
+
+fn apply_if(is_used: Bool, left: Int, symbol: Symbol, right: Int) -> Int {
+  if not is_used { return 0 }
+  apply(left, symbol, right) else fail invalid("{left} {symbol.spelling} {right} is out of range")
+}
+
+fn apply(left: Int, symbol: Symbol, right: Int) -> Int? {
+  match symbol {
+    :logical_or => truth(left != 0 or right != 0)
+    :logical_and => truth(left != 0 and right != 0)
+    :equal => truth(left == right)
+    :not_equal => truth(left != right)
+    :at_most => truth(left <= right)
+    :at_least => truth(left >= right)
+    :less => truth(left < right)
+    :greater => truth(left > right)
+    :bit_or => left | right
+    :bit_xor => left ^ right
+    :bit_and => left & right
+    :shift_left => if 0 <= right < 63 { left.checked_mul(1 << right) } else { none }
+    :shift_right => if 0 <= right < 64 { left >> right } else { none }
+    :plus => left.checked_add(right)
+    :minus => left.checked_sub(right)
+    :times => left.checked_mul(right)
+    :divide => left.checked_div(right)
+    :remainder => if left.checked_div(right) is none { none } else { left % right }
+    :logical_not | :bit_not | :open | :close | :question | :colon => panic("it has no precedence")
+  }
+}
+
+fn truth(condition: Bool) -> Int {
+  if condition { 1 } else { 0 }
+}

@@ -1,0 +1,51 @@
+fn value(text: Str) -> Int {
+  var macros = Map<Text, Macro>()
+  for (name, body) in [("TWO", "2"), ("SUM", "1 + TWO"), ("SELF", "SELF + 1"), ("HALF", "0.5")] {
+    macros[name] = :plain(tokens.split(body))
+  }
+
+  macros["MAX"] = :with_parameters
+  value_of(tokens.split(text), macros)
+}
+
+fn complaint(text: Str) -> Text {
+  _ = is_true(tokens.split(text), Map()) catch e { return e.message }
+  "none"
+}
+
+test "operators bind as they do in C" {
+  expect value("1 + 2 * 3") == 7 and value("(1 + 2) * 3") == 9 and value("7 - 2 - 1") == 4
+  expect value("1 << 2 + 1") == 8 and value("6 & 2 == 2") == 0 and value("1 | 6 ^ 3 & 2") == 5
+  expect value("1 || 0 && 0") == 1 and value("0 ? 1 : 0 ? 2 : 3") == 3
+  expect value("-7 / 2") == -3 and value("-7 % 2") == -1 and value("!~-1") == 1
+}
+
+test "a macro stands for its tokens, and an unknown name for 0" {
+  expect value("SUM * 3") == 7 and value("SELF") == 1 and value("UNKNOWN") == 0
+  expect value("defined TWO + defined(MAX) + defined(HALF) + defined UNKNOWN") == 3
+  expect value("HALF > 0") fails InvalidCondition { message: "unexpected 0.5" }
+}
+
+test "an operand that's passed over isn't evaluated" {
+  expect value("0 && 1 / 0") == 0 and value("1 || 1 / 0") == 1 and value("1 ? 2 : 1 / 0") == 2
+  expect value("defined __VERSION__ && __VERSION__ > 300") == 0
+}
+
+test "what can't be evaluated is refused, and not guessed" {
+  expect complaint("") == "it ends too soon" and complaint("(1") == "it ends too soon"
+  expect complaint("1 2") == "unexpected 2" and complaint("defined") == "`defined` needs a name"
+  expect complaint("1 % 0") == "1 % 0 is out of range"
+  expect complaint("1 << 64") == "1 << 64 is out of range"
+  expect complaint("0x7fffffffffffffff + 1") == "9223372036854775807 + 1 is out of range"
+  expect complaint("MAX(1)").starts_with("MAX(…) has arguments")
+  expect complaint("__VERSION__ > 300").starts_with("the compiler may define __VERSION__")
+  expect complaint(each("(", "!", "1?").repeat(1000)) == "it's nested too deeply"
+}
+
+test "no tokens make it panic" (condition: List<Token>, macros: Map<Text, Macro>) {
+  _ = is_true(condition, macros) catch _ { false }
+}
+
+test "no operands make an operator panic" (left: Int, symbol: Symbol, right: Int) {
+  if symbol.precedence > 0 { _ = apply(left, symbol, right) }
+}
