@@ -1,0 +1,48 @@
+fn numbered(file: [u8]) -> Text {
+  parse(file).map(line => "{line.number}:{line.text.utf8_lossy()}").join("|")
+}
+
+fn kinds(file: [u8]) -> List<Kind> { parse(file).map(line => line.kind) }
+
+test "comments, blank lines and line endings are dropped, and each line keeps its number" {
+  expect numbered("\u{feff}a; // one\r\n\r\n  b/* two */c  \n// three\nd") == "1:a;|3:  b c|5:d"
+  expect numbered("/* a\nb */ c /* d\n*/ e\nf") == "2:  c   e|4:f"
+  expect numbered("a /*/ b */ c") == "1:a   c"
+}
+
+test "a backslash continues a line, even in a comment" {
+  expect numbered("#define A \\\r\n 1\nb") == "1:#define A  1|3:b"
+  expect numbered("// a \\\n#endif\nb\\") == "3:b"
+  expect numbered("a \\ // b\nc") == "1:a \\/**/|2:c"
+}
+
+test "a string can't begin a comment, and a comment can't hold a directive" {
+  expect numbered(`printf("a\"//b/*"); // c`) == `1:printf("a\"//b/*");`
+  expect kinds("/*\n#include \"a\"\n*/\n// #endif") == []
+  expect kinds("a\n/* b\n#endif") == [:code, :unclosed_comment]
+}
+
+test "directives are told from code" {
+  expect kinds(" /**/ # /**/ ifdef A // b") == [:open_if([:name("defined"), :name("A")])]
+  expect kinds("#if(A)") == [:open_if([:symbol(:open), :name("A"), :symbol(:close)])]
+  expect kinds("#define F(x) x\n#define G (1)\n#undef F") == [
+    :define("F", :with_parameters),
+    :define("G", :plain([:symbol(:open), :number(1), :symbol(:close)])),
+    :undefine("F"),
+  ]
+  expect kinds("#include \"a b\"\n#include<c/d>") == [
+    :include(Include { name: "a b", is_quoted: true }),
+    :include(Include { name: "c/d", is_quoted: false }),
+  ]
+  expect kinds("#version 450\n#pragma once\n#pragma debug(on)\n#extension a : enable\n#line 9")
+    == [:version, :pragma_once, :code, :code]
+}
+
+test "a directive that can't be followed is a mistake" {
+  line = each("#include A", "#include <a", "#include \"\"", "#include_next <a>", "#define 1")
+  expect kinds(line) is [:mistake(_)]
+}
+
+test "any bytes can be parsed" (file: List<u8>) {
+  expect parse(file).map(line => line.number).is_sorted()
+}
