@@ -86,6 +86,8 @@ fn Parser.choice(edit self, is_used: Bool) -> Int {
 }
 
 fn Parser.binary(edit self, min_precedence: Int, is_used: Bool) -> Int {
+  max_depth 200
+
   var left = @operand(is_used)
   while @input.get(@at) is some(:symbol(symbol)) and symbol.precedence >= min_precedence {
     @at += 1

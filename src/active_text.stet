@@ -1,0 +1,178 @@
+// Works out one variant's active text: its source with the includes pasted in, and without the
+// branches that it doesn't take. The compiler is given this text, and never the files themselves.
+import ./branches { Branches }
+import ./conditions
+import ./syntax { Include, Line }
+import ./tokens { Token }
+
+pub data Define { name: Text, value: Text }
+
+// `switches` are written into the text. `predefined` aren't, since the compiler has them already.
+pub data Recipe {
+  path: Text,
+  search_path: List<Text> = [],
+  switches: List<Define> = [],
+  predefined: List<Define> = [],
+}
+
+// What's at a path. `real_path` is the same however the file was reached.
+pub type Source = missing | being_saved | unreadable(Text) | file(real_path: Text, List<Line>)
+
+// Why a variant has no active text.
+pub type NoText = mistake(Text) | being_saved(path: Text)
+
+// Only a cycle of includes goes this deep.
+const max_include_depth = 200
+
+// `read` is called for each path that the text depends on, including those where nothing is found.
+pub fn expand(recipe: Recipe, read: fn(Str) -> Frozen<Source>) -> List<u8> {
+  var expansion = Expansion { search_path: recipe.search_path }
+  for define in recipe.predefined + recipe.switches {
+    expansion.macros[define.name] = :plain(tokens.split(define.value))
+  }
+
+  if not expansion.add_file(recipe.path, 0, read) {
+    fail NoText.mistake("{recipe.path}: no such file")
+  }
+
+  // GLSL allows nothing before #version.
+  at = expansion.version_size
+  switches = recipe.switches.map(define => "#define {define.name} {define.value}\n").join("")
+  concat([expansion.text[..at], switches, expansion.text[at..]])
+}
+
+type Expansion {
+  search_path: List<Text>,
+  macros: conditions.Macros = Map(),
+  included_once: Set<Text> = Set(),
+  text: List<u8> = [],
+  // The size of the first line, if that's a #version.
+  version_size: Size = 0,
+}
+
+// The file whose lines are being added.
+type Place { path: Str, real_path: Str, depth: Int }
+
+fn Place.mistake(self, line_number: Int, message: Str) -> NoText {
+  :mistake("{@path}:{line_number}: {message}")
+}
+
+// Returns false if there's no file at `path`.
+fn Expansion.add_file(edit self, path: Str, depth: Int, read: fn(Str) -> Frozen<Source>) -> Bool {
+  source = read(path)
+  match source.value {
+    :missing => return false
+    :being_saved => fail NoText.being_saved(path)
+    :unreadable(reason) => fail NoText.mistake("{path}: {reason}")
+    :file(real_path, lines) => if not @included_once.has(real_path) {
+      @add_lines(Place { path, real_path, depth }, lines, read)
+    }
+  }
+
+  true
+}
+
+fn Expansion.add_lines(edit self, place: Place, lines: [Line], read: fn(Str) -> Frozen<Source>) {
+  var open = Branches.new()
+  for line in lines {
+    include = @step(edit open, place, line) catch branches.Misplaced(misplaced) {
+      fail place.mistake(line.number, misplaced.message)
+    }
+
+    if include is some(wanted) { @add_include(place, line.number, wanted, read) }
+  }
+
+  if open.groups.last() is some(group) {
+    fail place.mistake(group.line_number, "this #if has no #endif")
+  }
+}
+
+// Takes in one line, and returns the file to include there, if any.
+fn Expansion.step(edit self, edit open: Branches, place: Place, line: Line) -> Include? {
+  // A line in a branch that isn't taken has no effect at all, unless it's part of the #if
+  // structure.
+  claim if not (old open).is_active() and not is_structure(line) {
+    succeeds and result is none and identical(self, old self) and identical(open, old open)
+  }
+
+  // Active code is never left out.
+  claim if (old open).is_active() and line.kind is :code {
+    succeeds and @text == old @text + line.text + ['\n']
+  }
+
+  match line.kind {
+    :open_if(condition) => {
+      open.open(line.number)
+      open.enter(open.is_seeking() and @is_met(place, line.number, condition))
+    }
+    :else_if(condition) => open.enter(open.is_seeking() and @is_met(place, line.number, condition))
+    :otherwise => open.enter(true, is_else: true)
+    :end_if => open.close()
+    :unclosed_comment => fail place.mistake(line.number, "this comment is never closed")
+    _ if not open.is_active() => {}
+    :include(include) => return include
+    :pragma_once => @included_once.add(place.real_path)
+    :mistake(message) => fail place.mistake(line.number, message)
+    :code => @emit(line)
+    :version => {
+      if @text.is_empty() { @version_size = line.text.size + 1 }
+      @emit(line)
+    }
+    :define(name, macro) => {
+      @macros[name] = macro
+      @emit(line)
+    }
+    :undefine(name) => {
+      @macros.swap_remove(name)
+      @emit(line)
+    }
+  }
+
+  none
+}
+
+spec fn is_structure(line: Line) -> Bool {
+  line.kind is :open_if(_) | :else_if(_) | :otherwise | :end_if | :unclosed_comment
+}
+
+fn Expansion.emit(edit self, line: Line) {
+  @text.extend(line.text)
+  @text.push('\n')
+}
+
+fn Expansion.is_met(self, place: Place, line_number: Int, condition: [Token]) -> Bool {
+  conditions.is_true(condition, @macros) catch e {
+    fail place.mistake(line_number, "can't evaluate this condition: {e.message}")
+  }
+}
+
+fn Expansion.add_include(
+  edit self,
+  place: Place,
+  line_number: Int,
+  include: Include,
+  read: fn(Str) -> Frozen<Source>,
+) {
+  if place.depth >= max_include_depth {
+    fail place.mistake(line_number, "includes go round in a cycle")
+  }
+
+  for path in candidates(include, place.path, @search_path) {
+    if @add_file(path, place.depth + 1, read) { return }
+  }
+
+  fail place.mistake(line_number, "can't find {include.name}")
+}
+
+// The paths at which an include is looked for. A file at one hides those at the later ones.
+fn candidates(include: Include, includer: Str, search_path: [Text]) -> List<Text> {
+  if include.name.starts_with("/") { return [include.name] }
+  on_search_path = search_path.map(folder => "{folder}/{include.name}")
+  if include.is_quoted { [beside(includer, include.name)] + on_search_path } else { on_search_path }
+}
+
+// Resolves `name` from the folder that holds the file at `path`.
+pub fn beside(path: Str, name: Str) -> Text {
+  (folder, file_name) = path.cut_last('/')
+  if file_name is none or name.starts_with("/") { name } else { "{folder}/{name}" }
+}

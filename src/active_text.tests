@@ -1,0 +1,98 @@
+fn expand_among(recipe: Recipe, files: [(Str, Str)], edit tried: List<Text>) -> Text {
+  expand(recipe, path => {
+    tried.push(path)
+    (_, text) = files.first_where(file => file.0 == path) else return Frozen.of(Source.missing)
+    Frozen.of(Source.file(path, syntax.parse(text)))
+  }).utf8_lossy()
+}
+
+// Expands the file s/main, with these switches set to 1.
+fn text_of(main: Str, switches: [Str] = [], others: [(Str, Str)] = []) -> Text {
+  recipe = Recipe {
+    path: "s/main",
+    search_path: ["first", "second"],
+    switches: switches.map(name => Define { name, value: "1" }),
+    predefined: [Define { name: "VULKAN", value: "100" }],
+  }
+
+  var tried = List<Text>()
+  expand_among(recipe, [("s/main", main)] + others, edit tried)
+}
+
+test "the first branch whose condition is met is taken" {
+  main = "#if A\na\n#elif B\nb\n#else\nc\n#endif\nd"
+  expect text_of(main, ["A", "B"]) == "#define A 1\n#define B 1\na\nd\n"
+  expect text_of(main, ["B"]) == "#define B 1\nb\nd\n"
+  expect text_of(main) == "c\nd\n"
+}
+
+test "switches come after #version, and predefined macros aren't written" {
+  expect text_of("// sky\n#version 450\n#if VULKAN == 100\nv\n#endif", ["A"])
+    == "#version 450\n#define A 1\nv\n"
+}
+
+test "a #define in one file decides a branch in another" {
+  main = "#include \"config\"\n#ifdef FAST\nfast\n#endif\n#undef FAST\n#ifdef FAST\nagain\n#endif"
+  expect text_of(main, [], [("s/config", "#define FAST")]) == "#define FAST\nfast\n#undef FAST\n"
+}
+
+test "an include depends on every place where it was looked for" {
+  recipe = Recipe { path: "s/main", search_path: ["first", "second", "third"] }
+  main = "#include \"a\"\n#include <b>\n#if 0\n#include <c>\n#endif"
+  files = [
+    ("s/main", main),
+    ("second/a", "a2"),
+    ("third/a", "a3"),
+    ("s/b", "b0"),
+    ("first/b", "b1"),
+  ]
+  var tried = List<Text>()
+  expect expand_among(recipe, files, edit tried) == "a2\nb1\n"
+  expect tried == ["s/main", "s/a", "first/a", "second/a", "first/b"]
+}
+
+test "a guard or #pragma once ends a cycle of includes" {
+  twice = "#include <a>\n#include <a>"
+  expect text_of(twice, [], [("first/a", "#pragma once\n#include <a>\na")]) == "a\n"
+  expect text_of(twice, [], [("first/a", "#ifndef G\n#define G\n#include <a>\n#endif")])
+    == "#define G\n"
+  expect text_of(twice, [], [("first/a", twice)]) fails NoText.mistake(
+    "first/a:1: includes go round in a cycle"
+  )
+}
+
+test "a mistake names its file and line" {
+  expect text_of("\n#include <a>") fails NoText.mistake("s/main:2: can't find a")
+  expect text_of("#if 1\n#if 0\n#endif") fails NoText.mistake("s/main:1: this #if has no #endif")
+  expect text_of("#if 1\n#include <a>", [], [("first/a", "#endif")]) fails NoText.mistake(
+    "first/a:1: there's no #if for this directive"
+  )
+  expect text_of("#if 1\n#else\n#elif 1\n#endif") fails NoText.mistake(
+    "s/main:3: this branch comes after #else"
+  )
+  expect text_of("#error no fog") fails NoText.mistake("s/main:1: #error no fog")
+  expect text_of("#if 1 +\n#endif") fails NoText.mistake(
+    "s/main:1: can't evaluate this condition: it ends too soon"
+  )
+}
+
+table Edit | text: Str {
+  code     | "x += 1;"
+  blank    | ""
+  comment  | "/* #endif\n */"
+  define   | "#define B 1"
+  undefine | "#undef A"
+  include  | "#include \"nowhere\""
+  once     | "#pragma once"
+  error    | "#error stop"
+  version  | "#version 100"
+  nonsense | "#include ) it's \"open"
+  group    | "#if 1 / (\ny\n#elif F(\n#else\nz\n#endif"
+}
+
+test "nothing in a branch that isn't taken changes the text" (edits: List<Edit>) {
+  inside = edits.map(each_edit => each_edit.text).join("\n")
+  main =
+    "#if !A\n{inside}\n#elif A\na\n#elif (\n{inside}\n#else\n{inside}\n#endif\n#if A > B\nb\n#endif"
+  expect text_of(main, ["A"]) == "#define A 1\na\nb\n"
+}
