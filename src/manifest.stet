@@ -1,0 +1,146 @@
+// Parses the manifest, which lists the shaders and their switches, into a recipe for each variant.
+import ./active_text { Define, Recipe, beside }
+import ./tokens
+
+// The variants by name, in the order that the manifest gives them.
+pub type Manifest = Map<Text, Recipe>
+
+pub data InvalidManifest { message: Text }
+
+// A variant's name is its result's file name, and Linux allows no longer one.
+const max_name_bytes = 255
+
+// Each switch multiplies the variants, so a few too many would otherwise use up all the memory.
+const max_variants = 1_000_000
+
+const word_bytes = ascii_set_where(c => c is 'a'..='z' | 'A'..='Z' | '0'..='9' | '_' | '.' | '-')
+
+// A switch with no values is either undefined or 1.
+type Switch { name: Text, values: List<Text> }
+type Shader { name: Text, path: Text, switches: List<Switch> = [] }
+
+type Draft {
+  path: Text,
+  search_path: List<Text> = [],
+  predefined: List<Define> = [],
+  shaders: List<Shader> = [],
+}
+
+// `path` is where the manifest is. The paths in it start from its folder.
+pub fn parse(path: Str, file: [u8]) -> Manifest {
+  text = file.utf8() else fail invalid("{path}: it isn't UTF-8")
+  var draft = Draft { path }
+  for index, line in text.trim_prefix("\u{feff}").lines() {
+    draft.add_line(line) catch e { fail invalid("{path}:{index + 1}: {e.message}") }
+  }
+
+  draft.variants() catch e { fail invalid("{path}: {e.message}") }
+}
+
+fn invalid(message: Str) -> InvalidManifest { InvalidManifest { message } }
+
+fn cut_word(text: Str) -> (Str, Str) {
+  trimmed = text.trim()
+  word = trimmed.words().first() else ""
+  (word, trimmed[word.size..].trim())
+}
+
+fn Draft.add_line(edit self, line: Str) {
+  (keyword, argument) = cut_word(line)
+  if keyword.is_empty() or keyword.starts_with("#") { return }
+  (name, rest) = cut_word(argument)
+  match keyword {
+    "search" if not argument.is_empty() => @search_path.push(beside(@path, argument))
+    "predefined" if not rest.is_empty() => {
+      check_macro_name(name)
+      @predefined.push(Define { name, value: rest })
+    }
+    "shader" if not rest.is_empty() => @add_shader(name, beside(@path, rest))
+    "switch" if not name.is_empty() => {
+      @add_switch(Switch { name, values: rest.words().map(value => "{value}") })
+    }
+    "search" => fail invalid("expected `search FOLDER`")
+    "predefined" => fail invalid("expected `predefined NAME VALUE`")
+    "shader" => fail invalid("expected `shader NAME FILE`")
+    "switch" => fail invalid("expected `switch NAME` or `switch NAME VALUE...`")
+    else => fail invalid("expected search, predefined, shader or switch")
+  }
+}
+
+fn Draft.add_shader(edit self, name: Str, path: Str) {
+  check_word(name)
+  if name.starts_with(".") { fail invalid("a shader's name can't begin with a dot") }
+  if @shaders.any(shader => shader.name == name) { fail invalid("{name} is listed twice") }
+  @shaders.push(Shader { name, path })
+}
+
+fn Draft.add_switch(edit self, take switch: Switch) {
+  edit shader = @shaders.last() else fail invalid("a switch has to follow its shader")
+  check_macro_name(switch.name)
+  if shader.switches.any(other => other.name == switch.name) {
+    fail invalid("{switch.name} is listed twice")
+  }
+
+  for index, value in switch.values {
+    check_word(value)
+    if switch.values[..index].has(value) { fail invalid("{value} is listed twice") }
+  }
+
+  shader.switches.push(switch)
+}
+
+fn check_macro_name(name: Str) {
+  if tokens.cut_name(name).0 != name { fail invalid("{name} can't be a macro's name") }
+}
+
+// Without + and =, no two variants can get the same name.
+fn check_word(word: Str) {
+  if word.bytes.skip(0, word_bytes) < word.size {
+    fail invalid("{word} may only have letters, digits, _, . and -")
+  }
+}
+
+fn Draft.variants(self) -> Manifest {
+  var variants = Map<Text, Recipe>()
+  for shader in @shaders {
+    for (name, switches) in shader.combinations(max_variants - variants.size) {
+      if name.size > max_name_bytes { fail invalid("{name} is too long for a file's name") }
+      variants[name] = Recipe {
+        path: shader.path,
+        search_path: @search_path,
+        switches,
+        predefined: @predefined,
+      }
+    }
+  }
+
+  variants
+}
+
+// Returns each variant's name and switches. Fails if there are more than `room`.
+fn Shader.combinations(self, room: Int) -> List<(Text, List<Define>)> {
+  var count = 1
+  for switch in @switches { count = min(count * switch.choices().size, max_variants + 1) }
+  if count > room {
+    fail invalid("there are over {max_variants.with_commas()} variants")
+  }
+
+  var found: List<(Text, List<Define>)> = [(@name, [])]
+  for switch in @switches {
+    choices = switch.choices()
+    found = found.flat_map(((name, defines)) => {
+      choices.map(((suffix, added)) => ("{name}{suffix}", defines + added))
+    })
+  }
+
+  found
+}
+
+// Returns what each setting of the switch adds to a variant's name, and what it defines.
+fn Switch.choices(self) -> List<(Text, List<Define>)> {
+  if @values.is_empty() {
+    return [("", []), ("+{@name}", [Define { name: @name, value: "1" }])]
+  }
+
+  @values.map(value => ("+{@name}={value}", [Define { name: @name, value }]))
+}

@@ -1,0 +1,44 @@
+fn complaint(text: Str) -> Text {
+  _ = parse("m", text) catch e { return e.message }
+  "none"
+}
+
+test "a shader has a variant for each combination of its switches" {
+  text = "# Water\nshader water w.frag\n  switch FOG\n  switch LOD 0 1\n\nshader sky s.frag\n"
+  expect parse("m", text).keys()
+    == ["water+LOD=0", "water+LOD=1", "water+FOG+LOD=0", "water+FOG+LOD=1", "sky"]
+}
+
+test "paths start from the manifest's folder, and may have spaces" {
+  text =
+    "search my mods\r\nshader a\tsrc/a b.frag\r\nswitch F\r\nsearch /sdk\r\npredefined VULKAN 100"
+  expect parse("game/m", text)["a+F"] == Recipe {
+    path: "game/src/a b.frag",
+    search_path: ["game/my mods", "/sdk"],
+    switches: [Define { name: "F", value: "1" }],
+    predefined: [Define { name: "VULKAN", value: "100" }],
+  }
+}
+
+test "a mistake names its line" {
+  expect complaint("\nshaders a b") == "m:2: expected search, predefined, shader or switch"
+  expect complaint("shader a") == "m:1: expected `shader NAME FILE`"
+  expect complaint("switch A") == "m:1: a switch has to follow its shader"
+  expect complaint("shader a b\nswitch 1A") == "m:2: 1A can't be a macro's name"
+}
+
+test "no name is shared, hidden or outside the results' folder" {
+  expect complaint("shader a b\nshader a c") == "m:2: a is listed twice"
+  expect complaint("shader a b\nswitch A\nswitch A 1") == "m:3: A is listed twice"
+  expect complaint("shader a b\nswitch A 1 1") == "m:2: 1 is listed twice"
+  expect complaint("shader a+F b") == "m:1: a+F may only have letters, digits, _, . and -"
+  expect complaint("shader a b\nswitch A /x") == "m:2: /x may only have letters, digits, _, . and -"
+  expect complaint("shader .. b") == "m:1: a shader's name can't begin with a dot"
+  expect complaint("shader {"a".repeat(255)} b") == "none"
+  expect complaint("shader {"a".repeat(254)} b\nswitch F").ends_with("too long for a file's name")
+}
+
+test "too many switches are refused before their variants are made" {
+  switches = List.filled_by(80, n => "switch S{n}").join("\n")
+  expect complaint("shader a b\n{switches}") == "m: there are over 1,000,000 variants"
+}
