@@ -1,0 +1,38 @@
+// Reads the files that a manifest or an include names. They may be anywhere, as for a compiler.
+import file_details
+import io
+import system
+
+// `being_saved` means that a program has the file open for writing, so it may be incomplete.
+pub type Contents = missing | being_saved | unreadable(Text) | file(real_path: Text, List<u8>)
+
+// Returns what's at `path`. `known` is what was there before: a file that still has those contents
+// counts as complete, even if a writer has it open.
+pub fn read(path: Str, known: Contents = :missing) -> Contents {
+  found = read_as_is(path)
+  if found == known or found is not :file(_, _) { return found }
+
+  // A writer that finished between the read and this test shows in the second read.
+  if has_writer(found) or read_as_is(path) != found { :being_saved } else { found }
+}
+
+pub fn read_as_is(path: Str) -> Contents {
+  place = system.any_path(path)
+  {
+    bytes = file_details.open_regular_file(place).read_all()
+    Contents.file(io.real_path(place), bytes)
+  } catch e {
+    match e.reason {
+      :missing | :not_folder | :is_folder => :missing
+      :changed => :being_saved
+      else => :unreadable("{e.reason}")
+    }
+  }
+}
+
+// Linux can't tell for a file that's another user's, and then only the settling time protects it.
+fn has_writer(contents: Contents) -> Bool {
+  :file(real_path, _) = contents else return false
+  answer = io.is_open_for_writing(system.any_path(real_path)) catch _ { none }
+  answer == true
+}
