@@ -4,4 +4,8 @@ stet 55 sha384:26ddffcae810c9e652173bd82c143449b901fbec22662ef3d37be99e9c436ea6b
 limits src/main.stet
   // An include may name any file, as it may for a compiler.
   may read anything
+  may edit $--out
+  // The user supplies the compiler's whole command line.
+  may run anything
+  only src/compiler may use exec.any_program
   only src/disk may use system.any_path

@@ -2,32 +2,73 @@
 import cli
 import io
 import system
-import ./manifest { InvalidManifest, Manifest }
+import unix
+import ./builder
+import ./compiler { CannotRun, Compiler }
+import ./manifest { InvalidManifest }
+import ./results
 import ./sources { Sources }
 
 // Compiles only the shader variants that an edit can reach.
 type Command =
+  | build(BuildOptions)                      // compile what's out of date, and exit
   | list(manifest: cli.File)                 // print the variants' names
   | show(manifest: cli.File, variant: Text)  // print the text that a variant's compiler is given
 
+data BuildOptions {
+  manifest: cli.File,     // the list of shaders and their switches
+  compiler: cli.Setting,  // the compiler to run, after --
+  arguments: List<Text>,  // its arguments, with {in} for the source and {out} for the result
+  out: cli.File,          // where to install the results
+  jobs: Jobs?,            // how many compilers to run at once (default: one for each CPU)
+  timeout: Timeout = 5m,  // the time limit for one compile
+}
+
+type Jobs = Int where it >= 1
+type Timeout = Duration where it > 0s
+
 Command is cli.Cli
+
+BuildOptions is cli.Cli {
+  manifest as "MANIFEST"
+  compiler as "COMPILER"
+  arguments as "ARGUMENT"
+  out as "-o --out FOLDER"
+  jobs as "-j --jobs N"
+}
 
 // A reason to stop that's ready to print.
 type Fatal { message: Text }
 
-fn read_manifest(edit files: Sources, path: Str) -> Manifest {
-  files.manifest(path) else fail Fatal { message: "{path} is still being written" }
+fn build(options: BuildOptions) -> u8 {
+  for placeholder in [`{in}`, `{out}`] {
+    if not options.arguments.any(word => word.contains(placeholder)) {
+      fail Fatal { message: "the compiler's arguments have to include {placeholder}" }
+    }
+  }
+
+  settings = builder.Options {
+    manifest_path: options.manifest.text(),
+    compiler: Compiler {
+      program: options.compiler.text(),
+      arguments: options.arguments,
+      time_limit: options.timeout,
+    },
+    max_jobs: options.jobs else Process.cpus().size,
+  }
+
+  if builder.run(settings, options.out.path()) { 0 } else { 1 }
 }
 
 fn list(manifest_path: Str) -> u8 {
   var files = Sources.new()
-  for name, _ in read_manifest(edit files, manifest_path) { Console.print(name) }
+  for name, _ in files.first_manifest(manifest_path) { Console.print(name) }
   0
 }
 
 fn show(manifest_path: Str, variant: Str) -> u8 {
   var files = Sources.new()
-  variants = read_manifest(edit files, manifest_path)
+  variants = files.first_manifest(manifest_path)
   recipe = variants.get(variant) else fail Fatal { message: "there's no variant named {variant}" }
   text = files.expand(recipe) catch reason {
     match reason {
@@ -44,6 +85,7 @@ fn show(manifest_path: Str, variant: Str) -> u8 {
 
 fn run(command: Command) -> u8 {
   match command {
+    :build(options) => build(options)
     :list(file) => list(file.text())
     :show(file, variant) => show(file.text(), variant)
   }
@@ -55,6 +97,8 @@ fn main() -> u8 {
     message = match e {
       Fatal(fatal) => fatal.message
       InvalidManifest(invalid) => invalid.message
+      CannotRun(cannot) => cannot.message
+      results.InUse(_) => "another shaderwatch is using the --out folder"
       io.Error(failure) => failure.unquoted()
     }
 

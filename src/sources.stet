@@ -30,6 +30,11 @@ pub fn Sources.manifest(edit self, path: Str) -> Manifest? {
   }
 }
 
+// Reads the manifest at the start, when there's no earlier one to carry on with.
+pub fn Sources.first_manifest(edit self, path: Str) -> Manifest {
+  @manifest(path) else fail InvalidManifest { message: "{path} is still being written" }
+}
+
 // Reads the path if it's new.
 fn Sources.id_of(edit self, path: Str) -> Size {
   if @ids.get(path) is some(known) { return known }

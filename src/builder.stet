@@ -1,0 +1,143 @@
+// The event loop, which carries out the schedule's decisions.
+import children { Children }
+import tasks
+import ./active_text { Recipe }
+import ./compiler { Compiler, Outcome }
+import ./manifest { Manifest }
+import ./report { Report }
+import ./results { Job, Results }
+import ./schedule { Fingerprint, Progress }
+import ./sources { Sources }
+
+pub data Options { manifest_path: Text, compiler: Compiler, max_jobs: Int }
+
+type Variant { name: Text, recipe: Recipe }
+
+// `outcome` is none until the compiler has ended.
+type Attempt { job: Job, outcome: Outcome? = none }
+
+// A variant's id is its position in both `variants` and `progress`.
+type Builder {
+  options: Options,
+  sources: Sources,
+  results: Results,
+  report: Report = Report.new(),
+  variants: List<Variant> = [],
+  progress: List<Progress> = [],
+  attempts: Map<Int, Attempt> = Map(),
+  compilers: Children<Int> = Children<Int>.new(0),
+}
+
+// Builds until there's nothing left to do, or the task is canceled. Returns whether every variant
+// is up to date.
+pub fn run(options: Options, out: Path) -> Bool {
+  var files = Sources.new()
+  listed = files.first_manifest(options.manifest_path)
+  var builder = Builder { options, sources: files, results: Results.open(out) }
+  builder.adopt(listed)
+  builder.work() catch e {
+    builder.compilers.stop_all()
+    fail e
+  }
+
+  builder.compilers.stop_all()
+  builder.failing_count() == 0
+}
+
+fn Builder.adopt(edit self, take listed: Manifest) {
+  for name, recipe in listed {
+    @variants.push(Variant { name, recipe })
+    @progress.push(Progress.new(none))
+  }
+}
+
+fn Builder.work(edit self) {
+  for id in 0..@variants.size { _ = @examine(id) }
+  while not tasks.is_canceled() {
+    for id in @attempts.keys() { @conclude(id) }
+    @start_compiles()
+    if @attempts.is_empty() {
+      report.idle(@progress.count(variant => variant.is_current()), @failing_count())
+      return
+    }
+
+    @wait()
+  }
+}
+
+fn Builder.failing_count(self) -> Int { @progress.count(variant => not variant.is_current()) }
+
+fn Builder.wait(edit self) {
+  @compilers.wait()
+  while @compilers.next() is some(event) {
+    :exited(id, ending) = event else panic("a compiler has no pipes")
+    edit attempt = @attempts[id]
+    attempt.outcome = @options.compiler.outcome(attempt.job, ending)
+  }
+}
+
+fn Variant.file_name(self) -> Str { @recipe.path.cut_last('/').1 else @recipe.path }
+
+// Works out the variant's text, and tells the schedule. Returns none if it has no text.
+fn Builder.examine(edit self, id: Int) -> (List<u8>, Fingerprint)? {
+  variant = @variants[id]
+  text = @sources.expand(variant.recipe) catch reason {
+    match reason {
+      :being_saved(_) => @progress[id].want(:being_saved)
+      :mistake(message) => {
+        @progress[id].want(:broken)
+        @report.explain(message)
+        report.failed(variant.name)
+      }
+    }
+
+    return none
+  }
+
+  fingerprint = @options.compiler.fingerprint(variant.file_name(), text)
+  @progress[id].want(:text(fingerprint))
+  (text, fingerprint)
+}
+
+fn Builder.start_compiles(edit self) {
+  while @attempts.count((_, attempt) => attempt.outcome is none) < @options.max_jobs {
+    id = schedule.next_to_start(@progress, []) else return
+
+    // The texts of all the variants would take too much memory to keep.
+    (text, fingerprint) = @examine(id) else continue
+    if not @progress[id].can_start() { continue }
+    job = @results.prepare(@variants[id].file_name(), text)
+    started = @options.compiler.start(job)
+    if not @compilers.add(id, started, @options.compiler.time_limit, compiler.stop_options) {
+      panic("a variant has one compile at a time")
+    }
+
+    @progress[id].start(fingerprint)
+    @attempts[id] = Attempt { job }
+  }
+}
+
+// Deals with a compile if it has ended, and if it's known whether its text is still current.
+fn Builder.conclude(edit self, id: Int) {
+  outcome = @attempts[id].outcome else return
+  has_result = outcome.failure is none
+  name = @variants[id].name
+  match @progress[id].verdict(has_result) {
+    :not_yet => return
+    :discard => {}
+    :install(_) => {
+      @results.install(@attempts[id].job, name)
+      @report.explain(outcome.messages)
+      report.installed(name)
+    }
+    :report_failure => {
+      @report.explain(outcome.messages)
+      if outcome.failure is some(why) { @report.explain("{@variants[id].recipe.path}: {why}") }
+      report.failed(name)
+    }
+  }
+
+  @progress[id].finish(has_result)
+  attempt = @attempts.swap_remove(id) else panic("it was there above")
+  attempt.job.remove()
+}

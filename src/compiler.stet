@@ -1,0 +1,63 @@
+// Runs the compiler that the user supplied.
+import exec
+import io
+import sha256
+import ./results { Job }
+import ./schedule { Fingerprint }
+
+// In `arguments`, {in} stands for the file to compile, and {out} for the one to write.
+pub data Compiler { program: Text, arguments: List<Text>, time_limit: Duration }
+
+// The compiler didn't start, which is no fault of a shader's.
+pub data CannotRun { message: Text }
+
+pub const stop_options = exec.StopOptions { grace: 500ms }
+
+// The rest of a flood of messages wouldn't help anyone.
+const max_message_bytes = 64 << 10
+
+pub fn Compiler.fingerprint(self, file_name: Str, text: [u8]) -> Fingerprint {
+  // No word can hold a zero byte, so different commands can't run together into the same bytes.
+  var hash = sha256.Sha256.new()
+  hash.add([file_name, @program, "{@arguments.size}", @arguments.join("\0"), ""].join("\0"))
+  hash.digest_with(text)
+}
+
+pub fn Compiler.start(self, job: Job) -> exec.StartResult {
+  arguments = @arguments.map(word => word.replace(`{in}`, job.input).replace(`{out}`, job.output))
+  options = exec.Start {
+    output: :file(job.log_path(), :truncate),
+    error: :same_as_output,
+    // The compiler may be a script. Nothing that it started can still be writing once it has ended.
+    group: :tree(1s),
+  }
+
+  exec.start(exec.any_program(@program, arguments), options)
+}
+
+// `failure` is none if there's a result to install.
+pub data Outcome { failure: Text?, messages: Text }
+
+pub fn Compiler.outcome(self, job: Job, run: exec.RunResult) -> Outcome {
+  failure: Text? = match run.status {
+    :exited(0) if not run.complete => "the compiler left a process running"
+    :exited(0) => if job.secure_result() { none } else { "the compiler wrote no result" }
+    :exited(code) => "the compiler exited with {code}"
+    :killed(signal) => "the compiler was killed by signal {signal}"
+    :timed_out => "the compiler took over {@time_limit}"
+    :needs_terminal => "the compiler needed the terminal"
+    :canceled | :too_large => "the compiler was stopped"
+    :not_runnable => fail CannotRun { message: "can't run {@program}: it isn't a program" }
+    :failed(reason) => fail CannotRun { message: "can't run {@program}: {reason}" }
+  }
+
+  Outcome { failure, messages: read_messages(job) }
+}
+
+fn read_messages(job: Job) -> Text {
+  log = io.open(job.log_path())
+  var start = List.filled(min(log.size(), max_message_bytes), u8(0))
+  size = log.read_at(0, edit start)
+  ending = if log.size() > size { "\n(the rest is left out)" } else { "" }
+  start[..size].trim_end().utf8_lossy() + ending
+}

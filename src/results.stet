@@ -1,0 +1,59 @@
+// The folder that the game loads results from. A compiler works in a hidden folder inside it, and
+// a result gets its name by a rename, so the game sees the old one or the new one and never a part.
+import file_details
+import io
+
+pub type Results {
+  top: Path,
+  _lock: io.Lock,
+  // The compiler is given absolute paths, in case it changes its working folder.
+  absolute_top: Text,
+  // It differs from run to run, so a compiler that outlives its watcher can't write into ours.
+  run: Int,
+  jobs_made: Int = 0,
+}
+
+// The files of one compile.
+pub type Job { folder: Path, file_name: Text, pub readonly input: Text, pub readonly output: Text }
+
+// Another watcher is using the folder.
+pub data InUse {}
+
+pub fn Results.open(top: Path) -> Results {
+  io.make_folders(top)
+  lock = io.lock("{top}/", 0s) catch io.Error { reason: :busy, .. } { fail InUse {} }
+  io.remove_tree("{top}/.shaderwatch/work")
+  io.make_folders("{top}/.shaderwatch/work")
+  Results { top, _lock: lock, absolute_top: io.real_path(top), run: Random.below(1 << 32) }
+}
+
+// Saves the text under the shader's own file name, from which compilers tell its stage.
+pub fn Results.prepare(edit self, file_name: Str, text: [u8]) -> Job {
+  @jobs_made += 1
+  name = "{@run.hex(8)}-{@jobs_made}"
+  folder: Path = "{@top}/.shaderwatch/work/{name}"
+  file_details.make_folder(folder, 0o777, durable: false)
+  io.save("{folder}/{file_name}", text, durable: false)
+  input = "{@absolute_top}/.shaderwatch/work/{name}/{file_name}"
+  Job { folder, file_name, input, output: "{input}.out" }
+}
+
+pub fn Job.log_path(self) -> Path { "{@folder}/{@file_name}.log" }
+
+fn Job.output_path(self) -> Path { "{@folder}/{@file_name}.out" }
+
+// Returns whether the compiler wrote a result. If so it's synced, so that a power failure after the
+// rename can't leave an empty file in place of one that worked.
+pub fn Job.secure_result(self) -> Bool {
+  stat = io.stat_no_follow(@output_path()) else return false
+  if stat.kind != :file or stat.size == 0 { return false }
+  io.sync(@output_path())
+  true
+}
+
+// It doesn't sync, so that it follows the last look at the sources as closely as it can.
+pub fn Results.install(self, job: Job, variant: Str) {
+  io.rename(job.output_path(), "{@top}/{variant}", durable: false)
+}
+
+pub fn Job.remove(take self) { io.remove_tree(@folder, durable: false) }
