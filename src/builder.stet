@@ -9,9 +9,10 @@ import ./results { Job, Results }
 import ./schedule { Fingerprint, Progress }
 import ./sources { Sources }
 
-pub data Options { manifest_path: Text, compiler: Compiler, max_jobs: Int }
+pub data Options { manifest_path: Text, compiler: Compiler, max_jobs: Int, settling_time: Duration }
 
-type Variant { name: Text, recipe: Recipe }
+// `inputs` has the ids of the paths that its text depended on when it was last examined.
+type Variant { name: Text, recipe: Recipe, inputs: List<Int> = [] }
 
 // `outcome` is none until the compiler has ended.
 type Attempt { job: Job, outcome: Outcome? = none }
@@ -31,7 +32,7 @@ type Builder {
 // Builds until there's nothing left to do, or the task is canceled. Returns whether every variant
 // is up to date.
 pub fn run(options: Options, out: Path) -> Bool {
-  var files = Sources.new()
+  var files = Sources.new(options.settling_time)
   listed = files.first_manifest(options.manifest_path)
   var builder = Builder { options, sources: files, results: Results.open(out) }
   builder.adopt(listed)
@@ -52,23 +53,32 @@ fn Builder.adopt(edit self, take listed: Manifest) {
 }
 
 fn Builder.work(edit self) {
-  for id in 0..@variants.size { _ = @examine(id) }
   while not tasks.is_canceled() {
+    @take_changes()
+    @examine_changed()
     for id in @attempts.keys() { @conclude(id) }
     @start_compiles()
-    if @attempts.is_empty() {
+    if @is_idle() {
       report.idle(@progress.count(variant => variant.is_current()), @failing_count())
       return
     }
 
+    // Waiting comes between reading a file and using it, in case it was caught in another save.
+    @sources.catch_up()
     @wait()
   }
+}
+
+fn Builder.is_idle(self) -> Bool {
+  @attempts.is_empty()
+    and not @progress.any(variant => variant.is_waiting() or variant.wanted is :being_saved)
 }
 
 fn Builder.failing_count(self) -> Int { @progress.count(variant => not variant.is_current()) }
 
 fn Builder.wait(edit self) {
-  @compilers.wait()
+  pause = max(@sources.time_until_due(), 1ms)
+  tasks.limit_waits(pause, () => @compilers.wait())
   while @compilers.next() is some(event) {
     :exited(id, ending) = event else panic("a compiler has no pipes")
     edit attempt = @attempts[id]
@@ -76,12 +86,37 @@ fn Builder.wait(edit self) {
   }
 }
 
+fn Builder.take_changes(edit self) {
+  changed = @sources.take_changed()
+  if changed.is_empty() { return }
+  @report.note_save()
+  for id, variant in @variants {
+    if variant.inputs.any(input => changed.has(input)) { @progress[id].want(:unexamined) }
+  }
+}
+
+fn Builder.examine_changed(edit self) {
+  for id in 0..@progress.size {
+    if @progress[id].wanted is :unexamined { _ = @examine(id) }
+  }
+
+  for path in @sources.still_open() { @report.explain("waiting for {path} to be closed") }
+}
+
 fn Variant.file_name(self) -> Str { @recipe.path.cut_last('/').1 else @recipe.path }
 
 // Works out the variant's text, and tells the schedule. Returns none if it has no text.
 fn Builder.examine(edit self, id: Int) -> (List<u8>, Fingerprint)? {
+  var inputs = Set<Int>()
+  found = @find_text(id, edit inputs)
+  @variants[id].inputs = inputs.keys()
+  if @progress[id].compile is :abandoned { @compilers.stop(id) }
+  found
+}
+
+fn Builder.find_text(edit self, id: Int, edit inputs: Set<Int>) -> (List<u8>, Fingerprint)? {
   variant = @variants[id]
-  text = @sources.expand(variant.recipe) catch reason {
+  text = @sources.expand(variant.recipe, edit inputs) catch reason {
     match reason {
       :being_saved(_) => @progress[id].want(:being_saved)
       :mistake(message) => {
@@ -125,6 +160,8 @@ fn Builder.conclude(edit self, id: Int) {
   match @progress[id].verdict(has_result) {
     :not_yet => return
     :discard => {}
+    // The system may not have reported a save yet, and it never reports some.
+    _ if not @sources.are_unchanged(@variants[id].inputs) => return
     :install(_) => {
       @results.install(@attempts[id].job, name)
       @report.explain(outcome.messages)

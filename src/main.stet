@@ -22,9 +22,11 @@ data BuildOptions {
   out: cli.File,          // where to install the results
   jobs: Jobs?,            // how many compilers to run at once (default: one for each CPU)
   timeout: Timeout = 5m,  // the time limit for one compile
+  settle: Settle = 50ms,  // how long files have to be left alone before a save counts as over
 }
 
 type Jobs = Int where it >= 1
+type Settle = Duration where 0s <= it <= 1h
 type Timeout = Duration where it > 0s
 
 Command is cli.Cli
@@ -55,6 +57,7 @@ fn build(options: BuildOptions) -> u8 {
       time_limit: options.timeout,
     },
     max_jobs: options.jobs else Process.cpus().size,
+    settling_time: options.settle,
   }
 
   if builder.run(settings, options.out.path()) { 0 } else { 1 }
@@ -70,7 +73,8 @@ fn show(manifest_path: Str, variant: Str) -> u8 {
   var files = Sources.new()
   variants = files.first_manifest(manifest_path)
   recipe = variants.get(variant) else fail Fatal { message: "there's no variant named {variant}" }
-  text = files.expand(recipe) catch reason {
+  var inputs = Set<Int>()
+  text = files.expand(recipe, edit inputs) catch reason {
     match reason {
       :mistake(message) => io.print_error(message)
       :being_saved(path) => io.print_error("{path} is still being written")

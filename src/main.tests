@@ -143,3 +143,26 @@ test "only one watcher at a time uses a folder" with scenarios {
     expect first.wait_for_exit(1m) == 0
   })
 }
+
+test "a result isn't installed if its text is replaced while it's compiled" with scenarios {
+  path = each("lib/light.h", "mods/light.h")
+  with_project(() => {
+    process = start_command(build_command)
+    wait(500ms)
+    write_file(path, "lamp")
+    expect process.wait_for_exit(1m) == 0
+    expect process.stdout().count("installed ") == 5
+    expect read_file("out/water+LOD=0") == "LOD 0 lamp water"
+  })
+}
+
+test "a compile carries on through an edit that it can't reach" with scenarios {
+  with_project(() => {
+    process = start_command(build_command)
+    wait(500ms)
+    write_file("src/water.frag", water.replace("#ifdef FOG", "#ifdef FOG\nmist"))
+    expect process.wait_for_exit(1m) == 0
+    expect read_file("compiled")?.lines().size == 5
+    expect read_file("out/water+FOG+LOD=0") == "FOG 1 LOD 0 light mist fog water"
+  })
+}

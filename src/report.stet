@@ -6,6 +6,8 @@ pub type Report { shown: Set<Text> = Set() }
 
 pub fn Report.new() -> Report { Report {} }
 
+pub fn Report.note_save(edit self) { @shown.clear() }
+
 pub fn Report.explain(edit self, message: Str) {
   if not message.is_empty() and @shown.add(message) { io.print_error(message) }
 }

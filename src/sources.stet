@@ -1,27 +1,55 @@
 // Remembers what was found at each path that a variant has looked at, so that a file is read and
 // parsed once however many variants include it.
+//
+// A save may take several steps, such as a rename and then a write. So a path that seems to have
+// changed is only a suspect at first, and counts as being saved until things have settled.
 import ./active_text { Recipe, Source }
 import ./disk { Contents }
 import ./manifest { InvalidManifest, Manifest }
 import ./syntax
 
-pub type Sources { ids: Map<Text, Size> = Map(), entries: List<Entry> = [] }
+// A path's id is its position in `entries`.
+pub type Sources {
+  // How long the files have to be left alone before a save counts as over.
+  settling_time: Duration,
+  ids: Map<Text, Int> = Map(),
+  entries: List<Entry> = [],
+  suspects: Set<Int> = Set(),
+  settling: Settling? = none,
+  // The paths that may change with no event to say so.
+  polled: Set<Int> = Set(),
+  next_poll: MonotonicTime,
+  // The paths whose readers have to be examined again.
+  changed: Set<Int> = Set(),
+}
 
 type Entry { path: Text, contents: Contents, source: Frozen<Source> }
 
-pub fn Sources.new() -> Sources { Sources {} }
+// When the first and the latest of the suspects came up.
+type Settling { first: MonotonicTime, latest: MonotonicTime }
 
-// Returns the variant's active text.
-pub fn Sources.expand(edit self, recipe: Recipe) -> List<u8> {
+const poll_interval = 250ms
+
+// One file that's rewritten all the time holds up the others for this many settling times at most.
+const max_settling_times = 20
+
+pub fn Sources.new(settling_time: Duration = 0s) -> Sources {
+  Sources { settling_time, next_poll: Clock.monotonic() }
+}
+
+// Returns the variant's active text. Even if it fails, it adds the paths that it used to `inputs`.
+pub fn Sources.expand(edit self, recipe: Recipe, edit inputs: Set<Int>) -> List<u8> {
   active_text.expand(recipe, path => {
     id = @id_of(path)
-    @entries[id].source
+    inputs.add(id)
+    if @suspects.has(id) { Frozen.of(Source.being_saved) } else { @entries[id].source }
   })
 }
 
 // Returns none while the manifest is being saved.
 pub fn Sources.manifest(edit self, path: Str) -> Manifest? {
   id = @id_of(path)
+  if @suspects.has(id) { return none }
   match @entries[id].contents {
     :file(_, bytes) => manifest.parse(path, bytes)
     :being_saved => none
@@ -36,21 +64,90 @@ pub fn Sources.first_manifest(edit self, path: Str) -> Manifest {
 }
 
 // Reads the path if it's new.
-fn Sources.id_of(edit self, path: Str) -> Size {
+fn Sources.id_of(edit self, path: Str) -> Int {
   if @ids.get(path) is some(known) { return known }
   id = @entries.size
-  @entries.push(Entry.new(path, disk.read(path)))
   @ids[path] = id
+  @entries.push(Entry { path, contents: :missing, source: Frozen.of(Source.missing) })
+  @load(id)
   id
 }
 
-fn Entry.new(path: Str, take contents: Contents) -> Entry {
-  source: Source = match contents {
+fn Sources.load(edit self, id: Int) {
+  edit entry = @entries[id]
+  contents = disk.read(entry.path, entry.contents)
+  if contents is :being_saved | :unreadable(_) { @polled.add(id) } else { @polled.swap_remove(id) }
+  if contents == entry.contents { return }
+  entry.source = Frozen.of(source_of(contents))
+  entry.contents = contents
+}
+
+fn source_of(contents: Contents) -> Source {
+  match contents {
     :missing => :missing
     :being_saved => :being_saved
     :unreadable(reason) => :unreadable(reason)
     :file(real_path, bytes) => :file(real_path, syntax.parse(bytes))
   }
+}
 
-  Entry { path, contents, source: Frozen.of(source) }
+fn Sources.suspect(edit self, id: Int) {
+  now = Clock.monotonic()
+  @settling = Settling { first: @settling?.first else now, latest: now }
+  if @suspects.add(id) { @changed.add(id) }
+}
+
+// Reads these paths again, and returns whether they all still hold what's remembered of them.
+pub fn Sources.are_unchanged(edit self, ids: [Int]) -> Bool {
+  for id in ids {
+    entry = @entries[id]
+    if not @suspects.has(id) and disk.read(entry.path, entry.contents) != entry.contents {
+      @suspect(id)
+    }
+  }
+
+  not ids.any(id => @suspects.has(id))
+}
+
+// Returns the paths whose readers have to be examined again, and forgets them.
+pub fn Sources.take_changed(edit self) -> Set<Int> { replace(edit @changed, Set()) }
+
+fn Sources.settled_at(self) -> MonotonicTime? {
+  Settling { first, latest } = try @settling
+  min(latest + @settling_time, first + @settling_time * max_settling_times)
+}
+
+// Reads the suspects if they've settled, and polls if it's time to.
+pub fn Sources.catch_up(edit self) {
+  now = Clock.monotonic()
+  if @settled_at() is some(due) and now >= due {
+    for id in replace(edit @suspects, Set()) {
+      @load(id)
+      @changed.add(id)
+    }
+
+    @settling = none
+  }
+
+  if now >= @next_poll {
+    _ = @are_unchanged(@polled.keys())
+    @next_poll = now + poll_interval
+  }
+}
+
+// How long it is until `catch_up` or `take_changed` has something to do.
+pub fn Sources.time_until_due(self) -> Duration {
+  if not @changed.is_empty() { return 0s }
+  now = Clock.monotonic()
+  until_poll = if @polled.is_empty() { forever } else { @next_poll - now }
+  if @settled_at() is some(due) { min(due - now, until_poll) } else { until_poll }
+}
+
+// The files that a program has changed and still has open.
+pub fn Sources.still_open(self) -> List<Text> {
+  @polled.filter_map(id => if @entries[id].contents is :being_saved {
+    @entries[id].path
+  } else {
+    none
+  })
 }
