@@ -8,4 +8,4 @@ limits src/main.stet
   // The user supplies the compiler's whole command line.
   may run anything
   only src/compiler may use exec.any_program
-  only src/disk may use system.any_path
+  only src/disk, src/watches may use system.any_path

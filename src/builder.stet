@@ -8,8 +8,16 @@ import ./report { Report }
 import ./results { Job, Results }
 import ./schedule { Fingerprint, Progress }
 import ./sources { Sources }
+import ./watches { Watches }
 
-pub data Options { manifest_path: Text, compiler: Compiler, max_jobs: Int, settling_time: Duration }
+pub data Options {
+  manifest_path: Text,
+  compiler: Compiler,
+  max_jobs: Int,
+  settling_time: Duration,
+  keeps_watching: Bool,
+  only_polls: Bool,
+}
 
 // `inputs` has the ids of the paths that its text depended on when it was last examined.
 type Variant { name: Text, recipe: Recipe, inputs: List<Int> = [] }
@@ -27,18 +35,23 @@ type Builder {
   progress: List<Progress> = [],
   attempts: Map<Int, Attempt> = Map(),
   compilers: Children<Int> = Children<Int>.new(0),
+  // Whether something has changed since "idle" was last printed.
+  is_busy: Bool = true,
 }
 
-// Builds until there's nothing left to do, or the task is canceled. Returns whether every variant
-// is up to date.
+// Builds until the task is canceled or, without `keeps_watching`, until there's nothing left to do.
+// Returns whether every variant is up to date.
 pub fn run(options: Options, out: Path) -> Bool {
-  var files = Sources.new(options.settling_time)
+  events = if options.only_polls { Watches.disabled() } else { Watches.open() }
+  var files = Sources.new(events, options.settling_time)
   listed = files.first_manifest(options.manifest_path)
   var builder = Builder { options, sources: files, results: Results.open(out) }
   builder.adopt(listed)
   builder.work() catch e {
     builder.compilers.stop_all()
-    fail e
+
+    // Canceling the task also makes its file calls fail, which isn't worth reporting.
+    if not tasks.is_canceled() { fail e }
   }
 
   builder.compilers.stop_all()
@@ -55,17 +68,22 @@ fn Builder.adopt(edit self, take listed: Manifest) {
 fn Builder.work(edit self) {
   while not tasks.is_canceled() {
     @take_changes()
-    @examine_changed()
-    for id in @attempts.keys() { @conclude(id) }
-    @start_compiles()
-    if @is_idle() {
-      report.idle(@progress.count(variant => variant.is_current()), @failing_count())
-      return
-    }
+    if @is_busy { @advance() }
+    if not @is_busy and not @options.keeps_watching { return }
 
     // Waiting comes between reading a file and using it, in case it was caught in another save.
     @sources.catch_up()
     @wait()
+  }
+}
+
+fn Builder.advance(edit self) {
+  @examine_changed()
+  for id in @attempts.keys() { @conclude(id) }
+  @start_compiles()
+  if @is_idle() {
+    report.idle(@progress.count(variant => variant.is_current()), @failing_count())
+    @is_busy = false
   }
 }
 
@@ -78,7 +96,9 @@ fn Builder.failing_count(self) -> Int { @progress.count(variant => not variant.i
 
 fn Builder.wait(edit self) {
   pause = max(@sources.time_until_due(), 1ms)
-  tasks.limit_waits(pause, () => @compilers.wait())
+  (_, touched, _) =
+    tasks.race(() => @compilers.wait(), () => @sources.wait_for_events(), () => tasks.sleep(pause))
+  for id in touched { @sources.suspect(id) }
   while @compilers.next() is some(event) {
     :exited(id, ending) = event else panic("a compiler has no pipes")
     edit attempt = @attempts[id]
@@ -91,7 +111,10 @@ fn Builder.take_changes(edit self) {
   if changed.is_empty() { return }
   @report.note_save()
   for id, variant in @variants {
-    if variant.inputs.any(input => changed.has(input)) { @progress[id].want(:unexamined) }
+    if variant.inputs.any(input => changed.has(input)) {
+      @progress[id].want(:unexamined)
+      @is_busy = true
+    }
   }
 }
 

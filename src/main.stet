@@ -1,6 +1,7 @@
 // shaderwatch: compiles only the shader variants that an edit can reach.
 import cli
 import io
+import sockets
 import system
 import unix
 import ./builder
@@ -11,18 +12,20 @@ import ./sources { Sources }
 
 // Compiles only the shader variants that an edit can reach.
 type Command =
-  | build(BuildOptions)                      // compile what's out of date, and exit
-  | list(manifest: cli.File)                 // print the variants' names
+  | watch(BuildOptions)  // compile what's out of date, and again after each save
+  | build(BuildOptions)  // compile what's out of date, and exit
+  | list(manifest: cli.File)  // print the variants' names
   | show(manifest: cli.File, variant: Text)  // print the text that a variant's compiler is given
 
 data BuildOptions {
-  manifest: cli.File,     // the list of shaders and their switches
+  manifest: cli.File,  // the list of shaders and their switches
   compiler: cli.Setting,  // the compiler to run, after --
   arguments: List<Text>,  // its arguments, with {in} for the source and {out} for the result
-  out: cli.File,          // where to install the results
-  jobs: Jobs?,            // how many compilers to run at once (default: one for each CPU)
+  out: cli.File,  // where to install the results
+  jobs: Jobs?,  // how many compilers to run at once (default: one for each CPU)
   timeout: Timeout = 5m,  // the time limit for one compile
   settle: Settle = 50ms,  // how long files have to be left alone before a save counts as over
+  poll: Bool,  // read the files four times a second, for a disk that doesn't report changes
 }
 
 type Jobs = Int where it >= 1
@@ -42,7 +45,7 @@ BuildOptions is cli.Cli {
 // A reason to stop that's ready to print.
 type Fatal { message: Text }
 
-fn build(options: BuildOptions) -> u8 {
+fn build(options: BuildOptions, keeps_watching: Bool) -> u8 {
   for placeholder in [`{in}`, `{out}`] {
     if not options.arguments.any(word => word.contains(placeholder)) {
       fail Fatal { message: "the compiler's arguments have to include {placeholder}" }
@@ -58,6 +61,8 @@ fn build(options: BuildOptions) -> u8 {
     },
     max_jobs: options.jobs else Process.cpus().size,
     settling_time: options.settle,
+    keeps_watching,
+    only_polls: options.poll,
   }
 
   if builder.run(settings, options.out.path()) { 0 } else { 1 }
@@ -89,14 +94,14 @@ fn show(manifest_path: Str, variant: Str) -> u8 {
 
 fn run(command: Command) -> u8 {
   match command {
-    :build(options) => build(options)
+    :watch(options) => build(options, keeps_watching: true)
+    :build(options) => build(options, keeps_watching: false)
     :list(file) => list(file.text())
     :show(file, variant) => show(file.text(), variant)
   }
 }
 
-fn main() -> u8 {
-  command = cli.read<Command>("shaderwatch") catch e { return cli.report(e) }
+fn run_and_report(command: Command) -> u8 {
   run(command) catch e {
     message = match e {
       Fatal(fatal) => fatal.message
@@ -108,4 +113,14 @@ fn main() -> u8 {
 
     io.report(2, "shaderwatch: {system.unquoted_line(message)}")
   }
+}
+
+fn main() -> u8 {
+  command = cli.read<Command>("shaderwatch") catch e { return cli.report(e) }
+
+  // A signal cancels the work, which then stops its compilers.
+  (exit_code, received) =
+    sockets.until_signal([:int, :term, :hup], 5s, () => run_and_report(command))
+  if received is some(signal) { Signals.exit_with_signal(signal) }
+  exit_code
 }

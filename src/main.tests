@@ -2,7 +2,9 @@
 import exec
 import io
 import tasks
-import server/scenarios { CommandResult, read_file, run_command, start_command, wait, write_file }
+import server/scenarios {
+  CommandResult, HostProcess, read_file, remove_file, run_command, start_command, wait, write_file,
+}
 
 const manifest_text = """
   search mods
@@ -164,5 +166,85 @@ test "a compile carries on through an edit that it can't reach" with scenarios {
     expect process.wait_for_exit(1m) == 0
     expect read_file("compiled")?.lines().size == 5
     expect read_file("out/water+FOG+LOD=0") == "FOG 1 LOD 0 light mist fog water"
+  })
+}
+
+// Starts a watcher, and lets it build everything.
+fn start_watching(options: Str = "-j 2") -> HostProcess {
+  process = start_command("watch shaders.txt -o out {options} -- cc \{in} \{out}")
+  _ = next_compiles()
+  process
+}
+
+// Lets the watcher finish, and returns the texts that were compiled since the last call.
+fn next_compiles() -> List<Text> {
+  wait(10s)
+  compiled = read_file("compiled") else ""
+  remove_file("compiled")
+  compiled.lines().map(line => "{line}")
+}
+
+test "a save compiles just the variants that it reaches" with scenarios {
+  options = each("-j 1", "-j 1 --poll")
+  with_project(() => {
+    watcher = start_watching(options)
+    write_file("src/water.frag", water.replace("waves", "foam"))
+    expect next_compiles() == ["LOD 1 light foam water", "FOG 1 LOD 1 light fog foam water"]
+    write_file("lib/fog.h", "// Thicker than before.\n\nfog")
+    expect next_compiles() == []
+    expect watcher.stdout().count("idle: 5 up to date, 0 failing") == 3
+  })
+}
+
+test "a new file hides an older one, until it's removed" with scenarios {
+  with_project(() => {
+    _ = start_watching("-j 1")
+    write_file("mods/fog.h", "smog")
+    expect next_compiles() == ["FOG 1 LOD 0 light smog water", "FOG 1 LOD 1 light smog waves water"]
+    write_file("lib/fog.h", "haze")
+    write_file("src/light.h", "only a quoted include looks here")
+    expect next_compiles() == []
+    remove_file("mods/fog.h")
+    expect next_compiles().size == 2
+    expect read_file("out/water+FOG+LOD=0") == "FOG 1 LOD 0 light haze water"
+  })
+}
+
+test "a file that's gone for a moment during a save compiles nothing" with scenarios {
+  with_project(() => {
+    write_file("mods/fog.h", "smog")
+    _ = start_watching()
+    remove_file("mods/fog.h")
+    wait(20ms)
+    write_file("mods/fog.h", "smog")
+    expect next_compiles() == []
+  })
+}
+
+test "a failing variant is compiled again only when its own text changes" with scenarios {
+  with_project(() => {
+    watcher = start_watching()
+    write_file("src/sky.frag", "typo\n#if 0\n#endif")
+    expect next_compiles() == ["typo"]
+    write_file("src/sky.frag", "typo\n#if 0\nclouds\n#endif")
+    expect next_compiles() == [] and read_file("out/sky") == "light sky"
+    expect watcher.stdout().ends_with("idle: 4 up to date, 1 failing\n")
+    write_file("src/sky.frag", "#include <sun.h>")
+    expect next_compiles() == [] and read_file("out/sky") == "light sky"
+    write_file("lib/sun.h", "sun")
+    expect next_compiles() == ["sun"] and read_file("out/sky") == "sun"
+  })
+}
+
+test "a compile of superseded text is stopped, and so is any at a signal" with scenarios {
+  with_project(() => {
+    watcher = start_watching()
+    write_file("src/sky.frag", "stuck")
+    expect next_compiles() == ["stuck"]
+    write_file("src/sky.frag", "stuck again")
+    expect next_compiles() == ["stuck again"]
+    watcher.signal(:term)
+    expect watcher.wait_for_exit(2s) == 128 + 15
+    expect watcher.stderr() == "" and read_file("out/sky") == "light sky"
   })
 }

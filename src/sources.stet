@@ -7,9 +7,11 @@ import ./active_text { Recipe, Source }
 import ./disk { Contents }
 import ./manifest { InvalidManifest, Manifest }
 import ./syntax
+import ./watches { Watches }
 
 // A path's id is its position in `entries`.
 pub type Sources {
+  watches: Watches,
   // How long the files have to be left alone before a save counts as over.
   settling_time: Duration,
   ids: Map<Text, Int> = Map(),
@@ -33,8 +35,11 @@ const poll_interval = 250ms
 // One file that's rewritten all the time holds up the others for this many settling times at most.
 const max_settling_times = 20
 
-pub fn Sources.new(settling_time: Duration = 0s) -> Sources {
-  Sources { settling_time, next_poll: Clock.monotonic() }
+pub fn Sources.new(
+  take watches: Watches = Watches.disabled(),
+  settling_time: Duration = 0s,
+) -> Sources {
+  Sources { watches, settling_time, next_poll: Clock.monotonic() }
 }
 
 // Returns the variant's active text. Even if it fails, it adds the paths that it used to `inputs`.
@@ -75,8 +80,10 @@ fn Sources.id_of(edit self, path: Str) -> Int {
 
 fn Sources.load(edit self, id: Int) {
   edit entry = @entries[id]
+  is_watched = @watches.follow(id, entry.path)
   contents = disk.read(entry.path, entry.contents)
-  if contents is :being_saved | :unreadable(_) { @polled.add(id) } else { @polled.swap_remove(id) }
+  needs_polling = not is_watched or contents is :being_saved | :unreadable(_)
+  if needs_polling { @polled.add(id) } else { @polled.swap_remove(id) }
   if contents == entry.contents { return }
   entry.source = Frozen.of(source_of(contents))
   entry.contents = contents
@@ -91,7 +98,10 @@ fn source_of(contents: Contents) -> Source {
   }
 }
 
-fn Sources.suspect(edit self, id: Int) {
+// Waits until the system reports something, and returns the paths to `suspect`.
+pub fn Sources.wait_for_events(self) -> List<Int> { @watches.next() }
+
+pub fn Sources.suspect(edit self, id: Int) {
   now = Clock.monotonic()
   @settling = Settling { first: @settling?.first else now, latest: now }
   if @suspects.add(id) { @changed.add(id) }
