@@ -1,12 +1,12 @@
 // The event loop, which carries out the schedule's decisions.
 import children { Children }
 import tasks
-import ./active_text { Recipe }
+import ./active_text { NoText, Recipe }
 import ./compiler { Compiler, Outcome }
 import ./manifest { Manifest }
 import ./report { Report }
 import ./results { Job, Results }
-import ./schedule { Fingerprint, Progress }
+import ./schedule { Fingerprint, Progress, Wanted }
 import ./sources { Sources }
 import ./watches { Watches }
 
@@ -25,12 +25,16 @@ type Variant { name: Text, recipe: Recipe, inputs: List<Int> = [] }
 // `outcome` is none until the compiler has ended.
 type Attempt { job: Job, outcome: Outcome? = none }
 
-// A variant's id is its position in both `variants` and `progress`.
+// A variant's id is its position in both `variants` and `progress`. It keeps that even if it leaves
+// the manifest.
 type Builder {
   options: Options,
   sources: Sources,
   results: Results,
+  // The id of the manifest's path, which is an input of every variant.
+  manifest: Int,
   report: Report = Report.new(),
+  ids: Map<Text, Int> = Map(),
   variants: List<Variant> = [],
   progress: List<Progress> = [],
   attempts: Map<Int, Attempt> = Map(),
@@ -45,7 +49,14 @@ pub fn run(options: Options, out: Path) -> Bool {
   events = if options.only_polls { Watches.disabled() } else { Watches.open() }
   var files = Sources.new(events, options.settling_time)
   listed = files.first_manifest(options.manifest_path)
-  var builder = Builder { options, sources: files, results: Results.open(out) }
+  manifest_id = files.id_of(options.manifest_path)
+  var builder = Builder {
+    options,
+    sources: files,
+    results: Results.open(out),
+    manifest: manifest_id,
+  }
+
   builder.adopt(listed)
   builder.work() catch e {
     builder.compilers.stop_all()
@@ -59,10 +70,41 @@ pub fn run(options: Options, out: Path) -> Bool {
 }
 
 fn Builder.adopt(edit self, take listed: Manifest) {
-  for name, recipe in listed {
-    @variants.push(Variant { name, recipe })
-    @progress.push(Progress.new(none))
+  for id in 0..@variants.size {
+    if not listed.has(@variants[id].name) {
+      @variants[id].inputs.clear()
+      @want(id, :unlisted)
+    }
   }
+
+  for name, recipe in listed {
+    if @ids.get(name) is some(id) {
+      @variants[id].recipe = recipe
+      @want(id, :unexamined)
+    } else {
+      @ids[name] = @variants.size
+      @variants.push(Variant { name, recipe })
+      @progress.push(Progress.new(none))
+    }
+  }
+
+  @is_busy = true
+}
+
+fn Builder.reload_manifest(edit self) {
+  listed = @sources.manifest(@options.manifest_path) catch e {
+    @report.explain("{e.message} (carrying on with the last valid manifest)")
+    return
+  }
+
+  if listed is some(valid) { @adopt(valid) }
+}
+
+// Tells the schedule, and stops a compile that it no longer has a use for.
+fn Builder.want(edit self, id: Int, wanted: Wanted) {
+  was_running = @progress[id].compile is :running(_)
+  @progress[id].want(wanted)
+  if was_running and @progress[id].compile is :abandoned { @compilers.stop(id) }
 }
 
 fn Builder.work(edit self) {
@@ -92,7 +134,9 @@ fn Builder.is_idle(self) -> Bool {
     and not @progress.any(variant => variant.is_waiting() or variant.wanted is :being_saved)
 }
 
-fn Builder.failing_count(self) -> Int { @progress.count(variant => not variant.is_current()) }
+fn Builder.failing_count(self) -> Int {
+  @progress.count(variant => variant.wanted is not :unlisted and not variant.is_current())
+}
 
 fn Builder.wait(edit self) {
   pause = max(@sources.time_until_due(), 1ms)
@@ -110,12 +154,14 @@ fn Builder.take_changes(edit self) {
   changed = @sources.take_changed()
   if changed.is_empty() { return }
   @report.note_save()
-  for id, variant in @variants {
-    if variant.inputs.any(input => changed.has(input)) {
-      @progress[id].want(:unexamined)
+  for id in 0..@variants.size {
+    if @variants[id].inputs.any(input => changed.has(input)) {
+      @want(id, :unexamined)
       @is_busy = true
     }
   }
+
+  if changed.has(@manifest) { @reload_manifest() }
 }
 
 fn Builder.examine_changed(edit self) {
@@ -130,30 +176,30 @@ fn Variant.file_name(self) -> Str { @recipe.path.cut_last('/').1 else @recipe.pa
 
 // Works out the variant's text, and tells the schedule. Returns none if it has no text.
 fn Builder.examine(edit self, id: Int) -> (List<u8>, Fingerprint)? {
-  var inputs = Set<Int>()
-  found = @find_text(id, edit inputs)
+  var inputs = Set.of([@manifest])
+  found = @find_text(id, edit inputs) catch reason {
+    match reason {
+      :being_saved(_) => @want(id, :being_saved)
+      :mistake(message) => {
+        @want(id, :broken)
+        @report.explain(message)
+        report.failed(@variants[id].name)
+      }
+    }
+
+    none
+  }
+
   @variants[id].inputs = inputs.keys()
-  if @progress[id].compile is :abandoned { @compilers.stop(id) }
+  if found is some((_, fingerprint)) { @want(id, :text(fingerprint)) }
   found
 }
 
 fn Builder.find_text(edit self, id: Int, edit inputs: Set<Int>) -> (List<u8>, Fingerprint)? {
+  if @sources.is_being_saved(@manifest) { fail NoText.being_saved(@options.manifest_path) }
   variant = @variants[id]
-  text = @sources.expand(variant.recipe, edit inputs) catch reason {
-    match reason {
-      :being_saved(_) => @progress[id].want(:being_saved)
-      :mistake(message) => {
-        @progress[id].want(:broken)
-        @report.explain(message)
-        report.failed(variant.name)
-      }
-    }
-
-    return none
-  }
-
+  text = @sources.expand(variant.recipe, edit inputs)
   fingerprint = @options.compiler.fingerprint(variant.file_name(), text)
-  @progress[id].want(:text(fingerprint))
   (text, fingerprint)
 }
 

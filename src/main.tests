@@ -248,3 +248,29 @@ test "a compile of superseded text is stopped, and so is any at a signal" with s
     expect watcher.stderr() == "" and read_file("out/sky") == "light sky"
   })
 }
+
+test "a save of the manifest compiles only the variants that are new or different" with scenarios {
+  with_project(() => {
+    watcher = start_watching("-j 1")
+    write_file("shaders.txt", manifest_text.replace("LOD 0 1", "LOD 1 2"))
+    expect next_compiles() == ["LOD 2 light waves water", "FOG 1 LOD 2 light fog waves water"]
+    expect watcher.stdout().ends_with("idle: 5 up to date, 0 failing\n")
+
+    // A variant that has left the manifest is no longer built, until it comes back.
+    write_file("src/water.frag", water.replace("#if LOD > 0", "#if LOD == 0\ncalm\n#else"))
+    expect next_compiles() == []
+    write_file("shaders.txt", manifest_text)
+    expect next_compiles() == ["LOD 0 light calm water", "FOG 1 LOD 0 light fog calm water"]
+  })
+}
+
+test "a mistake in the manifest leaves the last valid one in force" with scenarios {
+  with_project(() => {
+    watcher = start_watching()
+    write_file("shaders.txt", "shader sky")
+    write_file("src/sky.frag", "night")
+    expect next_compiles() == ["night"] and read_file("out/sky") == "night"
+    expect watcher.stderr()
+      == "shaders.txt:1: expected `shader NAME FILE` (carrying on with the last valid manifest)\n"
+  })
+}

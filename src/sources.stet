@@ -68,8 +68,13 @@ pub fn Sources.first_manifest(edit self, path: Str) -> Manifest {
   @manifest(path) else fail InvalidManifest { message: "{path} is still being written" }
 }
 
+// Whether it's too soon to say what's at this path.
+pub fn Sources.is_being_saved(self, id: Int) -> Bool {
+  @suspects.has(id) or @entries[id].contents is :being_saved
+}
+
 // Reads the path if it's new.
-fn Sources.id_of(edit self, path: Str) -> Int {
+pub fn Sources.id_of(edit self, path: Str) -> Int {
   if @ids.get(path) is some(known) { return known }
   id = @entries.size
   @ids[path] = id
