@@ -7,11 +7,13 @@ import ./manifest { Manifest }
 import ./report { Report }
 import ./results { Job, Results }
 import ./schedule { Fingerprint, Progress, Wanted }
+import ./screen { Screen }
 import ./sources { Sources }
 import ./watches { Watches }
 
 pub data Options {
   manifest_path: Text,
+  visible_path: Text?,
   compiler: Compiler,
   max_jobs: Int,
   settling_time: Duration,
@@ -31,6 +33,7 @@ type Builder {
   options: Options,
   sources: Sources,
   results: Results,
+  screen: Screen,
   // The id of the manifest's path, which is an input of every variant.
   manifest: Int,
   report: Report = Report.new(),
@@ -43,6 +46,8 @@ type Builder {
   is_busy: Bool = true,
 }
 
+const examining_time = 10ms
+
 // Builds until the task is canceled or, without `keeps_watching`, until there's nothing left to do.
 // Returns whether every variant is up to date.
 pub fn run(options: Options, out: Path) -> Bool {
@@ -54,6 +59,7 @@ pub fn run(options: Options, out: Path) -> Bool {
     options,
     sources: files,
     results: Results.open(out),
+    screen: Screen.new(options.visible_path),
     manifest: manifest_id,
   }
 
@@ -120,9 +126,11 @@ fn Builder.work(edit self) {
 }
 
 fn Builder.advance(edit self) {
-  @examine_changed()
+  @screen.refresh()
+  on_screen = @screen.names.filter_map(name => @ids.get(name))
+  @examine_changed(@attempts.keys() + on_screen)
   for id in @attempts.keys() { @conclude(id) }
-  @start_compiles()
+  @start_compiles(on_screen)
   if @is_idle() {
     report.idle(@progress.count(variant => variant.is_current()), @failing_count())
     @is_busy = false
@@ -139,7 +147,8 @@ fn Builder.failing_count(self) -> Int {
 }
 
 fn Builder.wait(edit self) {
-  pause = max(@sources.time_until_due(), 1ms)
+  has_more_to_examine = @is_busy and @progress.any(variant => variant.wanted is :unexamined)
+  pause = if has_more_to_examine { 1ms } else { max(@sources.time_until_due(), 1ms) }
   (_, touched, _) =
     tasks.race(() => @compilers.wait(), () => @sources.wait_for_events(), () => tasks.sleep(pause))
   for id in touched { @sources.suspect(id) }
@@ -164,9 +173,18 @@ fn Builder.take_changes(edit self) {
   if changed.has(@manifest) { @reload_manifest() }
 }
 
-fn Builder.examine_changed(edit self) {
-  for id in 0..@progress.size {
+// Examines all of the urgent variants, and then others for a short time. So when a header reaches
+// thousands of variants, those on screen are compiling before the rest have been looked at.
+fn Builder.examine_changed(edit self, urgent: [Int]) {
+  for id in urgent {
     if @progress[id].wanted is :unexamined { _ = @examine(id) }
+  }
+
+  deadline = Clock.monotonic() + examining_time
+  for id in 0..@progress.size {
+    if @progress[id].wanted is not :unexamined { continue }
+    _ = @examine(id)
+    if Clock.monotonic() >= deadline { break }
   }
 
   for path in @sources.still_open() { @report.explain("waiting for {path} to be closed") }
@@ -203,9 +221,9 @@ fn Builder.find_text(edit self, id: Int, edit inputs: Set<Int>) -> (List<u8>, Fi
   (text, fingerprint)
 }
 
-fn Builder.start_compiles(edit self) {
+fn Builder.start_compiles(edit self, on_screen: [Int]) {
   while @attempts.count((_, attempt) => attempt.outcome is none) < @options.max_jobs {
-    id = schedule.next_to_start(@progress, []) else return
+    id = schedule.next_to_start(@progress, on_screen) else return
 
     // The texts of all the variants would take too much memory to keep.
     (text, fingerprint) = @examine(id) else continue

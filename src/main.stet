@@ -22,6 +22,7 @@ data BuildOptions {
   compiler: cli.Setting,  // the compiler to run, after --
   arguments: List<Text>,  // its arguments, with {in} for the source and {out} for the result
   out: cli.File,  // where to install the results
+  visible: cli.File?,  // the game's list of the variants on screen, which are compiled first
   jobs: Jobs?,  // how many compilers to run at once (default: one for each CPU)
   timeout: Timeout = 5m,  // the time limit for one compile
   settle: Settle = 50ms,  // how long files have to be left alone before a save counts as over
@@ -39,6 +40,7 @@ BuildOptions is cli.Cli {
   compiler as "COMPILER"
   arguments as "ARGUMENT"
   out as "-o --out FOLDER"
+  visible as "--visible FILE"
   jobs as "-j --jobs N"
 }
 
@@ -54,6 +56,7 @@ fn build(options: BuildOptions, keeps_watching: Bool) -> u8 {
 
   settings = builder.Options {
     manifest_path: options.manifest.text(),
+    visible_path: options.visible.map(file => "{file.text()}"),
     compiler: Compiler {
       program: options.compiler.text(),
       arguments: options.arguments,

@@ -274,3 +274,22 @@ test "a mistake in the manifest leaves the last valid one in force" with scenari
       == "shaders.txt:1: expected `shader NAME FILE` (carrying on with the last valid manifest)\n"
   })
 }
+
+test "variants on screen go first, by the latest list that has any" with scenarios {
+  with_project(() => {
+    _ = start_watching("-j 1 --visible visible")
+    write_file("visible", "sky\nunknown\nwater+LOD=1\n")
+    write_file("lib/light.h", "lamp")
+    wait(500ms)
+    write_file("visible", "")
+    wait(1s)
+    write_file("visible", "water+FOG+LOD=1\r\nsky")
+    expect next_compiles() == [
+      "lamp sky",
+      "LOD 1 lamp waves water",
+      "FOG 1 LOD 1 lamp fog waves water",
+      "LOD 0 lamp water",
+      "FOG 1 LOD 0 lamp fog water",
+    ]
+  })
+}

@@ -124,8 +124,8 @@ pub fn Progress.finish(edit self, has_result: Bool) {
 
 // Returns the position of the variant to compile next. `on_screen` has positions too, the most
 // urgent first.
-pub fn next_to_start(variants: [Progress], on_screen: [Size]) -> Int? {
-  require every id in on_screen { id < variants.size }
+pub fn next_to_start(variants: [Progress], on_screen: [Int]) -> Int? {
+  require every id in on_screen { 0 <= id < variants.size }
   claim if result is some(next) { 0 <= next < variants.size and variants[next].can_start() }
 
   // Nothing that's off screen goes ahead of a variant that's on screen.
