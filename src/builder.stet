@@ -90,7 +90,7 @@ fn Builder.adopt(edit self, take listed: Manifest) {
     } else {
       @ids[name] = @variants.size
       @variants.push(Variant { name, recipe })
-      @progress.push(Progress.new(none))
+      @progress.push(Progress.new(@results.installed(name)))
     }
   }
 
@@ -249,8 +249,8 @@ fn Builder.conclude(edit self, id: Int) {
     :discard => {}
     // The system may not have reported a save yet, and it never reports some.
     _ if not @sources.are_unchanged(@variants[id].inputs) => return
-    :install(_) => {
-      @results.install(@attempts[id].job, name)
+    :install(fingerprint) => {
+      @results.install(@attempts[id].job, name, fingerprint)
       @report.explain(outcome.messages)
       report.installed(name)
     }

@@ -1,9 +1,11 @@
 // These tests run the real main on a simulated machine. The scripts in test/ use a real one.
 import exec
 import io
+import sim
 import tasks
 import server/scenarios {
-  CommandResult, HostProcess, read_file, remove_file, run_command, start_command, wait, write_file,
+  CommandResult, HostProcess, power_loss, read_file, remove_file, run_command, start_command, wait,
+  write_file,
 }
 
 const manifest_text = """
@@ -291,5 +293,46 @@ test "variants on screen go first, by the latest list that has any" with scenari
       "LOD 0 lamp water",
       "FOG 1 LOD 0 lamp fog water",
     ]
+  })
+}
+
+test "the next run compiles only what has changed since" with scenarios {
+  with_project(() => {
+    _ = run_command(build_command)
+    expect run_command(build_command).stdout == "idle: 5 up to date, 0 failing\n"
+    _ = next_compiles()
+    write_file("src/water.frag", "#if LOD == 2\nspray\n#endif\n{water}")
+    write_file("out/sky", "damaged")
+    remove_file("out/water+LOD=0")
+    _ = run_command(build_command)
+    expect next_compiles().sorted() == ["LOD 0 light water", "light sky"]
+
+    // Another command line may give other results.
+    _ = run_command(`build shaders.txt -o out -- cc {in} /{out}`)
+    expect next_compiles().size == 5
+  })
+}
+
+test "whenever the power fails, each result is whole, and the next run mends the rest"
+    with scenarios {
+  operation = each(1..=220)
+  with_project(() => {
+    write_file("shaders.txt", "shader sky src/sky.frag")
+    write_file("src/sky.frag", "day")
+    _ = run_command(build_command)
+    write_file("src/sky.frag", "night")
+    (_, cut) = sim.pause_at_file_operation(
+      operation,
+      1m,
+      () => run_command(build_command),
+      _ => power_loss(),
+    )
+    if operation == 220 { expect cut is none }  // So no operation was left out.
+    expect read_file("out/sky") is some("day" | "night")
+
+    // The stamp and the result may be from different runs, and neither text may be taken for built.
+    text = each("day", "night")
+    write_file("src/sky.frag", text)
+    expect run_command(build_command).exit_code == 0 and read_file("out/sky") == text
   })
 }

@@ -2,6 +2,8 @@
 // a result gets its name by a rename, so the game sees the old one or the new one and never a part.
 import file_details
 import io
+import sha256
+import ./schedule { Fingerprint }
 
 pub type Results {
   top: Path,
@@ -24,6 +26,7 @@ pub fn Results.open(top: Path) -> Results {
   lock = io.lock("{top}/", 0s) catch io.Error { reason: :busy, .. } { fail InUse {} }
   io.remove_tree("{top}/.shaderwatch/work")
   io.make_folders("{top}/.shaderwatch/work")
+  io.make_folders("{top}/.shaderwatch/stamps")
   Results { top, _lock: lock, absolute_top: io.real_path(top), run: Random.below(1 << 32) }
 }
 
@@ -51,9 +54,31 @@ pub fn Job.secure_result(self) -> Bool {
   true
 }
 
-// It doesn't sync, so that it follows the last look at the sources as closely as it can.
-pub fn Results.install(self, job: Job, variant: Str) {
-  io.rename(job.output_path(), "{@top}/{variant}", durable: false)
+// Nothing slow comes before the rename, so that it closely follows the last look at the sources.
+pub fn Results.install(self, job: Job, variant: Str, fingerprint: Fingerprint) {
+  io.rename(job.output_path(), @result_path(variant), durable: false)
+  io.sync(@top)
+  stamp = concat([fingerprint, @result_hash(variant)])
+  io.save(@stamp_path(variant), stamp, durable: false)
+}
+
+// Returns what an earlier run built the installed result from. A stamp also has the hash of the
+// result that it's about, so one that's stale after a crash, or after the result was changed or
+// removed by hand, isn't believed.
+pub fn Results.installed(self, variant: Str) -> Fingerprint? {
+  (stamp, hash) = (io.read(@stamp_path(variant)), @result_hash(variant)) catch _ { return none }
+  if stamp.size != 64 or stamp[32..] != hash { return none }
+  var fingerprint: Fingerprint = [0; 32]
+  for at, edit byte in fingerprint { byte = stamp[at] }
+  fingerprint
+}
+
+fn Results.result_path(self, variant: Str) -> Path { "{@top}/{variant}" }
+
+fn Results.stamp_path(self, variant: Str) -> Path { "{@top}/.shaderwatch/stamps/{variant}" }
+
+fn Results.result_hash(self, variant: Str) -> [u8; 32] {
+  sha256.sha256(io.read(@result_path(variant)))
 }
 
 pub fn Job.remove(take self) { io.remove_tree(@folder, durable: false) }
