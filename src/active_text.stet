@@ -21,11 +21,23 @@ pub type Source = missing | being_saved | unreadable(Text) | file(real_path: Tex
 // Why a variant has no active text.
 pub type NoText = mistake(Text) | being_saved(path: Text)
 
+// `origins` says where each line came from.
+pub type ActiveText { pub readonly bytes: List<u8>, origins: List<Origin>, paths: List<Text> }
+
+// `file` is a position in `paths`.
+type Origin { file: Int, line_number: Int }
+
+// Returns the path and line that a line of the text came from. Lines are counted from 1.
+pub fn ActiveText.origin_of(self, line_number: Int) -> (Str, Int)? {
+  origin = try @origins.get(line_number - 1)
+  (@paths[origin.file], origin.line_number)
+}
+
 // Only a cycle of includes goes this deep.
 const max_include_depth = 200
 
 // `read` is called for each path that the text depends on, including those where nothing is found.
-pub fn expand(recipe: Recipe, read: fn(Str) -> Frozen<Source>) -> List<u8> {
+pub fn expand(recipe: Recipe, read: fn(Str) -> Frozen<Source>) -> ActiveText {
   var expansion = Expansion { search_path: recipe.search_path }
   for define in recipe.predefined + recipe.switches {
     expansion.macros[define.name] = :plain(tokens.split(define.value))
@@ -35,10 +47,7 @@ pub fn expand(recipe: Recipe, read: fn(Str) -> Frozen<Source>) -> List<u8> {
     fail NoText.mistake("{recipe.path}: no such file")
   }
 
-  // GLSL allows nothing before #version.
-  at = expansion.version_size
-  switches = recipe.switches.map(define => "#define {define.name} {define.value}\n").join("")
-  concat([expansion.text[..at], switches, expansion.text[at..]])
+  expansion.with_switches(recipe.switches)
 }
 
 type Expansion {
@@ -46,12 +55,26 @@ type Expansion {
   macros: conditions.Macros = Map(),
   included_once: Set<Text> = Set(),
   text: List<u8> = [],
+  origins: List<Origin> = [],
+  paths: List<Text> = [],
   // The size of the first line, if that's a #version.
   version_size: Size = 0,
 }
 
+// Defines the switches at the top, but after any #version, since GLSL allows nothing before that.
+fn Expansion.with_switches(self, switches: [Define]) -> ActiveText {
+  lines = switches.map(define => "#define {define.name} {define.value}\n")
+  origins = List.filled_by(lines.size, at => Origin { file: @paths.size, line_number: at + 1 })
+  version_lines = if @version_size > 0 { 1 } else { 0 }
+  ActiveText {
+    bytes: concat([@text[..@version_size], lines.join(""), @text[@version_size..]]),
+    origins: @origins[..version_lines] + origins + @origins[version_lines..],
+    paths: @paths + ["<switches>"],
+  }
+}
+
 // The file whose lines are being added.
-type Place { path: Str, real_path: Str, depth: Int }
+type Place { path: Str, real_path: Str, file: Int, depth: Int }
 
 fn Place.mistake(self, line_number: Int, message: Str) -> NoText {
   :mistake("{@path}:{line_number}: {message}")
@@ -65,7 +88,8 @@ fn Expansion.add_file(edit self, path: Str, depth: Int, read: fn(Str) -> Frozen<
     :being_saved => fail NoText.being_saved(path)
     :unreadable(reason) => fail NoText.mistake("{path}: {reason}")
     :file(real_path, lines) => if not @included_once.has(real_path) {
-      @add_lines(Place { path, real_path, depth }, lines, read)
+      @paths.push(path)
+      @add_lines(Place { path, real_path, file: @paths.size - 1, depth }, lines, read)
     }
   }
 
@@ -113,18 +137,18 @@ fn Expansion.step(edit self, edit open: Branches, place: Place, line: Line) -> I
     :include(include) => return include
     :pragma_once => @included_once.add(place.real_path)
     :mistake(message) => fail place.mistake(line.number, message)
-    :code => @emit(line)
+    :code => @emit(place, line)
     :version => {
       if @text.is_empty() { @version_size = line.text.size + 1 }
-      @emit(line)
+      @emit(place, line)
     }
     :define(name, macro) => {
       @macros[name] = macro
-      @emit(line)
+      @emit(place, line)
     }
     :undefine(name) => {
       @macros.swap_remove(name)
-      @emit(line)
+      @emit(place, line)
     }
   }
 
@@ -135,7 +159,8 @@ spec fn is_structure(line: Line) -> Bool {
   line.kind is :open_if(_) | :else_if(_) | :otherwise | :end_if | :unclosed_comment
 }
 
-fn Expansion.emit(edit self, line: Line) {
+fn Expansion.emit(edit self, place: Place, line: Line) {
+  @origins.push(Origin { file: place.file, line_number: line.number })
   @text.extend(line.text)
   @text.push('\n')
 }

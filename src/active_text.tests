@@ -3,7 +3,7 @@ fn expand_among(recipe: Recipe, files: [(Str, Str)], edit tried: List<Text>) -> 
     tried.push(path)
     (_, text) = files.first_where(file => file.0 == path) else return Frozen.of(Source.missing)
     Frozen.of(Source.file(path, syntax.parse(text)))
-  }).utf8_lossy()
+  }).bytes.utf8_lossy()
 }
 
 // Expands the file s/main, with these switches set to 1.

@@ -1,9 +1,10 @@
 // The event loop, which carries out the schedule's decisions.
 import children { Children }
 import tasks
-import ./active_text { NoText, Recipe }
+import ./active_text { ActiveText, NoText, Recipe }
 import ./compiler { Compiler, Outcome }
 import ./manifest { Manifest }
+import ./messages
 import ./report { Report }
 import ./results { Job, Results }
 import ./schedule { Fingerprint, Progress, Wanted }
@@ -193,7 +194,7 @@ fn Builder.examine_changed(edit self, urgent: [Int]) {
 fn Variant.file_name(self) -> Str { @recipe.path.cut_last('/').1 else @recipe.path }
 
 // Works out the variant's text, and tells the schedule. Returns none if it has no text.
-fn Builder.examine(edit self, id: Int) -> (List<u8>, Fingerprint)? {
+fn Builder.examine(edit self, id: Int) -> (ActiveText, Fingerprint)? {
   var inputs = Set.of([@manifest])
   found = @find_text(id, edit inputs) catch reason {
     match reason {
@@ -213,11 +214,11 @@ fn Builder.examine(edit self, id: Int) -> (List<u8>, Fingerprint)? {
   found
 }
 
-fn Builder.find_text(edit self, id: Int, edit inputs: Set<Int>) -> (List<u8>, Fingerprint)? {
+fn Builder.find_text(edit self, id: Int, edit inputs: Set<Int>) -> (ActiveText, Fingerprint)? {
   if @sources.is_being_saved(@manifest) { fail NoText.being_saved(@options.manifest_path) }
   variant = @variants[id]
   text = @sources.expand(variant.recipe, edit inputs)
-  fingerprint = @options.compiler.fingerprint(variant.file_name(), text)
+  fingerprint = @options.compiler.fingerprint(variant.file_name(), text.bytes)
   (text, fingerprint)
 }
 
@@ -228,7 +229,7 @@ fn Builder.start_compiles(edit self, on_screen: [Int]) {
     // The texts of all the variants would take too much memory to keep.
     (text, fingerprint) = @examine(id) else continue
     if not @progress[id].can_start() { continue }
-    job = @results.prepare(@variants[id].file_name(), text)
+    job = @results.prepare(@variants[id].file_name(), text.bytes)
     started = @options.compiler.start(job)
     if not @compilers.add(id, started, @options.compiler.time_limit, compiler.stop_options) {
       panic("a variant has one compile at a time")
@@ -251,11 +252,11 @@ fn Builder.conclude(edit self, id: Int) {
     _ if not @sources.are_unchanged(@variants[id].inputs) => return
     :install(fingerprint) => {
       @results.install(@attempts[id].job, name, fingerprint)
-      @report.explain(outcome.messages)
+      @pass_on_messages(id, outcome.messages)
       report.installed(name)
     }
     :report_failure => {
-      @report.explain(outcome.messages)
+      @pass_on_messages(id, outcome.messages)
       if outcome.failure is some(why) { @report.explain("{@variants[id].recipe.path}: {why}") }
       report.failed(name)
     }
@@ -264,4 +265,13 @@ fn Builder.conclude(edit self, id: Int) {
   @progress[id].finish(has_result)
   attempt = @attempts.swap_remove(id) else panic("it was there above")
   attempt.job.remove()
+}
+
+// The lines are traced through the files as they are now. Their active text is still the one that
+// was compiled, but an edit to another branch may have moved its lines.
+fn Builder.pass_on_messages(edit self, id: Int, printed: Str) {
+  if printed.is_empty() { return }
+  (text, _) = @examine(id) else panic("a compile is only reported while its text is current")
+  input = @attempts[id].job.input
+  @report.explain(messages.trace_back(printed, input, @variants[id].recipe.path, text))
 }

@@ -91,7 +91,7 @@ fn show(manifest_path: Str, variant: Str) -> u8 {
     return 1
   }
 
-  io.write_stdout(text)
+  io.write_stdout(text.bytes)
   0
 }
 

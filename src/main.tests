@@ -40,12 +40,13 @@ const project: [(Str, [u8])] = [
 // it has written half a result. It lists what it was given in the file `compiled`.
 fn fake_compiler() -> u8 {
   [input, output] = Env.args() else return 64
-  result = io.read_text("{input}").replace("#define ", "").lines().join(" ")
+  lines = io.read_text("{input}").lines().map(line => line.replace("#define ", ""))
+  result = lines.join(" ")
   io.append_lines("compiled", "{result}\n")
   io.save("{output}", if result.contains("silent") { "" } else { "half" })
   _ = tasks.sleep(if result.contains("stuck") { 24h } else { 1s })
-  if result.contains("typo") {
-    Log.line("unknown word")
+  if lines.find("typo") is some(index) {
+    io.print_error("{input.text()}:{index + 1}: unknown word")
     return 1
   }
 
@@ -334,5 +335,20 @@ test "whenever the power fails, each result is whole, and the next run mends the
     text = each("day", "night")
     write_file("src/sky.frag", text)
     expect run_command(build_command).exit_code == 0 and read_file("out/sky") == text
+  })
+}
+
+test "an error that many variants share is shown once, at its line in the source" with scenarios {
+  with_project(() => {
+    watcher = start_watching()
+    write_file("lib/light.h", "#if 0\n#endif\ntypo")
+    wait(500ms)
+    write_file("lib/light.h", "#if 0\nmoved down by this line\n#endif\ntypo")
+    expect next_compiles().size == 5
+    expect watcher.stderr().lines() == [
+      "lib/light.h:4: unknown word",
+      "src/water.frag: the compiler exited with 1",
+      "src/sky.frag: the compiler exited with 1",
+    ]
   })
 }

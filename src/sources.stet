@@ -3,7 +3,7 @@
 //
 // A save may take several steps, such as a rename and then a write. So a path that seems to have
 // changed is only a suspect at first, and counts as being saved until things have settled.
-import ./active_text { Recipe, Source }
+import ./active_text { ActiveText, Recipe, Source }
 import ./disk { Contents }
 import ./manifest { InvalidManifest, Manifest }
 import ./syntax
@@ -43,7 +43,7 @@ pub fn Sources.new(
 }
 
 // Returns the variant's active text. Even if it fails, it adds the paths that it used to `inputs`.
-pub fn Sources.expand(edit self, recipe: Recipe, edit inputs: Set<Int>) -> List<u8> {
+pub fn Sources.expand(edit self, recipe: Recipe, edit inputs: Set<Int>) -> ActiveText {
   active_text.expand(recipe, path => {
     id = @id_of(path)
     inputs.add(id)
