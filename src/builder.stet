@@ -242,6 +242,16 @@ fn Builder.start_compiles(edit self, on_screen: [Int]) {
 
 // Deals with a compile if it has ended, and if it's known whether its text is still current.
 fn Builder.conclude(edit self, id: Int) {
+  // A result is installed only if its compile succeeded, its text is the one that's wanted, and all
+  // the files behind that text have just been read again and found the same.
+  claim before Results.install(_, _, _, fingerprint) {
+    old (@attempts[id].outcome is some(ended) and ended.failure is none)
+      and (old @progress[id]).compile == :running(fingerprint)
+      and (old @progress[id]).wanted == :text(fingerprint)
+      and last Sources.are_unchanged(_, checked) returned true
+      and checked == old @variants[id].inputs
+  }
+
   outcome = @attempts[id].outcome else return
   has_result = outcome.failure is none
   name = @variants[id].name

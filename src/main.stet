@@ -44,6 +44,9 @@ BuildOptions is cli.Cli {
   jobs as "-j --jobs N"
 }
 
+// Every result is installed by the one function whose claim says when it may be.
+claim never uses results.Results.install except [builder.Builder.conclude]
+
 // A reason to stop that's ready to print.
 type Fatal { message: Text }
 
