@@ -196,30 +196,32 @@ fn Variant.file_name(self) -> Str { @recipe.path.cut_last('/').1 else @recipe.pa
 // Works out the variant's text, and tells the schedule. Returns none if it has no text.
 fn Builder.examine(edit self, id: Int) -> (ActiveText, Fingerprint)? {
   var inputs = Set.of([@manifest])
-  found = @find_text(id, edit inputs) catch reason {
-    match reason {
-      :being_saved(_) => @want(id, :being_saved)
-      :mistake(message) => {
-        @want(id, :broken)
-        @report.explain(message)
-        report.failed(@variants[id].name)
-      }
-    }
-
-    none
+  text = @expand(id, edit inputs) catch reason {
+    @variants[id].inputs = inputs.keys()
+    @note_no_text(id, reason)
+    return none
   }
 
   @variants[id].inputs = inputs.keys()
-  if found is some((_, fingerprint)) { @want(id, :text(fingerprint)) }
-  found
+  fingerprint = @options.compiler.fingerprint(@variants[id].file_name(), text.bytes)
+  @want(id, :text(fingerprint))
+  (text, fingerprint)
 }
 
-fn Builder.find_text(edit self, id: Int, edit inputs: Set<Int>) -> (ActiveText, Fingerprint)? {
+fn Builder.expand(edit self, id: Int, edit inputs: Set<Int>) -> ActiveText {
   if @sources.is_being_saved(@manifest) { fail NoText.being_saved(@options.manifest_path) }
-  variant = @variants[id]
-  text = @sources.expand(variant.recipe, edit inputs)
-  fingerprint = @options.compiler.fingerprint(variant.file_name(), text.bytes)
-  (text, fingerprint)
+  @sources.expand(@variants[id].recipe, edit inputs)
+}
+
+fn Builder.note_no_text(edit self, id: Int, reason: NoText) {
+  match reason {
+    :being_saved(_) => @want(id, :being_saved)
+    :mistake(message) => {
+      @want(id, :broken)
+      @report.explain(message)
+      report.failed(@variants[id].name)
+    }
+  }
 }
 
 fn Builder.start_compiles(edit self, on_screen: [Int]) {
