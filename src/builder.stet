@@ -22,6 +22,9 @@ pub data Options {
   only_polls: Bool,
 }
 
+// A variant is named after a source file, and its result would go in that file's folder.
+pub data WouldReplaceSource { path: Text }
+
 // `inputs` has the ids of the paths that its text depended on when it was last examined.
 type Variant { name: Text, recipe: Recipe, inputs: List<Int> = [] }
 
@@ -231,6 +234,8 @@ fn Builder.start_compiles(edit self, on_screen: [Int]) {
     // The texts of all the variants would take too much memory to keep.
     (text, fingerprint) = @examine(id) else continue
     if not @progress[id].can_start() { continue }
+    destination = @results.real_path_of(@variants[id].name)
+    if @sources.has_file(destination) { fail WouldReplaceSource { path: destination } }
     job = @results.prepare(@variants[id].file_name(), text.bytes)
     started = @options.compiler.start(job)
     if not @compilers.add(id, started, @options.compiler.time_limit, compiler.stop_options) {

@@ -114,6 +114,7 @@ fn run_and_report(command: Command) -> u8 {
       InvalidManifest(invalid) => invalid.message
       CannotRun(cannot) => cannot.message
       results.InUse(_) => "another shaderwatch is using the --out folder"
+      builder.WouldReplaceSource(source) => "a result would replace the source {source.path}"
       io.Error(failure) => failure.unquoted()
     }
 

@@ -352,3 +352,12 @@ test "an error that many variants share is shown once, at its line in the source
     ]
   })
 }
+
+test "a result never replaces its own source" with scenarios {
+  with_project(() => {
+    write_file("shaders.txt", "shader sky.frag src/sky.frag\nsearch lib")
+    refused = run_command(`build shaders.txt -o lib/../src -- cc {in} {out}`)
+    expect refused.exit_code == 2 and refused.stderr.contains("would replace the source")
+    expect read_file("src/sky.frag") == "#include <light.h>\nsky"
+  })
+}

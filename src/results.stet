@@ -73,6 +73,8 @@ pub fn Results.installed(self, variant: Str) -> Fingerprint? {
   fingerprint
 }
 
+pub fn Results.real_path_of(self, variant: Str) -> Text { "{@absolute_top}/{variant}" }
+
 fn Results.result_path(self, variant: Str) -> Path { "{@top}/{variant}" }
 
 fn Results.stamp_path(self, variant: Str) -> Path { "{@top}/.shaderwatch/stamps/{variant}" }

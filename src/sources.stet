@@ -68,6 +68,10 @@ pub fn Sources.first_manifest(edit self, path: Str) -> Manifest {
   @manifest(path) else fail InvalidManifest { message: "{path} is still being written" }
 }
 
+pub fn Sources.has_file(self, real_path: Str) -> Bool {
+  @entries.any(entry => entry.contents is :file(found, _) and found == real_path)
+}
+
 // Whether it's too soon to say what's at this path.
 pub fn Sources.is_being_saved(self, id: Int) -> Bool {
   @suspects.has(id) or @entries[id].contents is :being_saved
