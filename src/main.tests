@@ -361,3 +361,93 @@ test "a result never replaces its own source" with scenarios {
     expect read_file("src/sky.frag") == "#include <light.h>\nsky"
   })
 }
+
+// The rest compares a watcher with a model of a small project, under random saves at random times.
+type Word = red | blue | typo
+
+type Save =
+  | plain_branch(Word)
+  | fancy_branch(Word)
+  | header(Word)
+  | hiding_header(Word?)
+  | unused_branch(Word)
+
+// A compile takes a second.
+table Gap | time: Duration {
+  instant | 5ms
+  brief   | 300ms
+  close   | 1050ms
+  long    | 4s
+}
+
+type Model {
+  plain: Word = :red,
+  fancy: Word = :red,
+  header: Word = :red,
+  hiding: Word? = none,
+  unused: List<Word> = [],
+}
+
+const model_variants: [Str] = ["s", "s+FANCY"]
+
+fn Model.apply(edit self, save: Save) {
+  match save {
+    :plain_branch(word) => @plain = word
+    :fancy_branch(word) => @fancy = word
+    :header(word) => @header = word
+    :hiding_header(word) => @hiding = word
+    :unused_branch(word) => @unused.push(word)
+  }
+
+  write_file("lib/h", @header.name)
+  if @hiding is some(word) { write_file("mods/h", word.name) } else { remove_file("mods/h") }
+  unused = @unused.map(word => word.name).join("\n")
+  fancy = "{@fancy.name}\n#include <h>"
+  write_file("s", "#if 0\n{unused}\n#elif FANCY\n{fancy}\n#else\n{@plain.name}\n#endif")
+}
+
+// What the fake compiler makes of the variant, or would if it had no typo.
+fn Model.text(self, variant: Str) -> Text {
+  if variant == "s" { return @plain.name }
+  "FANCY 1 {@fancy.name} {(@hiding else @header).name}"
+}
+
+// Lets time pass with no saves. A result may only change to that of the current text.
+fn Model.watch_results(self, time: Duration) {
+  before = model_variants.map(variant => read_file("out/{variant}"))
+  wait(time)
+  for at, variant in model_variants {
+    now = read_file("out/{variant}")
+    expect now == before[at] or (now == @text(variant) and not @text(variant).contains("typo"))
+  }
+}
+
+type Session = List<(Save, Gap)> where it.size <= 12
+
+test "whatever is saved and when, results follow a model" (saves: Session, jobs: Bool)
+    with scenarios {
+  with_project(() => {
+    write_file("shaders.txt", "search mods\nsearch lib\nshader s s\nswitch FANCY")
+    var model = Model {}, changes = [0, 0]
+    model.apply(:header(:red))
+    watcher = start_watching(if jobs { "-j 2" } else { "-j 1" })
+    for (save, gap) in saves {
+      before = copy model
+      model.apply(save)
+      for at, variant in model_variants {
+        if model.text(variant) != before.text(variant) { changes[at] += 1 }
+      }
+
+      model.watch_results(gap.time)
+    }
+
+    model.watch_results(5s)
+    compiled = next_compiles()
+    expect compiled.count(text => not text.starts_with("FANCY")) <= changes[0]
+    expect compiled.count(text => text.starts_with("FANCY")) <= changes[1]
+    working = model_variants.filter(variant => not model.text(variant).contains("typo"))
+    for variant in working { expect read_file("out/{variant}") == model.text(variant) }
+    expect watcher.stdout()
+      .ends_with("idle: {working.size} up to date, {2 - working.size} failing\n")
+  })
+}
