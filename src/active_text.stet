@@ -36,6 +36,9 @@ pub fn ActiveText.origin_of(self, line_number: Int) -> (Str, Int)? {
 // Only a cycle of includes goes this deep.
 const max_include_depth = 200
 
+// A few unguarded headers that each include the next one twice would otherwise never finish.
+const max_includes = 100_000
+
 // `read` is called for each path that the text depends on, including those where nothing is found.
 pub fn expand(recipe: Recipe, read: fn(Str) -> Frozen<Source>) -> ActiveText {
   var expansion = Expansion { search_path: recipe.search_path }
@@ -180,6 +183,10 @@ fn Expansion.add_include(
 ) {
   if place.depth >= max_include_depth {
     fail place.mistake(line_number, "includes go round in a cycle")
+  }
+
+  if @paths.size > max_includes {
+    fail place.mistake(line_number, "there are too many includes")
   }
 
   for path in candidates(include, place.path, @search_path) {

@@ -61,6 +61,19 @@ test "a guard or #pragma once ends a cycle of includes" {
   )
 }
 
+test "includes that multiply are refused" {
+  outcome = expand(Recipe { path: "0" }, path => {
+    next = (path.to_int() else panic("each file is named by a number")) + 1
+    text = if next > 60 { "" } else { "#include \"{next}\"\n".repeat(2) }
+    Frozen.of(Source.file(path, syntax.parse(text)))
+  }) catch reason {
+    expect reason is :mistake(message) and message.ends_with("there are too many includes")
+    return
+  }
+
+  panic("it made {outcome.bytes.size} bytes")
+}
+
 test "a mistake names its file and line" {
   expect text_of("\n#include <a>") fails NoText.mistake("s/main:2: can't find a")
   expect text_of("#if 1\n#if 0\n#endif") fails NoText.mistake("s/main:1: this #if has no #endif")

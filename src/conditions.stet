@@ -14,34 +14,42 @@ pub fn is_true(condition: [Token], macros: Macros) -> Bool {
 fn invalid(message: Str) -> InvalidCondition { InvalidCondition { message } }
 
 fn value_of(condition: [Token], macros: Macros) -> Int {
-  var expanded = List<Token>(), in_use = List<Text>()
-  substitute(condition, macros, edit in_use, edit expanded)
-  var parser = Parser { input: expanded }
+  var substitution = Substitution {}
+  substitution.add(condition, macros)
+  var parser = Parser { input: substitution.output }
   value = parser.choice(true)
   if parser.at < parser.input.size { fail parser.unexpected() }
   value
 }
 
-// Replaces each `defined` with 0 or 1, and each macro with its tokens. `in_use` has the macros that
-// are being replaced, which stand for themselves if they turn up again.
-fn substitute(input: [Token], macros: Macros, edit in_use: List<Text>, edit output: List<Token>) {
+// `in_use` has the macros that are being replaced, which stand for themselves if they turn up
+// again.
+type Substitution { output: List<Token> = [], in_use: List<Text> = [], tokens_read: Int = 0 }
+
+// A few macros that each name the next one twice would otherwise use up all the memory.
+const max_tokens = 100_000
+
+// Replaces each `defined` with 0 or 1, and each macro with its tokens.
+fn Substitution.add(edit self, input: [Token], macros: Macros) {
   max_depth 200
 
+  @tokens_read += input.size
+  if @tokens_read > max_tokens { fail invalid("its macros make it too long") }
   var rest = input
   while rest.first() is some(token) {
     rest = rest[1..]
     match token {
       :name("defined") => {
         (name, size) = operand_of_defined(rest)
-        output.push(:number(truth(macros.has(name))))
+        @output.push(:number(truth(macros.has(name))))
         rest = rest[size..]
       }
-      :name(name) if macros.get(name) is some(:plain(body)) and not in_use.has(name) => {
-        in_use.push(name)
-        substitute(body, macros, edit in_use, edit output)
-        _ = in_use.pop()
+      :name(name) if macros.get(name) is some(:plain(body)) and not @in_use.has(name) => {
+        @in_use.push(name)
+        @add(body, macros)
+        _ = @in_use.pop()
       }
-      else => output.push(token)
+      else => @output.push(token)
     }
   }
 }

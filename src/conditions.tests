@@ -42,6 +42,15 @@ test "what can't be evaluated is refused, and not guessed" {
   expect complaint(each("(", "!", "1?").repeat(1000)) == "it's nested too deeply"
 }
 
+test "macros that multiply are refused" {
+  var macros = Map<Text, Macro>()
+  for n in 0..60 { macros["M{n}"] = :plain(tokens.split("M{n + 1} M{n + 1}")) }
+  macros["M60"] = :plain(tokens.split(each("+ 1", "")))
+  expect is_true([:name("M0")], macros) fails InvalidCondition {
+    message: "its macros make it too long",
+  }
+}
+
 test "no tokens make it panic" (condition: List<Token>, macros: Map<Text, Macro>) {
   _ = is_true(condition, macros) catch _ { false }
 }
