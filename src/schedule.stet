@@ -57,6 +57,11 @@ pub fn Progress.is_current(self) -> Bool { @wanted is :text(current) and @instal
 
 // Whether a compile is needed and hasn't started, or it's too soon to tell.
 pub fn Progress.is_waiting(self) -> Bool {
+  claim if @wanted is :unexamined { result }
+
+  // A variant that's up to date, or can't be built, never holds up the others.
+  claim if @is_current() or @wanted is :being_saved | :broken | :unlisted { not result }
+
   match @wanted {
     :unexamined => true
     :text(current) => @installed != current and @failed != current and @compile != :running(current)
