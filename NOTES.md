@@ -10,3 +10,18 @@
 3. A failed compile leaves the last working variant in place, and the game never sees half a result.
 4. Every variant whose active text changed is rebuilt, even if the change is a new file that hides an older one.
 5. No variant that's off screen starts compiling while one that's on screen is waiting to.
+
+## Other rules
+- A save counts as over once the files have been left alone for `--settle` (50 ms), and no program has the changed file open for writing. Until then the variants that use it are neither compiled nor installed. Linux can't tell about writers of another user's file, which gets only the settling time.
+- A disk that doesn't report changes, such as a network share, needs `--poll`. A path that can't be watched is polled without it.
+- A compile is stopped as soon as its text is superseded. One that's off screen isn't stopped to make room for one on screen.
+- A visible list that's missing or empty leaves the last one in force. Unknown names in it are ignored.
+- A compile fails unless it exits with 0 within `--timeout`, writes a result that isn't empty, and leaves no process running for over a second.
+- A variant that failed is tried again when its text changes, or at the next start. A message that several variants share is shown once for each save, and only its first 64 KB.
+- The next start compiles only what has changed, including a result that was changed or removed by hand. It notices another command line, but not a new version of the same compiler: remove .shaderwatch in the `--out` folder for that, while no watcher is running.
+- An invalid manifest stops a start, but a running watcher carries on with the last valid one. A variant that leaves the manifest keeps its last result.
+- The watcher exits with 2 if the compiler can't be started, if the `--out` folder can't be written or another watcher has it, or if a result would replace a source that it has read.
+- A variant fails if it reaches something that the watcher can't follow: a macro with arguments in a condition, an include named by a macro, `#include_next`, `#import`, `#embed`, `#pragma push_macro` or `pop_macro`, or the value of an undefined name that begins with `__` or `GL_`.
+- Conditions use signed 64-bit integers, even with a `u` suffix. An overflow is a mistake.
+- `#line` is dropped, and `__LINE__` and debug information count the lines of the active text.
+- To stop runaway input, these are refused: over 1,000,000 variants, a variant's name over 255 bytes, includes or conditions nested about 200 deep, over 100,000 includes in a variant, and over 100,000 tokens in a condition.

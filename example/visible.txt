@@ -1,0 +1,1 @@
+water+FOG+QUALITY=2
