@@ -31,6 +31,8 @@ pub fn Branches.is_seeking(self) -> Bool { @groups.last()?.stage == :seeking }
 
 // Opens a group. Its first branch begins with `enter`, as the others do.
 pub fn Branches.open(edit self, line_number: Int) {
+  claim @is_seeking() == (old self).is_active()
+
   @groups.push(Group { stage: if @is_active() { :seeking } else { :done }, line_number })
 }
 
