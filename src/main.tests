@@ -45,6 +45,7 @@ fn fake_compiler() -> u8 {
   io.append_lines("compiled", "{result}\n")
   io.save("{output}", if result.contains("silent") { "" } else { "half" })
   _ = tasks.sleep(if result.contains("stuck") { 24h } else { 1s })
+  if result.contains("crash") { Signals.exit_with_signal(:term) }
   if lines.find("typo") is some(index) {
     io.print_error("{input.text()}:{index + 1}: unknown word")
     return 1
@@ -105,6 +106,7 @@ test "build compiles and installs every variant" with scenarios {
 
 table Mishap | text: Str           | message: Str {
   rejected   | "typo"              | "src/water.frag: the compiler exited with 1"
+  killed     | "crash"             | "src/water.frag: the compiler was killed by signal 15"
   no_result  | "silent"            | "src/water.frag: the compiler wrote no result"
   too_slow   | "stuck"             | "src/water.frag: the compiler took over 300s"
   no_header  | "#include <gone.h>" | "lib/fog.h:1: can't find gone.h"
