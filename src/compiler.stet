@@ -54,8 +54,9 @@ pub fn Compiler.outcome(self, job: Job, run: exec.RunResult) -> Outcome {
   Outcome { failure, messages: read_messages(job) }
 }
 
+// The log is beside the compiler's input, so a script that tidies up may have removed it.
 fn read_messages(job: Job) -> Text {
-  log = io.open(job.log_path())
+  log = io.open(job.log_path()) catch io.Error { reason: :missing, .. } { return "" }
   var start = List.filled(min(log.size(), max_message_bytes), u8(0))
   size = log.read_at(0, edit start)
   ending = if log.size() > size { "\n(the rest is left out)" } else { "" }

@@ -55,5 +55,9 @@ is_refused ': > $1' 'wrote no result'
 is_refused 'mkdir $1' 'wrote no result'
 is_refused 'ln -s $0 $1' 'wrote no result'
 
+# A script that tidies up after itself may take its messages with it.
+is_refused 'rm -r "$(dirname $0)"; exit 3' 'exited with 3'
+is_installed 'cp $0 $1; rm $0.log' night
+
 # A process that ends soon enough is waited for, so the result is whole.
 is_installed 'echo half > $1; (sleep 0.1; cp $0 $1) &' night
