@@ -46,7 +46,7 @@ fn fake_compiler() -> u8 {
   io.save("{output}", if result.contains("silent") { "" } else { "half" })
   _ = tasks.sleep(if result.contains("stuck") { 24h } else { 1s })
   if result.contains("crash") { Signals.exit_with_signal(:term) }
-  if lines.find("typo") is some(index) {
+  if lines.find_where(line => line.ends_with("typo")) is some(index) {
     io.print_error("{input.text()}:{index + 1}: unknown word")
     return 1
   }
@@ -364,8 +364,22 @@ test "a result never replaces its own source" with scenarios {
   })
 }
 
-// The rest compares a watcher with a model of a small project, under random saves at random times.
+// The rest compares a watcher with a model of a small project.
 type Word = red | blue | typo
+
+// Each one's text begins with its `mark`.
+table Variant | file: Str | mark: Str {
+  plain       | "s"       | "plain"
+  fancy       | "s+FANCY" | "FANCY 1"
+  other       | "t"       | "other"
+}
+
+table Listing   | text: Str {
+  full          | "search mods\nsearch lib\nshader t t\nshader s s\nswitch FANCY"
+  without_fancy | "search mods\nsearch lib\nshader s s\nshader t t"
+  lib_first     | "search lib\nsearch mods\nshader s s\nswitch FANCY\nshader t t"
+  invalid       | "shader"
+}
 
 type Save =
   | plain_branch(Word)
@@ -373,83 +387,196 @@ type Save =
   | header(Word)
   | hiding_header(Word?)
   | unused_branch(Word)
+  | manifest(Listing)
 
-// A compile takes a second.
-table Gap | time: Duration {
-  instant | 5ms
-  brief   | 300ms
-  close   | 1050ms
-  long    | 4s
-}
+type Step =
+  | save(Save)
+  | look_at(first: Variant, second: Variant?)
+  | restart(is_killed: Bool, meanwhile: Save?)
 
+// `listing` is the last valid one.
 type Model {
   plain: Word = :red,
   fancy: Word = :red,
   header: Word = :red,
   hiding: Word? = none,
   unused: List<Word> = [],
+  listing: Listing = :full,
+  on_screen: List<Variant> = [],
 }
 
-const model_variants: [Str] = ["s", "s+FANCY"]
-
-fn Model.apply(edit self, save: Save) {
+// Writes only the file that the save is about, so that no other event can make up for a missed one.
+fn Model.save(edit self, save: Save) {
   match save {
     :plain_branch(word) => @plain = word
     :fancy_branch(word) => @fancy = word
     :header(word) => @header = word
     :hiding_header(word) => @hiding = word
     :unused_branch(word) => @unused.push(word)
+    :manifest(listing) => if listing != :invalid { @listing = listing }
   }
 
-  write_file("lib/h", @header.name)
-  if @hiding is some(word) { write_file("mods/h", word.name) } else { remove_file("mods/h") }
-  unused = @unused.map(word => word.name).join("\n")
-  fancy = "{@fancy.name}\n#include <h>"
-  write_file("s", "#if 0\n{unused}\n#elif FANCY\n{fancy}\n#else\n{@plain.name}\n#endif")
+  match save {
+    :header(word) => write_file("lib/h", word.name)
+    :hiding_header(some(word)) => write_file("mods/h", word.name)
+    :hiding_header(none) => remove_file("mods/h")
+    :manifest(listing) => write_file("shaders.txt", listing.text)
+    :plain_branch(_) | :fancy_branch(_) | :unused_branch(_) => {
+      unused = @unused.map(word => word.name).join("\n")
+      fancy = "{@fancy.name}\n#include <h>"
+      write_file("s", "#if 0\n{unused}\n#elif FANCY\n{fancy}\n#else\nplain {@plain.name}\n#endif")
+    }
+  }
 }
 
-// What the fake compiler makes of the variant, or would if it had no typo.
-fn Model.text(self, variant: Str) -> Text {
-  if variant == "s" { return @plain.name }
-  "FANCY 1 {@fancy.name} {(@hiding else @header).name}"
+// What the fake compiler makes of the variant, or would if it had no typo. It's none for one that
+// isn't in the manifest.
+fn Model.text(self, variant: Variant) -> Text? {
+  header = if @listing == :lib_first { @header } else { @hiding else @header }
+  match variant {
+    :plain => "plain {@plain.name}"
+    :fancy if @listing == :without_fancy => none
+    :fancy => "FANCY 1 {@fancy.name} {header.name}"
+    :other => "other {header.name}"
+  }
+}
+
+fn Model.working_text(self, variant: Variant) -> Text? {
+  text = try @text(variant)
+  if text.contains("typo") { none } else { text }
+}
+
+fn Model.idle_line(self) -> Text {
+  listed = Variant.all.count(variant => @text(variant) is not none)
+  working = Variant.all.count(variant => @working_text(variant) is not none)
+  "idle: {working} up to date, {listed - working} failing\n"
+}
+
+fn Variant.result(self) -> Text? { read_file("out/{@file}") }
+
+// A watcher, and the model of the project that it watches.
+type Trial { model: Model, command: Text, watcher: HostProcess }
+
+fn Trial.start(jobs: Int) -> Trial {
+  var model = Model {}
+  for save in [Save.manifest(:full), :header(:red), :plain_branch(:red)] { model.save(save) }
+  write_file("t", "other\n#include <h>")
+  command = "watch shaders.txt -o out -j {jobs} --visible visible -- cc \{in} \{out}"
+  watcher = start_command(command)
+  expect next_compiles().sorted() == ["FANCY 1 red red", "other red", "plain red"]
+  Trial { model, command, watcher }
+}
+
+fn Trial.carry_out(edit self, step: Step) {
+  match step {
+    :save(save) => @model.save(save)
+    :look_at(first, second) => {
+      @model.on_screen = [first, second else first]
+      write_file("visible", @model.on_screen.map(variant => variant.file).join("\n"))
+    }
+    :restart(is_killed, meanwhile) => {
+      @watcher.signal(if is_killed { :kill } else { :term })
+      expect @watcher.wait_for_exit(2s) == 128 + if is_killed { 9 } else { 15 }
+      if meanwhile is some(save) { @model.save(save) }
+
+      // An invalid manifest would stop the start.
+      @model.save(:manifest(@model.listing))
+      @watcher = start_command(@command)
+    }
+  }
+}
+
+type Steps = List<Step> where it.size <= 12
+
+test "after each step, exactly what it reached is compiled, on screen first" (steps: Steps)
+    with scenarios {
+  with_project(() => {
+    var trial = Trial.start(jobs: 1)
+    var installed = Variant.all.map(variant => trial.model.text(variant))
+    var failed: List<Text?> = [none, none, none]
+    for step in steps {
+      trial.carry_out(step)
+      model = trial.model
+      if step is :restart(_, _) { failed = [none, none, none] }
+
+      var urgent = List<Text>(), others = List<Text>()
+      for variant in model.on_screen + Variant.all {
+        at = Int(variant)
+        text = model.text(variant) else continue
+        if failed[at] == text { continue }
+        failed[at] = none
+        if installed[at] == text { continue }
+        if model.on_screen.has(variant) { urgent.push(text) } else { others.push(text) }
+        if text.contains("typo") { failed[at] = text } else { installed[at] = text }
+      }
+
+      compiled = next_compiles()
+      expect compiled.first_items(urgent.size) == urgent
+      expect compiled[urgent.size..].sorted() == others.sorted()
+      expect Variant.all.map(variant => variant.result()) == installed
+      expect trial.watcher.stdout().ends_with(model.idle_line())
+    }
+  })
+}
+
+// A compile takes a second.
+table Gap | time: Duration {
+  instant | 5ms
+  brief   | 300ms
+  close   | 1050ms
+  long    | 5s
 }
 
 // Lets time pass with no saves. A result may only change to that of the current text.
 fn Model.watch_results(self, time: Duration) {
-  before = model_variants.map(variant => read_file("out/{variant}"))
+  before = Variant.all.map(variant => variant.result())
   wait(time)
-  for at, variant in model_variants {
-    now = read_file("out/{variant}")
-    expect now == before[at] or (now == @text(variant) and not @text(variant).contains("typo"))
+  for at, variant in Variant.all {
+    now = variant.result()
+    expect now == before[at] or (now is not none and now == @working_text(variant))
   }
 }
 
-type Session = List<(Save, Gap)> where it.size <= 12
+type Session = List<(Step, Gap)> where it.size <= 12
 
-test "whatever is saved and when, results follow a model" (saves: Session, jobs: Bool)
+test "whatever is saved and when, results follow a model" (session: Session, is_parallel: Bool)
     with scenarios {
   with_project(() => {
-    write_file("shaders.txt", "search mods\nsearch lib\nshader s s\nswitch FANCY")
-    var model = Model {}, changes = [0, 0]
-    model.apply(:header(:red))
-    watcher = start_watching(if jobs { "-j 2" } else { "-j 1" })
-    for (save, gap) in saves {
-      before = copy model
-      model.apply(save)
-      for at, variant in model_variants {
-        if model.text(variant) != before.text(variant) { changes[at] += 1 }
+    var trial = Trial.start(if is_parallel { 2 } else { 1 })
+
+    // The most and the fewest times that each variant may be compiled.
+    var most = [0, 0, 0], fewest = [0, 0, 0]
+    var settled = Variant.all.map(variant => trial.model.text(variant))
+
+    // The last step saves nothing, and lets the watcher finish.
+    for (step, gap) in session + [(Step.look_at(:plain, none), Gap.long)] {
+      // The last valid manifest is only in force if it was there for long enough to be read.
+      if step == :save(:manifest(:invalid)) { trial.model.watch_results(Gap.brief.time) }
+      before = copy trial.model
+      trial.carry_out(step)
+      model = trial.model
+      for at, variant in Variant.all {
+        if model.text(variant) != before.text(variant) or step is :restart(_, _) { most[at] += 1 }
       }
 
       model.watch_results(gap.time)
+      if gap != :long { continue }
+      compiled = (read_file("compiled") else "").lines().map(line => "{line}")
+      for at, variant in Variant.all {
+        text = model.text(variant) else continue
+        expect text == settled[at] or compiled.has(text)
+        if model.working_text(variant) is none { continue }
+        expect variant.result() == text
+        if text != settled[at] { fewest[at] += 1 }
+        settled[at] = text
+      }
+
+      expect trial.watcher.stdout().ends_with(model.idle_line())
     }
 
-    model.watch_results(5s)
     compiled = next_compiles()
-    expect compiled.count(text => not text.starts_with("FANCY")) <= changes[0]
-    expect compiled.count(text => text.starts_with("FANCY")) <= changes[1]
-    working = model_variants.filter(variant => not model.text(variant).contains("typo"))
-    for variant in working { expect read_file("out/{variant}") == model.text(variant) }
-    expect watcher.stdout()
-      .ends_with("idle: {working.size} up to date, {2 - working.size} failing\n")
+    for at, variant in Variant.all {
+      expect fewest[at] <= compiled.count(text => text.starts_with(variant.mark)) <= most[at]
+    }
   })
 }
