@@ -26,6 +26,13 @@ test "the first branch whose condition is met is taken" {
   expect text_of(main) == "c\nd\n"
 }
 
+test "#elifdef and #elifndef ask whether a name is defined" {
+  main = "#if 0\n#elifdef A\na\n#elifndef B\nb\n#else\nc\n#endif"
+  expect text_of(main, ["A"]) == "#define A 1\na\n"
+  expect text_of(main) == "b\n"
+  expect text_of(main, ["B"]) == "#define B 1\nc\n"
+}
+
 test "switches come after #version, and predefined macros aren't written" {
   expect text_of("// sky\n#version 450\n#if VULKAN == 100\nv\n#endif", ["A"])
     == "#version 450\n#define A 1\nv\n"
@@ -49,6 +56,11 @@ test "an include depends on every place where it was looked for" {
   var tried = List<Text>()
   expect expand_among(recipe, files, edit tried) == "a2\nb1\n"
   expect tried == ["s/main", "s/a", "first/a", "second/a", "first/b"]
+}
+
+test "an absolute include is only looked for in one place" {
+  expect text_of("#include </a>", [], [("/a", "top"), ("first//a", "other")]) == "top\n"
+  expect text_of("#include </a>", [], [("first//a", "other")]) fails NoText.mistake(_)
 }
 
 test "a guard or #pragma once ends a cycle of includes" {
@@ -83,6 +95,8 @@ test "a mistake names its file and line" {
   expect text_of("#if 1\n#else\n#elif 1\n#endif") fails NoText.mistake(
     "s/main:3: this branch comes after #else"
   )
+  expect text_of("#else") fails NoText.mistake("s/main:1: there's no #if for this directive")
+  expect text_of("a\n/* b") fails NoText.mistake("s/main:2: this comment is never closed")
   expect text_of("#error no fog") fails NoText.mistake("s/main:1: #error no fog")
   expect text_of("#if 1 +\n#endif") fails NoText.mistake(
     "s/main:1: can't evaluate this condition: it ends too soon"

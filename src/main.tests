@@ -2,10 +2,11 @@
 import exec
 import io
 import sim
+import system
 import tasks
 import server/scenarios {
-  CommandResult, HostProcess, power_loss, read_file, remove_file, run_command, start_command, wait,
-  write_file,
+  CommandResult, HostProcess, main_host, power_loss, read_file, remove_file, run_command,
+  start_command, wait, write_file,
 }
 
 const manifest_text = """
@@ -212,6 +213,110 @@ test "a new file hides an older one, until it's removed" with scenarios {
     remove_file("mods/fog.h")
     expect next_compiles().size == 2
     expect read_file("out/water+FOG+LOD=0") == "FOG 1 LOD 0 light haze water"
+  })
+}
+
+test "a save that the system doesn't report still keeps a result out" with scenarios {
+  // The last of these come after the last poll, and before the compile has ended.
+  saved_at = each(0..30) * 10ms + 700ms
+  path = each("src/sky.frag", "src/dusk.h", "shaders.txt")
+  with_project(() => {
+    write_file("shaders.txt", "search lib\nshader sky src/sky.frag")
+    write_file("src/sky.frag", `#include "dusk.h"`)
+    write_file("lib/dusk.h", "dusk")
+    write_file("night.frag", "night")
+    watcher = start_command(`watch shaders.txt -o out --poll -- cc {in} {out}`)
+    wait(saved_at)
+    expect read_file("out/sky") is none
+    write_file(path, if path == "shaders.txt" { "shader sky night.frag" } else { "night" })
+    expect next_compiles() == ["dusk", "night"] and read_file("out/sky") == "night"
+    expect watcher.stdout() == "installed sky\nidle: 1 up to date, 0 failing\n"
+  })
+}
+
+test "paths that can't be watched are polled" with scenarios {
+  max_watches = each(0..=6)
+  with_project(() => {
+    main_host().edit_disk(disk => disk.max_watches = max_watches)
+    _ = start_watching()
+    write_file("mods/fog.h", "smog")
+    expect next_compiles().size == 2
+    write_file("lib/light.h", "lamp")
+    expect next_compiles().size == 5
+    expect read_file("out/water+FOG+LOD=0") == "FOG 1 LOD 0 lamp smog water"
+  })
+}
+
+test "a file that can't be read hides the later ones, until it can be" with scenarios {
+  with_project(() => {
+    watcher = start_watching()
+    main_host().edit_disk(disk => disk.denied = ["mods/fog.h"])
+    write_file("mods/fog.h", "smog")
+    expect next_compiles() == []
+    expect watcher.stdout().ends_with("idle: 3 up to date, 2 failing\n")
+    main_host().edit_disk(disk => disk.denied = [])
+    expect next_compiles().size == 2
+    expect read_file("out/water+FOG+LOD=0") == "FOG 1 LOD 0 light smog water"
+  })
+}
+
+test "a result isn't installed once its variant has no text" with scenarios {
+  (path, saved, restored) = each(
+    ("src/sky.frag", "#error unfinished", "night"),
+    ("shaders.txt", "search lib", manifest_text),
+  )
+  with_project(() => {
+    _ = start_watching()
+    write_file("src/sky.frag", "night")
+    wait(500ms)
+    write_file(path, saved)
+    expect next_compiles() == ["night"] and read_file("out/sky") == "light sky"
+    write_file(path, restored)
+    expect next_compiles() == ["night"] and read_file("out/sky") == "night"
+  })
+}
+
+fn save_slowly(path: Str, first_part: Str, rest: Str) {
+  file = io.open_to_write(system.any_path(path))
+  file.resize(0)
+  file.add(first_part)
+  _ = tasks.sleep(5s)
+  file.add(rest)
+}
+
+test "nothing is built from a file that a writer still has open" with scenarios {
+  (path, first_part, rest) =
+    each(("src/sky.frag", "night", " falls"), ("shaders.txt", "shader sky night.frag", ".new"))
+  with_project(() => {
+    write_file("night.frag", "night")
+    write_file("night.frag.new", "night falls")
+    watcher = start_watching()
+    main_host().run_function(() => save_slowly(path, first_part, rest) catch e { panic("{e}") })
+    expect next_compiles() == ["night falls"]
+    expect watcher.stderr() == "waiting for {path} to be closed\n"
+  })
+}
+
+test "a file that's rewritten all the time doesn't hold up the others" with scenarios {
+  with_project(() => {
+    // The two variants that include that file keep two of the compilers busy.
+    _ = start_watching("-j 3")
+    write_file("src/sky.frag", "night")
+    for frame in 0..100 {
+      write_file("lib/fog.h", "fog {frame}")
+      wait(25ms)
+    }
+
+    expect read_file("out/sky") == "night"
+  })
+}
+
+test "as many compilers run at once as --jobs says" with scenarios {
+  jobs = each(1..=5)
+  with_project(() => {
+    _ = start_command("build shaders.txt -o out -j {jobs} -- cc \{in} \{out}")
+    wait(500ms)
+    expect read_file("compiled")?.lines().size == jobs
   })
 }
 
@@ -457,11 +562,11 @@ fn Variant.result(self) -> Text? { read_file("out/{@file}") }
 // A watcher, and the model of the project that it watches.
 type Trial { model: Model, command: Text, watcher: HostProcess }
 
-fn Trial.start(jobs: Int) -> Trial {
+fn Trial.start(options: Str) -> Trial {
   var model = Model {}
   for save in [Save.manifest(:full), :header(:red), :plain_branch(:red)] { model.save(save) }
   write_file("t", "other\n#include <h>")
-  command = "watch shaders.txt -o out -j {jobs} --visible visible -- cc \{in} \{out}"
+  command = "watch shaders.txt -o out {options} --visible visible -- cc \{in} \{out}"
   watcher = start_command(command)
   expect next_compiles().sorted() == ["FANCY 1 red red", "other red", "plain red"]
   Trial { model, command, watcher }
@@ -491,7 +596,7 @@ type Steps = List<Step> where it.size <= 12
 test "after each step, exactly what it reached is compiled, on screen first" (steps: Steps)
     with scenarios {
   with_project(() => {
-    var trial = Trial.start(jobs: 1)
+    var trial = Trial.start("-j 1")
     var installed = Variant.all.map(variant => trial.model.text(variant))
     var failed: List<Text?> = [none, none, none]
     for step in steps {
@@ -537,12 +642,21 @@ fn Model.watch_results(self, time: Duration) {
   }
 }
 
+table Options | words: Str {
+  serial      | "-j 1"
+  parallel    | "-j 2"
+  polling     | "-j 2 --poll"
+}
+
 type Session = List<(Step, Gap)> where it.size <= 12
 
-test "whatever is saved and when, results follow a model" (session: Session, is_parallel: Bool)
+test "whatever is saved and when, results follow a model" (session: Session, options: Options)
     with scenarios {
+  // Polls let a compile end at any moment. If a rename took time, a save could land between the
+  // last check and the rename, and no watcher can keep that result out.
+  if options == :polling { sim.set_max_delay(0ms) }
   with_project(() => {
-    var trial = Trial.start(if is_parallel { 2 } else { 1 })
+    var trial = Trial.start(options.words)
 
     // The most and the fewest times that each variant may be compiled.
     var most = [0, 0, 0], fewest = [0, 0, 0]
@@ -551,7 +665,7 @@ test "whatever is saved and when, results follow a model" (session: Session, is_
     // The last step saves nothing, and lets the watcher finish.
     for (step, gap) in session + [(Step.look_at(:plain, none), Gap.long)] {
       // The last valid manifest is only in force if it was there for long enough to be read.
-      if step == :save(:manifest(:invalid)) { trial.model.watch_results(Gap.brief.time) }
+      if step == :save(:manifest(:invalid)) { trial.model.watch_results(Gap.close.time) }
       before = copy trial.model
       trial.carry_out(step)
       model = trial.model

@@ -162,11 +162,9 @@ pub fn Sources.time_until_due(self) -> Duration {
   if @settled_at() is some(due) { min(due - now, until_poll) } else { until_poll }
 }
 
-// The files that a program has changed and still has open.
+// The files that a program has changed and still has open. A suspect may have just been closed.
 pub fn Sources.still_open(self) -> List<Text> {
-  @polled.filter_map(id => if @entries[id].contents is :being_saved {
-    @entries[id].path
-  } else {
-    none
-  })
+  @polled
+    .filter(id => @entries[id].contents is :being_saved and not @suspects.has(id))
+    .map(id => @entries[id].path)
 }
