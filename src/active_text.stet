@@ -2,6 +2,7 @@
 // branches that it doesn't take. The compiler is given this text, and never the files themselves.
 import ./branches { Branches }
 import ./conditions
+import ./meaning
 import ./syntax { Include, Line }
 import ./tokens { Token }
 
@@ -123,9 +124,30 @@ fn Expansion.step(edit self, edit open: Branches, place: Place, line: Line) -> I
   }
 
   // Active code is never left out.
-  claim if (old open).is_active() and line.kind is :code {
+  claim if (old open).is_active() and line.kind is :code | :version | :define(_, _) | :undefine(_) {
     succeeds and @text == old @text + line.text + ['\n']
   }
+
+  // It does just what the line means.
+  spec before = (old self).state()
+  spec is_active = meaning.is_active(groups_of(old open))
+  spec groups = meaning.groups_after(groups_of(old open), line.kind, before.macros)
+  spec outcome = if is_active {
+    meaning.after_line(before, place.real_path, meaning.statement(line))
+  } else {
+    meaning.Outcome.done(before)
+  }
+
+  claim succeeds == (groups is not none and outcome is :done(_))
+  claim if succeeds {
+    groups == groups_of(open) and identical(outcome, :done(@state()))
+  }
+
+  claim if succeeds {
+    result == if is_active and line.kind is :include(named) { named } else { none }
+  }
+
+  claim @search_path == old @search_path
 
   match line.kind {
     :open_if(condition) => {
@@ -160,6 +182,20 @@ fn Expansion.step(edit self, edit open: Branches, place: Place, line: Line) -> I
 
 spec fn is_structure(line: Line) -> Bool {
   line.kind is :open_if(_) | :else_if(_) | :otherwise | :end_if | :unclosed_comment
+}
+
+spec fn groups_of(open: Branches) -> [meaning.Group] {
+  open.groups.map(group => meaning.Group { stage: group.stage, has_else: group.has_else })
+}
+
+spec fn Expansion.state(self) -> meaning.State {
+  meaning.State {
+    macros: @macros,
+    included_once: @included_once,
+    text: @text,
+    version_size: @version_size,
+    file_count: @paths.size,
+  }
 }
 
 fn Expansion.emit(edit self, place: Place, line: Line) {
