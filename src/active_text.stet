@@ -2,7 +2,7 @@
 // branches that it doesn't take. The compiler is given this text, and never the files themselves.
 import ./branches { Branches }
 import ./conditions
-import ./meaning
+import ./meaning { Disk }
 import ./syntax { Include, Line }
 import ./tokens { Token }
 
@@ -40,14 +40,27 @@ const max_include_depth = 200
 // A few unguarded headers that each include the next one twice would otherwise never finish.
 const max_includes = 100_000
 
-// `read` is called for each path that the text depends on, including those where nothing is found.
-pub fn expand(recipe: Recipe, read: fn(Str) -> Frozen<Source>) -> ActiveText {
+// Where an expansion gets its files. It looks up each path that the text depends on, including
+// those where nothing is found.
+pub trait Files {
+  // Whether `disk` has what was found at each path that's been looked up.
+  spec agrees_with(self, disk: Disk) -> Bool
+
+  look_up(edit self, path: Str) -> Frozen<Source>
+    claim every disk: Disk {
+      if @agrees_with(disk) {
+        (old self).agrees_with(disk) and meaning.source_at(disk, path) == result.value
+      }
+    }
+}
+
+pub fn expand(recipe: Recipe, edit files: any Files) -> ActiveText {
   var expansion = Expansion { search_path: recipe.search_path }
   for define in recipe.predefined + recipe.switches {
     expansion.macros[define.name] = :plain(tokens.split(define.value))
   }
 
-  if not expansion.add_file(recipe.path, 0, read) {
+  if not expansion.add_file(recipe.path, 0, edit files) {
     fail NoText.mistake("{recipe.path}: no such file")
   }
 
@@ -85,29 +98,29 @@ fn Place.mistake(self, line_number: Int, message: Str) -> NoText {
 }
 
 // Returns false if there's no file at `path`.
-fn Expansion.add_file(edit self, path: Str, depth: Int, read: fn(Str) -> Frozen<Source>) -> Bool {
-  source = read(path)
+fn Expansion.add_file(edit self, path: Str, depth: Int, edit files: any Files) -> Bool {
+  source = files.look_up(path)
   match source.value {
     :missing => return false
     :being_saved => fail NoText.being_saved(path)
     :unreadable(reason) => fail NoText.mistake("{path}: {reason}")
     :file(real_path, lines) => if not @included_once.has(real_path) {
       @paths.push(path)
-      @add_lines(Place { path, real_path, file: @paths.size - 1, depth }, lines, read)
+      @add_lines(Place { path, real_path, file: @paths.size - 1, depth }, lines, edit files)
     }
   }
 
   true
 }
 
-fn Expansion.add_lines(edit self, place: Place, lines: [Line], read: fn(Str) -> Frozen<Source>) {
+fn Expansion.add_lines(edit self, place: Place, lines: [Line], edit files: any Files) {
   var open = Branches.new()
   for line in lines {
     include = @step(edit open, place, line) catch branches.Misplaced(misplaced) {
       fail place.mistake(line.number, misplaced.message)
     }
 
-    if include is some(wanted) { @add_include(place, line.number, wanted, read) }
+    if include is some(wanted) { @add_include(place, line.number, wanted, edit files) }
   }
 
   if open.groups.last() is some(group) {
@@ -215,7 +228,7 @@ fn Expansion.add_include(
   place: Place,
   line_number: Int,
   include: Include,
-  read: fn(Str) -> Frozen<Source>,
+  edit files: any Files,
 ) {
   if place.depth >= max_include_depth {
     fail place.mistake(line_number, "includes go round in a cycle")
@@ -226,7 +239,7 @@ fn Expansion.add_include(
   }
 
   for path in candidates(include, place.path, @search_path) {
-    if @add_file(path, place.depth + 1, read) { return }
+    if @add_file(path, place.depth + 1, edit files) { return }
   }
 
   fail place.mistake(line_number, "can't find {include.name}")

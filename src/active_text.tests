@@ -1,10 +1,4 @@
-fn expand_among(recipe: Recipe, files: [(Str, Str)], edit tried: List<Text>) -> Text {
-  expand(recipe, path => {
-    tried.push(path)
-    (_, text) = files.first_where(file => file.0 == path) else return Frozen.of(Source.missing)
-    Frozen.of(Source.file(path, syntax.parse(text)))
-  }).bytes.utf8_lossy()
-}
+import ./fake_files { FakeFiles }
 
 // Expands the file s/main, with these switches set to 1.
 fn text_of(main: Str, switches: [Str] = [], others: [(Str, Str)] = []) -> Text {
@@ -15,8 +9,8 @@ fn text_of(main: Str, switches: [Str] = [], others: [(Str, Str)] = []) -> Text {
     predefined: [Define { name: "VULKAN", value: "100" }],
   }
 
-  var tried = List<Text>()
-  expand_among(recipe, [("s/main", main)] + others, edit tried)
+  var files = FakeFiles.new([("s/main", main)] + others)
+  expand(recipe, edit files).bytes.utf8_lossy()
 }
 
 test "the first branch whose condition is met is taken" {
@@ -46,16 +40,16 @@ test "a #define in one file decides a branch in another" {
 test "an include depends on every place where it was looked for" {
   recipe = Recipe { path: "s/main", search_path: ["first", "second", "third"] }
   main = "#include \"a\"\n#include <b>\n#if 0\n#include <c>\n#endif"
-  files = [
+  texts = [
     ("s/main", main),
     ("second/a", "a2"),
     ("third/a", "a3"),
     ("s/b", "b0"),
     ("first/b", "b1"),
   ]
-  var tried = List<Text>()
-  expect expand_among(recipe, files, edit tried) == "a2\nb1\n"
-  expect tried == ["s/main", "s/a", "first/a", "second/a", "first/b"]
+  var files = FakeFiles.new(texts)
+  expect expand(recipe, edit files).bytes == "a2\nb1\n".bytes
+  expect files.tried == ["s/main", "s/a", "first/a", "second/a", "first/b"]
 }
 
 test "an absolute include is only looked for in one place" {
@@ -74,11 +68,13 @@ test "a guard or #pragma once ends a cycle of includes" {
 }
 
 test "includes that multiply are refused" {
-  outcome = expand(Recipe { path: "0" }, path => {
-    next = (path.to_int() else panic("each file is named by a number")) + 1
-    text = if next > 60 { "" } else { "#include \"{next}\"\n".repeat(2) }
-    Frozen.of(Source.file(path, syntax.parse(text)))
-  }) catch reason {
+  var files = FakeFiles.new([("60", "")])
+  for number in 0..60 {
+    lines = syntax.parse("#include \"{number + 1}\"\n".repeat(2))
+    files.files["{number}"] = :file("{number}", lines)
+  }
+
+  outcome = expand(Recipe { path: "0" }, edit files) catch reason {
     expect reason is :mistake(message) and message.ends_with("there are too many includes")
     return
   }

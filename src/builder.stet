@@ -198,22 +198,25 @@ fn Variant.file_name(self) -> Str { @recipe.path.cut_last('/').1 else @recipe.pa
 
 // Works out the variant's text, and tells the schedule. Returns none if it has no text.
 fn Builder.examine(edit self, id: Int) -> (ActiveText, Fingerprint)? {
-  var inputs = Set.of([@manifest])
-  text = @expand(id, edit inputs) catch reason {
-    @variants[id].inputs = inputs.keys()
+  text = @expand(id) catch reason {
+    @note_inputs(id)
     @note_no_text(id, reason)
     return none
   }
 
-  @variants[id].inputs = inputs.keys()
+  @note_inputs(id)
   fingerprint = @options.compiler.fingerprint(@variants[id].file_name(), text.bytes)
   @want(id, :text(fingerprint))
   (text, fingerprint)
 }
 
-fn Builder.expand(edit self, id: Int, edit inputs: Set<Int>) -> ActiveText {
+fn Builder.expand(edit self, id: Int) -> ActiveText {
   if @sources.is_being_saved(@manifest) { fail NoText.being_saved(@options.manifest_path) }
-  @sources.expand(@variants[id].recipe, edit inputs)
+  active_text.expand(@variants[id].recipe, edit @sources)
+}
+
+fn Builder.note_inputs(edit self, id: Int) {
+  @variants[id].inputs = [@manifest] + @sources.take_tried().keys()
 }
 
 fn Builder.note_no_text(edit self, id: Int, reason: NoText) {

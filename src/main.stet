@@ -4,6 +4,7 @@ import io
 import sockets
 import system
 import unix
+import ./active_text
 import ./builder
 import ./compiler { CannotRun, Compiler }
 import ./manifest { InvalidManifest }
@@ -84,8 +85,7 @@ fn show(manifest_path: Str, variant: Str) -> u8 {
   var files = Sources.new()
   variants = files.first_manifest(manifest_path)
   recipe = variants.get(variant) else fail Fatal { message: "there's no variant named {variant}" }
-  var inputs = Set<Int>()
-  text = files.expand(recipe, edit inputs) catch reason {
+  text = active_text.expand(recipe, edit files) catch reason {
     match reason {
       :mistake(message) => io.print_error(message)
       :being_saved(path) => io.print_error("{path} is still being written")

@@ -1,9 +1,15 @@
 // Says what a variant's active text is, as plainly as it can be said. None of this is built. The
 // code in active_text is proved to follow it, so keep the two apart however alike they look.
+import ./active_text { Source }
 import ./branches { Stage }
 import ./conditions { Macro, Macros }
 import ./syntax { Kind, Line }
 import ./tokens { Token }
+
+// What's at each path.
+pub type Disk = Map<Text, Source>
+
+pub spec fn source_at(disk: Disk, path: Text) -> Source { disk.get(path) else :missing }
 
 // A line without its number, which an edit further up would change.
 pub spec data Statement { kind: Kind, text: List<u8> }

@@ -1,15 +1,12 @@
-import ./active_text { Define, Recipe, Source }
-import ./syntax
+import ./active_text { Define, Recipe }
+import ./fake_files { FakeFiles }
 
 // The text's lines are #version, the switch, b and c.
 fn traced(messages: Str) -> Text {
   recipe = Recipe { path: "main", switches: [Define { name: "A", value: "1" }] }
   main = "\n#version 450\n#if !A\na\n#endif\n#include \"header\"\n\nc"
-  text = active_text.expand(recipe, path => {
-    Frozen.of(Source.file(path, syntax.parse(if path == "main" { main } else { "/*\n*/\nb" })))
-  })
-
-  trace_back(messages, "/work/in", "main", text)
+  var files = FakeFiles.new([("main", main), ("header", "/*\n*/\nb")])
+  trace_back(messages, "/work/in", "main", active_text.expand(recipe, edit files))
 }
 
 test "each line is traced to its own file" {

@@ -3,9 +3,10 @@
 //
 // A save may take several steps, such as a rename and then a write. So a path that seems to have
 // changed is only a suspect at first, and counts as being saved until things have settled.
-import ./active_text { ActiveText, Recipe, Source }
+import ./active_text { Files, Source }
 import ./disk { Contents }
 import ./manifest { InvalidManifest, Manifest }
+import ./meaning
 import ./syntax
 import ./watches { Watches }
 
@@ -23,7 +24,11 @@ pub type Sources {
   next_poll: MonotonicTime,
   // The paths whose readers have to be examined again.
   changed: Set<Int> = Set(),
+  // The paths that have been looked up since `take_tried`.
+  tried: Set<Int> = Set(),
 }
+  claim every path, id in @ids { 0 <= id < @entries.size and @entries[id].path == path }
+  claim every id in @tried { 0 <= id < @entries.size }
 
 type Entry { path: Text, contents: Contents, source: Frozen<Source> }
 
@@ -42,14 +47,31 @@ pub fn Sources.new(
   Sources { watches, settling_time, next_poll: Clock.monotonic() }
 }
 
-// Returns the variant's active text. Even if it fails, it adds the paths that it used to `inputs`.
-pub fn Sources.expand(edit self, recipe: Recipe, edit inputs: Set<Int>) -> ActiveText {
-  active_text.expand(recipe, path => {
+pub Sources is Files {
+  spec fn agrees_with(self, disk: meaning.Disk) -> Bool { @agrees_at(@tried.keys(), disk) }
+
+  fn look_up(edit self, path: Str) -> Frozen<Source> {
     id = @id_of(path)
-    inputs.add(id)
+    @tried.add(id)
     if @suspects.has(id) { Frozen.of(Source.being_saved) } else { @entries[id].source }
-  })
+  }
 }
+
+// What `look_up` gives for this path.
+pub spec fn Sources.answer(self, id: Int) -> Source? {
+  entry = try @entries.get(id)
+  if @suspects.has(id) { Source.being_saved } else { entry.source.value }
+}
+
+// Whether `disk` has what `look_up` gives for each of these paths.
+pub spec fn Sources.agrees_at(self, ids: [Int], disk: meaning.Disk) -> Bool {
+  every id in ids {
+    @entries.get(id) is some(entry) and @answer(id) == meaning.source_at(disk, entry.path)
+  }
+}
+
+// Returns the paths that have been looked up, and forgets them.
+pub fn Sources.take_tried(edit self) -> Set<Int> { replace(edit @tried, Set()) }
 
 // Returns none while the manifest is being saved.
 pub fn Sources.manifest(edit self, path: Str) -> Manifest? {
