@@ -16,6 +16,17 @@ pub data Recipe {
   predefined: List<Define> = [],
 }
 
+// The macros that a condition sees before the first line.
+pub fn Recipe.macros(self) -> conditions.Macros {
+  var macros = conditions.Macros()
+  for define in @predefined + @switches { macros[define.name] = :plain(tokens.split(define.value)) }
+  macros
+}
+
+pub fn Recipe.switch_lines(self) -> List<u8> {
+  @switches.map(define => "#define {define.name} {define.value}\n").join("").into_bytes()
+}
+
 // What's at a path. `real_path` is the same however the file was reached.
 pub type Source = missing | being_saved | unreadable(Text) | file(real_path: Text, List<Line>)
 
@@ -35,10 +46,10 @@ pub fn ActiveText.origin_of(self, line_number: Int) -> (Str, Int)? {
 }
 
 // Only a cycle of includes goes this deep.
-const max_include_depth = 200
+pub const max_include_depth = 200
 
 // A few unguarded headers that each include the next one twice would otherwise never finish.
-const max_includes = 100_000
+pub const max_includes = 100_000
 
 // Where an expansion gets its files. It looks up each path that the text depends on, including
 // those where nothing is found.
@@ -55,21 +66,25 @@ pub trait Files {
 }
 
 pub fn expand(recipe: Recipe, edit files: any Files) -> ActiveText {
-  var expansion = Expansion { search_path: recipe.search_path }
-  for define in recipe.predefined + recipe.switches {
-    expansion.macros[define.name] = :plain(tokens.split(define.value))
+  // The text, or the lack of one, depends only on the paths that have been looked up.
+  claim every disk: Disk {
+    if files.agrees_with(disk) {
+      text = meaning.text_of(disk, recipe)
+      if succeeds { text == result.bytes } else { text is none }
+    }
   }
 
+  var expansion = Expansion { search_path: recipe.search_path, macros: recipe.macros() }
   if not expansion.add_file(recipe.path, 0, edit files) {
     fail NoText.mistake("{recipe.path}: no such file")
   }
 
-  expansion.with_switches(recipe.switches)
+  expansion.with_switches(recipe)
 }
 
 type Expansion {
   search_path: List<Text>,
-  macros: conditions.Macros = Map(),
+  macros: conditions.Macros,
   included_once: Set<Text> = Set(),
   text: List<u8> = [],
   origins: List<Origin> = [],
@@ -79,12 +94,12 @@ type Expansion {
 }
 
 // Defines the switches at the top, but after any #version, since GLSL allows nothing before that.
-fn Expansion.with_switches(self, switches: [Define]) -> ActiveText {
-  lines = switches.map(define => "#define {define.name} {define.value}\n")
-  origins = List.filled_by(lines.size, at => Origin { file: @paths.size, line_number: at + 1 })
+fn Expansion.with_switches(self, recipe: Recipe) -> ActiveText {
+  origins =
+    List.filled_by(recipe.switches.size, at => Origin { file: @paths.size, line_number: at + 1 })
   version_lines = if @version_size > 0 { 1 } else { 0 }
   ActiveText {
-    bytes: concat([@text[..@version_size], lines.join(""), @text[@version_size..]]),
+    bytes: concat([@text[..@version_size], recipe.switch_lines(), @text[@version_size..]]),
     origins: @origins[..version_lines] + origins + @origins[version_lines..],
     paths: @paths + ["<switches>"],
   }
@@ -99,6 +114,17 @@ fn Place.mistake(self, line_number: Int, message: Str) -> NoText {
 
 // Returns false if there's no file at `path`.
 fn Expansion.add_file(edit self, path: Str, depth: Int, edit files: any Files) -> Bool {
+  spec is_missing = succeeds and not result
+  claim if is_missing { identical(self, old self) }
+  claim every disk: Disk {
+    if files.agrees_with(disk) {
+      outcome = meaning.after_file(disk, (old self).state(), path, depth)
+      (old files).agrees_with(disk)
+        and is_missing == (meaning.source_at(disk, path) is :missing)
+        and (is_missing or @is_at(outcome, succeeds))
+    }
+  }
+
   source = files.look_up(path)
   match source.value {
     :missing => return false
@@ -114,8 +140,26 @@ fn Expansion.add_file(edit self, path: Str, depth: Int, edit files: any Files) -
 }
 
 fn Expansion.add_lines(edit self, place: Place, lines: [Line], edit files: any Files) {
+  spec start = (old self).state()
+  spec here = place.meaning()
+  spec all = meaning.statements(lines)
+  claim every disk: Disk {
+    if files.agrees_with(disk) {
+      outcome = meaning.after_lines(disk, here, start, [], all)
+      (old files).agrees_with(disk) and @is_at(outcome, succeeds)
+    }
+  }
+
   var open = Branches.new()
-  for line in lines {
+  for at, line in lines {
+    invariant every disk: Disk {
+      if files.agrees_with(disk) {
+        whole = meaning.after_lines(disk, here, start, [], all)
+        rest = meaning.after_lines(disk, here, @state(), groups_of(open), all[at..])
+        (old files).agrees_with(disk) and identical(whole, rest)
+      }
+    }
+
     include = @step(edit open, place, line) catch branches.Misplaced(misplaced) {
       fail place.mistake(line.number, misplaced.message)
     }
@@ -146,7 +190,7 @@ fn Expansion.step(edit self, edit open: Branches, place: Place, line: Line) -> I
   spec is_active = meaning.is_active(groups_of(old open))
   spec groups = meaning.groups_after(groups_of(old open), line.kind, before.macros)
   spec outcome = if is_active {
-    meaning.after_line(before, place.real_path, meaning.statement(line))
+    meaning.after_line(before, place.meaning(), meaning.statement(line))
   } else {
     meaning.Outcome.done(before)
   }
@@ -159,8 +203,6 @@ fn Expansion.step(edit self, edit open: Branches, place: Place, line: Line) -> I
   claim if succeeds {
     result == if is_active and line.kind is :include(named) { named } else { none }
   }
-
-  claim @search_path == old @search_path
 
   match line.kind {
     :open_if(condition) => {
@@ -193,24 +235,6 @@ fn Expansion.step(edit self, edit open: Branches, place: Place, line: Line) -> I
   none
 }
 
-spec fn is_structure(line: Line) -> Bool {
-  line.kind is :open_if(_) | :else_if(_) | :otherwise | :end_if | :unclosed_comment
-}
-
-spec fn groups_of(open: Branches) -> [meaning.Group] {
-  open.groups.map(group => meaning.Group { stage: group.stage, has_else: group.has_else })
-}
-
-spec fn Expansion.state(self) -> meaning.State {
-  meaning.State {
-    macros: @macros,
-    included_once: @included_once,
-    text: @text,
-    version_size: @version_size,
-    file_count: @paths.size,
-  }
-}
-
 fn Expansion.emit(edit self, place: Place, line: Line) {
   @origins.push(Origin { file: place.file, line_number: line.number })
   @text.extend(line.text)
@@ -230,6 +254,13 @@ fn Expansion.add_include(
   include: Include,
   edit files: any Files,
 ) {
+  claim every disk: Disk {
+    if files.agrees_with(disk) {
+      outcome = meaning.after_include(disk, place.meaning(), (old self).state(), include)
+      (old files).agrees_with(disk) and @is_at(outcome, succeeds)
+    }
+  }
+
   if place.depth >= max_include_depth {
     fail place.mistake(line_number, "includes go round in a cycle")
   }
@@ -238,7 +269,16 @@ fn Expansion.add_include(
     fail place.mistake(line_number, "there are too many includes")
   }
 
-  for path in candidates(include, place.path, @search_path) {
+  paths = candidates(include, place.path, @search_path)
+  for at, path in paths {
+    invariant identical(self, old self)
+    invariant every disk: Disk {
+      if files.agrees_with(disk) {
+        (old files).agrees_with(disk)
+          and every earlier in 0..at { meaning.source_at(disk, paths[earlier]) is :missing }
+      }
+    }
+
     if @add_file(path, place.depth + 1, edit files) { return }
   }
 
@@ -246,7 +286,7 @@ fn Expansion.add_include(
 }
 
 // The paths at which an include is looked for. A file at one hides those at the later ones.
-fn candidates(include: Include, includer: Str, search_path: [Text]) -> List<Text> {
+pub fn candidates(include: Include, includer: Str, search_path: [Text]) -> List<Text> {
   if include.name.starts_with("/") { return [include.name] }
   on_search_path = search_path.map(folder => "{folder}/{include.name}")
   if include.is_quoted { [beside(includer, include.name)] + on_search_path } else { on_search_path }
@@ -256,4 +296,33 @@ fn candidates(include: Include, includer: Str, search_path: [Text]) -> List<Text
 pub fn beside(path: Str, name: Str) -> Text {
   (folder, file_name) = path.cut_last('/')
   if file_name is none or name.starts_with("/") { name } else { "{folder}/{name}" }
+}
+
+// The rest is for claims, and puts things in meaning's terms.
+spec fn is_structure(line: Line) -> Bool {
+  line.kind is :open_if(_) | :else_if(_) | :otherwise | :end_if | :unclosed_comment
+}
+
+spec fn groups_of(open: Branches) -> [meaning.Group] {
+  open.groups.map(group => meaning.Group { stage: group.stage, has_else: group.has_else })
+}
+
+spec fn Expansion.state(self) -> meaning.State {
+  meaning.State {
+    search_path: meaning.SearchPath { folders: @search_path },
+    macros: @macros,
+    included_once: @included_once,
+    text: @text,
+    version_size: @version_size,
+    file_count: @paths.size,
+  }
+}
+
+spec fn Place.meaning(self) -> meaning.Place {
+  meaning.Place { path: @path, real_path: @real_path, depth: @depth }
+}
+
+// Whether a call that has ended did what `outcome` says.
+spec fn Expansion.is_at(self, outcome: meaning.Outcome, has_succeeded: Bool) -> Bool {
+  if has_succeeded { identical(outcome, :done(@state())) } else { outcome is not :done(_) }
 }

@@ -1,9 +1,9 @@
 // Says what a variant's active text is, as plainly as it can be said. None of this is built. The
 // code in active_text is proved to follow it, so keep the two apart however alike they look.
-import ./active_text { Source }
+import ./active_text { Recipe, Source }
 import ./branches { Stage }
 import ./conditions { Macro, Macros }
-import ./syntax { Kind, Line }
+import ./syntax { Include, Kind, Line }
 import ./tokens { Token }
 
 // What's at each path.
@@ -15,6 +15,8 @@ pub spec fn source_at(disk: Disk, path: Text) -> Source { disk.get(path) else :m
 pub spec data Statement { kind: Kind, text: List<u8> }
 
 pub spec fn statement(line: Line) -> Statement { Statement { kind: line.kind, text: line.text } }
+
+pub spec fn statements(lines: [Line]) -> [Statement] { lines.map(line => statement(line)) }
 
 // An #if that's still open.
 pub spec data Group { stage: Stage, has_else: Bool }
@@ -52,8 +54,15 @@ spec fn stage_after(stage: Stage, condition: [Token], macros: Macros) -> Stage? 
   if try truth(condition, macros) { :taking } else { :seeking }
 }
 
+// The file whose lines are being read.
+pub data Place { path: Text, real_path: Text, depth: Int }
+
+// It's a record of code's, so that a proof knows that it's small enough to pass to code.
+pub data SearchPath { folders: List<Text> }
+
 // What the active lines so far have led to.
 pub spec data State {
+  search_path: SearchPath,
   macros: Macros,
   included_once: Set<Text>,
   text: List<u8>,
@@ -65,7 +74,7 @@ pub spec data State {
 pub spec type Outcome = done(State) | error(Text) | no_text
 
 // What an active line does, apart from the groups that it opens and the file that it includes.
-pub spec fn after_line(state: State, real_path: Text, line: Statement) -> Outcome {
+pub spec fn after_line(state: State, place: Place, line: Statement) -> Outcome {
   written = State { ..state, text: state.text + line.text + ['\n'] }
   match line.kind {
     :code => :done(written)
@@ -80,12 +89,83 @@ pub spec fn after_line(state: State, real_path: Text, line: Statement) -> Outcom
       :done(State { ..written, macros })
     }
     :pragma_once => {
-      included_once = with_path(state.included_once, real_path) else return :no_text
+      included_once = with_path(state.included_once, place.real_path) else return :no_text
       :done(State { ..state, included_once })
     }
     :mistake(message) => :error(message)
     else => :done(state)
   }
+}
+
+// Reads the rest of a file.
+pub spec fn after_lines(
+  disk: Disk,
+  place: Place,
+  state: State,
+  groups: [Group],
+  lines: [Statement],
+) -> Outcome {
+  decreases (max(active_text.max_include_depth - place.depth, 0), 1, lines.size)
+
+  line = lines.first() else return if groups.is_empty() { :done(state) } else { :no_text }
+  next_groups = groups_after(groups, line.kind, state.macros) else return :no_text
+  if not is_active(groups) {
+    return after_lines(disk, place, state, next_groups, lines[1..])
+  }
+
+  outcome = match line.kind {
+    :include(include) => after_include(disk, place, state, include)
+    else => after_line(state, place, line)
+  }
+
+  :done(next) = outcome else return outcome
+  after_lines(disk, place, next, next_groups, lines[1..])
+}
+
+pub spec fn after_include(disk: Disk, place: Place, state: State, include: Include) -> Outcome {
+  decreases (max(active_text.max_include_depth - place.depth, 0), 0, 0)
+
+  if place.depth >= active_text.max_include_depth or state.file_count > active_text.max_includes {
+    return :no_text
+  }
+
+  paths = candidates(include, place.path, state.search_path) else return :no_text
+  at = paths.find_where(path => source_at(disk, path) is not :missing) else return :no_text
+  after_file(disk, state, paths[at], place.depth + 1)
+}
+
+pub spec fn after_file(disk: Disk, state: State, path: Text, depth: Int) -> Outcome {
+  decreases (max(active_text.max_include_depth - depth, 0), 2, 0)
+
+  :file(real_path, lines) = source_at(disk, path) else return :no_text
+  if state.included_once.has(real_path) { return :done(state) }
+  counted = State { ..state, file_count: state.file_count + 1 }
+  after_lines(disk, Place { path, real_path, depth }, counted, [], statements(lines))
+}
+
+pub spec fn after_shader(disk: Disk, recipe: Recipe) -> Outcome {
+  state = first_state(recipe) else return :no_text
+  after_file(disk, state, recipe.path, 0)
+}
+
+pub spec fn first_state(recipe: Recipe) -> State? {
+  macros = try first_macros(recipe)
+  State {
+    search_path: SearchPath { folders: recipe.search_path },
+    macros,
+    included_once: Set(),
+    text: [],
+    version_size: 0,
+    file_count: 0,
+  }
+}
+
+// Returns the variant's active text, or none if it has none.
+pub spec fn text_of(disk: Disk, recipe: Recipe) -> [u8]? {
+  :done(State { text, version_size, .. }) = after_shader(disk, recipe) else return none
+  if not (0 <= version_size <= text.size) { return none }
+  switches = try switch_lines(recipe)
+  text[..version_size] + switches + text[version_size..]
 }
 
 // The rest calls ordinary code. To a proof, each gives none if that code doesn't return.
@@ -107,3 +187,11 @@ fn with_path(take paths: Set<Text>, path: Text) -> Set<Text>? {
   paths.add(path)
   paths
 }
+
+fn candidates(include: Include, includer: Text, search_path: SearchPath) -> List<Text>? {
+  active_text.candidates(include, includer, search_path.folders)
+}
+
+fn first_macros(recipe: Recipe) -> Macros? { recipe.macros() }
+
+fn switch_lines(recipe: Recipe) -> List<u8>? { recipe.switch_lines() }

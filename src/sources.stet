@@ -28,6 +28,7 @@ pub type Sources {
   tried: Set<Int> = Set(),
 }
   claim every path, id in @ids { 0 <= id < @entries.size and @entries[id].path == path }
+  claim every id, entry in @entries { @ids.get(entry.path) == id }
   claim every id in @tried { 0 <= id < @entries.size }
 
 type Entry { path: Text, contents: Contents, source: Frozen<Source> }
