@@ -188,7 +188,7 @@ fn with_path(take paths: Set<Text>, path: Text) -> Set<Text>? {
   paths
 }
 
-fn candidates(include: Include, includer: Text, search_path: SearchPath) -> List<Text>? {
+pub fn candidates(include: Include, includer: Text, search_path: SearchPath) -> List<Text>? {
   active_text.candidates(include, includer, search_path.folders)
 }
 
