@@ -9,6 +9,16 @@ pub type Contents = missing | being_saved | unreadable(Text) | file(real_path: T
 // Returns what's at `path`. `known` is what was there before: a file that still has those contents
 // counts as complete, even if a writer has it open.
 pub fn read(path: Str, known: Contents = :missing) -> Contents {
+  // It never answers from `known` alone.
+  claim result is :being_saved or (last read_as_is(path) returned found and result == found)
+
+  // New contents were there both before and after the file was found to have no writer.
+  claim if result is :file(_, _) and result != known {
+    has_writer(result) returned false
+      and after has_writer returned _ { read_as_is(path) called }
+      and every read_as_is(_) returned found { found == result }
+  }
+
   found = read_as_is(path)
   if found == known or found is not :file(_, _) { return found }
 
@@ -17,6 +27,8 @@ pub fn read(path: Str, known: Contents = :missing) -> Contents {
 }
 
 pub fn read_as_is(path: Str) -> Contents {
+  claim if result is :file(_, bytes) { last io.File.read_all returned found and bytes == found }
+
   place = system.any_path(path)
   {
     bytes = file_details.open_regular_file(place).read_all()

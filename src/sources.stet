@@ -23,7 +23,7 @@ pub type Sources {
   polled: Set<Int> = Set(),
   next_poll: MonotonicTime,
   // The paths whose readers have to be examined again.
-  changed: Set<Int> = Set(),
+  pub readonly changed: Set<Int> = Set(),
   // The paths that have been looked up since `take_tried`.
   tried: Set<Int> = Set(),
 }
@@ -31,7 +31,20 @@ pub type Sources {
   claim every id, entry in @entries { @ids.get(entry.path) == id }
   claim every id in @tried { 0 <= id < @entries.size }
 
+  // What's known of a path never changes unless its readers will be told.
+  claim every pub method except [take_changed] { @reports_changes_since(old self) }
+
+spec fn Sources.reports_changes_since(self, earlier: Sources) -> Bool {
+  @entries.size >= earlier.entries.size
+    and @changed.has_all(earlier.changed)
+    and every id, entry in earlier.entries {
+      @changed.has(id)
+        or (identical(@entries[id], entry) and @suspects.has(id) == earlier.suspects.has(id))
+    }
+}
+
 type Entry { path: Text, contents: Contents, source: Frozen<Source> }
+  claim @source.value == source_of(@contents)
 
 // When the first and the latest of the suspects came up.
 type Settling { first: MonotonicTime, latest: MonotonicTime }
@@ -111,6 +124,14 @@ pub fn Sources.id_of(edit self, path: Str) -> Int {
 }
 
 fn Sources.load(edit self, id: Int) {
+  spec path = (old self).entries[id].path
+
+  // The path is watched first, so that no change can come unseen between the two, or else polled.
+  claim before disk.read(_, _) { Watches.follow(_, id, path) returned _ }
+  claim Watches.follow returned true or @polled.has(id)
+  claim was_read_again(@entries[id])
+  claim identical(@entries, (old @entries).with_item_at(id, @entries[id]))
+
   edit entry = @entries[id]
   is_watched = @watches.follow(id, entry.path)
   contents = disk.read(entry.path, entry.contents)
@@ -134,6 +155,8 @@ fn source_of(contents: Contents) -> Source {
 pub fn Sources.wait_for_events(self) -> List<Int> { @watches.next() }
 
 pub fn Sources.suspect(edit self, id: Int) {
+  claim @suspects.has(id)
+
   now = Clock.monotonic()
   @settling = Settling { first: @settling?.first else now, latest: now }
   if @suspects.add(id) { @changed.add(id) }
@@ -141,7 +164,21 @@ pub fn Sources.suspect(edit self, id: Int) {
 
 // Reads these paths again, and returns whether they all still hold what's remembered of them.
 pub fn Sources.are_unchanged(edit self, ids: [Int]) -> Bool {
-  for id in ids {
+  claim identical(@entries, old @entries) and @suspects.has_all(old @suspects)
+  claim if result {
+    every id in ids { not @suspects.has(id) and was_read_again(@entries[id]) }
+  }
+
+  // If not, one of them will be read again once it has settled.
+  claim if not result {
+    any id in ids { @suspects.has(id) }
+  }
+
+  for at, id in ids {
+    invariant identical(@entries, old @entries) and @reports_changes_since(old self)
+    invariant @suspects.has_all(old @suspects)
+    invariant every done in ids[..at] { @suspects.has(done) or was_read_again(@entries[done]) }
+
     entry = @entries[id]
     if not @suspects.has(id) and disk.read(entry.path, entry.contents) != entry.contents {
       @suspect(id)
@@ -151,8 +188,16 @@ pub fn Sources.are_unchanged(edit self, ids: [Int]) -> Bool {
   not ids.any(id => @suspects.has(id))
 }
 
+spec fn was_read_again(entry: Entry) -> Bool {
+  any disk.read(path, _) returned found { path == entry.path and found == entry.contents }
+}
+
 // Returns the paths whose readers have to be examined again, and forgets them.
-pub fn Sources.take_changed(edit self) -> Set<Int> { replace(edit @changed, Set()) }
+pub fn Sources.take_changed(edit self) -> Set<Int> {
+  claim result == old @changed and identical(@entries, old @entries) and @suspects == old @suspects
+
+  replace(edit @changed, Set())
+}
 
 fn Sources.settled_at(self) -> MonotonicTime? {
   Settling { first, latest } = try @settling
@@ -161,9 +206,20 @@ fn Sources.settled_at(self) -> MonotonicTime? {
 
 // Reads the suspects if they've settled, and polls if it's time to.
 pub fn Sources.catch_up(edit self) {
+  // A path is only cleared of suspicion by reading it.
+  claim every id, entry in @entries {
+    if (old @suspects).has(id) { @suspects.has(id) or was_read_again(entry) }
+  }
+
   now = Clock.monotonic()
   if @settled_at() is some(due) and now >= due {
-    for id in replace(edit @suspects, Set()) {
+    for id in @suspects.keys() {
+      invariant @reports_changes_since(old self)
+      invariant every other, entry in @entries {
+        if (old @suspects).has(other) { @suspects.has(other) or was_read_again(entry) }
+      }
+
+      @suspects.swap_remove(id)
       @load(id)
       @changed.add(id)
     }
