@@ -4,6 +4,7 @@ import tasks
 import ./active_text { ActiveText, NoText, Recipe }
 import ./compiler { Compiler, Outcome }
 import ./manifest { Manifest }
+import ./meaning { Disk }
 import ./messages
 import ./report { Report }
 import ./results { Job, Results }
@@ -49,6 +50,11 @@ type Builder {
   // Whether something has changed since "idle" was last printed.
   is_busy: Bool = true,
 }
+  claim @progress.size == @variants.size
+  claim every name, id in @ids { 0 <= id < @variants.size and @variants[id].name == name }
+  claim every id, variant in @variants { @ids.get(variant.name) == id }
+  claim every id, variant in @progress { (variant.compile is :idle) == not @attempts.has(id) }
+  claim every id, _ in @attempts { 0 <= id < @variants.size }
 
 const examining_time = 10ms
 
@@ -80,7 +86,14 @@ pub fn run(options: Options, out: Path) -> Bool {
 }
 
 fn Builder.adopt(edit self, take listed: Manifest) {
+  claim @is_busy and @variants.size >= (old self).variants.size
+  claim every id in 0..@progress.size { @is_marked(id) }
+  claim every name, recipe in listed { @has_adopted(name, recipe) }
+
   for id in 0..@variants.size {
+    invariant @variants.size == (old self).variants.size
+    invariant every done in 0..id { @is_marked(done) or listed.has(@variants[done].name) }
+
     if not listed.has(@variants[id].name) {
       @variants[id].inputs.clear()
       @want(id, :unlisted)
@@ -88,6 +101,10 @@ fn Builder.adopt(edit self, take listed: Manifest) {
   }
 
   for name, recipe in listed {
+    invariant @variants.size >= (old self).variants.size
+    invariant every id, variant in @variants { @is_marked(id) or _rest.has(variant.name) }
+    invariant every done, adopted in listed { _rest.has(done) or @has_adopted(done, adopted) }
+
     if @ids.get(name) is some(id) {
       @variants[id].recipe = recipe
       @want(id, :unexamined)
@@ -101,7 +118,16 @@ fn Builder.adopt(edit self, take listed: Manifest) {
   @is_busy = true
 }
 
+spec fn Builder.has_adopted(self, name: Text, recipe: Recipe) -> Bool {
+  @ids.get(name) is some(id)
+    and @variants[id].recipe == recipe
+    and @progress[id].wanted is :unexamined
+}
+
 fn Builder.reload_manifest(edit self) {
+  claim every id in 0..(old self).progress.size { not (old self).is_marked(id) or @is_marked(id) }
+  claim @is_busy or not old @is_busy
+
   listed = @sources.manifest(@options.manifest_path) catch e {
     @report.explain("{e.message} (carrying on with the last valid manifest)")
     return
@@ -142,6 +168,16 @@ fn Builder.advance(edit self) {
 }
 
 fn Builder.is_idle(self) -> Bool {
+  // It doesn't rest while a variant is owed a compile.
+  claim result
+    == (@attempts.is_empty() and every variant in @progress {
+      match variant.wanted {
+        :text(current) => variant.installed == current or variant.failed == current
+        :broken | :unlisted => true
+        :unexamined | :being_saved => false
+      }
+    })
+
   @attempts.is_empty()
     and not @progress.any(variant => variant.is_waiting() or variant.wanted is :being_saved)
 }
@@ -163,11 +199,36 @@ fn Builder.wait(edit self) {
   }
 }
 
+// Whether the variant will be examined again, unless it has left the manifest.
+spec fn Builder.is_marked(self, id: Int) -> Bool {
+  @progress.get(id)?.wanted is some(:unexamined | :unlisted)
+}
+
 fn Builder.take_changes(edit self) {
+  spec changes = (old @sources).changed
+
+  // Every variant with a changed input is marked. Only a new manifest can let one off.
+  claim every id, variant in old @variants {
+    if any input in variant.inputs { changes.has(input) } {
+      @is_busy
+        and @is_marked(id)
+        and (@progress[id].wanted is :unexamined or changes.has(old @manifest))
+    }
+  }
+
+  claim if changes.has(old @manifest) { Builder.reload_manifest called }
+
   changed = @sources.take_changed()
   if changed.is_empty() { return }
   @report.note_save()
   for id in 0..@variants.size {
+    invariant identical(@variants, old @variants) and @manifest == old @manifest
+    invariant every done in 0..id {
+      if any input in @variants[done].inputs { changed.has(input) } {
+        @is_busy and @progress[done].wanted is :unexamined
+      }
+    }
+
     if @variants[id].inputs.any(input => changed.has(input)) {
       @want(id, :unexamined)
       @is_busy = true
@@ -198,6 +259,25 @@ fn Variant.file_name(self) -> Str { @recipe.path.cut_last('/').1 else @recipe.pa
 
 // Works out the variant's text, and tells the schedule. Returns none if it has no text.
 fn Builder.examine(edit self, id: Int) -> (ActiveText, Fingerprint)? {
+  spec recipe = (old @variants)[id].recipe
+  claim if succeeds { @variants[id].inputs.has(@manifest) }
+  claim if succeeds and result is some((text, fingerprint)) {
+    @progress[id].wanted == :text(fingerprint)
+      and fingerprint == @options.compiler.fingerprint(@variants[id].file_name(), text.bytes)
+  }
+
+  claim if succeeds and result is none { @progress[id].wanted is :being_saved | :broken }
+
+  // Whatever is at the other paths, this is its text for as long as its inputs stay as they are.
+  claim every disk: Disk {
+    if succeeds and @sources.agrees_at(@variants[id].inputs, disk) {
+      match result {
+        some((text, _)) => meaning.text_of(disk, recipe) == text.bytes
+        none => meaning.text_of(disk, recipe) is none or @progress[id].wanted is :being_saved
+      }
+    }
+  }
+
   text = @expand(id) catch reason {
     @note_inputs(id)
     @note_no_text(id, reason)

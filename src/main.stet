@@ -48,6 +48,9 @@ BuildOptions is cli.Cli {
 // Every result is installed by the one function whose claim says when it may be.
 claim never uses results.Results.install except [builder.Builder.conclude]
 
+// No change is forgotten except by the function that marks the variants that it reaches.
+claim never uses Sources.take_changed except [builder.Builder.take_changes]
+
 // A reason to stop that's ready to print.
 type Fatal { message: Text }
 
