@@ -311,23 +311,51 @@ fn Builder.note_no_text(edit self, id: Int, reason: NoText) {
 }
 
 fn Builder.start_compiles(edit self, on_screen: [Int]) {
+  // Nothing that's off screen starts while a variant that's on screen is waiting to.
+  claim before Builder.start_compile(builder, id) {
+    on_screen.has(id)
+      or not any urgent in on_screen { builder.progress.get(urgent)?.is_waiting() == true }
+  }
+
   while @attempts.count((_, attempt) => attempt.outcome is none) < @options.max_jobs {
     id = schedule.next_to_start(@progress, on_screen) else return
-
-    // The texts of all the variants would take too much memory to keep.
-    (text, fingerprint) = @examine(id) else continue
-    if not @progress[id].can_start() { continue }
-    destination = @results.real_path_of(@variants[id].name)
-    if @sources.has_file(destination) { fail WouldReplaceSource { path: destination } }
-    job = @results.prepare(@variants[id].file_name(), text.bytes)
-    started = @options.compiler.start(job)
-    if not @compilers.add(id, started, @options.compiler.time_limit, compiler.stop_options) {
-      panic("a variant has one compile at a time")
-    }
-
-    @progress[id].start(fingerprint)
-    @attempts[id] = Attempt { job }
+    @start_compile(id)
   }
+}
+
+fn Builder.start_compile(edit self, id: Int) {
+  spec compiler_used = (old @options).compiler
+
+  // The schedule is told the fingerprint of the very bytes that are saved for this variant's job,
+  // and those are the text that's just been worked out.
+  claim before Progress.start(_, used) {
+    last Results.prepare(_, file_name, bytes) returned _
+      and used == compiler_used.fingerprint(file_name, bytes)
+      and last Builder.examine(_, id) returned some((text, _))
+      and bytes == text.bytes
+  }
+
+  claim before Compiler.start(_, job) {
+    last Results.prepare returned made and job.input == made.input
+  }
+
+  claim if succeeds {
+    every Compiler.start(_, job) returned _ { @attempts.get(id)?.job.input == job.input }
+  }
+
+  // The texts of all the variants would take too much memory to keep.
+  (text, fingerprint) = @examine(id) else return
+  if not @progress[id].can_start() { return }
+  destination = @results.real_path_of(@variants[id].name)
+  if @sources.has_file(destination) { fail WouldReplaceSource { path: destination } }
+  job = @results.prepare(@variants[id].file_name(), text.bytes)
+  started = @options.compiler.start(job)
+  if not @compilers.add(id, started, @options.compiler.time_limit, compiler.stop_options) {
+    panic("a variant has one compile at a time")
+  }
+
+  @progress[id].start(fingerprint)
+  @attempts[id] = Attempt { job }
 }
 
 // Deals with a compile if it has ended, and if it's known whether its text is still current.
@@ -340,6 +368,11 @@ fn Builder.conclude(edit self, id: Int) {
       and (old @progress[id]).wanted == :text(fingerprint)
       and last Sources.are_unchanged(_, checked) returned true
       and checked == old @variants[id].inputs
+  }
+
+  // It's this variant's own job, and it goes under this variant's name.
+  claim before Results.install(_, job, name, _) {
+    job.input == old @attempts[id].job.input and name == old @variants[id].name
   }
 
   outcome = @attempts[id].outcome else return

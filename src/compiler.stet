@@ -39,6 +39,12 @@ pub fn Compiler.start(self, job: Job) -> exec.StartResult {
 pub data Outcome { failure: Text?, messages: Text }
 
 pub fn Compiler.outcome(self, job: Job, run: exec.RunResult) -> Outcome {
+  // A compile succeeds if it exits with 0, leaves nothing running and has written a result.
+  claim if succeeds {
+    (result.failure is none)
+      == (run.status is :exited(0) and run.complete and Job.secure_result returned true)
+  }
+
   failure: Text? = match run.status {
     :exited(0) if not run.complete => "the compiler left a process running"
     :exited(0) => if job.secure_result() { none } else { "the compiler wrote no result" }

@@ -9,6 +9,7 @@ import ./builder
 import ./compiler { CannotRun, Compiler }
 import ./manifest { InvalidManifest }
 import ./results
+import ./schedule
 import ./sources { Sources }
 
 // Compiles only the shader variants that an edit can reach.
@@ -47,6 +48,11 @@ BuildOptions is cli.Cli {
 
 // Every result is installed by the one function whose claim says when it may be.
 claim never uses results.Results.install except [builder.Builder.conclude]
+
+// Every compile is started in its turn, and with the fingerprint of what it's given.
+claim never uses builder.Builder.start_compile except [builder.Builder.start_compiles]
+claim never uses Compiler.start except [builder.Builder.start_compile]
+claim never uses schedule.Progress.start except [builder.Builder.start_compile]
 
 // No change is forgotten except by the function that marks the variants that it reaches.
 claim never uses Sources.take_changed except [builder.Builder.take_changes]

@@ -32,6 +32,8 @@ pub fn Results.open(top: Path) -> Results {
 
 // Saves the text under the shader's own file name, from which compilers tell its stage.
 pub fn Results.prepare(edit self, file_name: Str, text: [u8]) -> Job {
+  claim if succeeds { last io.save(_, saved, _) returned _ and saved == text }
+
   @jobs_made += 1
   name = "{@run.hex(8)}-{@jobs_made}"
   folder: Path = "{@top}/.shaderwatch/work/{name}"
@@ -48,6 +50,13 @@ fn Job.output_path(self) -> Path { "{@folder}/{@file_name}.out" }
 // Returns whether the compiler wrote a result. If so it's synced, so that a power failure after the
 // rename can't leave an empty file in place of one that worked.
 pub fn Job.secure_result(self) -> Bool {
+  claim if succeeds and result {
+    last io.stat_no_follow returned some(stat)
+      and stat.kind == :file
+      and stat.size != 0
+      and io.sync returned _
+  }
+
   stat = io.stat_no_follow(@output_path()) else return false
   if stat.kind != :file or stat.size == 0 { return false }
   io.sync(@output_path())
