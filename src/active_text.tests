@@ -32,6 +32,10 @@ test "switches come after #version, and predefined macros aren't written" {
     == "#version 450\n#define A 1\nv\n"
 }
 
+test "a switch wins over a predefined macro, as it does for the compiler" {
+  expect text_of("#if VULKAN == 1\nv\n#endif", ["VULKAN"]) == "#define VULKAN 1\nv\n"
+}
+
 test "a #define in one file decides a branch in another" {
   main = "#include \"config\"\n#ifdef FAST\nfast\n#endif\n#undef FAST\n#ifdef FAST\nagain\n#endif"
   expect text_of(main, [], [("s/config", "#define FAST")]) == "#define FAST\nfast\n#undef FAST\n"

@@ -46,6 +46,7 @@ fn fake_compiler() -> u8 {
   io.append_lines("compiled", "{result}\n")
   io.save("{output}", if result.contains("silent") { "" } else { "half" })
   _ = tasks.sleep(if result.contains("stuck") { 24h } else { 1s })
+  if result.contains("chatty") { io.print_error("warning\n".repeat(10_000)) }
   if result.contains("crash") { Signals.exit_with_signal(:term) }
   if lines.find_where(line => line.ends_with("typo")) is some(index) {
     io.print_error("{input.text()}:{index + 1}: unknown word")
@@ -297,6 +298,52 @@ test "nothing is built from a file that a writer still has open" with scenarios 
   })
 }
 
+test "nothing is built by a manifest that's being replaced" with scenarios {
+  with_project(() => {
+    write_file("night.frag", "night")
+    _ = start_watching()
+    write_file("src/sky.frag", "dusk")
+    main_host().run_function(() => {
+      save_slowly("shaders.txt", "shader sky", " night.frag") catch e { panic("{e}") }
+    })
+
+    expect next_compiles() == ["night"]
+  })
+}
+
+test "a save lasts for as long as its steps keep coming" with scenarios {
+  with_project(() => {
+    _ = start_watching()
+    for step in 0..10 {
+      write_file("src/sky.frag", "step {step}")
+      wait(30ms)
+    }
+
+    expect next_compiles() == ["step 9"]
+  })
+}
+
+test "polling notices a save within a quarter of a second" with scenarios {
+  pause = each(0..10) * 100ms
+  with_project(() => {
+    _ = start_watching("--poll")
+    wait(pause)
+    write_file("src/sky.frag", "night")
+    wait(250ms + 50ms + 10ms)
+    expect read_file("compiled") == "night\n"
+  })
+}
+
+test "a folder with a header's name, or a file with a folder's, hides nothing" with scenarios {
+  path = each("mods/fog.h/notes", "mods")
+  with_project(() => {
+    watcher = start_watching()
+    write_file(path, "smog")
+    expect next_compiles() == []
+    expect watcher.stdout().ends_with("idle: 5 up to date, 0 failing\n")
+  })
+}
+
 test "a file that's rewritten all the time doesn't hold up the others" with scenarios {
   with_project(() => {
     // The two variants that include that file keep two of the compilers busy.
@@ -457,6 +504,32 @@ test "an error that many variants share is shown once, at its line in the source
       "src/water.frag: the compiler exited with 1",
       "src/sky.frag: the compiler exited with 1",
     ]
+  })
+}
+
+test "a message is shown again at the next save, and a flood is cut short" with scenarios {
+  with_project(() => {
+    watcher = start_watching()
+    for text in ["chatty day", "chatty night"] {
+      write_file("src/sky.frag", text)
+      expect next_compiles() == [text] and read_file("out/sky") == text
+    }
+
+    shown = "warning\n".repeat((64 << 10) / 8) + "(the rest is left out)\n"
+    expect watcher.stderr() == shown.repeat(2)
+  })
+}
+
+test "no compile leaves files behind, even if the watcher is killed" with scenarios {
+  with_project(() => {
+    killed = start_command(build_command)
+    wait(500ms)
+    killed.signal(:kill)
+    expect killed.wait_for_exit(1s) == 128 + 9
+    write_file("lib/fog.h", "typo")
+    expect run_command(build_command).exit_code == 1
+    paths = main_host().edit_disk(disk => disk.files.keys())
+    expect paths.has("out/sky") and not paths.any(path => path.contains(".shaderwatch/work/"))
   })
 }
 

@@ -106,6 +106,19 @@ mkdir -p mods/deep
 echo five > mods/deep/sun.h
 expect 'five sky' 'five sky'
 
+step='the header becomes a link that leads round in a circle'
+ln -s sun.h circle
+mv circle mods/deep/sun.h
+expect '' 'five sky'
+
+step='and then a link to an absolute path, whose file is edited'
+echo far > far.h
+ln -s "$PWD/far.h" link
+mv -T link mods/deep/sun.h
+expect 'far sky' 'far sky'
+echo five > far.h
+expect 'five sky' 'five sky'
+
 step='the hidden file is edited'
 echo six > lib/sun.h
 expect '' 'five sky'
