@@ -91,7 +91,6 @@ fn Builder.adopt(edit self, take listed: Manifest) {
   claim every name, recipe in listed { @has_adopted(name, recipe) }
 
   for id in 0..@variants.size {
-    invariant @variants.size == (old self).variants.size
     invariant every done in 0..id { @is_marked(done) or listed.has(@variants[done].name) }
 
     if not listed.has(@variants[id].name) {
@@ -101,7 +100,6 @@ fn Builder.adopt(edit self, take listed: Manifest) {
   }
 
   for name, recipe in listed {
-    invariant @variants.size >= (old self).variants.size
     invariant every id, variant in @variants { @is_marked(id) or _rest.has(variant.name) }
     invariant every done, adopted in listed { _rest.has(done) or @has_adopted(done, adopted) }
 
@@ -222,13 +220,6 @@ fn Builder.take_changes(edit self) {
   if changed.is_empty() { return }
   @report.note_save()
   for id in 0..@variants.size {
-    invariant identical(@variants, old @variants) and @manifest == old @manifest
-    invariant every done in 0..id {
-      if any input in @variants[done].inputs { changed.has(input) } {
-        @is_busy and @progress[done].wanted is :unexamined
-      }
-    }
-
     if @variants[id].inputs.any(input => changed.has(input)) {
       @want(id, :unexamined)
       @is_busy = true

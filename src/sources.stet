@@ -214,7 +214,6 @@ pub fn Sources.catch_up(edit self) {
   now = Clock.monotonic()
   if @settled_at() is some(due) and now >= due {
     for id in @suspects.keys() {
-      invariant @reports_changes_since(old self)
       invariant every other, entry in @entries {
         if (old @suspects).has(other) { @suspects.has(other) or was_read_again(entry) }
       }

@@ -75,9 +75,6 @@ pub proof fn any_line_fills_a_mark(above: Statement, marker: Statement, line: St
   require not is_mark(above), is_mark(marker)
   require line.kind is not :open_if(_) | :else_if(_) | :otherwise | :end_if | :unclosed_comment
   claim fills([above, marker], [above]) and fills([above, marker], [above, line])
-
-  prove stays_in_branch([line][..0], []) and fills([], [line][..0][0..])
-  prove stays_in_branch([line][..1], []) and fills([], [line][1..])
 }
 
 // The rest is the proof.
@@ -189,10 +186,7 @@ proof fn is_skipped(
       else => inner
     }
 
-    prove not meaning.is_active(outer + inner)
     prove meaning.groups_after(outer + inner, lines[0].kind, state.macros) == outer + next
-    prove lines[..size][1..] == lines[1..][..size - 1]
-    prove stays_in_branch(lines[1..][..size - 1], next.map(group => group.has_else))
     is_skipped(disk, place, state, outer, next, lines[1..], size - 1)
   }
 }
