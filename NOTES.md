@@ -14,8 +14,8 @@
 ## Other rules
 - A save counts as over once the files have been left alone for `--settle` (50 ms), and no program has the changed file open for writing. Until then the variants that use it are neither compiled nor installed. Linux can't tell about writers of another user's file, which gets only the settling time.
 - A disk that doesn't report changes, such as a network share, needs `--poll`. A path that can't be watched is polled without it.
-- A compile is stopped as soon as its text is superseded. One that's off screen isn't stopped to make room for one on screen.
-- A visible list that's missing or empty leaves the last one in force. Unknown names in it are ignored.
+- A compile is stopped as soon as its variant has another text, or leaves the manifest. If the variant has no text, as when an include is missing, the compile runs on, and is thrown away unless the text is back by its end. One that's off screen isn't stopped to make room for one on screen.
+- The visible list is only read while there's work to do. One that's missing or empty leaves the last one that was read in force. Unknown names in it are ignored.
 - A compile fails unless it exits with 0 within `--timeout`, writes a result that isn't empty, and leaves no process running for over a second.
 - A variant that failed is tried again when its text changes, or at the next start. A message that several variants share is shown once for each save, and only its first 64 KB.
 - The next start compiles only what has changed, including a result that was changed or removed by hand. It notices another command line, but not a new version of the same compiler: remove .shaderwatch in the `--out` folder for that, while no watcher is running.
