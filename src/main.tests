@@ -1,5 +1,6 @@
 // These tests run the real main on a simulated machine. The scripts in test/ use a real one.
 import exec
+import file_details
 import io
 import sim
 import system
@@ -540,6 +541,24 @@ test "a result never replaces its own source" with scenarios {
     expect refused.exit_code == 2 and refused.stderr.contains("would replace the source")
     expect read_file("src/sky.frag") == "#include <light.h>\nsky"
   })
+}
+
+test "a result never replaces the link that its source is read through" with scenarios {
+  with_project(() => {
+    write_file("shaders.txt", "shader night.frag src/night.frag\nsearch lib")
+    make_link("src/night.frag", "sky.frag")
+    expect run_command(`build shaders.txt -o src -- cc {in} {out}`).exit_code == 2
+  })
+}
+
+fn make_link(path: Str, target: Str) {
+  main_host().run_function(() => {
+    file_details.make_symlink(system.any_path(target), system.any_path(path)) catch e {
+      panic("{e}")
+    }
+  })
+
+  wait(1s)
 }
 
 // The rest compares a watcher with a model of a small project.
