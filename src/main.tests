@@ -551,6 +551,59 @@ test "a result never replaces the link that its source is read through" with sce
   })
 }
 
+// The ways in which out/sky may be a source. `file` has its text, and a variant reads it at `path`.
+table Route   | file: Str    | path: Str   | link: (Str, Str)? {
+  direct      | "out/sky"    | "out/sky"   | none
+  from_link   | "out/sky"    | "alias"     | ("alias", "out/sky")
+  is_link     | "out/kept"   | "out/sky"   | ("out/sky", "kept")
+  folder_link | "out/kept/a" | "out/sky/a" | ("out/sky", "kept")
+}
+
+// How it comes to be read: at once, by a save during the compile, or by one that outlasts it.
+type Onset = at_start | quick_save | slow_save
+
+test "no result replaces a source, however and whenever it comes to be one" with scenarios {
+  route = each(Route.all)
+  onset = each(Onset.all)
+  is_header = each(false, true)
+  with_project(() => {
+    write_file(route.file, "a day of work")
+    if route.link is some((path, target)) { make_link(path, target) }
+    listing = "search lib\nshader sky src/sky.frag\nshader sea"
+    write_file("shaders.txt", "{listing} sea.frag")
+    write_file("sea.frag", "sea")
+    (saved, text) = if is_header {
+      ("sea.frag", "#include \"{route.path}\"")
+    } else {
+      ("shaders.txt", "{listing} {route.path}")
+    }
+
+    if onset == :at_start { write_file(saved, text) }
+    process = start_command(build_command)
+    wait(500ms)
+    match onset {
+      :at_start => {}
+      :quick_save => write_file(saved, text)
+      :slow_save => main_host().run_function(() => {
+        save_slowly(saved, "", text) catch e { panic("{e}") }
+      })
+    }
+
+    expect process.wait_for_exit(1m) == 2
+    expect process.stderr().ends_with("a result would replace the source /here/out/sky\n")
+    expect run_command("show shaders.txt sea") == CommandResult { stdout: "a day of work\n" }
+  })
+}
+
+test "a result does replace a file or a link that's no source" with scenarios {
+  route = each(Route.all)
+  with_project(() => {
+    write_file(route.file, "from another tool")
+    if route.link is some((path, target)) { make_link(path, target) }
+    expect run_command(build_command).exit_code == 0 and read_file("out/sky") == "light sky"
+  })
+}
+
 fn make_link(path: Str, target: Str) {
   main_host().run_function(() => {
     file_details.make_symlink(system.any_path(target), system.any_path(path)) catch e {
