@@ -20,7 +20,7 @@
 - A variant that failed is tried again when its text changes, or at the next start. A message that several variants share is shown once for each save, and only its first 64 KB.
 - The next start compiles only what has changed, including a result that was changed or removed by hand. It notices another command line, but not a new version of the same compiler: remove .shaderwatch in the `--out` folder for that, while no watcher is running.
 - An invalid manifest stops a start, but a running watcher carries on with the last valid one. A variant that leaves the manifest keeps its last result.
-- The watcher exits with 2 if the compiler can't be started, if the `--out` folder can't be written or another watcher has it, or if a result would replace a source that it has read.
+- The watcher exits with 2 if the compiler can't be started, if the `--out` folder can't be written or another watcher has it, or if a result would replace a source or a link to one. A source is the manifest, or a file that some variant reaches. So the first result to replace a file from elsewhere waits until every variant has been examined.
 - A variant fails if it reaches something that the watcher can't follow: a macro with arguments in a condition, an include named by a macro, `#include_next`, `#import`, `#embed`, `#pragma push_macro` or `pop_macro`, or the value of an undefined name that begins with `__` or `GL_`.
 - Conditions use signed 64-bit integers, even with a `u` suffix. An overflow is a mistake.
 - `#line` is dropped, and `__LINE__` and debug information count the lines of the active text.

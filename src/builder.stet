@@ -3,6 +3,7 @@ import children { Children }
 import tasks
 import ./active_text { ActiveText, NoText, Recipe }
 import ./compiler { Compiler, Outcome }
+import ./disk
 import ./manifest { Manifest }
 import ./meaning { Disk }
 import ./messages
@@ -337,8 +338,6 @@ fn Builder.start_compile(edit self, id: Int) {
   // The texts of all the variants would take too much memory to keep.
   (text, fingerprint) = @examine(id) else return
   if not @progress[id].can_start() { return }
-  destination = @results.real_path_of(@variants[id].name)
-  if @sources.has_file(destination) { fail WouldReplaceSource { path: destination } }
   job = @results.prepare(@variants[id].file_name(), text.bytes)
   started = @options.compiler.start(job)
   if not @compilers.add(id, started, @options.compiler.time_limit, compiler.stop_options) {
@@ -366,12 +365,15 @@ fn Builder.conclude(edit self, id: Int) {
     job.input == old @attempts[id].job.input and name == old @variants[id].name
   }
 
+  claim before Results.install(_, _, _, _) { last Builder.may_replace(_, id) returned true }
+
   outcome = @attempts[id].outcome else return
   has_result = outcome.failure is none
   name = @variants[id].name
   match @progress[id].verdict(has_result) {
     :not_yet => return
     :discard => {}
+    :install(_) if not @may_replace(id) => return
     // The system may not have reported a save yet, and it never reports some.
     _ if not @sources.are_unchanged(@variants[id].inputs) => return
     :install(fingerprint) => {
@@ -389,6 +391,18 @@ fn Builder.conclude(edit self, id: Int) {
   @progress[id].finish(has_result)
   attempt = @attempts.swap_remove(id) else panic("it was there above")
   attempt.job.remove()
+}
+
+// Looks at what's in the place of the variant's result. Fails if that's a source or a link to one,
+// and returns false if it's too soon to tell.
+fn Builder.may_replace(self, id: Int) -> Bool {
+  path = @results.absolute_path_of(@variants[id].name)
+  occupant = disk.real_path_of(path) else return true
+  if @sources.has_file_within(occupant) { fail WouldReplaceSource { path } }
+
+  // Unless it's an earlier result, any variant that has yet to be examined may turn out to read it.
+  @progress[id].installed is not none
+    or not @progress.any(variant => variant.wanted is :unexamined | :being_saved)
 }
 
 // The lines are traced through the files as they are now. Their active text is still the one that

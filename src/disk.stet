@@ -42,6 +42,14 @@ pub fn read_as_is(path: Str) -> Contents {
   }
 }
 
+// Returns none if `path` leads nowhere, so that no file can be read through it.
+pub fn real_path_of(path: Str) -> Text? {
+  io.real_path(system.any_path(path)) catch e {
+    // A circle of links is :invalid.
+    if e.reason is :missing | :not_folder | :denied | :invalid { none } else { fail e }
+  }
+}
+
 // Linux can't tell for a file that's another user's, and then only the settling time protects it.
 fn has_writer(contents: Contents) -> Bool {
   :file(real_path, _) = contents else return false

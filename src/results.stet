@@ -82,7 +82,7 @@ pub fn Results.installed(self, variant: Str) -> Fingerprint? {
   fingerprint
 }
 
-pub fn Results.real_path_of(self, variant: Str) -> Text { "{@absolute_top}/{variant}" }
+pub fn Results.absolute_path_of(self, variant: Str) -> Text { "{@absolute_top}/{variant}" }
 
 fn Results.result_path(self, variant: Str) -> Path { "{@top}/{variant}" }
 

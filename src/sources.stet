@@ -104,8 +104,12 @@ pub fn Sources.first_manifest(edit self, path: Str) -> Manifest {
   @manifest(path) else fail InvalidManifest { message: "{path} is still being written" }
 }
 
-pub fn Sources.has_file(self, real_path: Str) -> Bool {
-  @entries.any(entry => entry.contents is :file(found, _) and found == real_path)
+// Whether this is a file that's been read, or a folder above one.
+pub fn Sources.has_file_within(self, real_path: Str) -> Bool {
+  @entries.any(entry => {
+    :file(found, _) = entry.contents else return false
+    found.strip_prefix(real_path) is some(rest) and (rest.is_empty() or rest.starts_with("/"))
+  })
 }
 
 // Whether it's too soon to say what's at this path.
