@@ -313,14 +313,15 @@ test "nothing is built by a manifest that's being replaced" with scenarios {
 }
 
 test "a save lasts for as long as its steps keep coming" with scenarios {
+  (options, last_step) = each(("-j 2", 9), ("-j 2", 99), ("-j 2 --poll", 19))
   with_project(() => {
-    _ = start_watching()
-    for step in 0..10 {
+    _ = start_watching(options)
+    for step in 0..=last_step {
       write_file("src/sky.frag", "step {step}")
       wait(30ms)
     }
 
-    expect next_compiles() == ["step 9"]
+    expect next_compiles() == ["step {last_step}"]
   })
 }
 
