@@ -325,6 +325,51 @@ test "a save lasts for as long as its steps keep coming" with scenarios {
   })
 }
 
+// What another program does all the while. It may keep a save waiting, but not for good.
+type Noise = quiet | changes_other_shader | rewrites_same_text
+
+fn Noise.go_on(self, ticks: Int, tick: Duration) {
+  for _ in 0..ticks {
+    match self {
+      :quiet => {}
+      :changes_other_shader => write_file("sun", ((read_file("sun") else "").bytes) + "!")
+      :rewrites_same_text => write_file("fog", "#include <fog.h>")
+    }
+
+    wait(tick)
+  }
+}
+
+// Time passes in ticks, and five of them are the settling time.
+type Pause = Int where 1 <= it <= 4
+type Pauses = List<Pause> where it.size <= 60
+type Lead = Int where 0 <= it <= 120
+
+// A save that moves a header away, and then writes it anew after each pause.
+data SaveInSteps { lead: Lead, pauses: Pauses, noise: Noise, is_polled: Bool, is_slow: Bool }
+
+test "only the end of a save is compiled, whatever else is going on" (save: SaveInSteps)
+    with scenarios {
+  tick = if save.is_slow { 200ms } else { 10ms }
+  with_project(() => {
+    write_file("shaders.txt", "search mods\nsearch lib\nshader sun sun\nshader fog fog")
+    write_file("sun", "sun")
+    write_file("fog", "#include <fog.h>")
+    write_file("mods/fog.h", "smog")
+    _ = start_watching("-j 1 --settle {tick * 5} {if save.is_polled { "--poll" } else { "" }}")
+    save.noise.go_on(save.lead, tick)
+    remove_file("mods/fog.h")
+    for step, pause in save.pauses + [1] {
+      save.noise.go_on(pause, tick)
+      write_file("mods/fog.h", "step {step}")
+    }
+
+    save.noise.go_on(350, tick)
+    last = "step {save.pauses.size}"
+    expect read_file("compiled") == "{last}\n" and read_file("out/fog") == last
+  })
+}
+
 test "polling notices a save within a quarter of a second" with scenarios {
   pause = each(0..10) * 100ms
   with_project(() => {
