@@ -12,7 +12,8 @@
 5. No variant that's off screen starts compiling while one that's on screen is waiting to.
 
 ## Other rules
-- A save counts as over once the files have been left alone for `--settle` (50 ms), and no program has the changed file open for writing. Until then the variants that use it are neither compiled nor installed. Linux can't tell about writers of another user's file, which gets only the settling time.
+- A save counts as over once the files have been left alone for `--settle` (50 ms), and no program has the changed file open for writing. Until then the variants that use it are neither compiled nor installed. Linux can't tell about writers of another user's file, which gets only the settling time. One that's read for the first time, as at a start, gets only the test for a writer.
+- A file that keeps changing holds up the variants that use it until it stops, and the others for 20 settling times at most. One that's polled, or rewritten all the time, counts as left alone once it's found with the same contents after the settling time.
 - A disk that doesn't report changes, such as a network share, needs `--poll`. A path that can't be watched is polled without it.
 - A compile is stopped as soon as its variant has another text, or leaves the manifest. If the variant has no text, as when an include is missing, the compile runs on, and is thrown away unless the text is back by its end. One that's off screen isn't stopped to make room for one on screen.
 - The visible list is only read while there's work to do. One that's missing or empty leaves the last one that was read in force. Unknown names in it are ignored.

@@ -332,7 +332,7 @@ fn Noise.go_on(self, ticks: Int, tick: Duration) {
   for _ in 0..ticks {
     match self {
       :quiet => {}
-      :changes_other_shader => write_file("sun", ((read_file("sun") else "").bytes) + "!")
+      :changes_other_shader => write_file("sun", "{read_file("sun") else ""}!")
       :rewrites_same_text => write_file("fog", "#include <fog.h>")
     }
 
@@ -393,8 +393,7 @@ test "a folder with a header's name, or a file with a folder's, hides nothing" w
 
 test "a file that's rewritten all the time doesn't hold up the others" with scenarios {
   with_project(() => {
-    // The two variants that include that file keep two of the compilers busy.
-    _ = start_watching("-j 3")
+    _ = start_watching("-j 1")
     write_file("src/sky.frag", "night")
     for frame in 0..100 {
       write_file("lib/fog.h", "fog {frame}")

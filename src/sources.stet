@@ -17,7 +17,8 @@ pub type Sources {
   settling_time: Duration,
   ids: Map<Text, Int> = Map(),
   entries: List<Entry> = [],
-  suspects: Set<Int> = Set(),
+  // Each has the time of the latest sign that it's changing.
+  suspects: Map<Int, MonotonicTime> = Map(),
   settling: Settling? = none,
   // The paths that may change with no event to say so.
   polled: Set<Int> = Set(),
@@ -43,7 +44,13 @@ spec fn Sources.reports_changes_since(self, earlier: Sources) -> Bool {
     }
 }
 
-type Entry { path: Text, contents: Contents, source: Frozen<Source> }
+type Entry {
+  path: Text,
+  contents: Contents,
+  source: Frozen<Source>,
+  // When it was first found to have these contents.
+  found_at: MonotonicTime,
+}
   claim @source.value == source_of(@contents)
 
 // When the first and the latest of the suspects came up.
@@ -122,12 +129,14 @@ pub fn Sources.id_of(edit self, path: Str) -> Int {
   if @ids.get(path) is some(known) { return known }
   id = @entries.size
   @ids[path] = id
-  @entries.push(Entry { path, contents: :missing, source: Frozen.of(Source.missing) })
-  @load(id)
+  source = Frozen.of(Source.missing)
+  @entries.push(Entry { path, contents: :missing, source, found_at: Clock.monotonic() })
+  _ = @load(id)
   id
 }
 
-fn Sources.load(edit self, id: Int) {
+// Returns whether the path has changed.
+fn Sources.load(edit self, id: Int) -> Bool {
   spec path = (old self).entries[id].path
 
   // The path is watched first, so that no change can come unseen between the two, or else polled.
@@ -135,15 +144,22 @@ fn Sources.load(edit self, id: Int) {
   claim Watches.follow returned true or @polled.has(id)
   claim was_read_again(@entries[id])
   claim identical(@entries, (old @entries).with_item_at(id, @entries[id]))
+  claim result or identical(@entries, old @entries)
 
   edit entry = @entries[id]
   is_watched = @watches.follow(id, entry.path)
   contents = disk.read(entry.path, entry.contents)
   needs_polling = not is_watched or contents is :being_saved | :unreadable(_)
   if needs_polling { @polled.add(id) } else { @polled.swap_remove(id) }
-  if contents == entry.contents { return }
-  entry.source = Frozen.of(source_of(contents))
-  entry.contents = contents
+  if contents == entry.contents { return false }
+  entry = Entry {
+    path: entry.path,
+    contents,
+    source: Frozen.of(source_of(contents)),
+    found_at: Clock.monotonic(),
+  }
+
+  true
 }
 
 fn source_of(contents: Contents) -> Source {
@@ -159,16 +175,19 @@ fn source_of(contents: Contents) -> Source {
 pub fn Sources.wait_for_events(self) -> List<Int> { @watches.next() }
 
 pub fn Sources.suspect(edit self, id: Int) {
-  claim @suspects.has(id)
+  claim every other: Int {
+    @suspects.has(other) == (other == id or (old @suspects).has(other))
+  }
 
   now = Clock.monotonic()
   @settling = Settling { first: @settling?.first else now, latest: now }
-  if @suspects.add(id) { @changed.add(id) }
+  if not @suspects.has(id) { @changed.add(id) }
+  @suspects[id] = now
 }
 
 // Reads these paths again, and returns whether they all still hold what's remembered of them.
 pub fn Sources.are_unchanged(edit self, ids: [Int]) -> Bool {
-  claim identical(@entries, old @entries) and @suspects.has_all(old @suspects)
+  claim identical(@entries, old @entries) and every id, _ in old @suspects { @suspects.has(id) }
   claim if result {
     every id in ids { not @suspects.has(id) and was_read_again(@entries[id]) }
   }
@@ -180,7 +199,7 @@ pub fn Sources.are_unchanged(edit self, ids: [Int]) -> Bool {
 
   for at, id in ids {
     invariant identical(@entries, old @entries) and @reports_changes_since(old self)
-    invariant @suspects.has_all(old @suspects)
+    invariant every other, _ in old @suspects { @suspects.has(other) }
     invariant every done in ids[..at] { @suspects.has(done) or was_read_again(@entries[done]) }
 
     entry = @entries[id]
@@ -208,31 +227,64 @@ fn Sources.settled_at(self) -> MonotonicTime? {
   min(latest + @settling_time, first + @settling_time * max_settling_times)
 }
 
-// Reads the suspects if they've settled, and polls if it's time to.
+fn Sources.has_settled(self, now: MonotonicTime) -> Bool {
+  @settled_at() is some(due) and now >= due
+}
+
+// Polls if it's time to, and reads the suspects if they've settled.
 pub fn Sources.catch_up(edit self) {
   // A path is only cleared of suspicion by reading it.
   claim every id, entry in @entries {
     if (old @suspects).has(id) { @suspects.has(id) or was_read_again(entry) }
   }
 
+  // No event says that the save of a polled path is still going on, so it takes a poll to end one.
   now = Clock.monotonic()
-  if @settled_at() is some(due) and now >= due {
-    for id in @suspects.keys() {
-      invariant every other, entry in @entries {
-        if (old @suspects).has(other) { @suspects.has(other) or was_read_again(entry) }
-      }
-
-      @suspects.swap_remove(id)
-      @load(id)
-      @changed.add(id)
-    }
-
-    @settling = none
+  if now >= @next_poll or @has_settled(now) {
+    @poll()
+    @next_poll = now + poll_interval
   }
 
-  if now >= @next_poll {
-    _ = @are_unchanged(@polled.keys())
-    @next_poll = now + poll_interval
+  if not @has_settled(now) { return }
+  @settling = none
+  for id in @suspects.keys() {
+    invariant @reports_changes_since(old self)
+    invariant every other, entry in @entries {
+      if (old @suspects).has(other) { @suspects.has(other) or was_read_again(entry) }
+    }
+
+    @settle(id, now)
+  }
+}
+
+fn Sources.poll(edit self) {
+  claim @reports_changes_since(old self) and every id, _ in old @suspects { @suspects.has(id) }
+
+  for id in @polled.keys() {
+    invariant @reports_changes_since(old self)
+    invariant every other, _ in old @suspects { @suspects.has(other) }
+
+    if @load(id) {
+      @changed.add(id)
+      @suspect(id)
+    }
+  }
+}
+
+// Reads a suspect, and clears it if it's been left alone for the settling time.
+fn Sources.settle(edit self, id: Int, now: MonotonicTime) {
+  _ = @load(id)
+  @changed.add(id)
+  has_no_recent_event = not @polled.has(id) and now >= @suspects[id] + @settling_time
+  has_steady_contents = now >= @entries[id].found_at + @settling_time
+  if not has_no_recent_event and not has_steady_contents { return @suspect(id) }
+  _ = @suspects.swap_remove(id)
+
+  // It may be rewritten all the time with the same text. Ignoring its events until the next poll
+  // gives its readers' results time to be installed.
+  if not has_no_recent_event {
+    @watches.forget(id)
+    @polled.add(id)
   }
 }
 

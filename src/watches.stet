@@ -34,14 +34,18 @@ pub fn Watches.disabled() -> Watches { Watches { watcher: none } }
 // change unseen in between. Returns false if a part can't be watched, and the path has to be
 // polled.
 pub fn Watches.follow(edit self, id: Int, path: Str) -> Bool {
+  @forget(id)
+  @walk(id, path) catch _ { return false }
+  true
+}
+
+// Reports no more events for this path, until it's followed again.
+pub fn Watches.forget(edit self, id: Int) {
   for spot in @spots_of_path.swap_remove(id) else [] {
     edit paths = @paths_at_spot.get(spot) else continue
     paths.swap_remove(id)
     if paths.is_empty() { @paths_at_spot.swap_remove(spot) }
   }
-
-  @walk(id, path) catch _ { return false }
-  true
 }
 
 fn Watches.walk(edit self, id: Int, path: Str) {
