@@ -7,7 +7,7 @@ import system
 import tasks
 import server/scenarios {
   CommandResult, HostProcess, main_host, power_loss, read_file, remove_file, run_command,
-  start_command, wait, write_file,
+  set_disk_fault, start_command, wait, write_file,
 }
 
 const manifest_text = """
@@ -233,6 +233,20 @@ test "a save that the system doesn't report still keeps a result out" with scena
     write_file(path, if path == "shaders.txt" { "shader sky night.frag" } else { "night" })
     expect next_compiles() == ["dusk", "night"] and read_file("out/sky") == "night"
     expect watcher.stdout() == "installed sky\nidle: 1 up to date, 0 failing\n"
+  })
+}
+
+test "a save keeps a result out while the variant's other files are being checked" with scenarios {
+  with_project(() => {
+    watcher = start_watching()
+    write_file("src/sky.frag", "#include <light.h>\ndusk")
+    wait(500ms)
+    set_disk_fault(:stalled("lib/light.h"))
+    wait(2s)
+    write_file("src/sky.frag", "night")
+    set_disk_fault(:ok)
+    expect next_compiles() == ["light dusk", "night"] and read_file("out/sky") == "night"
+    expect watcher.stdout().count("installed sky") == 2  // The first build, and the night.
   })
 }
 
