@@ -250,6 +250,44 @@ test "a save keeps a result out while the variant's other files are being checke
   })
 }
 
+test "only the rename itself is too late for a save, however many files there are" with scenarios {
+  header_count = each(0, 1, 4)
+  with_project(() => {
+    write_file("shaders.txt", "search lib\nshader sky src/sky.frag")
+    for number in 0..header_count { write_file("lib/{number}.h", "") }
+    includes = List.filled_by(header_count, number => "#include <{number}.h>\n").join("")
+    write_file("src/sky.frag", "day")
+    watcher = start_watching()
+
+    // Each round saves just before a later file operation, until the result was already in.
+    var too_late = List<Int>()
+    for operation in 1..1000 {
+      installs = watcher.stdout().count("installed")
+      write_file("src/sky.frag", "{includes}dusk")
+      wait(900ms)
+      (_, found) = sim.pause_at_file_operation(
+        operation,
+        1m,
+        () => wait(5s),
+        _ => {
+          write_file("src/sky.frag", "night {operation}")
+          read_file("out/sky")
+        },
+      )
+
+      expect read_file("out/sky") == "night {operation}"
+      if found == "dusk" {
+        expect too_late == [operation - 1]
+        return
+      }
+
+      if watcher.stdout().count("installed") > installs + 1 { too_late.push(operation) }
+    }
+
+    panic("the result was never installed")
+  })
+}
+
 test "paths that can't be watched are polled" with scenarios {
   max_watches = each(0..=6)
   with_project(() => {
