@@ -237,6 +237,8 @@ test "a save that the system doesn't report still keeps a result out" with scena
 }
 
 test "a save keeps a result out while the variant's other files are being checked" with scenarios {
+  // A simulated call may take time before it looks for events, which a real one doesn't.
+  sim.set_max_delay(0ms)
   with_project(() => {
     watcher = start_watching()
     write_file("src/sky.frag", "#include <light.h>\ndusk")
@@ -251,6 +253,7 @@ test "a save keeps a result out while the variant's other files are being checke
 }
 
 test "only the rename itself is too late for a save, however many files there are" with scenarios {
+  sim.set_max_delay(0ms)  // As above.
   header_count = each(0, 1, 4)
   with_project(() => {
     write_file("shaders.txt", "search lib\nshader sky src/sky.frag")
@@ -277,7 +280,7 @@ test "only the rename itself is too late for a save, however many files there ar
 
       expect read_file("out/sky") == "night {operation}"
       if found == "dusk" {
-        expect too_late == [operation - 1]
+        expect too_late == [operation - 2, operation - 1]  // io.rename is two operations.
         return
       }
 

@@ -108,6 +108,9 @@ pub fn Watches.next(self) -> List<Int> {
   }
 }
 
+// Like `next`, but only for the events that have already come.
+pub fn Watches.pending(self) -> List<Int> { tasks.race(() => @next(), () => tasks.sleep(0s)).0 }
+
 fn Watches.paths_touched_by(self, change: Change) -> List<Int> {
   if change.kind is :events_lost { return @spots_of_path.keys() }
   spot = Spot { watch: change.id, name: system.decode_file_name(change.name) }
