@@ -552,6 +552,14 @@ test "variants on screen go first, by the latest list that has any" with scenari
   })
 }
 
+test "a byte order mark doesn't hide the most urgent variant" with scenarios {
+  with_project(() => {
+    write_file("visible", "\u{feff}sky\r\n")
+    built = run_command(`build shaders.txt -o out -j 1 --visible visible -- cc {in} {out}`)
+    expect built.stdout.starts_with("installed sky\n")
+  })
+}
+
 test "the next run compiles only what has changed since" with scenarios {
   with_project(() => {
     _ = run_command(build_command)

@@ -10,6 +10,10 @@ test "comments, blank lines and line endings are dropped, and each line keeps it
   expect numbered("a /*/ b */ c") == "1:a   c"
 }
 
+test "a carriage return by itself ends a line, and so a comment" {
+  expect numbered("a // one\rb\nc") == "1:a|2:b|3:c"
+}
+
 test "a backslash continues a line, even in a comment" {
   expect numbered("#define A \\\r\n 1\nb") == "1:#define A  1|3:b"
   expect numbered("// a \\\n#endif\nb\\") == "3:b"
