@@ -560,6 +560,27 @@ test "a byte order mark doesn't hide the most urgent variant" with scenarios {
   })
 }
 
+test "every file means the same with any line ending, and with a byte order mark" with scenarios {
+  path = each("shaders.txt", "src/water.frag", "lib/light.h", "visible")
+  mark = each("", "\u{feff}")
+  ending = each("\n", "\r\n", "\r")
+  with_project(() => {
+    write_file("lib/light.h", "// One\n\n#if LOD == \\\n1\ntypo\n#endif\n")
+    write_file("visible", "sky\nwater+FOG+LOD=0\n")
+    text = read_file(path) else panic("it's in the project")
+    write_file(path, "{mark}{text.replace("\n", ending)}")
+    built = run_command(`build shaders.txt -o out -j 1 --visible visible -- cc {in} {out}`)
+    expect built.stderr.starts_with("lib/light.h:5: unknown word\n")
+    expect next_compiles() == [
+      "sky",
+      "FOG 1 LOD 0 fog water",
+      "LOD 0 water",
+      "LOD 1 typo waves water",
+      "FOG 1 LOD 1 typo fog waves water",
+    ]
+  })
+}
+
 test "the next run compiles only what has changed since" with scenarios {
   with_project(() => {
     _ = run_command(build_command)
