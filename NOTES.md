@@ -24,5 +24,6 @@
 - The watcher exits with 2 if the compiler can't be started, if the `--out` folder can't be written or another watcher has it, or if a result would replace a source or a link to one. A source is the manifest, or a file that some variant reaches. So the first result to replace a file from elsewhere waits until every variant has been examined.
 - A variant fails if it reaches something that the watcher can't follow: a macro with arguments in a condition, an include named by a macro, `#include_next`, `#import`, `#embed`, `#pragma push_macro` or `pop_macro`, or the value of an undefined name that begins with `__` or `GL_`.
 - Conditions use signed 64-bit integers, even with a `u` suffix. An overflow is a mistake.
+- In every file a line ends with LF, CR LF or CR, and a byte order mark is ignored.
 - `#line` is dropped, and `__LINE__` and debug information count the lines of the active text.
 - To stop runaway input, these are refused: over 1,000,000 variants, a variant's name over 255 bytes, includes or conditions nested about 200 deep, over 100,000 includes in a variant, and over 100,000 tokens in a condition.

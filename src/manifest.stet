@@ -1,5 +1,6 @@
 // Parses the manifest, which lists the shaders and their switches, into a recipe for each variant.
 import ./active_text { Define, Recipe, beside }
+import ./text_file
 import ./tokens
 
 // The variants by name, in the order that the manifest gives them.
@@ -28,9 +29,9 @@ type Draft {
 
 // `path` is where the manifest is. The paths in it start from its folder.
 pub fn parse(path: Str, file: [u8]) -> Manifest {
-  text = file.utf8() else fail invalid("{path}: it isn't UTF-8")
   var draft = Draft { path }
-  for index, line in text.trim_prefix("\u{feff}").lines() {
+  for index, bytes in text_file.lines(file) {
+    line = bytes.utf8() else fail invalid("{path}: it isn't UTF-8")
     draft.add_line(line) catch e { fail invalid("{path}:{index + 1}: {e.message}") }
   }
 

@@ -2,6 +2,7 @@
 // share the result. Nothing here fails, since a mistake only counts for a variant that reaches it.
 import system
 import ./conditions { Macro }
+import ./text_file
 import ./tokens { Token }
 
 // A line after its continuations are joined and its comments removed. It's never blank.
@@ -23,11 +24,9 @@ pub type Kind =
 
 pub data Include { name: Text, is_quoted: Bool }
 
-const byte_order_mark: [u8] = [0xef, 0xbb, 0xbf]
-
 pub fn parse(file: [u8]) -> List<Line> {
   var lines = List<Line>(), text = List<u8>(), first_number = 1, comment_start: Int? = none
-  for (number, joined) in join_continuations(file.strip_prefix(byte_order_mark) else file) {
+  for (number, joined) in join_continuations(file) {
     if text.trim().is_empty() { first_number = number }
     comment_start = add_without_comments(edit text, joined, number, comment_start)
     if comment_start is not none { continue }
@@ -45,7 +44,7 @@ pub fn parse(file: [u8]) -> List<Line> {
 // Joins each line that ends in a backslash to the next, and gives it the number of its first part.
 fn join_continuations(file: [u8]) -> List<(Int, List<u8>)> {
   var joined = List<(Int, List<u8>)>(), is_continued = false
-  for index, line in file.lines() {
+  for index, line in text_file.lines(file) {
     if not is_continued { joined.push((index + 1, [])) }
     before_backslash = line.trim_end().strip_suffix("\\")
     joined[joined.size - 1].1.extend(before_backslash else line)
