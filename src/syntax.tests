@@ -26,6 +26,14 @@ test "a string can't begin a comment, and a comment can't hold a directive" {
   expect kinds("a\n/* b\n#endif") == [:code, :unclosed_comment]
 }
 
+test "a quote in a character doesn't begin a string" {
+  expect kinds("c = '\"'; /*\n#define A\n*/") == [:code]
+}
+
+test "a vertical tab doesn't hide a directive" {
+  expect kinds("\u{b}#include <a>") == [:include(Include { name: "a", is_quoted: false })]
+}
+
 test "directives are told from code" {
   expect kinds(" /**/ # /**/ ifdef A // b") == [:open_if([:name("defined"), :name("A")])]
   expect kinds("#if(A)") == [:open_if([:symbol(:open), :name("A"), :symbol(:close)])]
