@@ -11,6 +11,7 @@ PROGRAM = os.environ["PROGRAM"]
 MACROS = ["A", "B", "X", "Y"]
 OPERATORS = "|| && == != < <= > >= | ^ & + - *".split()
 HEADERS = 4
+LITERALS = r""" "/*" "//" "'" "\"" "\\" '"' '\"' '\'' '\\' '/' 'a' """.split()
 
 
 def expression(depth):
@@ -43,9 +44,19 @@ def block(depth, first_header):
         elif kind == 4 and first_header < HEADERS:
             header = random.randrange(first_header, HEADERS)
             lines.append(random.choice([f'#include "h{header}"', f"#include <h{header}>"]))
+        elif kind == 5:
+            literals = random.choice(["", " "]).join(random.choices(LITERALS, k=random.randrange(1, 4)))
+            lines.append(f"{word} {literals} /*\n#endif\n*/")
         else:
             lines.append(random.choice([word, f"/*\n#endif\n*/ {word}", f'"/*" {word}', f"// \\\n{word}"]))
     return lines
+
+
+def write(path, lines):
+    """Indents each line with any kind of space, and ends it in any way."""
+    path.write_bytes("".join(
+        random.choice(["", "", " ", "\t", "\v", "\f"]) + line + random.choice(["\n", "\n", "\r\n", "\r"])
+        for line in lines).encode())
 
 
 def write_project(top):
@@ -56,8 +67,8 @@ def write_project(top):
                 # The first line differs in each file, as cpp takes two with the same text for one.
                 once = random.choice([[], ["#pragma once"]])
                 lines = [f"// {folder} {header}"] + once + block(2, header + 1)
-                (top / folder / f"h{header}").write_text("\n".join(lines) + "\n")
-    (top / "src/main").write_text("\n".join(block(3, 0) + block(3, 0)) + "\n")
+                write(top / folder / f"h{header}", lines)
+    write(top / "src/main", block(3, 0) + block(3, 0))
     (top / "m").write_text("search first\nsearch second\nshader s src/main\nswitch A\nswitch B 0 2\n")
 
 
