@@ -24,6 +24,9 @@ pub type Kind =
 
 pub data Include { name: Text, is_quoted: Bool }
 
+// A compiler counts it as a space, and `trim` doesn't.
+const vertical_tab: u8 = 0x0b
+
 pub fn parse(file: [u8]) -> List<Line> {
   var lines = List<Line>(), text = List<u8>(), first_number = 1, comment_start: Int? = none
   for (number, joined) in join_continuations(file) {
@@ -68,14 +71,27 @@ fn add_without_comments(edit text: List<u8>, line: [u8], number: Int, open_since
       text.push(' ')
       rest = rest[2..]
       comment_start = number
+    } else if rest[0] == vertical_tab {
+      text.push(' ')
+      rest = rest[1..]
     } else {
-      size = if rest[0] == '"' { size_of_string(rest) } else { 1 }
+      size = size_of_piece(rest)
       text.extend(rest[..size])
       rest = rest[size..]
     }
   }
 
   comment_start
+}
+
+// The size of the string or character that `text` begins with, or else 1.
+fn size_of_piece(text: [u8]) -> Int {
+  match text {
+    ['"', ..] => size_of_string(text)
+    ['\'', '\\', _, '\'', ..] => 4
+    ['\'', _, '\'', ..] => 3
+    else => 1
+  }
 }
 
 // A string that isn't closed ends with its line.
