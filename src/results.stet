@@ -8,8 +8,6 @@ import ./schedule { Fingerprint }
 pub type Results {
   top: Path,
   _lock: io.Lock,
-  // The compiler is given absolute paths, in case it changes its working folder.
-  absolute_top: Text,
   // It differs from run to run, so a compiler that outlives its watcher can't write into ours.
   run: Int,
   jobs_made: Int = 0,
@@ -27,7 +25,7 @@ pub fn Results.open(top: Path) -> Results {
   io.remove_tree("{top}/.shaderwatch/work")
   io.make_folders("{top}/.shaderwatch/work")
   io.make_folders("{top}/.shaderwatch/stamps")
-  Results { top, _lock: lock, absolute_top: io.real_path(top), run: Random.below(1 << 32) }
+  Results { top, _lock: lock, run: Random.below(1 << 32) }
 }
 
 // Saves the text under the shader's own file name, from which compilers tell its stage.
@@ -39,7 +37,9 @@ pub fn Results.prepare(edit self, file_name: Str, text: [u8]) -> Job {
   folder: Path = "{@top}/.shaderwatch/work/{name}"
   file_details.make_folder(folder, 0o777, durable: false)
   io.save("{folder}/{file_name}", text, durable: false)
-  input = "{@absolute_top}/.shaderwatch/work/{name}/{file_name}"
+
+  // The compiler is given absolute paths, in case it changes its working folder.
+  input = "{io.real_path(folder)}/{file_name}"
   Job { folder, file_name, input, output: "{input}.out" }
 }
 
@@ -82,7 +82,7 @@ pub fn Results.installed(self, variant: Str) -> Fingerprint? {
   fingerprint
 }
 
-pub fn Results.absolute_path_of(self, variant: Str) -> Text { "{@absolute_top}/{variant}" }
+pub fn Results.absolute_path_of(self, variant: Str) -> Text { "{io.real_path(@top)}/{variant}" }
 
 fn Results.result_path(self, variant: Str) -> Path { "{@top}/{variant}" }
 
