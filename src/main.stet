@@ -11,6 +11,7 @@ import ./manifest { InvalidManifest }
 import ./results
 import ./schedule
 import ./sources { Sources }
+import ./watches { Watches }
 
 // Compiles only the shader variants that an edit can reach.
 type Command =
@@ -56,6 +57,9 @@ claim never uses schedule.Progress.start except [builder.Builder.start_compile]
 
 // No change is forgotten except by the function that marks the variants that it reaches.
 claim never uses Sources.take_changed except [builder.Builder.take_changes]
+
+// No path loses its events unless it's watched again or polled.
+claim never uses Watches.forget except [Watches.follow, Sources.poll_for_now]
 
 // A reason to stop that's ready to print.
 type Fatal { message: Text }

@@ -291,10 +291,14 @@ fn Sources.settle(edit self, id: Int, now: MonotonicTime) {
 
   // It may be rewritten all the time with the same text. Ignoring its events until the next poll
   // gives its readers' results time to be installed.
-  if not has_no_recent_event {
-    @watches.forget(id)
-    @polled.add(id)
-  }
+  if not has_no_recent_event { @poll_for_now(id) }
+}
+
+fn Sources.poll_for_now(edit self, id: Int) {
+  claim every Watches.forget(_, ignored) returned _ { @polled.has(ignored) }
+
+  @watches.forget(id)
+  @polled.add(id)
 }
 
 // How long it is until `catch_up` or `take_changed` has something to do.
