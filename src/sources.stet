@@ -198,8 +198,6 @@ pub fn Sources.are_unchanged(edit self, ids: [Int]) -> Bool {
   }
 
   for at, id in ids {
-    invariant identical(@entries, old @entries) and @reports_changes_since(old self)
-    invariant every other, _ in old @suspects { @suspects.has(other) }
     invariant every done in ids[..at] { @suspects.has(done) or was_read_again(@entries[done]) }
 
     entry = @entries[id]
@@ -210,8 +208,6 @@ pub fn Sources.are_unchanged(edit self, ids: [Int]) -> Bool {
 
   // The first of them may have been saved while the others were being read.
   for id in @watches.pending() {
-    invariant identical(@entries, old @entries) and @reports_changes_since(old self)
-    invariant every other, _ in old @suspects { @suspects.has(other) }
     invariant every done in ids { @suspects.has(done) or was_read_again(@entries[done]) }
 
     @suspect(id)

@@ -186,6 +186,7 @@ proof fn is_skipped(
       else => inner
     }
 
+    // The line changes only the inner groups.
     prove meaning.groups_after(outer + inner, lines[0].kind, state.macros) == outer + next
     is_skipped(disk, place, state, outer, next, lines[1..], size - 1)
   }
