@@ -3,10 +3,8 @@
 ## Open questions
 - **Which macros does the compiler define by itself?** The watcher can't ask it. So a name such as `GL_ES`, `VULKAN` or one given by `-D` counts as undefined in a condition, unless the manifest has a `predefined` line for it. So `#ifdef GL_EXT_ray_query` takes the other branch with no warning, even after an `#extension` line. The alternative is to refuse to test such a name, which would also refuse the common `#ifdef GL_ES`.
 - **Whose arithmetic does a condition use?** We use signed 64-bit integers, even with a `u` suffix, and `true` is an undefined name. So `#if ~0u > 0` and `#if true` are false with no warning, where a compiler that follows C++ finds them true. The alternative is to refuse both, or to name the language in the manifest.
-- **May a result replace a file that the watcher didn't make?** It does, unless that's a source. So with `--out` among the sources, a header that has a variant's name is lost if no variant reaches it just then. The alternative is to refuse, and have the user clear out results from other tools first.
 - **Should a compile outlive a save that leaves no text?** If an untaken branch is saved with half an `#if` during a compile, the result is thrown away, and the same text is compiled again once that's mended. The alternative is to keep such results for an unknown time.
 - **Should a file that's read for the first time wait for `--settle`?** It doesn't, so one that's being written in steps at a start, or when it's first included, can be compiled and installed half written. It's rebuilt at the next step. The alternative delays every start and every new include.
-- **Is a comment active text?** We say no. Comments and blank lines never reach the compiler, so editing one compiles nothing.
 
 ## Rules that must always hold
 1. An edit inside a branch that a variant doesn't take never recompiles that variant.
@@ -26,8 +24,10 @@
 - The next start compiles only what has changed, including a result that was changed or removed by hand, which a running watcher doesn't notice. It notices another command line, but not a new version of the same compiler: remove .shaderwatch in the `--out` folder for that, while no watcher is running.
 - An invalid manifest stops a start, but a running watcher carries on with the last valid one. A variant that leaves the manifest keeps its last result.
 - The watcher exits with 2 if the compiler can't be started, if the `--out` folder can't be written or another watcher has it, or if a result would replace a source or a link to one. A source is the manifest, or a file that some variant reaches. So the first result to replace a file from elsewhere waits until every variant has been examined.
+- A result replaces any other file in its place, even one that the watcher didn't make.
 - A variant fails if it reaches something that the watcher can't follow: a macro with arguments in a condition, an include named by a macro, `#include_next`, `#import`, `#embed`, `#pragma push_macro` or `pop_macro`, or the value of an undefined name that begins with `__` or `GL_`.
 - An overflow in a condition is a mistake.
 - In every file a line ends with LF, CR LF or CR, and a byte order mark is ignored.
+- Comments and blank lines aren't active text. They never reach the compiler, so editing one compiles nothing.
 - `#line` is dropped, and `__LINE__` and debug information count the lines of the active text.
 - To stop runaway input, these are refused: over 1,000,000 variants, a variant's name over 255 bytes, includes or conditions nested about 200 deep, over 100,000 includes in a variant, and over 100,000 tokens in a condition.
