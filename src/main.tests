@@ -97,6 +97,55 @@ test "a mistake in a shader exits with 1, and one in the setup with 2" with scen
   })
 }
 
+// Runs the command where m.txt has one shader, a, and then these `lines`.
+fn run_on_shader(command: Str, source: Str, lines: Str = "") -> CommandResult {
+  write_file("m.txt", "shader a a.frag\n{lines}")
+  write_file("a.frag", source)
+  run_command(command)
+}
+
+test "a variant fails if it asks whether the compiler has a GL_ name" with scenarios {
+  with_project(() => {
+    source = "#version 460\n#ifdef GL_EXT_ray_query\nrays();\n#else\nplain();\n#endif\n"
+    shown = run_on_shader("show m.txt a", source)
+    expect shown.exit_code == 1 and shown.stdout == ""
+    expect shown.stderr.contains("GL_EXT_ray_query")
+  })
+}
+
+test "a variant fails if it uses the value of an undefined true" with scenarios {
+  with_project(() => {
+    source = "#define USE_FOG true\n#if USE_FOG\nfog();\n#endif\nlight();\n"
+    expect run_on_shader(`build m.txt -o out -- cc {in} {out}`, source) == CommandResult {
+      exit_code: 1,
+      stdout: "failed a\nidle: 0 up to date, 1 failing\n",
+      stderr: "a.frag:2: can't evaluate this condition: the compiler may define true, "
+        + "so give it a `predefined` or an `undefined` line in the manifest\n",
+    }
+  })
+}
+
+test "a guard, and a condition or an operand that isn't reached, fail nothing" with scenarios {
+  source = """
+    #ifndef __COMMON_H__
+    #define __COMMON_H__
+    #if defined(RAYS) && (defined(GL_EXT_ray_query) || true)
+    #ifdef GL_ES
+    mobile();
+    #endif
+    #elif !defined(DEBUG_VIEW)
+    plain();
+    #elifdef GL_ES
+    never();
+    #endif
+    #endif
+    """
+  with_project(() => {
+    expect run_on_shader("show m.txt a", source, "switch RAYS")
+      == CommandResult { stdout: "#define __COMMON_H__\nplain();\n" }
+  })
+}
+
 test "build compiles and installs every variant" with scenarios {
   with_project(() => {
     built = run_command(build_command)
