@@ -1,4 +1,5 @@
 import ./fake_files { FakeFiles }
+import ./manifest
 
 // Expands the file s/main, with these switches set to 1.
 fn text_of(main: Str, switches: [Str] = [], others: [(Str, Str)] = []) -> Text {
@@ -122,4 +123,82 @@ test "nothing in a branch that isn't taken changes the text" (edits: List<Edit>)
   main =
     "#if !A\n{inside}\n#elif A\na\n#elif (\n{inside}\n#else\n{inside}\n#endif\n#if A > B\nb\n#endif"
   expect text_of(main, ["A"]) == "#define A 1\na\nb\n"
+}
+
+// The rest compares conditions with what a compiler makes of them, whichever macros it has. The
+// columns say what the watcher can't know about a name that nothing has told it of.
+table Name  | word: Str | may_be_defined: Bool | may_have_value: Bool {
+  extension | "GL_EXT"  | true                 | true
+  profile   | "GL_ES"   | true                 | true
+  keyword   | "true"    | false                | true
+  reserved  | "__HLSL"  | false                | true
+  ordinary  | "OPENGL_" | false                | false
+}
+
+// What's said of a name, where @ stands for it, and the value that this leaves it with.
+table Told    | in_manifest: Str | in_source: Str          | value: Int? {
+  nothing     | ""               | ""                      | none
+  predefined  | "predefined @ 2" | ""                      | 2
+  switched    | "switch @ 0"     | ""                      | 0
+  defined     | ""               | "#define @ 1"           | 1
+  defined_off | ""               | "#define @ 1\n#undef @" | none
+}
+
+type Condition =
+  | value(Name)
+  | is_defined(Name)
+  | negation(Condition)
+  | sum(Condition, Condition)
+  | both(Condition, Condition)
+  | either(Condition, Condition)
+  | choice(Condition, Condition, Condition)
+
+fn Condition.spelling(self) -> Text {
+  match self {
+    :value(name) => name.word
+    :is_defined(name) => "defined({name.word})"
+    :negation(a) => "!{a.spelling()}"
+    :sum(a, b) => "({a.spelling()} + {b.spelling()})"
+    :both(a, b) => "({a.spelling()} && {b.spelling()})"
+    :either(a, b) => "({a.spelling()} || {b.spelling()})"
+    :choice(a, b, c) => "({a.spelling()} ? {b.spelling()} : {c.spelling()})"
+  }
+}
+
+// Fails with the first name that's reached, and that only the compiler could answer for.
+fn Condition.is_met(self, told: [Told]) -> Bool {
+  match self {
+    :value(name) | :is_defined(name) => {
+      said = told[Int(name)]
+      if said.value is some(value) { return value != 0 or self is :is_defined(_) }
+      is_a_guess = if self is :value(_) { name.may_have_value } else { name.may_be_defined }
+      if is_a_guess { fail name }
+      false
+    }
+    :negation(a) => not a.is_met(told)
+    :sum(a, b) => [a.is_met(told), b.is_met(told)].has(true)
+    :both(a, b) => a.is_met(told) and b.is_met(told)
+    :either(a, b) => a.is_met(told) or b.is_met(told)
+    :choice(a, b, c) => if a.is_met(told) { b.is_met(told) } else { c.is_met(told) }
+  }
+}
+
+test "a condition fails just when it would take a guess" (condition: Condition, told: [Told; 5]) {
+  lines = each("#if @", "#if 0\n#elif @", "#define ASKED @\n#if ASKED")
+  var listing = "shader s s\n", source = ""
+  for name in Name.all {
+    listing.add(told[Int(name)].in_manifest.replace("@", name.word) + "\n")
+    source.add(told[Int(name)].in_source.replace("@", name.word) + "\n")
+  }
+
+  source.add(lines.replace("@", condition.spelling()) + "\nyes\n#else\nno\n#endif")
+  var files = FakeFiles.new([("s", source)])
+  recipe = manifest.parse("m", listing).values()[0]
+  found = expand(recipe, edit files).bytes.utf8_lossy() catch reason { "{reason}" }
+  is_met = condition.is_met(told) catch name {
+    expect found.contains("the compiler may define {name.word},")
+    return
+  }
+
+  expect found.ends_with(if is_met { "yes\n" } else { "no\n" })
 }
