@@ -1,8 +1,7 @@
 # Notes
 
 ## Open questions
-- **Which macros does the compiler define by itself?** The watcher can't ask it. So a name such as `GL_ES`, `VULKAN` or one given by `-D` counts as undefined in a condition, unless the manifest has a `predefined` line for it. So `#ifdef GL_EXT_ray_query` takes the other branch with no warning, even after an `#extension` line. The alternative is to refuse to test such a name, which would also refuse the common `#ifdef GL_ES`.
-- **Whose arithmetic does a condition use?** We use signed 64-bit integers, even with a `u` suffix, and `true` is an undefined name. So `#if ~0u > 0` and `#if true` are false with no warning, where a compiler that follows C++ finds them true. The alternative is to refuse both, or to name the language in the manifest.
+- **Whose arithmetic does a condition use?** We use signed 64-bit integers, even with a `u` suffix. So `#if ~0u > 0` is false with no warning.
 - **Should a compile outlive a save that leaves no text?** If an untaken branch is saved with half an `#if` during a compile, the result is thrown away, and the same text is compiled again once that's mended. The alternative is to keep such results for an unknown time.
 - **Should a file that's read for the first time wait for `--settle`?** It doesn't, so one that's being written in steps at a start, or when it's first included, can be compiled and installed half written. It's rebuilt at the next step. The alternative delays every start and every new include.
 
@@ -12,6 +11,7 @@
 3. A failed compile leaves the last working variant in place, and the game never sees half a result.
 4. Every variant whose active text changed is rebuilt, even if the change is a new file that hides an older one.
 5. No variant that's off screen starts compiling while one that's on screen is waiting to.
+6. A condition never guesses at `true` or a `GL_` name.
 
 ## Other rules
 - A save counts as over once the files have been left alone for `--settle` (50 ms), and no program has the changed file open for writing. Until then the variants that use it are neither compiled nor installed. Linux can't tell about writers of another user's file, which gets only the settling time.
@@ -25,7 +25,8 @@
 - An invalid manifest stops a start, but a running watcher carries on with the last valid one. A variant that leaves the manifest keeps its last result.
 - The watcher exits with 2 if the compiler can't be started, if the `--out` folder can't be written or another watcher has it, or if a result would replace a source or a link to one. A source is the manifest, or a file that some variant reaches. So the first result to replace a file from elsewhere waits until every variant has been examined.
 - A result replaces any other file in its place, even one that the watcher didn't make.
-- A variant fails if it reaches something that the watcher can't follow: a macro with arguments in a condition, an include named by a macro, `#include_next`, `#import`, `#embed`, `#pragma push_macro` or `pop_macro`, or the value of an undefined name that begins with `__` or `GL_`.
+- A variant fails if it reaches something that the watcher can't follow: a macro with arguments in a condition, an include named by a macro, `#include_next`, `#import`, `#embed`, or `#pragma push_macro` or `pop_macro`.
+- An `#undef` doesn't stand in for an `undefined` line, and nor does a switch that's off. So a `GL_` name is refused after either, unless it has that line.
 - An overflow in a condition is a mistake.
 - In every file a line ends with LF, CR LF or CR, and a byte order mark is ignored.
 - Comments and blank lines aren't active text. They never reach the compiler, so editing one compiles nothing.

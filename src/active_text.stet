@@ -9,17 +9,22 @@ import ./tokens { Token }
 pub data Define { name: Text, value: Text }
 
 // `switches` are written into the text. `predefined` aren't, since the compiler has them already.
+// `undefined` has the names that the compiler is known to lack.
 pub data Recipe {
   path: Text,
   search_path: List<Text> = [],
   switches: List<Define> = [],
   predefined: List<Define> = [],
+  undefined: List<Text> = [],
 }
 
 // The macros that a condition sees before the first line.
 pub fn Recipe.macros(self) -> conditions.Macros {
-  var macros = conditions.Macros()
-  for define in @predefined + @switches { macros[define.name] = :plain(tokens.split(define.value)) }
+  var macros = conditions.Macros { undefined: @undefined }
+  for define in @predefined + @switches {
+    macros.defined[define.name] = :plain(tokens.split(define.value))
+  }
+
   macros
 }
 
@@ -223,11 +228,11 @@ fn Expansion.step(edit self, edit open: Branches, place: Place, line: Line) -> I
       @emit(place, line)
     }
     :define(name, macro) => {
-      @macros[name] = macro
+      @macros.defined[name] = macro
       @emit(place, line)
     }
     :undefine(name) => {
-      @macros.swap_remove(name)
+      @macros.defined.swap_remove(name)
       @emit(place, line)
     }
   }

@@ -136,12 +136,16 @@ table Name  | word: Str | may_be_defined: Bool | may_have_value: Bool {
 }
 
 // What's said of a name, where @ stands for it, and the value that this leaves it with.
-table Told    | in_manifest: Str | in_source: Str          | value: Int? {
-  nothing     | ""               | ""                      | none
-  predefined  | "predefined @ 2" | ""                      | 2
-  switched    | "switch @ 0"     | ""                      | 0
-  defined     | ""               | "#define @ 1"           | 1
-  defined_off | ""               | "#define @ 1\n#undef @" | none
+table Told         | in_manifest: Str          | in_source: Str          | value: Int? {
+  nothing          | ""                        | ""                      | none
+  predefined       | "predefined @ 2"          | ""                      | 2
+  switched         | "switch @ 0"              | ""                      | 0
+  defined          | ""                        | "#define @ 1"           | 1
+  defined_off      | ""                        | "#define @ 1\n#undef @" | none
+  lacking          | "undefined @"             | ""                      | none
+  lacking_switched | "switch @ 3\nundefined @" | ""                      | 3
+  lacking_defined  | "undefined @"             | "#define @ 1"           | 1
+  lacking_again    | "undefined @"             | "#define @ 1\n#undef @" | none
 }
 
 type Condition =
@@ -172,7 +176,7 @@ fn Condition.is_met(self, told: [Told]) -> Bool {
       said = told[Int(name)]
       if said.value is some(value) { return value != 0 or self is :is_defined(_) }
       is_a_guess = if self is :value(_) { name.may_have_value } else { name.may_be_defined }
-      if is_a_guess { fail name }
+      if is_a_guess and not said.in_manifest.contains("undefined") { fail name }
       false
     }
     :negation(a) => not a.is_met(told)

@@ -2,7 +2,20 @@
 import ./tokens { Symbol, Token }
 
 pub type Macro = plain(List<Token>) | with_parameters
-pub type Macros = Map<Text, Macro>
+
+// `undefined` has the names that the compiler is known to lack. A source may still define them.
+pub data Macros { defined: Map<Text, Macro> = Map(), undefined: List<Text> = [] }
+
+// Whether it would be a guess to say that this name isn't defined. Only GL_ names are suspected,
+// since include guards often begin with __.
+fn Macros.may_have_missed(self, name: Str) -> Bool {
+  name.starts_with("GL_") and not @defined.has(name) and not @undefined.has(name)
+}
+
+// Whether it would be a guess to count this name as 0.
+fn Macros.may_have_value(self, name: Str) -> Bool {
+  (name == "true" or name.starts_with("__") or name.starts_with("GL_")) and not @undefined.has(name)
+}
 
 pub data InvalidCondition { message: Text }
 
@@ -16,7 +29,7 @@ fn invalid(message: Str) -> InvalidCondition { InvalidCondition { message } }
 fn value_of(condition: [Token], macros: Macros) -> Int {
   var substitution = Substitution {}
   substitution.add(condition, macros)
-  var parser = Parser { input: substitution.output }
+  var parser = Parser { input: substitution.output, macros }
   value = parser.choice(true)
   if parser.at < parser.input.size { fail parser.unexpected() }
   value
@@ -41,10 +54,13 @@ fn Substitution.add(edit self, input: [Token], macros: Macros) {
     match token {
       :name("defined") => {
         (name, size) = operand_of_defined(rest)
-        @output.push(:number(truth(macros.has(name))))
+        answer = Token.number(truth(macros.defined.has(name)))
+
+        // Only the parser can tell whether the answer is used. If so, it refuses the name.
+        @output.push(if macros.may_have_missed(name) { :name(name) } else { answer })
         rest = rest[size..]
       }
-      :name(name) if macros.get(name) is some(:plain(body)) and not @in_use.has(name) => {
+      :name(name) if macros.defined.get(name) is some(:plain(body)) and not @in_use.has(name) => {
         @in_use.push(name)
         @add(body, macros)
         _ = @in_use.pop()
@@ -65,7 +81,7 @@ fn operand_of_defined(input: [Token]) -> (Text, Int) {
 
 // Its methods take `is_used`, which is false for an operand that &&, || or ?: passes over. Such an
 // operand has to be well formed, but it may divide by zero.
-type Parser { input: List<Token>, at: Size = 0 }
+type Parser { input: List<Token>, macros: read Macros, at: Size = 0 }
 
 fn Parser.eat(edit self, symbol: Symbol) -> Bool {
   is_next = @input.get(@at) is some(:symbol(next)) and next == symbol
@@ -136,8 +152,9 @@ fn Parser.value_of_leftover(self, name: Str, is_used: Bool) -> Int {
     fail invalid("{name}(…) has arguments, which the watcher doesn't evaluate")
   }
 
-  if is_used and (name.starts_with("__") or name.starts_with("GL_")) {
-    fail invalid("the compiler may define {name}, so give it a `predefined` line in the manifest")
+  if is_used and @macros.may_have_value(name) {
+    remedy = "give it a `predefined` or an `undefined` line in the manifest"
+    fail invalid("the compiler may define {name}, so {remedy}")
   }
 
   0

@@ -1,15 +1,15 @@
 fn value(text: Str) -> Int {
-  var macros = Map<Text, Macro>()
+  var macros = Macros {}
   for (name, body) in [("TWO", "2"), ("SUM", "1 + TWO"), ("SELF", "SELF + 1"), ("HALF", "0.5")] {
-    macros[name] = :plain(tokens.split(body))
+    macros.defined[name] = :plain(tokens.split(body))
   }
 
-  macros["MAX"] = :with_parameters
+  macros.defined["MAX"] = :with_parameters
   value_of(tokens.split(text), macros)
 }
 
 fn complaint(text: Str) -> Text {
-  _ = is_true(tokens.split(text), Map()) catch e { return e.message }
+  _ = is_true(tokens.split(text), Macros {}) catch e { return e.message }
   "none"
 }
 
@@ -43,15 +43,18 @@ test "what can't be evaluated is refused, and not guessed" {
 }
 
 test "macros that multiply are refused" {
-  var macros = Map<Text, Macro>()
-  for n in 0..60 { macros["M{n}"] = :plain(tokens.split("M{n + 1} M{n + 1}")) }
-  macros["M60"] = :plain(tokens.split(each("+ 1", "")))
+  var macros = Macros {}
+  for n in 0..60 {
+    macros.defined["M{n}"] = :plain(tokens.split("M{n + 1} M{n + 1}"))
+  }
+
+  macros.defined["M60"] = :plain(tokens.split(each("+ 1", "")))
   expect is_true([:name("M0")], macros) fails InvalidCondition {
     message: "its macros make it too long",
   }
 }
 
-test "no tokens make it panic" (condition: List<Token>, macros: Map<Text, Macro>) {
+test "no tokens make it panic" (condition: List<Token>, macros: Macros) {
   _ = is_true(condition, macros) catch _ { false }
 }
 

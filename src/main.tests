@@ -146,6 +146,46 @@ test "a guard, and a condition or an operand that isn't reached, fail nothing" w
   })
 }
 
+test "the manifest says which macros the compiler has, and which it lacks" with scenarios {
+  lines =
+    "predefined GL_EXT_ray_query 1\npredefined true 1\nundefined GL_ES\nundefined __HLSL_VERSION"
+  source = """
+    #version 460
+    #ifdef GL_EXT_ray_query
+    rays();
+    #else
+    plain();
+    #endif
+    #ifndef GL_ES
+    desktop();
+    #endif
+    #if GL_ES || __HLSL_VERSION >= 2021 || false
+    other();
+    #elif true
+    fog();
+    #endif
+    #define GL_ES 1
+    #if GL_ES
+    later();
+    #endif
+    """
+  with_project(() => {
+    expect run_on_shader("show m.txt a", source, lines) == CommandResult {
+      stdout: "#version 460\nrays();\ndesktop();\nfog();\n#define GL_ES 1\nlater();\n",
+    }
+  })
+}
+
+test "an undefined line answers for its own name alone" with scenarios {
+  source =
+    "#define HAS_RAYS defined(GL_EXT_ray_query)\n#if defined(GL_ES) || HAS_RAYS\nrays();\n#endif"
+  with_project(() => {
+    shown = run_on_shader("show m.txt a", source, "undefined GL_ES")
+    expect shown.exit_code == 1 and shown.stdout == ""
+    expect shown.stderr.contains("GL_EXT_ray_query")
+  })
+}
+
 test "build compiles and installs every variant" with scenarios {
   with_project(() => {
     built = run_command(build_command)

@@ -24,6 +24,7 @@ type Draft {
   path: Text,
   search_path: List<Text> = [],
   predefined: List<Define> = [],
+  undefined: List<Text> = [],
   shaders: List<Shader> = [],
 }
 
@@ -56,15 +57,20 @@ fn Draft.add_line(edit self, line: Str) {
       check_macro_name(name)
       @predefined.push(Define { name, value: rest })
     }
+    "undefined" if not name.is_empty() and rest.is_empty() => {
+      check_macro_name(name)
+      @undefined.push(name)
+    }
     "shader" if not rest.is_empty() => @add_shader(name, beside(@path, rest))
     "switch" if not name.is_empty() => {
       @add_switch(Switch { name, values: rest.words().map(value => "{value}") })
     }
     "search" => fail invalid("expected `search FOLDER`")
     "predefined" => fail invalid("expected `predefined NAME VALUE`")
+    "undefined" => fail invalid("expected `undefined NAME`")
     "shader" => fail invalid("expected `shader NAME FILE`")
     "switch" => fail invalid("expected `switch NAME` or `switch NAME VALUE...`")
-    else => fail invalid("expected search, predefined, shader or switch")
+    else => fail invalid("expected search, predefined, undefined, shader or switch")
   }
 }
 
@@ -111,6 +117,7 @@ fn Draft.variants(self) -> Manifest {
         search_path: @search_path,
         switches,
         predefined: @predefined,
+        undefined: @undefined,
       }
     }
   }

@@ -21,10 +21,13 @@ test "paths start from the manifest's folder, and may have spaces" {
 }
 
 test "a mistake names its line" {
-  expect complaint("\nshaders a b") == "m:2: expected search, predefined, shader or switch"
+  expect complaint("\nshaders a b")
+    == "m:2: expected search, predefined, undefined, shader or switch"
   expect complaint("shader a") == "m:1: expected `shader NAME FILE`"
   expect complaint("switch A") == "m:1: a switch has to follow its shader"
   expect complaint("shader a b\nswitch 1A") == "m:2: 1A can't be a macro's name"
+  expect complaint(each("undefined", "undefined A 1")) == "m:1: expected `undefined NAME`"
+  expect complaint("undefined 1A") == "m:1: 1A can't be a macro's name"
 }
 
 test "no name is shared, hidden or outside the results' folder" {

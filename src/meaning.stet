@@ -174,12 +174,12 @@ fn truth(condition: [Token], macros: Macros) -> Bool? {
 }
 
 fn with_macro(take macros: Macros, name: Text, macro: Macro) -> Macros? {
-  macros[name] = macro
+  macros.defined[name] = macro
   macros
 }
 
 fn without_macro(take macros: Macros, name: Text) -> Macros? {
-  macros.swap_remove(name)
+  macros.defined.swap_remove(name)
   macros
 }
 
