@@ -186,6 +186,18 @@ test "an undefined line answers for its own name alone" with scenarios {
   })
 }
 
+test "a predefined name can't also be a switch, or undefined" with scenarios {
+  (listing, name) = each(
+    ("shader a a.frag\nswitch FOG\npredefined FOG 1\n", "FOG"),
+    ("undefined GL_ES\npredefined GL_ES 1\nshader a a.frag\n", "GL_ES"),
+  )
+  with_project(() => {
+    write_file("m.txt", listing)
+    listed = run_command("list m.txt")
+    expect listed.exit_code == 2 and listed.stdout == "" and listed.stderr.contains(name)
+  })
+}
+
 test "build compiles and installs every variant" with scenarios {
   with_project(() => {
     built = run_command(build_command)
