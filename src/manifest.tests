@@ -45,3 +45,43 @@ test "too many switches are refused before their variants are made" {
   switches = List.filled_by(80, n => "switch S{n}").join("\n")
   expect complaint("shader a b\n{switches}") == "m: there are over 1,000,000 variants"
 }
+
+type Name = fog | sun
+
+type Entry = shader | switch(Name) | valued_switch(Name) | predefined(Name) | undefined(Name)
+
+test "a variant has the macros that it's named for, unless lines contradict" (
+  entries: List<Entry>,
+) {
+  // Each switch gets a shader of its own, so that none is listed twice.
+  var text = ""
+  for at, entry in entries {
+    text.add(match entry {
+      :shader => "shader s{at} s\n"
+      :switch(name) => "shader s{at} s\nswitch {name.name}\n"
+      :valued_switch(name) => "shader s{at} s\nswitch {name.name} 0 1\n"
+      :predefined(name) => "predefined {name.name} 1\n"
+      :undefined(name) => "undefined {name.name}\n"
+    })
+  }
+
+  contradicted = Name.all.filter(name => {
+    others = [Entry.switch(name), :valued_switch(name), :undefined(name)]
+    entries.has(:predefined(name)) and others.any(other => entries.has(other))
+  })
+
+  variants = parse("m", text) catch e {
+    expect contradicted.any(name => e.message.contains(name.name))
+    return
+  }
+
+  for variant, recipe in variants {
+    for name in Name.all {
+      is_controlled = entries.has(:switch(name)) or entries.has(:undefined(name))
+      is_defined = recipe.macros().defined.has(name.name)
+      if is_controlled { expect is_defined == variant.contains(name.name) }
+    }
+  }
+
+  expect contradicted.is_empty()
+}
