@@ -72,6 +72,17 @@ fn Draft.add_line(edit self, line: Str) {
     "switch" => fail invalid("expected `switch NAME` or `switch NAME VALUE...`")
     else => fail invalid("expected search, predefined, undefined, shader or switch")
   }
+
+  @check_for_contradiction(name)
+}
+
+// The compiler has a predefined macro in every variant, so nothing else can say that it's off.
+fn Draft.check_for_contradiction(self, name: Str) {
+  if not @predefined.any(define => define.name == name) { return }
+  if @undefined.has(name) { fail invalid("{name} is both predefined and undefined") }
+  if @shaders.any(shader => shader.switches.any(switch => switch.name == name)) {
+    fail invalid("{name} is both predefined and a switch")
+  }
 }
 
 fn Draft.add_shader(edit self, name: Str, path: Str) {

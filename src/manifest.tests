@@ -28,6 +28,9 @@ test "a mistake names its line" {
   expect complaint("shader a b\nswitch 1A") == "m:2: 1A can't be a macro's name"
   expect complaint(each("undefined", "undefined A 1")) == "m:1: expected `undefined NAME`"
   expect complaint("undefined 1A") == "m:1: 1A can't be a macro's name"
+  expect complaint("predefined A 1\nshader a b\nswitch A")
+    == "m:3: A is both predefined and a switch"
+  expect complaint("undefined A\npredefined A 1") == "m:2: A is both predefined and undefined"
 }
 
 test "no name is shared, hidden or outside the results' folder" {
