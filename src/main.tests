@@ -526,6 +526,27 @@ test "only the end of a save is compiled, whatever else is going on" (save: Save
   })
 }
 
+test "a header that's still growing isn't built when it's first read" with scenarios {
+  is_at_start = each(false, true)
+  with_project(() => {
+    write_file("shaders.txt", "search lib\nshader sky src/sky.frag")
+    if not is_at_start { _ = start_watching("--settle 1s") }
+    write_file("src/sky.frag", "#include <new.h>")
+    var header = ""
+    for number in 0..10 {
+      header.add("{number}\n")
+      write_file("lib/new.h", header)
+      if is_at_start and number == 0 {
+        _ = start_command(`build shaders.txt -o out --settle 1s -- cc {in} {out}`)
+      }
+
+      wait(300ms)
+    }
+
+    expect next_compiles() == ["0 1 2 3 4 5 6 7 8 9"]
+  })
+}
+
 test "polling notices a save within a quarter of a second" with scenarios {
   pause = each(0..10) * 100ms
   with_project(() => {
