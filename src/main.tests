@@ -547,6 +547,74 @@ test "a header that's still growing isn't built when it's first read" with scena
   })
 }
 
+// How the watcher comes to read a file for the first time.
+table Debut     | file: Str {
+  at_start      | "lib/fog.h"
+  as_manifest   | "shaders.txt"
+  included      | "lib/new.h"
+  listed        | "lib/new.h"
+  linked        | "lib/new.h"
+  in_new_folder | "mods/fog.h"
+}
+
+// The debut comes after as many steps as `lead` says, or else after the last.
+data NewFile {
+  debut: Debut,
+  lead: Lead,
+  pauses: Pauses,
+  noise: Noise,
+  is_polled: Bool,
+  is_dated_ahead: Bool,
+}
+
+test "only the end of a new file is compiled, however it's come upon" (new: NewFile)
+    with scenarios {
+  options = "-j 1 --settle 1s {if new.is_polled { "--poll" } else { "" }}"
+  with_project(() => {
+    listing = "search mods\nsearch lib\nshader sun sun\nshader fog fog"
+    write_file("shaders.txt", listing)
+    write_file("sun", "sun")
+    write_file("fog", "#include <fog.h>")
+    if new.debut == :linked { write_file("mods/notes", "") }
+    watcher = start_watching(options)
+    if new.debut is :at_start | :as_manifest { watcher.signal(:kill) }
+    for step, pause in new.pauses + [1] {
+      is_manifest = new.debut == :as_manifest
+      write_file(
+        new.debut.file,
+        if is_manifest { "{listing}\nswitch step {step}" } else { "step {step}" },
+      )
+      if new.is_dated_ahead { set_date(new.debut.file, Clock.now() + 1h) }
+      if step == min(new.lead, new.pauses.size) {
+        match new.debut {
+          :at_start | :as_manifest =>
+            _ = start_command("watch shaders.txt -o out {options} -- cc \{in} \{out}")
+          :included => write_file("fog", "#include <new.h>")
+          :listed => write_file("shaders.txt", listing.replace("fog fog", "fog lib/new.h"))
+          :linked => make_link("mods/fog.h", "../lib/new.h")
+          :in_new_folder => {}
+        }
+      }
+
+      // A save of the shader would undo the include.
+      if new.debut == :included { wait(200ms * pause) } else { new.noise.go_on(pause, 200ms) }
+    }
+
+    last = "step {new.pauses.size}"
+    expect next_compiles()
+        .filter(text => text.contains("step"))
+        .map(text => text.trim_suffix(" fog"))
+      == [last]
+  })
+}
+
+fn set_date(path: Str, date: Moment) {
+  time = system.FileTime.of(date)
+  main_host().run_function(() => {
+    file_details.set_times(system.any_path(path), time, time) catch e { panic("{e}") }
+  })
+}
+
 test "polling notices a save within a quarter of a second" with scenarios {
   pause = each(0..10) * 100ms
   with_project(() => {
@@ -861,8 +929,6 @@ fn make_link(path: Str, target: Str) {
       panic("{e}")
     }
   })
-
-  wait(1s)
 }
 
 // The rest compares a watcher with a model of a small project.
