@@ -3,7 +3,6 @@
 ## Open questions
 - **Whose arithmetic does a condition use?** We use signed 64-bit integers, even with a `u` suffix. So `#if ~0u > 0` is false with no warning.
 - **Should a compile outlive a save that leaves no text?** If an untaken branch is saved with half an `#if` during a compile, the result is thrown away, and the same text is compiled again once that's mended. The alternative is to keep such results for an unknown time.
-- **Should a file that's read for the first time wait for `--settle`?** It doesn't, so one that's being written in steps at a start, or when it's first included, can be compiled and installed half written. It's rebuilt at the next step. The alternative delays every start and every new include.
 
 ## Rules that must always hold
 1. An edit inside a branch that a variant doesn't take never recompiles that variant.
@@ -12,9 +11,12 @@
 4. Every variant whose active text changed is rebuilt, even if the change is a new file that hides an older one.
 5. No variant that's off screen starts compiling while one that's on screen is waiting to.
 6. A condition never guesses at `true` or a `GL_` name.
+7. No variant is compiled from a file that hasn't settled.
 
 ## Other rules
 - A save counts as over once the files have been left alone for `--settle` (50 ms), and no program has the changed file open for writing. Until then the variants that use it are neither compiled nor installed. Linux can't tell about writers of another user's file, which gets only the settling time.
+- In `watch` and `build` a file that's read for the first time settles too, and so does one that turns up behind a new folder or link. That includes the manifest at a start. Its date says how much of `--settle` is left, so an older one causes no wait, and one dated in the future waits one settling time at most. A file that's missing has no date, and causes no wait. `list` and `show` never wait.
+- A variant on screen keeps its turn during that wait, so none that's off screen starts. If the file changes again, the others go ahead.
 - A file that keeps changing holds up the variants that use it until it stops, and the others for 20 settling times at most. One that's polled, or rewritten all the time, counts as left alone once it's found with the same contents after the settling time.
 - A disk that doesn't report changes, such as a network share, needs `--poll`. A path that can't be watched is polled without it.
 - A compile is stopped as soon as its variant has another text, or leaves the manifest. If the variant has no text, as when an include is missing, the compile runs on, and is thrown away unless the text is back by its end. One that's off screen isn't stopped to make room for one on screen.

@@ -63,7 +63,15 @@ const examining_time = 10ms
 // Returns whether every variant is up to date.
 pub fn run(options: Options, out: Path) -> Bool {
   events = if options.only_polls { Watches.disabled() } else { Watches.open() }
-  var files = Sources.new(events, options.settling_time)
+  var log = Report.new()
+  var files = Sources.starting_with(
+    options.manifest_path,
+    events,
+    options.settling_time,
+    waiting => { log.explain_wait(waiting.still_open()) },
+  )
+
+  if tasks.is_canceled() { return false }
   listed = files.first_manifest(options.manifest_path)
   manifest_id = files.id_of(options.manifest_path)
   var builder = Builder {
@@ -244,7 +252,7 @@ fn Builder.examine_changed(edit self, urgent: [Int]) {
     if Clock.monotonic() >= deadline { break }
   }
 
-  for path in @sources.still_open() { @report.explain("waiting for {path} to be closed") }
+  @report.explain_wait(@sources.still_open())
 }
 
 fn Variant.file_name(self) -> Str { @recipe.path.cut_last('/').1 else @recipe.path }
@@ -311,8 +319,14 @@ fn Builder.start_compiles(edit self, on_screen: [Int]) {
 
   while @attempts.count((_, attempt) => attempt.outcome is none) < @options.max_jobs {
     id = schedule.next_to_start(@progress, on_screen) else return
+    if not on_screen.has(id) and on_screen.any(urgent => @awaits_recent_file(urgent)) { return }
     @start_compile(id)
   }
+}
+
+// Such a variant keeps its turn, as the file is probably from the same save as the others' files.
+fn Builder.awaits_recent_file(self, id: Int) -> Bool {
+  @variants[id].inputs.any(input => @sources.is_recent(input))
 }
 
 fn Builder.start_compile(edit self, id: Int) {

@@ -42,6 +42,13 @@ pub fn read_as_is(path: Str) -> Contents {
   }
 }
 
+// How long ago the file was last changed, or 0 if that can't be told. A program can date a file in
+// the future, but the system also notes when it did that.
+pub fn age_of(path: Str) -> Duration {
+  found = (file_details.metadata(system.any_path(path), true) catch _ { none }) else return 0s
+  max(Clock.now() - min(found.modified, found.changed).moment(), 0s)
+}
+
 // Returns none if `path` leads nowhere, so that no file can be read through it.
 pub fn real_path_of(path: Str) -> Text? {
   io.real_path(system.any_path(path)) catch e {

@@ -6,8 +6,8 @@ import sim
 import system
 import tasks
 import server/scenarios {
-  CommandResult, HostProcess, main_host, power_loss, read_file, remove_file, run_command,
-  set_disk_fault, start_command, wait, write_file,
+  CommandResult, HostProcess, becomes_true, main_host, move_clock, power_loss, read_file,
+  remove_file, run_command, set_disk_fault, start_command, wait, write_file,
 }
 
 const manifest_text = """
@@ -328,6 +328,7 @@ test "a save that the system doesn't report still keeps a result out" with scena
     write_file("src/sky.frag", `#include "dusk.h"`)
     write_file("lib/dusk.h", "dusk")
     write_file("night.frag", "night")
+    wait(1s)  // So that the start needn't wait for these files.
     watcher = start_command(`watch shaders.txt -o out --poll -- cc {in} {out}`)
     wait(saved_at)
     expect read_file("out/sky") is none
@@ -608,6 +609,93 @@ test "only the end of a new file is compiled, however it's come upon" (new: NewF
   })
 }
 
+// Dates every file of the project alike, once each has been written.
+fn set_dates(date: Moment) {
+  for (path, _) in project { set_date(path, date) }
+}
+
+test "a start waits for what's left of the settling time, and list and show never do"
+    with scenarios {
+  options = each("", "--poll")
+  (age, least, most) =
+    each((1h, 0s, 0s), (10s + 1ms, 0s, 0s), (7s, 3s, 3s), (0s, 10s, 10s), (0s - 1h, 0s, 10s))
+  with_project(() => {
+    set_dates(Clock.now() - age)
+    began = Clock.monotonic()
+    _ = start_command("build shaders.txt -o out -j 5 --settle 10s {options} -- cc \{in} \{out}")
+    expect run_command("list shaders.txt").exit_code == 0
+    expect run_command("show shaders.txt sky").stdout == "light\nsky\n"
+    expect Clock.monotonic() - began < 200ms
+    expect becomes_true(1m, () => read_file("compiled")?.lines().size == 5)
+    expect least <= Clock.monotonic() - began < most + 500ms
+  })
+}
+
+test "a file from the future waits one settling time, even while another keeps changing"
+    with scenarios {
+  with_project(() => {
+    write_file("shaders.txt", "search lib\nshader sun sun\nshader sky src/sky.frag")
+    write_file("sun", "sun")
+    set_dates(Clock.now() - 1h)
+
+    // As on a share whose server's clock is ahead, all of its dates are.
+    move_clock(2h)
+    write_file("lib/light.h", "lamp")
+    move_clock(0s - 2h)
+    _ = start_command(`watch shaders.txt -o out --settle 1s -- cc {in} {out}`)
+    Noise.changes_other_shader.go_on(4, 200ms)
+    expect read_file("compiled") is none
+    Noise.changes_other_shader.go_on(2, 200ms)
+    expect read_file("compiled") == "lamp sky\n"
+  })
+}
+
+test "a start doesn't judge a manifest that's half written" with scenarios {
+  with_project(() => {
+    write_file("shaders.txt", "shader sky")
+    process = start_command(`build shaders.txt -o out --settle 1s -- cc {in} {out}`)
+    wait(500ms)
+    write_file("shaders.txt", "shader sky lib/fog.h")
+    expect process.wait_for_exit(1m) == 0 and read_file("out/sky") == "fog"
+  })
+}
+
+test "a start waits for the manifest to be closed, and list doesn't" with scenarios {
+  with_project(() => {
+    file = io.open_to_write("shaders.txt")
+    process = start_command(build_command)
+    wait(5s)
+    expect run_command("list shaders.txt").stderr
+      == "shaderwatch: shaders.txt is still being written\n"
+    expect read_file("compiled") is none
+    _ = take file
+    expect process.wait_for_exit(1m) == 0
+    expect process.stderr() == "waiting for shaders.txt to be closed\n"
+  })
+}
+
+test "a signal ends the wait for the manifest" with scenarios {
+  with_project(() => {
+    process = start_command(`watch shaders.txt -o out --settle 1h -- cc {in} {out}`)
+    wait(1s)
+    process.signal(:term)
+    expect process.wait_for_exit(1s) == 128 + 15 and process.stderr() == ""
+  })
+}
+
+test "a variant on screen keeps its turn while its new header settles" with scenarios {
+  with_project(() => {
+    write_file("visible", "sky")
+    _ = start_watching("-j 1 --visible visible")
+    write_file("lib/fog.h", "smog")
+    write_file("src/sky.frag", "#include <new.h>")
+    wait(20ms)
+    write_file("lib/new.h", "new")
+    expect next_compiles()
+      == ["new", "FOG 1 LOD 0 light smog water", "FOG 1 LOD 1 light smog waves water"]
+  })
+}
+
 fn set_date(path: Str, date: Moment) {
   time = system.FileTime.of(date)
   main_host().run_function(() => {
@@ -616,7 +704,8 @@ fn set_date(path: Str, date: Moment) {
 }
 
 test "polling notices a save within a quarter of a second" with scenarios {
-  pause = each(0..10) * 100ms
+  sim.set_max_delay(0ms)  // The time that simulated calls take would come on top.
+  pause = each(0..50) * 20ms
   with_project(() => {
     _ = start_watching("--poll")
     wait(pause)

@@ -12,6 +12,10 @@ pub fn Report.explain(edit self, message: Str) {
   if not message.is_empty() and @shown.add(message) { io.print_error(message) }
 }
 
+pub fn Report.explain_wait(edit self, open_files: [Text]) {
+  for path in open_files { @explain("waiting for {path} to be closed") }
+}
+
 pub fn installed(variant: Str) { io.write_stdout("installed {variant}\n") }
 
 pub fn failed(variant: Str) { io.write_stdout("failed {variant}\n") }

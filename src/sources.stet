@@ -3,6 +3,8 @@
 //
 // A save may take several steps, such as a rename and then a write. So a path that seems to have
 // changed is only a suspect at first, and counts as being saved until things have settled.
+// So does a file that was changed just before it was first found.
+import tasks
 import ./active_text { Files, Source }
 import ./disk { Contents }
 import ./manifest { InvalidManifest, Manifest }
@@ -20,6 +22,8 @@ pub type Sources {
   // Each has the time of the latest sign that it's changing.
   suspects: Map<Int, MonotonicTime> = Map(),
   settling: Settling? = none,
+  // The suspects whose only sign is a recent date. Each settles by itself, at the time given here.
+  recent: Map<Int, MonotonicTime> = Map(),
   // The paths that may change with no event to say so.
   polled: Set<Int> = Set(),
   next_poll: MonotonicTime,
@@ -61,11 +65,35 @@ const poll_interval = 250ms
 // One file that's rewritten all the time holds up the others for this many settling times at most.
 const max_settling_times = 20
 
+// A date can be a clock tick early, and the files of one save are written a little apart.
+const date_margin = 50ms
+
 pub fn Sources.new(
   take watches: Watches = Watches.disabled(),
   settling_time: Duration = 0s,
 ) -> Sources {
   Sources { watches, settling_time, next_poll: Clock.monotonic() }
+}
+
+// Begins with the file at `path`, and waits until that has settled or the task is canceled.
+pub fn Sources.starting_with<E>(
+  path: Str,
+  take watches: Watches,
+  settling_time: Duration,
+  meanwhile: fn(Sources) fails E,
+) -> Sources {
+  var files = Sources.new(watches, settling_time)
+  id = files.id_of(path)
+  while files.is_being_saved(id) and not tasks.is_canceled() {
+    meanwhile(files)
+    files.catch_up()
+    pause = max(files.time_until_due(), 1ms)
+    (touched, _) = tasks.race(() => files.wait_for_events(), () => tasks.sleep(pause))
+    for other in touched { files.suspect(other) }
+    files.changed.clear()  // It has no readers yet.
+  }
+
+  files
 }
 
 pub Sources is Files {
@@ -132,8 +160,22 @@ pub fn Sources.id_of(edit self, path: Str) -> Int {
   source = Frozen.of(Source.missing)
   @entries.push(Entry { path, contents: :missing, source, found_at: Clock.monotonic() })
   _ = @load(id)
+  @suspect_if_recent(id)
   id
 }
+
+// There were no events for a file before it was found, so only its date can show a save.
+fn Sources.suspect_if_recent(edit self, id: Int) {
+  if @entries[id].contents is not :file(_, _) { return }
+  age = disk.age_of(@entries[id].path)
+  if age >= @settling_time { return }
+  now = Clock.monotonic()
+  @suspects[id] = now
+  @recent[id] = now + @settling_time - max(age - date_margin, 0s)
+}
+
+// Whether a file is waiting out the settling time only because of its date.
+pub fn Sources.is_recent(self, id: Int) -> Bool { @recent.has(id) }
 
 // Returns whether the path has changed.
 fn Sources.load(edit self, id: Int) -> Bool {
@@ -183,6 +225,7 @@ pub fn Sources.suspect(edit self, id: Int) {
   @settling = Settling { first: @settling?.first else now, latest: now }
   if not @suspects.has(id) { @changed.add(id) }
   @suspects[id] = now
+  _ = @recent.swap_remove(id)
 }
 
 // Reads these paths again, and returns whether they all still hold what's remembered of them.
@@ -250,15 +293,18 @@ pub fn Sources.catch_up(edit self) {
     @next_poll = now + poll_interval
   }
 
-  if not @has_settled(now) { return }
-  @settling = none
+  is_save_over = @has_settled(now)
+  if is_save_over { @settling = none }
   for id in @suspects.keys() {
     invariant @reports_changes_since(old self)
     invariant every other, entry in @entries {
       if (old @suspects).has(other) { @suspects.has(other) or was_read_again(entry) }
     }
 
-    @settle(id, now)
+    match @recent.get(id) {
+      some(due) => if now >= due { @settle_recent(id) }
+      none => if is_save_over { @settle(id, now) }
+    }
   }
 }
 
@@ -278,16 +324,26 @@ fn Sources.poll(edit self) {
 
 // Reads a suspect, and clears it if it's been left alone for the settling time.
 fn Sources.settle(edit self, id: Int, now: MonotonicTime) {
-  _ = @load(id)
+  has_changed = @load(id)
   @changed.add(id)
   has_no_recent_event = not @polled.has(id) and now >= @suspects[id] + @settling_time
   has_steady_contents = now >= @entries[id].found_at + @settling_time
   if not has_no_recent_event and not has_steady_contents { return @suspect(id) }
   _ = @suspects.swap_remove(id)
 
+  // The path may lead through a new folder or link, to a file that wasn't being watched.
+  if has_changed { @suspect_if_recent(id) }
+
   // It may be rewritten all the time with the same text. Ignoring its events until the next poll
   // gives its readers' results time to be installed.
   if not has_no_recent_event { @poll_for_now(id) }
+}
+
+fn Sources.settle_recent(edit self, id: Int) {
+  @changed.add(id)
+  if @load(id) { return @suspect(id) }
+  _ = @suspects.swap_remove(id)
+  _ = @recent.swap_remove(id)
 }
 
 fn Sources.poll_for_now(edit self, id: Int) {
@@ -302,7 +358,9 @@ pub fn Sources.time_until_due(self) -> Duration {
   if not @changed.is_empty() { return 0s }
   now = Clock.monotonic()
   until_poll = if @polled.is_empty() { forever } else { @next_poll - now }
-  if @settled_at() is some(due) { min(due - now, until_poll) } else { until_poll }
+  until_save_ends = if @settled_at() is some(due) { due - now } else { forever }
+  until_file_settles = if @recent.values().min() is some(due) { due - now } else { forever }
+  min(until_poll, min(until_save_ends, until_file_settles))
 }
 
 // The files that a program has changed and still has open. A suspect may have just been closed.
