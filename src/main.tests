@@ -435,6 +435,21 @@ test "a result isn't installed once its variant has no text" with scenarios {
   })
 }
 
+test "half an #if in an untaken branch doesn't make a compile run again" with scenarios {
+  with_project(() => {
+    watcher = start_watching()
+    write_file("src/sky.frag", "night\n#if 0\n#endif")
+    wait(500ms)
+    write_file("src/sky.frag", "night\n#if 0\n#if A\n#endif")
+    wait(2500ms)
+    expect watcher.stdout().ends_with("failed sky\nidle: 4 up to date, 1 failing\n")
+    expect read_file("out/sky") == "light sky"
+    write_file("src/sky.frag", "night\n#if 0\n#if A\n#endif\n#endif")
+    expect next_compiles() == ["night"] and read_file("out/sky") == "night"
+    expect watcher.stdout().ends_with("installed sky\nidle: 5 up to date, 0 failing\n")
+  })
+}
+
 fn save_slowly(path: Str, first_part: Str, rest: Str) {
   file = io.open_to_write(system.any_path(path))
   file.resize(0)
