@@ -1058,6 +1058,7 @@ type Save =
   | header(Word)
   | hiding_header(Word?)
   | unused_branch(Word)
+  | half_an_if(is_there: Bool)
   | manifest(Listing)
 
 type Step =
@@ -1072,6 +1073,7 @@ type Model {
   header: Word = :red,
   hiding: Word? = none,
   unused: List<Word> = [],
+  has_half_an_if: Bool = false,
   listing: Listing = :full,
   on_screen: List<Variant> = [],
 }
@@ -1084,6 +1086,7 @@ fn Model.save(edit self, save: Save) {
     :header(word) => @header = word
     :hiding_header(word) => @hiding = word
     :unused_branch(word) => @unused.push(word)
+    :half_an_if(is_there) => @has_half_an_if = is_there
     :manifest(listing) => if listing != :invalid { @listing = listing }
   }
 
@@ -1092,8 +1095,9 @@ fn Model.save(edit self, save: Save) {
     :hiding_header(some(word)) => write_file("mods/h", word.name)
     :hiding_header(none) => remove_file("mods/h")
     :manifest(listing) => write_file("shaders.txt", listing.text)
-    :plain_branch(_) | :fancy_branch(_) | :unused_branch(_) => {
-      unused = @unused.map(word => word.name).join("\n")
+    :plain_branch(_) | :fancy_branch(_) | :unused_branch(_) | :half_an_if(_) => {
+      half = if @has_half_an_if { "\n#if A" } else { "" }
+      unused = @unused.map(word => word.name).join("\n") + half
       fancy = "{@fancy.name}\n#include <h>"
       write_file("s", "#if 0\n{unused}\n#elif FANCY\n{fancy}\n#else\nplain {@plain.name}\n#endif")
     }
@@ -1101,7 +1105,7 @@ fn Model.save(edit self, save: Save) {
 }
 
 // What the fake compiler makes of the variant, or would if it had no typo. It's none for one that
-// isn't in the manifest.
+// isn't in the manifest. Half an #if doesn't change it, and so mustn't lead to another compile.
 fn Model.text(self, variant: Variant) -> Text? {
   header = if @listing == :lib_first { @header } else { @hiding else @header }
   match variant {
@@ -1112,8 +1116,12 @@ fn Model.text(self, variant: Variant) -> Text? {
   }
 }
 
+fn Model.buildable_text(self, variant: Variant) -> Text? {
+  if @has_half_an_if and variant != :other { none } else { @text(variant) }
+}
+
 fn Model.working_text(self, variant: Variant) -> Text? {
-  text = try @text(variant)
+  text = try @buildable_text(variant)
   if text.contains("typo") { none } else { text }
 }
 
@@ -1173,7 +1181,7 @@ test "after each step, exactly what it reached is compiled, on screen first" (st
       var urgent = List<Text>(), others = List<Text>()
       for variant in model.on_screen + Variant.all {
         at = Int(variant)
-        text = model.text(variant) else continue
+        text = model.buildable_text(variant) else continue
         if failed[at] == text { continue }
         failed[at] = none
         if installed[at] == text { continue }
@@ -1243,7 +1251,7 @@ test "whatever is saved and when, results follow a model" (session: Session, opt
       if gap != :long { continue }
       compiled = (read_file("compiled") else "").lines().map(line => "{line}")
       for at, variant in Variant.all {
-        text = model.text(variant) else continue
+        text = model.buildable_text(variant) else continue
         expect text == settled[at] or compiled.has(text)
         if model.working_text(variant) is none { continue }
         expect variant.result() == text

@@ -47,6 +47,13 @@ pub proof fn same_text_changes_nothing(before: Progress, meanwhile: Wanted) {
   claim before.wanting(meanwhile).wanting(before.wanted) == before
 }
 
+// That still holds if the compile ends in the meantime, however it ends.
+pub proof fn compile_outlasts_lack_of_text(before: Progress, meanwhile: Wanted, has_result: Bool) {
+  require before.wanted is :text(_) and meanwhile is :unexamined | :being_saved | :broken
+  require before.compile is :running(_)
+  claim before.wanting(meanwhile).verdict(has_result) == :not_yet
+}
+
 fn Progress.wanting(self, wanted: Wanted) -> Progress {
   var after = self
   after.want(wanted)
