@@ -2,11 +2,10 @@
 
 ## Open questions
 - **Whose arithmetic does a condition use?** We use signed 64-bit integers, even with a `u` suffix. So `#if ~0u > 0` is false with no warning.
-- **Should a compile outlive a save that leaves no text?** If an untaken branch is saved with half an `#if` during a compile, the result is thrown away, and the same text is compiled again once that's mended. The alternative is to keep such results for an unknown time.
 
 ## Rules that must always hold
 1. An edit inside a branch that a variant doesn't take never recompiles that variant.
-2. A result built from superseded text is never installed.
+2. A result built from superseded text is never installed, however long it was kept.
 3. A failed compile leaves the last working variant in place, and the game never sees half a result.
 4. Every variant whose active text changed is rebuilt, even if the change is a new file that hides an older one.
 5. No variant that's off screen starts compiling while one that's on screen is waiting to.
@@ -19,7 +18,8 @@
 - A variant on screen keeps its turn during that wait, so none that's off screen starts. If the file changes again, the others go ahead.
 - A file that keeps changing holds up the variants that use it until it stops, and the others for 20 settling times at most. One that's polled, or rewritten all the time, counts as left alone once it's found with the same contents after the settling time.
 - A disk that doesn't report changes, such as a network share, needs `--poll`. A path that can't be watched is polled without it.
-- A compile is stopped as soon as its variant has another text, or leaves the manifest. If the variant has no text, as when an include is missing, the compile runs on, and is thrown away unless the text is back by its end. One that's off screen isn't stopped to make room for one on screen.
+- A compile is stopped as soon as its variant has another text, or leaves the manifest. If the variant has no text, as when an include is missing, the compile runs on. One that's off screen isn't stopped to make room for one on screen.
+- If a compile ends while its variant has no text, its outcome is kept, whether that's a result or a failure. It's used if the same text comes back, and dropped if another text comes, the variant leaves the manifest or the watcher exits. Meanwhile the variant counts as failing, `idle` is still printed and `build` still exits.
 - The visible list is only read while there's work to do. One that's missing or empty leaves the last one that was read in force. Unknown names in it are ignored.
 - A compile fails unless it exits with 0 within `--timeout`, writes a result that isn't empty, and leaves no process running for over a second.
 - A variant that failed is tried again when its text changes, or at the next start. A message that several variants share is shown once for each save, and only its first 64 KB.

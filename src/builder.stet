@@ -30,7 +30,7 @@ pub data WouldReplaceSource { path: Text }
 // `inputs` has the ids of the paths that its text depended on when it was last examined.
 type Variant { name: Text, recipe: Recipe, inputs: List<Int> = [] }
 
-// `outcome` is none until the compiler has ended.
+// `outcome` is none until the compiler has ended. It's kept for as long as the variant has no text.
 type Attempt { job: Job, outcome: Outcome? = none }
 
 // A variant's id is its position in both `variants` and `progress`. It keeps that even if it leaves
@@ -91,6 +91,12 @@ pub fn run(options: Options, out: Path) -> Bool {
   }
 
   builder.compilers.stop_all()
+
+  // A canceled task can't remove files, and leaves them to the next start.
+  if not tasks.is_canceled() {
+    for _, kept in builder.attempts { kept.job.remove() }
+  }
+
   builder.failing_count() == 0
 }
 
@@ -177,15 +183,18 @@ fn Builder.advance(edit self) {
 fn Builder.is_idle(self) -> Bool {
   // It doesn't rest while a variant is owed a compile.
   claim result
-    == (@attempts.is_empty() and every variant in @progress {
-      match variant.wanted {
-        :text(current) => variant.installed == current or variant.failed == current
-        :broken | :unlisted => true
-        :unexamined | :being_saved => false
-      }
+    == ((every id, attempt in @attempts {
+      attempt.outcome is not none and @progress[id].wanted is :broken
     })
+      and every variant in @progress {
+        match variant.wanted {
+          :text(current) => variant.installed == current or variant.failed == current
+          :broken | :unlisted => true
+          :unexamined | :being_saved => false
+        }
+      })
 
-  @attempts.is_empty()
+  @attempts.all((id, attempt) => attempt.outcome is not none and @progress[id].wanted is :broken)
     and not @progress.any(variant => variant.is_waiting() or variant.wanted is :being_saved)
 }
 

@@ -420,9 +420,9 @@ test "a file that can't be read hides the later ones, until it can be" with scen
 }
 
 test "a result isn't installed once its variant has no text" with scenarios {
-  (path, saved, restored) = each(
-    ("src/sky.frag", "#error unfinished", "night"),
-    ("shaders.txt", "search lib", manifest_text),
+  (path, saved, restored, compiles) = each(
+    ("src/sky.frag", "#error unfinished", "night", 0),
+    ("shaders.txt", "search lib", manifest_text, 1),
   )
   with_project(() => {
     _ = start_watching()
@@ -431,7 +431,7 @@ test "a result isn't installed once its variant has no text" with scenarios {
     write_file(path, saved)
     expect next_compiles() == ["night"] and read_file("out/sky") == "light sky"
     write_file(path, restored)
-    expect next_compiles() == ["night"] and read_file("out/sky") == "night"
+    expect next_compiles() == List.filled(compiles, "night") and read_file("out/sky") == "night"
   })
 }
 
@@ -447,6 +447,71 @@ test "half an #if in an untaken branch doesn't make a compile run again" with sc
     write_file("src/sky.frag", "night\n#if 0\n#if A\n#endif\n#endif")
     expect next_compiles() == ["night"] and read_file("out/sky") == "night"
     expect watcher.stdout().ends_with("installed sky\nidle: 5 up to date, 0 failing\n")
+  })
+}
+
+// Lets a compile of `text` end while sky has no text.
+fn keep_outcome_of(text: Str) {
+  write_file("src/sky.frag", text)
+  wait(500ms)
+  write_file("src/sky.frag", "#include <gone.h>")
+  expect next_compiles() == [text] and read_file("out/sky") == "light sky"
+}
+
+fn has_work_files() -> Bool {
+  main_host().edit_disk(disk => disk.files.keys()).any(path => path.contains(".shaderwatch/work/"))
+}
+
+test "a kept outcome is used if its text comes back, a failure too" with scenarios {
+  (text, result, event) =
+    each(("night", "night", "installed sky"), ("typo", "light sky", "failed sky"))
+  with_project(() => {
+    watcher = start_watching("-j 1")
+    keep_outcome_of(text)
+
+    // It takes up no compiler's place, and outlasts other mistakes and a new manifest.
+    write_file("lib/fog.h", "smog")
+    write_file("src/sky.frag", "#error unfinished")
+    write_file("shaders.txt", "# Edited\n{manifest_text}")
+    expect next_compiles().size == 2
+    wait(24h)
+    expect watcher.stdout().ends_with("idle: 4 up to date, 1 failing\n")
+    printed = watcher.stdout().size
+    write_file("src/sky.frag", "\n{text}")
+    expect next_compiles() == [] and read_file("out/sky") == result and not has_work_files()
+    expect watcher.stdout()[printed..].starts_with("{event}\nidle")
+    expect watcher.stderr().contains("src/sky.frag:2: unknown word") == (text == "typo")
+  })
+}
+
+test "a kept result is dropped if another text comes, or its variant leaves" with scenarios {
+  (path, saved, result) = each(
+    ("src/sky.frag", "dusk", "dusk"),
+    ("src/sky.frag", "#include <light.h>\nsky", "light sky"),
+    ("shaders.txt", "search lib", "light sky"),
+  )
+  with_project(() => {
+    watcher = start_watching()
+    keep_outcome_of("night")
+    write_file(path, saved)
+    expect not next_compiles().has("night") and not has_work_files()
+    expect read_file("out/sky") == result
+    expect watcher.stdout().count("installed sky") == if saved == "dusk" { 2 } else { 1 }
+    write_file("src/sky.frag", "night")
+    write_file("shaders.txt", manifest_text)
+    expect next_compiles() == ["night"] and read_file("out/sky") == "night"
+  })
+}
+
+test "build exits while an outcome is kept, and leaves no files behind" with scenarios {
+  with_project(() => {
+    write_file("shaders.txt", "search lib\nshader sky src/sky.frag")
+    process = start_command(build_command)
+    wait(500ms)
+    write_file("src/sky.frag", "#if 0\n#if A\n#endif")
+    expect process.wait_for_exit(2s) == 1
+    expect process.stdout() == "failed sky\nidle: 0 up to date, 1 failing\n"
+    expect read_file("out/sky") is none and not has_work_files()
   })
 }
 
@@ -952,8 +1017,7 @@ test "no compile leaves files behind, even if the watcher is killed" with scenar
     expect killed.wait_for_exit(1s) == 128 + 9
     write_file("lib/fog.h", "typo")
     expect run_command(build_command).exit_code == 1
-    paths = main_host().edit_disk(disk => disk.files.keys())
-    expect paths.has("out/sky") and not paths.any(path => path.contains(".shaderwatch/work/"))
+    expect read_file("out/sky") is not none and not has_work_files()
   })
 }
 

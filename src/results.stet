@@ -92,4 +92,4 @@ fn Results.result_hash(self, variant: Str) -> [u8; 32] {
   sha256.sha256(io.read(@result_path(variant)))
 }
 
-pub fn Job.remove(take self) { io.remove_tree(@folder, durable: false) }
+pub fn Job.remove(self) { io.remove_tree(@folder, durable: false) }

@@ -105,12 +105,14 @@ pub fn Progress.verdict(self, has_result: Bool) -> Verdict {
   }
 
   // A result isn't thrown away while it may still turn out to be current.
-  claim if @compile is :running(_) and @wanted is :unexamined | :being_saved { result == :not_yet }
+  claim if @compile is :running(_) and @wanted is :unexamined | :being_saved | :broken {
+    result == :not_yet
+  }
 
   :running(used) = @compile else return :discard
   match @wanted {
-    :unexamined | :being_saved => :not_yet
-    :broken | :unlisted => :discard
+    :unexamined | :being_saved | :broken => :not_yet
+    :unlisted => :discard
     :text(_) => if has_result { :install(used) } else { :report_failure }
   }
 }
