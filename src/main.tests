@@ -911,6 +911,18 @@ test "variants on screen go first, by the latest list that has any" with scenari
   })
 }
 
+test "a list that the game wrote while the watcher was idle stays in force" with scenarios {
+  with_project(() => {
+    write_file("visible", "water+LOD=1")
+    _ = start_watching("-j 1 --visible visible")
+    write_file("visible", "water+FOG+LOD=1")
+    wait(1s)
+    write_file("visible", "")
+    write_file("lib/light.h", "lamp")
+    expect next_compiles().first() == "FOG 1 LOD 1 lamp fog waves water"
+  })
+}
+
 test "a byte order mark doesn't hide the most urgent variant" with scenarios {
   with_project(() => {
     write_file("visible", "\u{feff}sky\r\n")
