@@ -923,6 +923,45 @@ test "a list that the game wrote while the watcher was idle stays in force" with
   })
 }
 
+// What the watcher is doing while the game's lists come and go.
+type Activity = idle | compiling | waiting_for_save | waiting_for_manifest
+
+// A list stands for a second and some tenths. After it the file is empty or missing for a while.
+data Showing { variant: Variant, extra: Pause?, is_removed: Bool, blank: Pause? }
+type Showings = List<Showing> where 1 <= it.size <= 4
+
+test "the last list that stood for a second counts, whatever was going on" (
+  activity: Activity,
+  showings: Showings,
+) with scenarios {
+  with_project(() => {
+    write_file("shaders.txt", Listing.full.text)
+    write_file("s", "#ifndef FANCY\nplain\n#endif\n#include <light.h>")
+    write_file("t", "other\n#include <light.h>")
+    if activity == :compiling { write_file("lib/light.h", "stuck") }
+    if activity != :waiting_for_manifest { _ = start_watching("-j 1 --visible visible") }
+    file = io.open_to_write(
+      if activity == :waiting_for_manifest { "shaders.txt" } else { "lib/light.h" }
+    )
+    match activity {
+      :idle | :compiling => {}
+      :waiting_for_save => file.add("half")
+      :waiting_for_manifest => _ = start_watching("-j 1 --visible visible")
+    }
+
+    for showing in showings {
+      write_file("visible", showing.variant.file)
+      wait(1s + 100ms * (showing.extra else 0))
+      if showing.is_removed { remove_file("visible") } else { write_file("visible", "") }
+      wait(100ms * (showing.blank else 0))
+    }
+
+    write_file("lib/light.h", "lamp")
+    _ = take file
+    expect next_compiles().first() == "{showings[showings.size - 1].variant.mark} lamp"
+  })
+}
+
 test "a byte order mark doesn't hide the most urgent variant" with scenarios {
   with_project(() => {
     write_file("visible", "\u{feff}sky\r\n")
