@@ -20,7 +20,7 @@
 - A disk that doesn't report changes, such as a network share, needs `--poll`. A path that can't be watched is polled without it.
 - A compile is stopped as soon as its variant has another text, or leaves the manifest. If the variant has no text, as when an include is missing, the compile runs on. One that's off screen isn't stopped to make room for one on screen.
 - If a compile ends while its variant has no text, its outcome is kept, whether that's a result or a failure. It's used if the same text comes back, and dropped if another text comes, the variant leaves the manifest or the watcher exits. Meanwhile the variant counts as failing, `idle` is still printed and `build` still exits.
-- The visible list is only read while there's work to do. One that's missing or empty leaves the last one that was read in force. Unknown names in it are ignored.
+- A visible list that's missing or empty leaves the game's last one in force. Any list that stood for a second counts, whether or not the watcher was idle. Unknown names in it are ignored.
 - A compile fails unless it exits with 0 within `--timeout`, writes a result that isn't empty, and leaves no process running for over a second.
 - A variant that failed is tried again when its text changes, or at the next start. A message that several variants share is shown once for each save, and only its first 64 KB.
 - The next start compiles only what has changed, including a result that was changed or removed by hand, which a running watcher doesn't notice. It notices another command line, but not a new version of the same compiler: remove .shaderwatch in the `--out` folder for that, while no watcher is running.

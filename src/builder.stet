@@ -63,12 +63,16 @@ const examining_time = 10ms
 // Returns whether every variant is up to date.
 pub fn run(options: Options, out: Path) -> Bool {
   events = if options.only_polls { Watches.disabled() } else { Watches.open() }
-  var log = Report.new()
+  var log = Report.new(), visible = Screen.new(options.visible_path)
   var files = Sources.starting_with(
     options.manifest_path,
     events,
     options.settling_time,
-    waiting => { log.explain_wait(waiting.still_open()) },
+    waiting => {
+      log.explain_wait(waiting.still_open())
+      visible.catch_up()
+      visible.time_until_due()
+    },
   )
 
   if tasks.is_canceled() { return false }
@@ -78,7 +82,7 @@ pub fn run(options: Options, out: Path) -> Bool {
     options,
     sources: files,
     results: Results.open(out),
-    screen: Screen.new(options.visible_path),
+    screen: visible,
     manifest: manifest_id,
   }
 
@@ -125,6 +129,7 @@ fn Builder.adopt(edit self, take listed: Manifest) {
       @ids[name] = @variants.size
       @variants.push(Variant { name, recipe })
       @progress.push(Progress.new(@results.installed(name)))
+      @screen.catch_up()  // Reading thousands of results can take seconds.
     }
   }
 
@@ -159,7 +164,7 @@ fn Builder.want(edit self, id: Int, wanted: Wanted) {
 fn Builder.work(edit self) {
   while not tasks.is_canceled() {
     @take_changes()
-    if @is_busy { @advance() }
+    if @is_busy { @advance() } else { @screen.catch_up() }
     if not @is_busy and not @options.keeps_watching { return }
 
     // Waiting comes between reading a file and using it, in case it was caught in another save.
@@ -204,7 +209,8 @@ fn Builder.failing_count(self) -> Int {
 
 fn Builder.wait(edit self) {
   has_more_to_examine = @is_busy and @progress.any(variant => variant.wanted is :unexamined)
-  pause = if has_more_to_examine { 1ms } else { max(@sources.time_until_due(), 1ms) }
+  until_due = min(@sources.time_until_due(), @screen.time_until_due())
+  pause = if has_more_to_examine { 1ms } else { max(until_due, 1ms) }
   (_, touched, _) =
     tasks.race(() => @compilers.wait(), () => @sources.wait_for_events(), () => tasks.sleep(pause))
   for id in touched { @sources.suspect(id) }

@@ -76,18 +76,19 @@ pub fn Sources.new(
 }
 
 // Begins with the file at `path`, and waits until that has settled or the task is canceled.
+// `meanwhile` returns how soon it has to be called again.
 pub fn Sources.starting_with<E>(
   path: Str,
   take watches: Watches,
   settling_time: Duration,
-  meanwhile: fn(Sources) fails E,
+  meanwhile: fn(Sources) -> Duration fails E,
 ) -> Sources {
   var files = Sources.new(watches, settling_time)
   id = files.id_of(path)
   while files.is_being_saved(id) and not tasks.is_canceled() {
-    meanwhile(files)
+    longest = meanwhile(files)
     files.catch_up()
-    pause = max(files.time_until_due(), 1ms)
+    pause = max(min(files.time_until_due(), longest), 1ms)
     (touched, _) = tasks.race(() => files.wait_for_events(), () => tasks.sleep(pause))
     for other in touched { files.suspect(other) }
     files.changed.clear()  // It has no readers yet.
