@@ -911,6 +911,19 @@ test "variants on screen go first, by the latest list that has any" with scenari
   })
 }
 
+test "a compile whose variant has no text makes way for one on screen" with scenarios {
+  with_project(() => {
+    write_file("visible", "water+FOG+LOD=1")
+    _ = start_watching("-j 1 --visible visible")
+    write_file("src/sky.frag", "stuck")
+    wait(500ms)
+    write_file("src/sky.frag", "stuck\n#include <gone.h>")
+    write_file("lib/fog.h", "smog")
+    wait(200ms)
+    expect read_file("compiled") == "stuck\nFOG 1 LOD 1 light smog waves water\n"
+  })
+}
+
 test "a list that the game wrote while the watcher was idle stays in force" with scenarios {
   with_project(() => {
     write_file("visible", "water+LOD=1")
