@@ -924,6 +924,52 @@ test "a compile whose variant has no text makes way for one on screen" with scen
   })
 }
 
+// Compiles that never end take up some of the places, and some of them lose their text. Then
+// variants on screen need places, because of a save or because the game has only now listed them.
+test "compiles without text give the screen the places that it needs, and no more" with scenarios {
+  (free, with_text, without_text, on_screen) = (each(0, 1), each(0, 1), each(0..=2), each(0..=3))
+  is_listed_late = each(false, true)
+  jobs = free + with_text + without_text
+  if jobs == 0 { return }
+  sizes = [("valid", with_text), ("gone", without_text), ("seen", on_screen)]
+  with_project(() => {
+    var listing = "shader unseen unseen\n", visible = ""
+    for (file, count) in sizes {
+      write_file(file, file)
+      for n in 0..count {
+        listing.add("shader {file}{n} {file}\n")
+        if file == "seen" { visible.add("seen{n}\nseen{n}\n") }
+      }
+    }
+
+    write_file("shaders.txt", listing)
+    write_file("unseen", "unseen")
+    watcher = start_watching("-j {jobs} --visible visible")
+    wait(10s)
+    write_file("valid", "valid stuck")
+    write_file("gone", "gone stuck")
+    wait(1s)
+    write_file("gone", "#include <gone.h>")
+    write_file("seen", "seen stuck")
+    if is_listed_late { wait(1s) }
+    write_file("visible", visible)
+    wait(500ms)
+    write_file("unseen", "unseen stuck")
+    wait(1s)
+    stopped = (on_screen - free).clamp(0, without_text)
+    compiled = next_compiles()
+    expect compiled.count(text => text == "seen stuck") == min(on_screen, free + stopped)
+    expect compiled.has("unseen stuck") == (free > on_screen)
+
+    // Just the ones that were stopped start afresh, and being stopped is no failure.
+    write_file("gone", "gone stuck")
+    write_file("seen", "seen")
+    write_file("unseen", "unseen")
+    expect next_compiles() == List.filled(stopped, "gone stuck")
+    expect not watcher.stderr().contains("the compiler")
+  })
+}
+
 test "a list that the game wrote while the watcher was idle stays in force" with scenarios {
   with_project(() => {
     write_file("visible", "water+LOD=1")
