@@ -18,7 +18,7 @@
 - A variant on screen keeps its turn during that wait, so none that's off screen starts. If the file changes again, the others go ahead.
 - A file that keeps changing holds up the variants that use it until it stops, and the others for 20 settling times at most. One that's polled, or rewritten all the time, counts as left alone once it's found with the same contents after the settling time.
 - A disk that doesn't report changes, such as a network share, needs `--poll`. A path that can't be watched is polled without it.
-- A compile is stopped as soon as its variant has another text, or leaves the manifest. If the variant has no text, as when an include is missing, the compile runs on. One that's off screen isn't stopped to make room for one on screen.
+- A compile is stopped as soon as its variant has another text, or leaves the manifest. If the variant has no text, as when an include is missing, the compile runs on until a variant on screen needs its place. Starting it afresh later doesn't count as a recompile. No other compile is stopped to make room, even if it's off screen or its files are being saved.
 - If a compile ends while its variant has no text, its outcome is kept, whether that's a result or a failure. It's used if the same text comes back, and dropped if another text comes, the variant leaves the manifest or the watcher exits. Meanwhile the variant counts as failing, `idle` is still printed and `build` still exits.
 - A visible list that's missing or empty leaves the game's last one in force. Any list that stood for a second counts, whether or not the watcher was idle. Unknown names in it are ignored.
 - A compile fails unless it exits with 0 within `--timeout`, writes a result that isn't empty, and leaves no process running for over a second.

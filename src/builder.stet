@@ -179,6 +179,7 @@ fn Builder.advance(edit self) {
   @examine_changed(@attempts.keys() + on_screen)
   for id in @attempts.keys() { @conclude(id) }
   @start_compiles(on_screen)
+  @make_room(on_screen)
   if @is_idle() {
     report.idle(@progress.count(variant => variant.is_current()), @failing_count())
     @is_busy = false
@@ -342,6 +343,15 @@ fn Builder.start_compiles(edit self, on_screen: [Int]) {
 // Such a variant keeps its turn, as the file is probably from the same save as the others' files.
 fn Builder.awaits_recent_file(self, id: Int) -> Bool {
   @variants[id].inputs.any(input => @sources.is_recent(input))
+}
+
+// Stops compiles whose variants have no text, for as long as those on screen need their places.
+fn Builder.make_room(edit self, on_screen: [Int]) {
+  busy = @attempts.keys().filter(id => @attempts[id].outcome is none)
+  while schedule.next_to_stop(@progress, on_screen, busy, @options.max_jobs) is some(id) {
+    @progress[id].give_way()
+    @compilers.stop(id)
+  }
 }
 
 fn Builder.start_compile(edit self, id: Int) {

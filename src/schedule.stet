@@ -94,6 +94,14 @@ pub fn Progress.start(edit self, used: Fingerprint) {
   @compile = :running(used)
 }
 
+// Gives up a compile whose variant has no text. If that text comes back, it's owed a compile again.
+pub fn Progress.give_way(edit self) {
+  require @wanted is :broken and @compile is :running(_)
+  claim self == Progress { ..old self, compile: :abandoned }
+
+  @compile = :abandoned
+}
+
 pub type Verdict = not_yet | discard | install(Fingerprint) | report_failure
 
 // Says what to do about a compile that has ended.
@@ -159,4 +167,33 @@ pub fn next_to_start(variants: [Progress], on_screen: [Int]) -> Int? {
   if on_screen.first_where(id => variants[id].can_start()) is some(urgent) { return urgent }
   if on_screen.any(id => variants[id].is_waiting()) { return none }
   variants.find_where(variant => variant.can_start())
+}
+
+// Returns the position of a compile to stop, so that a variant on screen gets its place. `busy` has
+// the variants whose compilers haven't ended, including those that are already being stopped.
+pub fn next_to_stop(variants: [Progress], on_screen: [Int], busy: [Int], max_jobs: Int) -> Int? {
+  require every id in on_screen { 0 <= id < variants.size }
+  require every id in busy { 0 <= id < variants.size }
+
+  // Only a compile without text is stopped, and only while a variant on screen is owed a compile.
+  claim if result is some(next) {
+    busy.has(next)
+      and variants[next].wanted is :broken
+      and variants[next].compile is :running(_)
+      and any id in on_screen { variants[id].is_waiting() }
+  }
+
+  // One is stopped whenever a variant on screen could start, and no place is free or coming free.
+  claim if busy.size >= max_jobs
+      and (every id in busy { variants[id].compile is :running(_) })
+      and (any id in busy { variants[id].wanted is :broken })
+      and (any id in on_screen { variants[id].can_start() }) {
+    result is not none
+  }
+
+  staying = busy.filter(id => variants[id].compile is :running(_))
+  textless = try staying.first_where(id => variants[id].wanted is :broken)
+  owed =
+    Set.of(on_screen.filter(id => variants[id].wanted is :text(_) and variants[id].is_waiting()))
+  if not owed.is_empty() and staying.size + owed.size > max_jobs { textless } else { none }
 }
