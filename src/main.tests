@@ -198,6 +198,29 @@ test "a predefined name can't also be a switch, or undefined" with scenarios {
   })
 }
 
+test "a condition follows C's rules for unsigned numbers" with scenarios {
+  source = """
+    #if ~0u > 0
+    one
+    #endif
+    #if -1 < 0u
+    no
+    #elif 0u - 1 == 0xFFFFFFFFFFFFFFFFu
+    two
+    #endif
+    #if (6 & ~4u) == 2 && -1 < 0 && (~0u >> 63) == 1
+    three
+    #endif
+    #if (1 ? -1 : 0u) > 0
+    four
+    #endif
+    """
+  with_project(() => {
+    expect run_on_shader("show m.txt a", source)
+      == CommandResult { stdout: "one\ntwo\nthree\nfour\n" }
+  })
+}
+
 test "build compiles and installs every variant" with scenarios {
   with_project(() => {
     built = run_command(build_command)
