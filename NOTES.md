@@ -1,8 +1,5 @@
 # Notes
 
-## Open questions
-- **Whose arithmetic does a condition use?** We use signed 64-bit integers, even with a `u` suffix. So `#if ~0u > 0` is false with no warning.
-
 ## Rules that must always hold
 1. An edit inside a branch that a variant doesn't take never recompiles that variant.
 2. A result built from superseded text is never installed, however long it was kept.
@@ -29,7 +26,7 @@
 - A result replaces any other file in its place, even one that the watcher didn't make.
 - A variant fails if it reaches something that the watcher can't follow: a macro with arguments in a condition, an include named by a macro, `#include_next`, `#import`, `#embed`, or `#pragma push_macro` or `pop_macro`.
 - An `#undef` doesn't stand in for an `undefined` line, and nor does a switch that's off. So a `GL_` name is refused after either, unless it has that line.
-- An overflow in a condition is a mistake.
+- In a condition, a signed overflow is a mistake, and so are a division by zero, a shift by less than 0 or over 63, and a decimal number from 2^63 up that has no `u`.
 - In every file a line ends with LF, CR LF or CR, and a byte order mark is ignored.
 - Comments and blank lines aren't active text. They never reach the compiler, so editing one compiles nothing.
 - `#line` is dropped, and `__LINE__` and debug information count the lines of the active text.

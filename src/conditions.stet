@@ -1,4 +1,5 @@
-// Evaluates the condition of an #if as C does, on signed 64-bit integers.
+// Evaluates the condition of an #if as C does.
+import ./numbers { Number, truth }
 import ./tokens { Symbol, Token }
 
 pub type Macro = plain(List<Token>) | with_parameters
@@ -21,12 +22,12 @@ pub data InvalidCondition { message: Text }
 
 pub fn is_true(condition: [Token], macros: Macros) -> Bool {
   value = value_of(condition, macros) catch TooDeep {} { fail invalid("it's nested too deeply") }
-  value != 0
+  value.is_true()
 }
 
 fn invalid(message: Str) -> InvalidCondition { InvalidCondition { message } }
 
-fn value_of(condition: [Token], macros: Macros) -> Int {
+fn value_of(condition: [Token], macros: Macros) -> Number {
   var substitution = Substitution {}
   substitution.add(condition, macros)
   var parser = Parser { input: substitution.output, macros }
@@ -92,30 +93,30 @@ fn Parser.eat(edit self, symbol: Symbol) -> Bool {
 fn Parser.unexpected(self) -> InvalidCondition {
   match @input.get(@at) {
     none => invalid("it ends too soon")
-    some(:number(value)) => invalid("unexpected {value}")
+    some(:number(value)) => invalid("unexpected {value.spelling()}")
     some(:symbol(symbol)) => invalid("unexpected {symbol.spelling}")
     some(:name(text) | :other(text)) => invalid("unexpected {text}")
   }
 }
 
-fn Parser.choice(edit self, is_used: Bool) -> Int {
+fn Parser.choice(edit self, is_used: Bool) -> Number {
   max_depth 200
 
   test_value = @binary(1, is_used)
   if not @eat(:question) { return test_value }
-  if_true = @choice(is_used and test_value != 0)
+  if_true = @choice(is_used and test_value.is_true())
   if not @eat(:colon) { fail @unexpected() }
-  if_false = @choice(is_used and test_value == 0)
-  if test_value != 0 { if_true } else { if_false }
+  if_false = @choice(is_used and not test_value.is_true())
+  if test_value.is_true() { if_true.beside(if_false) } else { if_false.beside(if_true) }
 }
 
-fn Parser.binary(edit self, min_precedence: Int, is_used: Bool) -> Int {
+fn Parser.binary(edit self, min_precedence: Int, is_used: Bool) -> Number {
   max_depth 200
 
   var left = @operand(is_used)
   while @input.get(@at) is some(:symbol(symbol)) and symbol.precedence >= min_precedence {
     @at += 1
-    is_decided = (symbol == :logical_and and left == 0) or (symbol == :logical_or and left != 0)
+    is_decided = if left.is_true() { symbol == :logical_or } else { symbol == :logical_and }
     right = @binary(symbol.precedence + 1, is_used and not is_decided)
     left = apply_if(is_used, left, symbol, right)
   }
@@ -123,13 +124,16 @@ fn Parser.binary(edit self, min_precedence: Int, is_used: Bool) -> Int {
   left
 }
 
-fn Parser.operand(edit self, is_used: Bool) -> Int {
+fn Parser.operand(edit self, is_used: Bool) -> Number {
   max_depth 200
 
   if @eat(:plus) { return @operand(is_used) }
-  if @eat(:minus) { return apply_if(is_used, 0, :minus, @operand(is_used)) }
-  if @eat(:logical_not) { return truth(@operand(is_used) == 0) }
-  if @eat(:bit_not) { return ~@operand(is_used) }
+  if @eat(:minus) {
+    return apply_if(is_used, :signed(0), :minus, @operand(is_used))
+  }
+
+  if @eat(:logical_not) { return truth(not @operand(is_used).is_true()) }
+  if @eat(:bit_not) { return @operand(is_used).flipped() }
   if @eat(:open) {
     inner = @choice(is_used)
     if not @eat(:close) { fail @unexpected() }
@@ -147,7 +151,7 @@ fn Parser.operand(edit self, is_used: Bool) -> Int {
 }
 
 // A name that's left after substitution counts as 0, except where that would be a guess.
-fn Parser.value_of_leftover(self, name: Str, is_used: Bool) -> Int {
+fn Parser.value_of_leftover(self, name: Str, is_used: Bool) -> Number {
   if @input.get(@at + 1) is some(:symbol(:open)) {
     fail invalid("{name}(…) has arguments, which the watcher doesn't evaluate")
   }
@@ -157,38 +161,11 @@ fn Parser.value_of_leftover(self, name: Str, is_used: Bool) -> Int {
     fail invalid("the compiler may define {name}, so {remedy}")
   }
 
-  0
+  :signed(0)
 }
 
-fn apply_if(is_used: Bool, left: Int, symbol: Symbol, right: Int) -> Int {
-  if not is_used { return 0 }
-  apply(left, symbol, right) else fail invalid("{left} {symbol.spelling} {right} is out of range")
-}
-
-fn apply(left: Int, symbol: Symbol, right: Int) -> Int? {
-  match symbol {
-    :logical_or => truth(left != 0 or right != 0)
-    :logical_and => truth(left != 0 and right != 0)
-    :equal => truth(left == right)
-    :not_equal => truth(left != right)
-    :at_most => truth(left <= right)
-    :at_least => truth(left >= right)
-    :less => truth(left < right)
-    :greater => truth(left > right)
-    :bit_or => left | right
-    :bit_xor => left ^ right
-    :bit_and => left & right
-    :shift_left => if 0 <= right < 63 { left.checked_mul(1 << right) } else { none }
-    :shift_right => if 0 <= right < 64 { left >> right } else { none }
-    :plus => left.checked_add(right)
-    :minus => left.checked_sub(right)
-    :times => left.checked_mul(right)
-    :divide => left.checked_div(right)
-    :remainder => if left.checked_div(right) is none { none } else { left % right }
-    :logical_not | :bit_not | :open | :close | :question | :colon => panic("it has no precedence")
-  }
-}
-
-fn truth(condition: Bool) -> Int {
-  if condition { 1 } else { 0 }
+fn apply_if(is_used: Bool, left: Number, symbol: Symbol, right: Number) -> Number {
+  if not is_used { return numbers.zero_for(left, symbol, right) }
+  numbers.apply(left, symbol, right)
+    else fail invalid("{left.spelling()} {symbol.spelling} {right.spelling()} is out of range")
 }

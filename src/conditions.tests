@@ -1,4 +1,4 @@
-fn value(text: Str) -> Int {
+fn number(text: Str) -> Number {
   var macros = Macros {}
   for (name, body) in [("TWO", "2"), ("SUM", "1 + TWO"), ("SELF", "SELF + 1"), ("HALF", "0.5")] {
     macros.defined[name] = :plain(tokens.split(body))
@@ -6,6 +6,11 @@ fn value(text: Str) -> Int {
 
   macros.defined["MAX"] = :with_parameters
   value_of(tokens.split(text), macros)
+}
+
+fn value(text: Str) -> Int {
+  :signed(found) = number(text) else panic("{text} is unsigned")
+  found
 }
 
 fn complaint(text: Str) -> Text {
@@ -18,6 +23,20 @@ test "operators bind as they do in C" {
   expect value("1 << 2 + 1") == 8 and value("6 & 2 == 2") == 0 and value("1 | 6 ^ 3 & 2") == 5
   expect value("1 || 0 && 0") == 1 and value("0 ? 1 : 0 ? 2 : 3") == 3
   expect value("-7 / 2") == -3 and value("-7 % 2") == -1 and value("!~-1") == 1
+}
+
+test "an unsigned number wraps, and makes the other operand unsigned" {
+  most = Number.unsigned(u64.max_value())
+  expect number(each("~0u", "-1u", "0u - 1", "-1 + 0u", "-1 / 1u", "1 ? -1 : 0u")) == most
+  expect number("~0u * ~0u") == :unsigned(1) and number("3u << 63") == :unsigned(1 << 63)
+
+  // So does one that's passed over.
+  expect number("1 ? -1 : 1 / 0u") == most and number("0 ? 1u << 64 : -1") == most
+}
+
+test "a comparison is signed, and a shift has the type of its left side" {
+  expect value("(1u < 2u) - 2") == -1 and value("!0u - 2") == -1 and value("-2 >> 1u") == -1
+  expect value(each("1 ? -1 : 0u < 1u", "1 ? -1 : 1 << 1u", "1 ? -1 : 1u && 1u")) == -1
 }
 
 test "a macro stands for its tokens, and an unknown name for 0" {
@@ -36,6 +55,9 @@ test "what can't be evaluated is refused, and not guessed" {
   expect complaint("1 2") == "unexpected 2" and complaint("defined") == "`defined` needs a name"
   expect complaint("1 % 0") == "1 % 0 is out of range"
   expect complaint("1 << 64") == "1 << 64 is out of range"
+  expect complaint("1 << 63u") == "1 << 63u is out of range"
+  expect complaint(each("1u << 64", "1u >> -1", "1u >> ~0u", "1u / 0", "1 % 0u"))
+    .ends_with("out of range")
   expect complaint("0x7fffffffffffffff + 1") == "9223372036854775807 + 1 is out of range"
   expect complaint("MAX(1)").starts_with("MAX(…) has arguments")
   expect complaint("__VERSION__ > 300").starts_with("the compiler may define __VERSION__")
@@ -58,6 +80,6 @@ test "no tokens make it panic" (condition: List<Token>, macros: Macros) {
   _ = is_true(condition, macros) catch _ { false }
 }
 
-test "no operands make an operator panic" (left: Int, symbol: Symbol, right: Int) {
-  if symbol.precedence > 0 { _ = apply(left, symbol, right) }
+test "no operands make an operator panic" (left: Number, symbol: Symbol, right: Number) {
+  if symbol.precedence > 0 { _ = numbers.apply(left, symbol, right) }
 }

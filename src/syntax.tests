@@ -39,7 +39,7 @@ test "directives are told from code" {
   expect kinds("#if(A)") == [:open_if([:symbol(:open), :name("A"), :symbol(:close)])]
   expect kinds("#define F(x) x\n#define G (1)\n#undef F") == [
     :define("F", :with_parameters),
-    :define("G", :plain([:symbol(:open), :number(1), :symbol(:close)])),
+    :define("G", :plain([:symbol(:open), :number(:signed(1)), :symbol(:close)])),
     :undefine("F"),
   ]
   expect kinds("#include \"a b\"\n#include<c/d>") == [

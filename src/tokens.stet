@@ -1,4 +1,5 @@
 // Splits the text of a condition, or of a macro that one may use, into tokens.
+import ./numbers { Number }
 
 // The longer spellings come first, so that the first match is the right one. A precedence of 0
 // means that the symbol isn't a binary operator.
@@ -31,7 +32,7 @@ pub table Symbol | spelling: Str | precedence: Int {
 
 // `other` is anything that a condition can't hold, such as 1.5. Most macros are never used in a
 // condition, so it's only a mistake once it's evaluated.
-pub type Token = number(Int) | name(Text) | symbol(Symbol) | other(Text)
+pub type Token = number(Number) | name(Text) | symbol(Symbol) | other(Text)
 
 const name_bytes = ascii_set_where(c => c is 'a'..='z' | 'A'..='Z' | '0'..='9' | '_')
 const number_bytes = ascii_set_where(c => c is 'a'..='z' | 'A'..='Z' | '0'..='9' | '_' | '.')
@@ -71,13 +72,25 @@ fn first_token(text: [u8]) -> (Token, Int) {
   (:other(text.utf8_lossy()), text.size)
 }
 
-fn parse_integer(word: [u8]) -> Int? {
+fn parse_integer(word: [u8]) -> Number? {
   digits = word.trim_end_chars(integer_suffixes)
-  if digits.starts_with("0x") or digits.starts_with("0X") { return digits[2..].parse_digits(16) }
-  digits.parse_digits(if digits.starts_with("0") { 8 } else { 10 })
+  is_decimal = not digits.starts_with("0")
+  value = if digits.starts_with("0x") or digits.starts_with("0X") {
+    try digits[2..].parse_digits_u64(16)
+  } else {
+    try digits.parse_digits_u64(if is_decimal { 10 } else { 8 })
+  }
+
+  if word.has('u') or word.has('U') { return :unsigned(value) }
+  if Int.of(value) is some(small) { return :signed(small) }
+
+  // C gives a decimal this large no type.
+  if is_decimal { none } else { :unsigned(value) }
 }
 
-expect split("A<=0x1F") == [:name("A"), :symbol(:at_most), :number(31)]
-expect split(" 010 7u 0 ") == [:number(8), :number(7), :number(0)]
+expect split("A<=0x1F") == [:name("A"), :symbol(:at_most), :number(:signed(31))]
+expect split(" 010 7u 0 ") == [:number(:signed(8)), :number(:unsigned(7)), :number(:signed(0))]
 expect split("1.5 09 \"a\" b") == [:other("1.5"), :other("09"), :other("\"a\" b")]
 expect split("9223372036854775808") == [:other("9223372036854775808")]
+expect split("0x8000000000000000") == [:number(:unsigned(1 << 63))]
+expect split("18446744073709551616u") == [:other("18446744073709551616u")]

@@ -19,11 +19,14 @@ def literal():
     return random.choice([f"0x{value:X}", f"0{value:o}"] + [f"{value}"] * may_be_decimal) + suffix
 
 
-def expression(depth):
+def expression(depth, is_whole=False):
     if depth == 0:
         return random.choice([literal()] * 8 + ["NOTHING", "defined NOTHING"])
     a, b, c = (expression(random.randrange(depth)) for _ in range(3))
-    binary = f"({a} {random.choice(OPERATORS)} {b})"
+    operator = random.choice(OPERATORS)
+    # GCC gives a division by zero that's passed over the type of its left side, and C doesn't.
+    right = f"({b} ? {b} : 1)" if operator in "/%" and not is_whole else b
+    binary = f"({a} {operator} {right})"
     count = random.choice(["0", "1", "31", "62"]) + random.choice(["", "u"])
     return random.choice(
         [binary] * 6 + [f"{random.choice('+-~!')} {a}"] * 2
@@ -49,7 +52,7 @@ random.seed(0)
 Path("m").write_text("shader s s\n")
 refusals = 0
 for _ in range(1500):
-    condition = expression(3)
+    condition = expression(3, is_whole=True)
     Path("s").write_text(probes(condition))
     expected, found = run("cpp", "-P", "s"), run(os.environ["PROGRAM"], "show", "m", "s")
     if re.search("overflow|division by zero", expected.stderr):
