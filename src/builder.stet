@@ -406,6 +406,11 @@ fn Builder.conclude(edit self, id: Int) {
 
   claim before Results.install(_, _, _, _) { last Builder.may_replace(_, id) returned true }
 
+  // While the variant has no text, its outcome is kept.
+  claim if old (@progress[id].compile is :running(_) and @progress[id].wanted is :broken) {
+    identical(self, old self) and Job.remove never called
+  }
+
   outcome = @attempts[id].outcome else return
   has_result = outcome.failure is none
   name = @variants[id].name

@@ -155,6 +155,11 @@ pub fn Sources.is_being_saved(self, id: Int) -> Bool {
 
 // Reads the path if it's new.
 pub fn Sources.id_of(edit self, path: Str) -> Int {
+  // A file that's read for the first time counts as being saved, unless it's old enough.
+  claim if not (old @ids).has(path) and @entries[result].contents is :file(_, _) {
+    @is_being_saved(result) or (last disk.age_of(path) returned age and age >= @settling_time)
+  }
+
   if @ids.get(path) is some(known) { return known }
   id = @entries.size
   @ids[path] = id
@@ -167,6 +172,16 @@ pub fn Sources.id_of(edit self, path: Str) -> Int {
 
 // There were no events for a file before it was found, so only its date can show a save.
 fn Sources.suspect_if_recent(edit self, id: Int) {
+  claim identical(self, Sources { ..old self, suspects: @suspects, recent: @recent })
+  claim every other: Int {
+    other == id or @suspects.has(other) == (old @suspects).has(other)
+  }
+
+  claim if @entries[id].contents is :file(_, _) {
+    @suspects.has(id)
+      or (last disk.age_of(@entries[id].path) returned age and age >= @settling_time)
+  }
+
   if @entries[id].contents is not :file(_, _) { return }
   age = disk.age_of(@entries[id].path)
   if age >= @settling_time { return }
@@ -325,6 +340,8 @@ fn Sources.poll(edit self) {
 
 // Reads a suspect, and clears it if it's been left alone for the settling time.
 fn Sources.settle(edit self, id: Int, now: MonotonicTime) {
+  claim @has_only_read(id, old self) and was_read_again(@entries[id])
+
   has_changed = @load(id)
   @changed.add(id)
   has_no_recent_event = not @polled.has(id) and now >= @suspects[id] + @settling_time
@@ -341,10 +358,22 @@ fn Sources.settle(edit self, id: Int, now: MonotonicTime) {
 }
 
 fn Sources.settle_recent(edit self, id: Int) {
+  claim @has_only_read(id, old self) and was_read_again(@entries[id])
+
   @changed.add(id)
   if @load(id) { return @suspect(id) }
   _ = @suspects.swap_remove(id)
   _ = @recent.swap_remove(id)
+}
+
+// Whether this is the only path that may have changed since, and its readers will be told.
+spec fn Sources.has_only_read(self, id: Int, earlier: Sources) -> Bool {
+  identical(@entries, earlier.entries.with_item_at(id, @entries[id]))
+    and @changed.has(id)
+    and @changed.has_all(earlier.changed)
+    and every other: Int {
+      other == id or @suspects.has(other) == earlier.suspects.has(other)
+    }
 }
 
 fn Sources.poll_for_now(edit self, id: Int) {
