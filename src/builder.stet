@@ -342,7 +342,8 @@ fn Builder.start_compiles(edit self, on_screen: [Int]) {
 
 // Such a variant keeps its turn, as the file is probably from the same save as the others' files.
 fn Builder.awaits_recent_file(self, id: Int) -> Bool {
-  @variants[id].inputs.any(input => @sources.is_recent(input))
+  @progress[id].wanted is :being_saved
+    and @variants[id].inputs.any(input => @sources.is_recent(input))
 }
 
 // Stops compiles whose variants have no text, for as long as those on screen need their places.
