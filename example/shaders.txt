@@ -5,6 +5,9 @@ search include
 # A macro that the compiler defines by itself.
 predefined VULKAN 100
 
+# And one that it lacks.
+undefined GL_ES
+
 shader water water.frag
   switch FOG
   switch QUALITY 0 1 2
