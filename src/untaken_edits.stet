@@ -19,6 +19,8 @@ pub proof fn untaken_edit_changes_nothing(recipe: Recipe, marked: Disk, before: 
 
   if meaning.first_state(recipe) is some(state) {
     file_is_same(marked, before, state, recipe.path, 0)
+
+    // Both disks give what `marked` does, and so they agree with each other.
     file_is_same(marked, after, state, recipe.path, 0)
   }
 }
