@@ -1,5 +1,9 @@
 # Notes
 
+## Open questions
+- Should `--keep` drop the result of a compile that ended while one of its variants had no text? Rule 1 needs it, since half an `#if` in an untaken branch would otherwise cause a second compile. So it counts towards the limit, but stays while that variant waits for it, even over the limit or with 0.
+- How long should the screen wait for the place of a shared compile whose variants have all lost its text? The same save may have given that text to another variant, and ruling that out takes seconds if there are tens of thousands. The watcher looks for 0.2 s, and then stops the compile. If the screen doesn't need the place, it looks at them all.
+
 ## Rules that must always hold
 1. An edit inside a branch that a variant doesn't take never recompiles that variant.
 2. A result built from superseded text is never installed, however long it was kept.
@@ -8,6 +12,9 @@
 5. No variant that's off screen starts compiling while one that's on screen is waiting to.
 6. A condition never guesses at `true` or a `GL_` name.
 7. No variant is compiled from a file that hasn't settled.
+8. A variant only ever gets a result that was compiled from exactly its current text and file name, by the current command.
+9. Leaving out a switch never changes the code that the compiler gets after expanding macros, apart from line numbers.
+10. With `--reuse`, no text is compiled while a good result for it is installed or kept, or its compile is running.
 
 ## Other rules
 - A save counts as over once the files have been left alone for `--settle` (50 ms), and no program has the changed file open for writing. Until then the variants that use it are neither compiled nor installed. Linux can't tell about writers of another user's file, which gets only the settling time.
@@ -31,3 +38,12 @@
 - Comments and blank lines aren't active text. They never reach the compiler, so editing one compiles nothing.
 - `#line` is dropped, and `__LINE__` and debug information count the lines of the active text.
 - To stop runaway input, these are refused: over 1,000,000 variants, a variant's name over 255 bytes, includes or conditions nested about 200 deep, over 100,000 includes in a variant, and over 100,000 tokens in a condition.
+
+## Other rules with `--reuse`
+- A name can be spelled with any digits, even ones that aren't in the text, as `__LINE__` may supply them. `%:%:`, which is C's other spelling of `##`, counts as `##`.
+- The rules above for stopping a compile, and for keeping its outcome, apply once they hold for every variant that shares it. But a result that's finished is kept under `--keep` even if no variant wants it any more. Nothing is kept from a compile that was stopped.
+- A variant that comes to have a text whose failure is remembered fails with no compile. One that has no text, or is being saved, still remembers its failure.
+- Results and failures that are off screen are handed out in the order that they became ready.
+- The result of a variant that has left the manifest still counts as installed. So does one that was changed by hand, until the watcher tries to copy it or starts again.
+- A result goes out of use when the last variant that has it gets another. A run without `--reuse` neither adds to the kept results nor removes any.
+- Adding or dropping `--reuse` changes the text of a variant that has an unused switch, so that variant is built again.
