@@ -5,6 +5,7 @@ import ./conditions
 import ./meaning { Disk }
 import ./syntax { Include, Line }
 import ./tokens { Token }
+import ./used_switches
 
 pub data Define { name: Text, value: Text }
 
@@ -16,6 +17,8 @@ pub data Recipe {
   switches: List<Define> = [],
   predefined: List<Define> = [],
   undefined: List<Text> = [],
+  // Conditions see every switch either way.
+  omits_unused_switches: Bool = false,
 }
 
 // The macros that a condition sees before the first line.
@@ -28,8 +31,13 @@ pub fn Recipe.macros(self) -> conditions.Macros {
   macros
 }
 
-pub fn Recipe.switch_lines(self) -> List<u8> {
-  @switches.map(define => "#define {define.name} {define.value}\n").join("").into_bytes()
+// The switches to define for the compiler. `text` is the active text without them.
+pub fn Recipe.switches_for(self, text: [u8]) -> List<Define> {
+  if @omits_unused_switches { used_switches.among(@switches, text, @predefined) } else { @switches }
+}
+
+pub fn lines_defining(switches: [Define]) -> List<u8> {
+  switches.map(define => "#define {define.name} {define.value}\n").join("").into_bytes()
 }
 
 // What's at a path. `real_path` is the same however the file was reached.
@@ -100,11 +108,11 @@ type Expansion {
 
 // Defines the switches at the top, but after any #version, since GLSL allows nothing before that.
 fn Expansion.with_switches(self, recipe: Recipe) -> ActiveText {
-  origins =
-    List.filled_by(recipe.switches.size, at => Origin { file: @paths.size, line_number: at + 1 })
+  switches = recipe.switches_for(@text)
+  origins = List.filled_by(switches.size, at => Origin { file: @paths.size, line_number: at + 1 })
   version_lines = if @version_size > 0 { 1 } else { 0 }
   ActiveText {
-    bytes: concat([@text[..@version_size], recipe.switch_lines(), @text[@version_size..]]),
+    bytes: concat([@text[..@version_size], lines_defining(switches), @text[@version_size..]]),
     origins: @origins[..version_lines] + origins + @origins[version_lines..],
     paths: @paths + ["<switches>"],
   }

@@ -4,7 +4,7 @@ import io
 import sockets
 import system
 import unix
-import ./active_text
+import ./active_text { Recipe }
 import ./builder
 import ./compiler { CannotRun, Compiler }
 import ./manifest { InvalidManifest }
@@ -15,10 +15,16 @@ import ./watches { Watches }
 
 // Compiles only the shader variants that an edit can reach.
 type Command =
-  | watch(BuildOptions)  // compile what's out of date, and again after each save
-  | build(BuildOptions)  // compile what's out of date, and exit
+  | watch(BuildOptions)       // compile what's out of date, and again after each save
+  | build(BuildOptions)       // compile what's out of date, and exit
   | list(manifest: cli.File)  // print the variants' names
-  | show(manifest: cli.File, variant: Text)  // print the text that a variant's compiler is given
+  | show(ShowOptions)         // print the text that a variant's compiler is given
+
+data ShowOptions {
+  manifest: cli.File,  // the list of shaders and their switches
+  variant: Text,       // a name that `list` prints
+  reuse: Bool,         // leave out the switches that it doesn't use
+}
 
 data BuildOptions {
   manifest: cli.File,  // the list of shaders and their switches
@@ -37,6 +43,7 @@ type Settle = Duration where 0s <= it <= 1h
 type Timeout = Duration where it > 0s
 
 Command is cli.Cli
+ShowOptions is cli.Cli { manifest as "MANIFEST", variant as "VARIANT" }
 
 BuildOptions is cli.Cli {
   manifest as "MANIFEST"
@@ -94,11 +101,11 @@ fn list(manifest_path: Str) -> u8 {
   0
 }
 
-fn show(manifest_path: Str, variant: Str) -> u8 {
+fn show(manifest_path: Str, variant: Str, omits_unused_switches: Bool) -> u8 {
   var files = Sources.new()
   variants = files.first_manifest(manifest_path)
   recipe = variants.get(variant) else fail Fatal { message: "there's no variant named {variant}" }
-  text = active_text.expand(recipe, edit files) catch reason {
+  text = active_text.expand(Recipe { ..recipe, omits_unused_switches }, edit files) catch reason {
     match reason {
       :mistake(message) => io.print_error(message)
       :being_saved(path) => io.print_error("{path} is still being written")
@@ -116,7 +123,7 @@ fn run(command: Command) -> u8 {
     :watch(options) => build(options, keeps_watching: true)
     :build(options) => build(options, keeps_watching: false)
     :list(file) => list(file.text())
-    :show(file, variant) => show(file.text(), variant)
+    :show(options) => show(options.manifest.text(), options.variant, options.reuse)
   }
 }
 

@@ -1465,3 +1465,43 @@ test "whatever is saved and when, results follow a model" (session: Session, opt
     }
   })
 }
+
+// The rest is about --reuse.
+test "show --reuse defines only the switches that the active text names" with scenarios {
+  lines = "switch FOG\nswitch QUALITY 1 2\nswitch DEBUG\nswitch TAPS 4 16\nswitch WET"
+  source = """
+    #version 450
+    #include "taps.h"
+    #ifdef FOG
+    fog(FOG_COLOR); // DEBUG
+    #else
+    debug(DEBUG);
+    #endif
+    #if QUALITY > 1
+    waves(2*QUALITY);
+    #endif
+    #undef WET
+    """
+  with_project(() => {
+    write_file("taps.h", "#define COUNT (TAPS+1)\n")
+    expect run_on_shader("show --reuse m.txt a+FOG+QUALITY=2+DEBUG+TAPS=4+WET", source, lines)
+      == CommandResult {
+        stdout: "#version 450\n#define QUALITY 2\n#define TAPS 4\n#define WET 1\n"
+          + "#define COUNT (TAPS+1)\nfog(FOG_COLOR);\nwaves(2*QUALITY);\n#undef WET\n",
+      }
+  })
+}
+
+test "show --reuse defines the switches that a value names, or that ## can spell" with scenarios {
+  lines = "predefined LEVEL QUALITY\nswitch FAST\nswitch MODE FAST SLOW\nswitch USE_FOG\n"
+    + "switch USE_SKIN\nswitch LIGHT2\nswitch QUALITY 3\nswitch STYLE USE_SKIN"
+  source = "#define JOIN(a, b) a##b\n#define ON(a, b) JOIN(a, b)\n"
+    + "int n = ON(USE_, FOG) + ON(LIGHT, __LINE__) + MODE + LEVEL;\n"
+  variant = "a+FAST+MODE=FAST+USE_FOG+USE_SKIN+LIGHT2+QUALITY=3+STYLE=USE_SKIN"
+  with_project(() => {
+    expect run_on_shader("show --reuse m.txt {variant}", source, lines) == CommandResult {
+      stdout: "#define FAST 1\n#define MODE FAST\n#define USE_FOG 1\n#define LIGHT2 1\n"
+        + "#define QUALITY 3\n{source}",
+    }
+  })
+}

@@ -164,7 +164,8 @@ pub spec fn first_state(recipe: Recipe) -> State? {
 pub spec fn text_of(disk: Disk, recipe: Recipe) -> [u8]? {
   :done(State { text, version_size, .. }) = after_shader(disk, recipe) else return none
   if not (0 <= version_size <= text.size) { return none }
-  switches = try switch_lines(recipe)
+  if text.size > 1 << 48 { return none }  // No list in a program is longer.
+  switches = try switch_lines(recipe, text)
   text[..version_size] + switches + text[version_size..]
 }
 
@@ -194,4 +195,6 @@ pub fn candidates(include: Include, includer: Text, search_path: SearchPath) -> 
 
 fn first_macros(recipe: Recipe) -> Macros? { recipe.macros() }
 
-fn switch_lines(recipe: Recipe) -> List<u8>? { recipe.switch_lines() }
+fn switch_lines(recipe: Recipe, text: [u8]) -> List<u8>? {
+  active_text.lines_defining(recipe.switches_for(text))
+}

@@ -1,0 +1,55 @@
+// Finds the switches that a compiler could come upon as it expands the macros in a text.
+import ./active_text { Define }
+
+const word_bytes = ascii_set_where(c => c is 'a'..='z' | 'A'..='Z' | '0'..='9' | '_')
+
+// Returns the switches that are used, in their order. `text` is the active text without them.
+pub fn among(switches: [Define], text: [u8], predefined: [Define]) -> List<Define> {
+  if switches.is_empty() { return [] }
+  var values = predefined.map(define => define.value).join("\n"), used = Set<Text>()
+  text_joins_words = joins_words(text)
+
+  // A switch's value may use another switch, even an earlier one.
+  loop {
+    known = used.size
+    for switch in switches {
+      can_join = text_joins_words or joins_words(values)
+      if not used.has(switch.name) and is_spelled(switch.name, text, values, can_join) {
+        used.add(switch.name)
+        values.add("\n{switch.value}")
+      }
+    }
+
+    if used.size == known { return switches.filter(switch => used.has(switch.name)) }
+  }
+}
+
+// A compiler that's built on C's preprocessor takes %:%: for ##.
+fn joins_words(text: [u8]) -> Bool { text.contains("##") or text.contains("%:%:") }
+
+// Any digit can be joined on, since a macro such as __LINE__ may supply it.
+fn is_spelled(name: [u8], text: [u8], values: [u8], can_join: Bool) -> Bool {
+  var can_reach = List.filled(name.size + 1, false)
+  can_reach[0] = true
+  for at in 0..if can_join { name.size } else { 1 } {
+    if not can_reach[at] { continue }
+    if name[at].is_digit() { can_reach[at + 1] = true }
+    for source in [text, values] {
+      each_word_that_begins(name[at..], source, size => can_reach[at + size] = true)
+    }
+  }
+
+  can_reach[name.size]
+}
+
+// Passes on the size of each whole word in `text` that `name` begins with. Searching for its first
+// letter is much quicker than splitting the text of every variant into words.
+fn each_word_that_begins(name: [u8], text: [u8], found: fn(Int)) {
+  var end = 0
+  while text[end..].find(name[0]) is some(offset) {
+    start = end + offset
+    end = text.skip(start + 1, word_bytes)
+    is_whole = start == 0 or not word_bytes.has(text[start - 1])
+    if is_whole and name.starts_with(text[start..end]) { found(end - start) }
+  }
+}
