@@ -28,10 +28,21 @@ pub data Options {
 pub data WouldReplaceSource { path: Text }
 
 // `inputs` has the ids of the paths that its text depended on when it was last examined.
-type Variant { name: Text, recipe: Recipe, inputs: List<Int> = [] }
+type Variant { name: Text, recipe: Recipe, inputs: List<Int> = [], attempt: AttemptKey? = none }
 
-// `outcome` is none until the compiler has ended. It's kept for as long as the variant has no text.
-type Attempt { job: Job, outcome: Outcome? = none }
+// `owner` is the variant that the text is compiled for.
+data AttemptKey { fingerprint: Fingerprint, owner: Int }
+
+// A compile, and the variants that are waiting for it. `outcome` is none until the compiler has
+// ended. It's kept for as long as one of them has no text.
+type Attempt {
+  job: Job,
+  outcome: Outcome? = none,
+  is_stopped: Bool = false,
+  variants: Set<Int> = Set(),
+}
+
+fn Attempt.is_running(self) -> Bool { @outcome is none and not @is_stopped }
 
 // A variant's id is its position in both `variants` and `progress`. It keeps that even if it leaves
 // the manifest.
@@ -46,18 +57,30 @@ type Builder {
   ids: Map<Text, Int> = Map(),
   variants: List<Variant> = [],
   progress: List<Progress> = [],
-  attempts: Map<Int, Attempt> = Map(),
-  compilers: Children<Int> = Children<Int>.new(0),
+  attempts: Map<AttemptKey, Attempt> = Map(),
+  compilers: Children<AttemptKey> = Children<AttemptKey>.new(0),
+  // The variants to conclude, in order. A save may have overtaken some of them.
+  ready: Deque<Int> = Deque(),
+  // Those whose results have to wait until more is known of the others' sources.
+  held_back: Set<Int> = Set(),
   // Whether something has changed since "idle" was last printed.
   is_busy: Bool = true,
 }
   claim @progress.size == @variants.size
   claim every name, id in @ids { 0 <= id < @variants.size and @variants[id].name == name }
   claim every id, variant in @variants { @ids.get(variant.name) == id }
-  claim every id, variant in @progress { (variant.compile is :idle) == not @attempts.has(id) }
-  claim every id, _ in @attempts { 0 <= id < @variants.size }
+  claim every id, variant in @variants {
+    match variant.attempt {
+      some(key) => @attempts.get(key) is some(attempt) and attempt.variants.has(id)
+      none => @progress[id].compile is :idle
+    }
+  }
+  claim every key, attempt in @attempts {
+    every id in attempt.variants { 0 <= id < @variants.size and @variants[id].attempt == key }
+  }
 
-const examining_time = 10ms
+// How long it works on variants that are off screen before it looks for saves again.
+const time_slice = 10ms
 
 // Builds until the task is canceled or, without `keeps_watching`, until there's nothing left to do.
 // Returns whether every variant is up to date.
@@ -156,9 +179,36 @@ fn Builder.reload_manifest(edit self) {
 
 // Tells the schedule, and stops a compile that it no longer has a use for.
 fn Builder.want(edit self, id: Int, wanted: Wanted) {
-  was_running = @progress[id].compile is :running(_)
   @progress[id].want(wanted)
-  if was_running and @progress[id].compile is :abandoned { @compilers.stop(id) }
+  key = @variants[id].attempt else return
+  if @attempts[key].outcome is none {
+    if @progress[id].compile is :abandoned { @stop(key) }
+  } else if wanted is :text(_) | :unlisted {
+    @ready.push_back(id)
+  }
+}
+
+fn Builder.stop(edit self, key: AttemptKey) {
+  if @attempts[key].is_running() { @compilers.stop(key) }
+  @attempts[key].is_stopped = true
+}
+
+fn Builder.join(edit self, id: Int, key: AttemptKey) {
+  require @variants[id].attempt is none
+
+  @progress[id].start(key.fingerprint)
+  @variants[id].attempt = key
+  @attempts[key].variants.add(id)
+}
+
+// An outcome is forgotten once its last variant has left.
+fn Builder.leave(edit self, id: Int) {
+  key = @variants[id].attempt else return
+  @progress[id].release()
+  @variants[id].attempt = none
+  edit attempt = @attempts[key]
+  attempt.variants.swap_remove(id)
+  if attempt.variants.is_empty() and attempt.outcome is not none { _ = @attempts.swap_remove(key) }
 }
 
 fn Builder.work(edit self) {
@@ -176,8 +226,8 @@ fn Builder.work(edit self) {
 fn Builder.advance(edit self) {
   @screen.refresh()
   on_screen = @screen.names.filter_map(name => @ids.get(name))
-  @examine_changed(@attempts.keys() + on_screen)
-  for id in @attempts.keys() { @conclude(id) }
+  @examine_changed(@attempts.map((key, _) => key.owner) + on_screen)
+  @conclude_ready(on_screen)
   @start_compiles(on_screen)
   @make_room(on_screen)
   if @is_idle() {
@@ -189,36 +239,40 @@ fn Builder.advance(edit self) {
 fn Builder.is_idle(self) -> Bool {
   // It doesn't rest while a variant is owed a compile.
   claim result
-    == ((every id, attempt in @attempts {
-      attempt.outcome is not none and @progress[id].wanted is :broken
-    })
+    == ((every _, attempt in @attempts { attempt.outcome is not none })
       and every variant in @progress {
         match variant.wanted {
-          :text(current) => variant.installed == current or variant.failed == current
-          :broken | :unlisted => true
+          :text(current) =>
+            variant.compile is :idle and (variant.installed == current or variant.failed == current)
+          :unlisted => variant.compile is :idle
+          :broken => true
           :unexamined | :being_saved => false
         }
       })
 
-  @attempts.all((id, attempt) => attempt.outcome is not none and @progress[id].wanted is :broken)
+  @attempts.all((_, attempt) => attempt.outcome is not none)
     and not @progress.any(variant => variant.is_waiting() or variant.wanted is :being_saved)
+    and @progress.all(variant => variant.compile is :idle or variant.wanted is :broken)
 }
 
 fn Builder.failing_count(self) -> Int {
   @progress.count(variant => variant.wanted is not :unlisted and not variant.is_current())
 }
 
+fn Builder.has_unexamined(self) -> Bool { @progress.any(variant => variant.wanted is :unexamined) }
+
 fn Builder.wait(edit self) {
-  has_more_to_examine = @is_busy and @progress.any(variant => variant.wanted is :unexamined)
+  has_more_to_do = @is_busy and (@has_unexamined() or not @ready.is_empty())
   until_due = min(@sources.time_until_due(), @screen.time_until_due())
-  pause = if has_more_to_examine { 1ms } else { max(until_due, 1ms) }
+  pause = if has_more_to_do { 1ms } else { max(until_due, 1ms) }
   (_, touched, _) =
     tasks.race(() => @compilers.wait(), () => @sources.wait_for_events(), () => tasks.sleep(pause))
   for id in touched { @sources.suspect(id) }
   while @compilers.next() is some(event) {
-    :exited(id, ending) = event else panic("a compiler has no pipes")
-    edit attempt = @attempts[id]
+    :exited(key, ending) = event else panic("a compiler has no pipes")
+    edit attempt = @attempts[key]
     attempt.outcome = @options.compiler.outcome(attempt.job, ending)
+    for id in attempt.variants.keys().sorted() { @ready.push_back(id) }
   }
 }
 
@@ -257,15 +311,20 @@ fn Builder.take_changes(edit self) {
 // Examines all of the urgent variants, and then others for a short time. So when a header reaches
 // thousands of variants, those on screen are compiling before the rest have been looked at.
 fn Builder.examine_changed(edit self, urgent: [Int]) {
+  had_unexamined = @has_unexamined()
   for id in urgent {
     if @progress[id].wanted is :unexamined { _ = @examine(id) }
   }
 
-  deadline = Clock.monotonic() + examining_time
+  deadline = Clock.monotonic() + time_slice
   for id in 0..@progress.size {
     if @progress[id].wanted is not :unexamined { continue }
     _ = @examine(id)
     if Clock.monotonic() >= deadline { break }
+  }
+
+  if had_unexamined and not @has_unexamined() {
+    for id in replace(edit @held_back, Set()) { @ready.push_back(id) }
   }
 
   @report.explain_wait(@sources.still_open())
@@ -348,11 +407,16 @@ fn Builder.awaits_recent_file(self, id: Int) -> Bool {
 
 // Stops compiles whose variants have no text, for as long as those on screen need their places.
 fn Builder.make_room(edit self, on_screen: [Int]) {
-  busy = @attempts.keys().filter(id => @attempts[id].outcome is none)
-  while schedule.next_to_stop(@progress, on_screen, busy, @options.max_jobs) is some(id) {
-    @progress[id].give_way()
-    @compilers.stop(id)
+  while @next_to_stop(on_screen) is some(key) {
+    for id in @attempts[key].variants { @progress[id].give_way() }
+    @stop(key)
   }
+}
+
+fn Builder.next_to_stop(self, on_screen: [Int]) -> AttemptKey? {
+  keys = @attempts.filter_map((key, attempt) => if attempt.is_running() { key } else { none })
+  running = keys.map(key => @attempts[key].variants.keys())
+  keys[try schedule.next_to_stop(@progress, on_screen, running, @options.max_jobs)]
 }
 
 fn Builder.start_compile(edit self, id: Int) {
@@ -372,7 +436,9 @@ fn Builder.start_compile(edit self, id: Int) {
   }
 
   claim if succeeds {
-    every Compiler.start(_, job) returned _ { @attempts.get(id)?.job.input == job.input }
+    every Compiler.start(_, job) returned _ {
+      @variants[id].attempt is some(key) and @attempts[key].job.input == job.input
+    }
   }
 
   // The texts of all the variants would take too much memory to keep.
@@ -380,20 +446,34 @@ fn Builder.start_compile(edit self, id: Int) {
   if not @progress[id].can_start() { return }
   job = @results.prepare(@variants[id].file_name(), text.bytes)
   started = @options.compiler.start(job)
-  if not @compilers.add(id, started, @options.compiler.time_limit, compiler.stop_options) {
+  key = AttemptKey { fingerprint, owner: id }
+  if not @compilers.add(key, started, @options.compiler.time_limit, compiler.stop_options) {
     panic("a variant has one compile at a time")
   }
 
-  @progress[id].start(fingerprint)
-  @attempts[id] = Attempt { job }
+  @attempts[key] = Attempt { job }
+  @join(id, key)
+}
+
+// Concludes all of the variants on screen, and then others for a short time.
+fn Builder.conclude_ready(edit self, on_screen: [Int]) {
+  for id in on_screen { @conclude(id) }
+  deadline = Clock.monotonic() + time_slice
+  while @ready.pop_front() is some(id) {
+    @conclude(id)
+    if Clock.monotonic() >= deadline { break }
+  }
 }
 
 // Deals with a compile if it has ended, and if it's known whether its text is still current.
 fn Builder.conclude(edit self, id: Int) {
+  spec attempt = (old self).attempt_of(id)
+
   // A result is installed only if its compile succeeded, its text is the one that's wanted, and all
   // the files behind that text have just been read again and found the same.
   claim before Results.install(_, _, _, fingerprint) {
-    old (@attempts[id].outcome is some(ended) and ended.failure is none)
+    attempt?.outcome is some(ended)
+      and ended.failure is none
       and (old @progress[id]).compile == :running(fingerprint)
       and (old @progress[id]).wanted == :text(fingerprint)
       and last Sources.are_unchanged(_, checked) returned true
@@ -402,7 +482,7 @@ fn Builder.conclude(edit self, id: Int) {
 
   // It's this variant's own job, and it goes under this variant's name.
   claim before Results.install(_, job, name, _) {
-    job.input == old @attempts[id].job.input and name == old @variants[id].name
+    attempt?.job.input == job.input and name == old @variants[id].name
   }
 
   claim before Results.install(_, _, _, _) { last Builder.may_replace(_, id) returned true }
@@ -412,30 +492,39 @@ fn Builder.conclude(edit self, id: Int) {
     identical(self, old self) and Job.remove never called
   }
 
-  outcome = @attempts[id].outcome else return
+  key = @variants[id].attempt else return
+  outcome = @attempts[key].outcome else return
+  job = @attempts[key].job
   has_result = outcome.failure is none
   name = @variants[id].name
   match @progress[id].verdict(has_result) {
     :not_yet => return
     :discard => {}
-    :install(_) if not @may_replace(id) => return
+    :install(_) if @held_back.has(id) or not @may_replace(id) => {
+      @held_back.add(id)
+      return
+    }
     // The system may not have reported a save yet, and it never reports some.
     _ if not @sources.are_unchanged(@variants[id].inputs) => return
     :install(fingerprint) => {
-      @results.install(@attempts[id].job, name, fingerprint)
-      @pass_on_messages(id, outcome.messages)
+      @results.install(job, name, fingerprint)
+      @pass_on_messages(id, job, outcome.messages)
       report.installed(name)
     }
     :report_failure => {
-      @pass_on_messages(id, outcome.messages)
+      @pass_on_messages(id, job, outcome.messages)
       if outcome.failure is some(why) { @report.explain("{@variants[id].recipe.path}: {why}") }
       report.failed(name)
     }
   }
 
   @progress[id].finish(has_result)
-  attempt = @attempts.swap_remove(id) else panic("it was there above")
-  attempt.job.remove()
+  @leave(id)
+  job.remove()
+}
+
+spec fn Builder.attempt_of(self, id: Int) -> Attempt? {
+  @attempts.get(try @variants.get(id)?.attempt)
 }
 
 // Looks at what's in the place of the variant's result. Fails if that's a source or a link to one,
@@ -452,9 +541,8 @@ fn Builder.may_replace(self, id: Int) -> Bool {
 
 // The lines are traced through the files as they are now. Their active text is still the one that
 // was compiled, but an edit to another branch may have moved its lines.
-fn Builder.pass_on_messages(edit self, id: Int, printed: Str) {
+fn Builder.pass_on_messages(edit self, id: Int, job: Job, printed: Str) {
   if printed.is_empty() { return }
   (text, _) = @examine(id) else panic("a compile is only reported while its text is current")
-  input = @attempts[id].job.input
-  @report.explain(messages.trace_back(printed, input, @variants[id].recipe.path, text))
+  @report.explain(messages.trace_back(printed, job.input, @variants[id].recipe.path, text))
 }

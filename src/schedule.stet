@@ -102,6 +102,13 @@ pub fn Progress.give_way(edit self) {
   @compile = :abandoned
 }
 
+// Leaves a compile without using its outcome.
+pub fn Progress.release(edit self) {
+  claim self == Progress { ..old self, compile: :idle }
+
+  @compile = :idle
+}
+
 pub type Verdict = not_yet | discard | install(Fingerprint) | report_failure
 
 // Says what to do about a compile that has ended.
@@ -169,31 +176,37 @@ pub fn next_to_start(variants: [Progress], on_screen: [Int]) -> Int? {
   variants.find_where(variant => variant.can_start())
 }
 
-// Returns the position of a compile to stop, so that a variant on screen gets its place. `busy` has
-// the variants whose compilers haven't ended, including those that are already being stopped.
-pub fn next_to_stop(variants: [Progress], on_screen: [Int], busy: [Int], max_jobs: Int) -> Int? {
+// Returns the position of a compile to stop, so that a variant on screen gets its place. `running`
+// has the variants of each compile that hasn't ended, and isn't already being stopped.
+pub fn next_to_stop(
+  variants: [Progress],
+  on_screen: [Int],
+  running: [List<Int>],
+  max_jobs: Int,
+) -> Int? {
   require every id in on_screen { 0 <= id < variants.size }
-  require every id in busy { 0 <= id < variants.size }
+  require every ids in running {
+    every id in ids { 0 <= id < variants.size }
+  }
 
   // Only a compile without text is stopped, and only while a variant on screen is owed a compile.
   claim if result is some(next) {
-    busy.has(next)
-      and variants[next].wanted is :broken
-      and variants[next].compile is :running(_)
+    0 <= next < running.size
+      and (every id in running[next] { variants[id].wanted is :broken })
       and any id in on_screen { variants[id].is_waiting() }
   }
 
   // One is stopped whenever a variant on screen could start, and no place is free or coming free.
-  claim if busy.size >= max_jobs
-      and (every id in busy { variants[id].compile is :running(_) })
-      and (any id in busy { variants[id].wanted is :broken })
+  claim if running.size >= max_jobs
+      and (any ids in running {
+        every id in ids { variants[id].wanted is :broken }
+      })
       and (any id in on_screen { variants[id].can_start() }) {
     result is not none
   }
 
-  staying = busy.filter(id => variants[id].compile is :running(_))
-  textless = try staying.first_where(id => variants[id].wanted is :broken)
+  textless = try running.find_where(ids => ids.all(id => variants[id].wanted is :broken))
   owed =
     Set.of(on_screen.filter(id => variants[id].wanted is :text(_) and variants[id].is_waiting()))
-  if not owed.is_empty() and staying.size + owed.size > max_jobs { textless } else { none }
+  if not owed.is_empty() and running.size + owed.size > max_jobs { textless } else { none }
 }
