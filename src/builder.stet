@@ -1,4 +1,6 @@
 // The event loop, which carries out the schedule's decisions.
+part reuse
+
 import children { Children }
 import tasks
 import ./active_text { ActiveText, NoText, Recipe }
@@ -22,6 +24,12 @@ pub data Options {
   settling_time: Duration,
   keeps_watching: Bool,
   only_polls: Bool,
+  reuses: Bool,
+}
+
+fn Options.applied_to(self, take listed: Manifest) -> Manifest {
+  for _, edit recipe in listed { recipe.omits_unused_switches = @reuses }
+  listed
 }
 
 // A variant is named after a source file, and its result would go in that file's folder.
@@ -34,9 +42,10 @@ type Variant { name: Text, recipe: Recipe, inputs: List<Int> = [], attempt: Atte
 data AttemptKey { fingerprint: Fingerprint, owner: Int }
 
 // A compile, and the variants that are waiting for it. `outcome` is none until the compiler has
-// ended. It's kept for as long as one of them has no text.
+// ended. It's kept for as long as one of them has no text. An earlier result is treated as a
+// compile that has ended, and has no job.
 type Attempt {
-  job: Job,
+  job: Job?,
   outcome: Outcome? = none,
   is_stopped: Bool = false,
   variants: Set<Int> = Set(),
@@ -104,12 +113,12 @@ pub fn run(options: Options, out: Path) -> Bool {
   var builder = Builder {
     options,
     sources: files,
-    results: Results.open(out),
+    results: Results.open(out, options.reuses),
     screen: visible,
     manifest: manifest_id,
   }
 
-  builder.adopt(listed)
+  builder.adopt(options.applied_to(listed))
   builder.work() catch e {
     builder.compilers.stop_all()
 
@@ -121,7 +130,9 @@ pub fn run(options: Options, out: Path) -> Bool {
 
   // A canceled task can't remove files, and leaves them to the next start.
   if not tasks.is_canceled() {
-    for _, kept in builder.attempts { kept.job.remove() }
+    for _, kept in builder.attempts {
+      if kept.job is some(job) { job.remove() }
+    }
   }
 
   builder.failing_count() == 0
@@ -174,12 +185,13 @@ fn Builder.reload_manifest(edit self) {
     return
   }
 
-  if listed is some(valid) { @adopt(valid) }
+  if listed is some(valid) { @adopt(@options.applied_to(valid)) }
 }
 
 // Tells the schedule, and stops a compile that it no longer has a use for.
 fn Builder.want(edit self, id: Int, wanted: Wanted) {
   @progress[id].want(wanted)
+  if @options.reuses { @regroup(id) }
   key = @variants[id].attempt else return
   if @attempts[key].outcome is none {
     if @progress[id].compile is :abandoned { @stop(key) }
@@ -212,6 +224,7 @@ fn Builder.leave(edit self, id: Int) {
 }
 
 fn Builder.work(edit self) {
+  if @options.reuses { @find_unlisted_results() }
   while not tasks.is_canceled() {
     @take_changes()
     if @is_busy { @advance() } else { @screen.catch_up() }
@@ -270,9 +283,13 @@ fn Builder.wait(edit self) {
   for id in touched { @sources.suspect(id) }
   while @compilers.next() is some(event) {
     :exited(key, ending) = event else panic("a compiler has no pipes")
-    edit attempt = @attempts[key]
-    attempt.outcome = @options.compiler.outcome(attempt.job, ending)
-    for id in attempt.variants.keys().sorted() { @ready.push_back(id) }
+    job = @attempts[key].job else panic("a compiler has a job")
+    outcome = @options.compiler.outcome(job, ending)
+    @attempts[key].outcome = outcome
+    for id in @attempts[key].variants.keys().sorted() { @ready.push_back(id) }
+    if @options.reuses {
+      @store_outcome(key, job, has_result: outcome.failure is none)
+    }
   }
 }
 
@@ -437,7 +454,7 @@ fn Builder.start_compile(edit self, id: Int) {
 
   claim if succeeds {
     every Compiler.start(_, job) returned _ {
-      @variants[id].attempt is some(key) and @attempts[key].job.input == job.input
+      @variants[id].attempt is some(key) and @attempts[key].job?.input == job.input
     }
   }
 
@@ -480,9 +497,12 @@ fn Builder.conclude(edit self, id: Int) {
       and checked == old @variants[id].inputs
   }
 
-  // It's this variant's own job, and it goes under this variant's name.
-  claim before Results.install(_, job, name, _) {
-    attempt?.job.input == job.input and name == old @variants[id].name
+  // It's this variant's own job, or a copy of the result for its text, and goes under its name.
+  claim before Results.install(_, job, name, fingerprint) {
+    (attempt?.job?.input == job.input
+        or (last Results.prepare_copy(_, _, fingerprint) returned some(made)
+          and made.input == job.input))
+      and name == old @variants[id].name
   }
 
   claim before Results.install(_, _, _, _) { last Builder.may_replace(_, id) returned true }
@@ -494,33 +514,50 @@ fn Builder.conclude(edit self, id: Int) {
 
   key = @variants[id].attempt else return
   outcome = @attempts[key].outcome else return
-  job = @attempts[key].job
   has_result = outcome.failure is none
   name = @variants[id].name
   match @progress[id].verdict(has_result) {
     :not_yet => return
     :discard => {}
-    :install(_) if @held_back.has(id) or not @may_replace(id) => {
-      @held_back.add(id)
-      return
-    }
-    // The system may not have reported a save yet, and it never reports some.
-    _ if not @sources.are_unchanged(@variants[id].inputs) => return
+    :install(_) if @held_back.has(id) => return
     :install(fingerprint) => {
-      @results.install(job, name, fingerprint)
-      @pass_on_messages(id, job, outcome.messages)
+      job = if @options.reuses {
+        @results.prepare_copy(name, fingerprint)
+      } else {
+        @attempts[key].job
+      }
+
+      some(made) = job else return @dissolve(key)
+      is_installed = @install(id, made, fingerprint)
+      if @options.reuses { made.remove() }
+      if not is_installed { return }
+      @pass_on_messages(id, key, outcome.messages)
       report.installed(name)
     }
     :report_failure => {
-      @pass_on_messages(id, job, outcome.messages)
+      if not @sources.are_unchanged(@variants[id].inputs) { return }
+      @pass_on_messages(id, key, outcome.messages)
       if outcome.failure is some(why) { @report.explain("{@variants[id].recipe.path}: {why}") }
       report.failed(name)
     }
   }
 
+  if not @options.reuses and @attempts[key].job is some(job) { job.remove() }
   @progress[id].finish(has_result)
   @leave(id)
-  job.remove()
+}
+
+// Returns false if it's too soon, or the variant's files have changed.
+fn Builder.install(edit self, id: Int, job: Job, fingerprint: Fingerprint) -> Bool {
+  if not @may_replace(id) {
+    @held_back.add(id)
+    return false
+  }
+
+  // The system may not have reported a save yet, and it never reports some.
+  if not @sources.are_unchanged(@variants[id].inputs) { return false }
+  @results.install(job, @variants[id].name, fingerprint)
+  true
 }
 
 spec fn Builder.attempt_of(self, id: Int) -> Attempt? {
@@ -541,8 +578,9 @@ fn Builder.may_replace(self, id: Int) -> Bool {
 
 // The lines are traced through the files as they are now. Their active text is still the one that
 // was compiled, but an edit to another branch may have moved its lines.
-fn Builder.pass_on_messages(edit self, id: Int, job: Job, printed: Str) {
+fn Builder.pass_on_messages(edit self, id: Int, key: AttemptKey, printed: Str) {
   if printed.is_empty() { return }
+  job = @attempts[key].job else panic("only a compiler prints messages")
   (text, _) = @examine(id) else panic("a compile is only reported while its text is current")
   @report.explain(messages.trace_back(printed, job.input, @variants[id].recipe.path, text))
 }

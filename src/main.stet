@@ -36,6 +36,7 @@ data BuildOptions {
   timeout: Timeout = 5m,  // the time limit for one compile
   settle: Settle = 50ms,  // how long files have to be left alone before a save counts as over
   poll: Bool,  // read the files four times a second, for a disk that doesn't report changes
+  reuse: Bool,  // leave out unused switches, and compile each distinct text once
 }
 
 type Jobs = Int where it >= 1
@@ -60,7 +61,12 @@ claim never uses results.Results.install except [builder.Builder.conclude]
 // Every compile is started in its turn, and with the fingerprint of what it's given.
 claim never uses builder.Builder.start_compile except [builder.Builder.start_compiles]
 claim never uses Compiler.start except [builder.Builder.start_compile]
-claim never uses schedule.Progress.start except [builder.Builder.start_compile]
+
+// A variant waits only for a compile that it starts, or for the attempt that has its fingerprint.
+claim never uses schedule.Progress.start except [
+  builder.Builder.start_compile,
+  builder.Builder.regroup,
+]
 
 // No change is forgotten except by the function that marks the variants that it reaches.
 claim never uses Sources.take_changed except [builder.Builder.take_changes]
@@ -90,6 +96,7 @@ fn build(options: BuildOptions, keeps_watching: Bool) -> u8 {
     settling_time: options.settle,
     keeps_watching,
     only_polls: options.poll,
+    reuses: options.reuse,
   }
 
   if builder.run(settings, options.out.path()) { 0 } else { 1 }

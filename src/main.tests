@@ -1505,3 +1505,102 @@ test "show --reuse defines the switches that a value names, or that ## can spell
     }
   })
 }
+
+fn build_reusing(options: Str = "") -> CommandResult {
+  run_command("build shaders.txt -o out --reuse -j 1 {options} -- cc \{in} \{out}")
+}
+
+test "an undo compiles nothing, even after a restart" with scenarios {
+  is_restarted = each(false, true)
+  with_project(() => {
+    watcher = start_watching("--reuse")
+    write_file("src/sky.frag", "night")
+    expect next_compiles() == ["night"]
+    if is_restarted { watcher.signal(:kill) }
+    write_file("src/sky.frag", "#include <light.h>\nsky")
+    if is_restarted {
+      expect build_reusing().stdout == "installed sky\nidle: 5 up to date, 0 failing\n"
+    }
+
+    expect next_compiles() == [] and read_file("out/sky") == "light sky" and not has_work_files()
+  })
+}
+
+test "an earlier result needs no free place, and those on screen go first" with scenarios {
+  with_project(() => {
+    write_file("visible", "water+FOG+LOD=1")
+    watcher = start_watching("--reuse -j 1 --visible visible")
+    write_file("lib/fog.h", "smog")
+    expect next_compiles().size == 2
+    write_file("src/sky.frag", "stuck")
+    expect next_compiles() == ["stuck"]
+    printed = watcher.stdout().size
+    write_file("lib/fog.h", "fog")
+    expect next_compiles() == []
+    expect watcher.stdout()[printed..] == "installed water+FOG+LOD=1\ninstalled water+FOG+LOD=0\n"
+  })
+}
+
+test "a result isn't reused for another file name or command" with scenarios {
+  with_project(() => {
+    write_file("shaders.txt", "shader a lib/fog.h")
+    _ = build_reusing()
+    write_file("lib/light.h", "fog")
+    write_file("shaders.txt", "shader a lib/light.h")
+    _ = build_reusing()
+    _ = run_command(`build shaders.txt -o out --reuse -- cc {in} /{out}`)
+    expect next_compiles() == ["fog", "fog", "fog"]
+  })
+}
+
+test "a start accepts a folder that was left with or without --reuse" with scenarios {
+  with_project(() => {
+    write_file("shaders.txt", "shader a lib/fog.h\nshader gone lib/light.h")
+    _ = run_command(build_command)
+    _ = next_compiles()
+    write_file("shaders.txt", "shader a lib/fog.h\nshader renamed lib/light.h")
+    for text in ["smog", "fog"] {
+      write_file("lib/fog.h", text)
+      expect build_reusing().exit_code == 0 and read_file("out/a") == text
+    }
+
+    expect next_compiles() == ["smog"] and read_file("out/renamed") == "light"
+    expect run_command(build_command).stdout == "idle: 2 up to date, 0 failing\n"
+    main_host().run_function(() => io.remove_tree("out/.shaderwatch") catch e { panic("{e}") })
+    expect build_reusing().exit_code == 0 and next_compiles() == ["fog", "light"]
+  })
+}
+
+fn kept_files() -> List<Text> {
+  main_host().edit_disk(disk => disk.files.keys()).filter(path => path.contains("/kept/"))
+}
+
+type Damage = intact | removed | cut_short | altered
+
+fn Damage.befall(self, path: Str) {
+  match self {
+    :intact => {}
+    :removed => remove_file(path)
+    :cut_short => write_file(path, "fo")
+    :altered => write_file(path, "fig")
+  }
+}
+
+test "a damaged result is never reused, and only the last good copy is missed" with scenarios {
+  (kept, installed, is_restarted) = (each(Damage.all), each(Damage.all), each(false, true))
+  with_project(() => {
+    write_file("shaders.txt", "shader a lib/fog.h")
+    watcher = start_watching("--reuse")
+    if is_restarted { watcher.signal(:kill) }
+    kept.befall(kept_files()[0])
+    installed.befall("out/a")
+    write_file("shaders.txt", "shader b lib/fog.h")
+    if is_restarted {
+      expect build_reusing()
+        == CommandResult { stdout: "installed b\nidle: 1 up to date, 0 failing\n" }
+    }
+
+    expect next_compiles().size == if kept == :intact or installed == :intact { 0 } else { 1 }
+    expect read_file("out/b") == "fog" and watcher.stderr() == ""
+  })
+}

@@ -4,6 +4,7 @@ import file_details
 import io
 import sha256
 import ./schedule { Fingerprint }
+import ./store { Stamp, Store }
 
 pub type Results {
   top: Path,
@@ -11,32 +12,46 @@ pub type Results {
   // It differs from run to run, so a compiler that outlives its watcher can't write into ours.
   run: Int,
   jobs_made: Int = 0,
+  // There's none without --reuse.
+  store: Store?,
 }
 
-// The files of one compile.
-pub type Job { folder: Path, file_name: Text, pub readonly input: Text, pub readonly output: Text }
+// The files of one compile, or else a copy of an earlier result, whose `hash` is known.
+pub type Job {
+  folder: Path,
+  file_name: Text,
+  pub readonly input: Text,
+  pub readonly output: Text,
+  hash: [u8; 32]? = none,
+}
 
 // Another watcher is using the folder.
 pub data InUse {}
 
-pub fn Results.open(top: Path) -> Results {
+pub fn Results.open(top: Path, reuses: Bool) -> Results {
   io.make_folders(top)
   lock = io.lock("{top}/", 0s) catch io.Error { reason: :busy, .. } { fail InUse {} }
   io.remove_tree("{top}/.shaderwatch/work")
   io.make_folders("{top}/.shaderwatch/work")
   io.make_folders("{top}/.shaderwatch/stamps")
-  Results { top, _lock: lock, run: Random.below(1 << 32) }
+  kept: Store? = if reuses { Store.open(top) } else { none }
+  Results { top, _lock: lock, run: Random.below(1 << 32), store: kept }
 }
 
 // Saves the text under the shader's own file name, from which compilers tell its stage.
 pub fn Results.prepare(edit self, file_name: Str, text: [u8]) -> Job {
   claim if succeeds { last io.save(_, saved, _) returned _ and saved == text }
 
+  job = @new_job(file_name)
+  io.save("{job.folder}/{file_name}", text, durable: false)
+  job
+}
+
+fn Results.new_job(edit self, file_name: Str) -> Job {
   @jobs_made += 1
   name = "{@run.hex(8)}-{@jobs_made}"
   folder: Path = "{@top}/.shaderwatch/work/{name}"
   file_details.make_folder(folder, 0o777, durable: false)
-  io.save("{folder}/{file_name}", text, durable: false)
 
   // The compiler is given absolute paths, in case it changes its working folder.
   input = "{io.real_path(folder)}/{file_name}"
@@ -64,22 +79,55 @@ pub fn Job.secure_result(self) -> Bool {
 }
 
 // Nothing slow comes before the rename, so that it closely follows the last look at the sources.
-pub fn Results.install(self, job: Job, variant: Str, fingerprint: Fingerprint) {
+pub fn Results.install(edit self, job: Job, variant: Str, fingerprint: Fingerprint) {
   io.rename(job.output_path(), @result_path(variant), durable: false)
   io.sync(@top)
-  stamp = concat([fingerprint, @result_hash(variant)])
-  io.save(@stamp_path(variant), stamp, durable: false)
+  stamp = Stamp { fingerprint, hash: job.hash else @result_hash(variant) }
+  io.save(@stamp_path(variant), stamp.bytes(), durable: false)
+  if edit @store is some(kept) { kept.note_installed(variant, stamp) }
 }
+
+// Whether an earlier result is installed or kept. It may turn out to be damaged.
+pub fn Results.may_have(self, fingerprint: Fingerprint) -> Bool {
+  @store is some(kept) and kept.may_have(fingerprint)
+}
+
+// Returns a job with a copy of an earlier result, to install in place of the variant's, which is
+// kept. Returns none if no good copy is left.
+pub fn Results.prepare_copy(edit self, variant: Str, fingerprint: Fingerprint) -> Job? {
+  claim if succeeds and result is not none {
+    last store.Found.copy_to(found, _) returned _ and found.stamp.fingerprint == fingerprint
+  }
+
+  edit kept = @store else return none
+  found = try kept.find(fingerprint)
+  kept.keep_result_of(variant)
+  job = Job { ..@new_job("copy"), hash: found.stamp.hash }
+  found.copy_to(job.output_path())
+  io.sync(job.output_path())
+  job
+}
+
+pub fn Results.keep(edit self, job: Job, fingerprint: Fingerprint) {
+  if edit @store is some(kept) { kept.keep(fingerprint, job.output_path()) }
+}
+
+// The variants that have ever had a result, including those that have left the manifest.
+pub fn Results.stamped_variants(self) -> List<Text> { io.list_names("{@top}/.shaderwatch/stamps") }
 
 // Returns what an earlier run built the installed result from. A stamp also has the hash of the
 // result that it's about, so one that's stale after a crash, or after the result was changed or
 // removed by hand, isn't believed.
-pub fn Results.installed(self, variant: Str) -> Fingerprint? {
-  (stamp, hash) = (io.read(@stamp_path(variant)), @result_hash(variant)) catch _ { return none }
-  if stamp.size != 64 or stamp[32..] != hash { return none }
-  var fingerprint: Fingerprint = [0; 32]
-  for at, edit byte in fingerprint { byte = stamp[at] }
-  fingerprint
+pub fn Results.installed(edit self, variant: Str) -> Fingerprint? {
+  stamp = @valid_stamp(variant)
+  if edit @store is some(kept) { kept.note_installed(variant, stamp) }
+  stamp?.fingerprint
+}
+
+fn Results.valid_stamp(self, variant: Str) -> Stamp? {
+  (bytes, hash) = (io.read(@stamp_path(variant)), @result_hash(variant)) catch _ { return none }
+  stamp = try Stamp.from_bytes(bytes)
+  if stamp.hash == hash { stamp } else { none }
 }
 
 pub fn Results.absolute_path_of(self, variant: Str) -> Text { "{io.real_path(@top)}/{variant}" }
