@@ -38,8 +38,9 @@ pub data WouldReplaceSource { path: Text }
 // `inputs` has the ids of the paths that its text depended on when it was last examined.
 type Variant { name: Text, recipe: Recipe, inputs: List<Int> = [], attempt: AttemptKey? = none }
 
-// `owner` is the variant that the text is compiled for.
-data AttemptKey { fingerprint: Fingerprint, owner: Int }
+// `owner` is the variant that the text is compiled for. With --reuse it's none, so that equal texts
+// have the same key.
+data AttemptKey { fingerprint: Fingerprint, owner: Int? }
 
 // A compile, and the variants that are waiting for it. `outcome` is none until the compiler has
 // ended. It's kept for as long as one of them has no text. An earlier result is treated as a
@@ -90,6 +91,10 @@ type Builder {
 
 // How long it works on variants that are off screen before it looks for saves again.
 const time_slice = 10ms
+
+// How long it looks for a variant with a shared compile's text, before stopping that for the
+// screen.
+const reprieve = 200ms
 
 // Builds until the task is canceled or, without `keeps_watching`, until there's nothing left to do.
 // Returns whether every variant is up to date.
@@ -239,7 +244,9 @@ fn Builder.work(edit self) {
 fn Builder.advance(edit self) {
   @screen.refresh()
   on_screen = @screen.names.filter_map(name => @ids.get(name))
-  @examine_changed(@attempts.map((key, _) => key.owner) + on_screen)
+  @examine_changed(@attempts.filter_map((key, _) => key.owner) + on_screen, time_slice)
+  @report.explain_wait(@sources.still_open())
+  @stop_deserted()
   @conclude_ready(on_screen)
   @start_compiles(on_screen)
   @make_room(on_screen)
@@ -327,24 +334,23 @@ fn Builder.take_changes(edit self) {
 
 // Examines all of the urgent variants, and then others for a short time. So when a header reaches
 // thousands of variants, those on screen are compiling before the rest have been looked at.
-fn Builder.examine_changed(edit self, urgent: [Int]) {
-  had_unexamined = @has_unexamined()
+fn Builder.examine_changed(edit self, urgent: [Int], time: Duration) {
+  if not @has_unexamined() { return }
   for id in urgent {
     if @progress[id].wanted is :unexamined { _ = @examine(id) }
   }
 
-  deadline = Clock.monotonic() + time_slice
-  for id in 0..@progress.size {
+  // Those that share a compile come first, as it can't be stopped until they've all been looked at.
+  compiling = @running_keys().flat_map(key => @attempts[key].variants.keys())
+  deadline = Clock.monotonic() + time
+  for id in compiling + List.filled_by(@progress.size, id => id) {
     if @progress[id].wanted is not :unexamined { continue }
     _ = @examine(id)
     if Clock.monotonic() >= deadline { break }
   }
 
-  if had_unexamined and not @has_unexamined() {
-    for id in replace(edit @held_back, Set()) { @ready.push_back(id) }
-  }
-
-  @report.explain_wait(@sources.still_open())
+  if @has_unexamined() { return }
+  for id in replace(edit @held_back, Set()) { @ready.push_back(id) }
 }
 
 fn Variant.file_name(self) -> Str { @recipe.path.cut_last('/').1 else @recipe.path }
@@ -424,6 +430,7 @@ fn Builder.awaits_recent_file(self, id: Int) -> Bool {
 
 // Stops compiles whose variants have no text, for as long as those on screen need their places.
 fn Builder.make_room(edit self, on_screen: [Int]) {
+  if @options.reuses and @next_to_stop(on_screen) is not none { @examine_changed([], reprieve) }
   while @next_to_stop(on_screen) is some(key) {
     for id in @attempts[key].variants { @progress[id].give_way() }
     @stop(key)
@@ -431,9 +438,14 @@ fn Builder.make_room(edit self, on_screen: [Int]) {
 }
 
 fn Builder.next_to_stop(self, on_screen: [Int]) -> AttemptKey? {
-  keys = @attempts.filter_map((key, attempt) => if attempt.is_running() { key } else { none })
+  keys = @running_keys()
   running = keys.map(key => @attempts[key].variants.keys())
-  keys[try schedule.next_to_stop(@progress, on_screen, running, @options.max_jobs)]
+  urgent = if @options.reuses { @one_for_each_text(on_screen) } else { copy on_screen }
+  keys[try schedule.next_to_stop(@progress, urgent, running, @options.max_jobs)]
+}
+
+fn Builder.running_keys(self) -> List<AttemptKey> {
+  @attempts.filter_map((key, attempt) => if attempt.is_running() { key } else { none })
 }
 
 fn Builder.start_compile(edit self, id: Int) {
@@ -463,13 +475,14 @@ fn Builder.start_compile(edit self, id: Int) {
   if not @progress[id].can_start() { return }
   job = @results.prepare(@variants[id].file_name(), text.bytes)
   started = @options.compiler.start(job)
-  key = AttemptKey { fingerprint, owner: id }
+  key = AttemptKey { fingerprint, owner: if @options.reuses { none } else { id } }
   if not @compilers.add(key, started, @options.compiler.time_limit, compiler.stop_options) {
-    panic("a variant has one compile at a time")
+    panic("a text has one compile at a time")
   }
 
   @attempts[key] = Attempt { job }
   @join(id, key)
+  if @options.reuses { @gather(fingerprint) }
 }
 
 // Concludes all of the variants on screen, and then others for a short time.
@@ -512,7 +525,8 @@ fn Builder.conclude(edit self, id: Int) {
     identical(self, old self) and Job.remove never called
   }
 
-  key = @variants[id].attempt else return
+  if @progress[id].compile is :idle { return }
+  key = @variants[id].attempt else panic("a compile has an attempt")
   outcome = @attempts[key].outcome else return
   has_result = outcome.failure is none
   name = @variants[id].name
@@ -544,7 +558,7 @@ fn Builder.conclude(edit self, id: Int) {
 
   if not @options.reuses and @attempts[key].job is some(job) { job.remove() }
   @progress[id].finish(has_result)
-  @leave(id)
+  if has_result or not @options.reuses { @leave(id) }
 }
 
 // Returns false if it's too soon, or the variant's files have changed.

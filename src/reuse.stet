@@ -9,28 +9,55 @@ fn Builder.find_unlisted_results(edit self) {
   }
 }
 
-// Moves a variant whose text may have changed to the attempt for that text, if it needs no compile.
+// Moves a variant whose text may have changed to the attempt for that text, if it needs no compile
+// of its own. A variant that has failed stays in its attempt, which is how that's remembered.
 fn Builder.regroup(edit self, id: Int) {
-  if @progress[id].compile is :abandoned
-      and @variants[id].attempt is some(key)
-      and @attempts[key].outcome is not none {
-    @leave(id)
+  if @progress[id].wanted is :unlisted { @progress[id].forget_failure() }
+  if @progress[id].compile is not :running(_) and @progress[id].failed is none { @leave(id) }
+  :text(fingerprint) = @progress[id].wanted else return
+  if not @progress[id].can_start() { return }
+  key = AttemptKey { fingerprint, owner: none }
+  if not @attempts.has(key) {
+    if not @results.may_have(fingerprint) { return }
+    @attempts[key] = Attempt { job: none, outcome: Outcome { failure: none, messages: "" } }
   }
 
-  :text(fingerprint) = @progress[id].wanted else return
-  if not @progress[id].can_start() or not @results.may_have(fingerprint) { return }
-  key = AttemptKey { fingerprint, owner: id }
-  @attempts[key] = Attempt { job: none, outcome: Outcome { failure: none, messages: "" } }
   @join(id, key)
+
+  // The text is compiled afresh, but only once that compiler has gone.
+  if @attempts[key].is_stopped { @progress[id].abandon() }
+}
+
+// Has every variant that's waiting for this text join the compile that has just started.
+fn Builder.gather(edit self, fingerprint: Fingerprint) {
+  for id in 0..@progress.size {
+    if @progress[id].wanted == :text(fingerprint) { @regroup(id) }
+  }
+}
+
+// Stops the compiles that every variant has left, once it's known that no other has their text.
+fn Builder.stop_deserted(edit self) {
+  deserted = @running_keys().filter(key => @attempts[key].variants.is_empty())
+  if deserted.is_empty() or @has_unexamined() { return }
+  if @ids.any((_, id) => @awaits_recent_file(id)) { return }
+  for key in deserted { @stop(key) }
+}
+
+// Those that are waiting for equal texts need just one place.
+fn Builder.one_for_each_text(self, ids: [Int]) -> List<Int> {
+  waiting = ids.filter(id => @progress[id].is_waiting())
+  Map.of(waiting, id => (@progress[id].wanted, id)).values()
 }
 
 // Moves the result of a compile that has just ended to the store, where variants copy it from.
 fn Builder.store_outcome(edit self, key: AttemptKey, job: Job, has_result: Bool) {
   if has_result and not @attempts[key].is_stopped { @results.keep(job, key.fingerprint) }
   job.remove()
+  if @attempts[key].is_stopped or @attempts[key].variants.is_empty() { @dissolve(key) }
 }
 
 // Leaves the attempt's variants in need of a compile.
 fn Builder.dissolve(edit self, key: AttemptKey) {
   for id in @attempts[key].variants.keys() { @leave(id) }
+  _ = @attempts.swap_remove(key)
 }

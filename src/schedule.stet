@@ -102,6 +102,11 @@ pub fn Progress.give_way(edit self) {
   @compile = :abandoned
 }
 
+// The compile that it has joined was already being stopped.
+pub fn Progress.abandon(edit self) { @compile = :abandoned }
+
+pub fn Progress.forget_failure(edit self) { @failed = none }
+
 // Leaves a compile without using its outcome.
 pub fn Progress.release(edit self) {
   claim self == Progress { ..old self, compile: :idle }
