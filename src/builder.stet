@@ -25,6 +25,7 @@ pub data Options {
   keeps_watching: Bool,
   only_polls: Bool,
   reuses: Bool,
+  max_kept_bytes: Int,
 }
 
 fn Options.applied_to(self, take listed: Manifest) -> Manifest {
@@ -118,7 +119,7 @@ pub fn run(options: Options, out: Path) -> Bool {
   var builder = Builder {
     options,
     sources: files,
-    results: Results.open(out, options.reuses),
+    results: Results.open(out, options.reuses, options.max_kept_bytes),
     screen: visible,
     manifest: manifest_id,
   }
@@ -138,6 +139,8 @@ pub fn run(options: Options, out: Path) -> Bool {
     for _, kept in builder.attempts {
       if kept.job is some(job) { job.remove() }
     }
+
+    _ = builder.results.trim()
   }
 
   builder.failing_count() == 0
@@ -230,6 +233,7 @@ fn Builder.leave(edit self, id: Int) {
 
 fn Builder.work(edit self) {
   if @options.reuses { @find_unlisted_results() }
+  if @options.max_kept_bytes == 0 { _ = @results.trim() }
   while not tasks.is_canceled() {
     @take_changes()
     if @is_busy { @advance() } else { @screen.catch_up() }
@@ -250,7 +254,8 @@ fn Builder.advance(edit self) {
   @conclude_ready(on_screen)
   @start_compiles(on_screen)
   @make_room(on_screen)
-  if @is_idle() {
+  if @options.max_kept_bytes == 0 and @has_served_all() { _ = @trim() }
+  if @is_idle() and @trim() {
     report.idle(@progress.count(variant => variant.is_current()), @failing_count())
     @is_busy = false
   }
@@ -282,7 +287,8 @@ fn Builder.failing_count(self) -> Int {
 fn Builder.has_unexamined(self) -> Bool { @progress.any(variant => variant.wanted is :unexamined) }
 
 fn Builder.wait(edit self) {
-  has_more_to_do = @is_busy and (@has_unexamined() or not @ready.is_empty())
+  // If it's idle and hasn't said so, there are more kept results to remove.
+  has_more_to_do = @is_busy and (@has_unexamined() or not @ready.is_empty() or @is_idle())
   until_due = min(@sources.time_until_due(), @screen.time_until_due())
   pause = if has_more_to_do { 1ms } else { max(until_due, 1ms) }
   (_, touched, _) =

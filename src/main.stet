@@ -37,9 +37,11 @@ data BuildOptions {
   settle: Settle = 50ms,  // how long files have to be left alone before a save counts as over
   poll: Bool,  // read the files four times a second, for a disk that doesn't report changes
   reuse: Bool,  // leave out unused switches, and compile each distinct text once
+  keep: Megabytes?,  // with --reuse, megabytes for results that aren't installed (default: 256)
 }
 
 type Jobs = Int where it >= 1
+type Megabytes = Int where it >= 0
 type Settle = Duration where 0s <= it <= 1h
 type Timeout = Duration where it > 0s
 
@@ -53,6 +55,7 @@ BuildOptions is cli.Cli {
   out as "-o --out FOLDER"
   visible as "--visible FILE"
   jobs as "-j --jobs N"
+  keep as "--keep N"
 }
 
 // Every result is installed by the one function whose claim says when it may be.
@@ -78,6 +81,10 @@ claim never uses Watches.forget except [Watches.follow, Sources.poll_for_now]
 type Fatal { message: Text }
 
 fn build(options: BuildOptions, keeps_watching: Bool) -> u8 {
+  if options.keep is not none and not options.reuse {
+    fail Fatal { message: "--keep needs --reuse" }
+  }
+
   for placeholder in [`{in}`, `{out}`] {
     if not options.arguments.any(word => word.contains(placeholder)) {
       fail Fatal { message: "the compiler's arguments have to include {placeholder}" }
@@ -97,6 +104,8 @@ fn build(options: BuildOptions, keeps_watching: Bool) -> u8 {
     keeps_watching,
     only_polls: options.poll,
     reuses: options.reuse,
+    // No disk could reach a limit that overflows.
+    max_kept_bytes: Int(options.keep else 256).checked_mul(1_000_000) else Int.max_value(),
   }
 
   if builder.run(settings, options.out.path()) { 0 } else { 1 }

@@ -54,7 +54,8 @@ fn fake_compiler() -> u8 {
     return 1
   }
 
-  if not result.contains("silent") { io.save("{output}", result) }
+  size = if result.contains("large") { 500_000 } else { 0 }
+  if not result.contains("silent") { io.save("{output}", result.pad_end(size)) }
   0
 }
 
@@ -1753,5 +1754,81 @@ test "a failure is remembered until its last variant has another text, or has le
     write_file("shaders.txt", trio)
     save_in("b c", "typo")
     expect next_compiles().size == compiles
+  })
+}
+
+test "--keep needs --reuse, and takes any number from 0 up" with scenarios {
+  with_project(() => {
+    expect run_command(`build shaders.txt -o out --keep 10 -- cc {in} {out}`)
+      == CommandResult { exit_code: 2, stderr: "shaderwatch: --keep needs --reuse\n" }
+    expect build_reusing("--keep=-1").exit_code == 2
+    expect build_reusing("--keep {Int.max_value()}").exit_code == 0
+  })
+}
+
+test "with --keep 0, only installed results are reused" with scenarios {
+  with_project(() => {
+    listing = "shader a a.frag\nswitch FOG\nswitch WET"
+    write_file("shaders.txt", listing)
+    for density in [2, 1] {
+      write_file("a.frag", fog_shader(density))
+      _ = build_reusing()
+    }
+
+    _ = next_compiles()
+    write_file("shaders.txt", "shader b other/a.frag\n{listing}")
+    write_file("other/a.frag", "// The same text as a.\nlight();\n")
+    write_file("a.frag", fog_shader(2))
+    expect build_reusing("--keep 0").stdout
+      == "installed b\ninstalled a+FOG\ninstalled a+FOG+WET\nidle: 5 up to date, 0 failing\n"
+    expect next_compiles() == ["light(); fog(2);"] and kept_files() == []
+  })
+}
+
+test "with --keep 0, variants can swap their results" with scenarios {
+  with_project(() => {
+    _ = watch_trio("--keep 0")
+    write_file("a/s", "b")
+    write_file("b/s", "a")
+    expect next_compiles() == [] and read_file("out/a") == "b" and read_file("out/b") == "a"
+  })
+}
+
+test "with --keep 0, a compile still outlasts a lack of text" with scenarios {
+  text = each("night", "a")
+  with_project(() => {
+    _ = watch_trio("--keep 0")
+    save_in("a", "night")
+    save_in("a", "night\n#if 0")
+    expect next_compiles() == ["night"] and read_file("out/a") == "a"
+    save_in("a", text)
+    expect next_compiles() == [] and read_file("out/a") == text and kept_files() == []
+  })
+}
+
+test "the results that have been out of use the longest go first" with scenarios {
+  (is_restarted, jump) = (each(false, true), each(0s, 0s - 1h))
+  with_project(() => {
+    // Two of these fit. The first is the oldest, but is the last to go out of use.
+    watcher = watch_trio(if is_restarted { "" } else { "--keep 1" })
+    for (shaders, text) in [
+      ("a b", "large 1"),
+      ("b", "large 2"),
+      ("b", "large 3"),
+      ("b", "large 4"),
+      ("a", "large 4"),
+    ] {
+      save_in(shaders, text)
+      _ = next_compiles()
+      move_clock(jump)
+    }
+
+    if is_restarted {
+      watcher.signal(:kill)
+      expect build_reusing("--keep 1").exit_code == 0
+    }
+
+    expect kept_files().map(path => "{(read_file(path) else "").trim()}").sorted()
+      == ["c", "large 1", "large 3", "large 4"]
   })
 }

@@ -28,13 +28,13 @@ pub type Job {
 // Another watcher is using the folder.
 pub data InUse {}
 
-pub fn Results.open(top: Path, reuses: Bool) -> Results {
+pub fn Results.open(top: Path, reuses: Bool, max_kept_bytes: Int) -> Results {
   io.make_folders(top)
   lock = io.lock("{top}/", 0s) catch io.Error { reason: :busy, .. } { fail InUse {} }
   io.remove_tree("{top}/.shaderwatch/work")
   io.make_folders("{top}/.shaderwatch/work")
   io.make_folders("{top}/.shaderwatch/stamps")
-  kept: Store? = if reuses { Store.open(top) } else { none }
+  kept: Store? = if reuses { Store.open(top, max_kept_bytes) } else { none }
   Results { top, _lock: lock, run: Random.below(1 << 32), store: kept }
 }
 
@@ -110,6 +110,15 @@ pub fn Results.prepare_copy(edit self, variant: Str, fingerprint: Fingerprint) -
 
 pub fn Results.keep(edit self, job: Job, fingerprint: Fingerprint) {
   if edit @store is some(kept) { kept.keep(fingerprint, job.output_path()) }
+}
+
+pub fn Results.trim(
+  edit self,
+  awaited: Set<Fingerprint> = Set(),
+  time: Duration = forever,
+) -> Bool {
+  edit kept = @store else return true
+  kept.trim(awaited, time)
 }
 
 // The variants that have ever had a result, including those that have left the manifest.

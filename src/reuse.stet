@@ -61,3 +61,15 @@ fn Builder.dissolve(edit self, key: AttemptKey) {
   for id in @attempts[key].variants.keys() { @leave(id) }
   _ = @attempts.swap_remove(key)
 }
+
+// Whether every variant that could use an earlier result has been given it.
+fn Builder.has_served_all(self) -> Bool {
+  @ready.is_empty() and not @progress.any(variant => variant.wanted is :unexamined | :being_saved)
+}
+
+// Works towards the limit on kept results, and returns whether it's done. The result of a compile
+// stays while a variant without text is waiting for it, as it does without --reuse.
+fn Builder.trim(edit self) -> Bool {
+  awaited = @attempts.filter_map((key, attempt) => attempt.job.map(_ => key.fingerprint))
+  @results.trim(Set.of(awaited), time_slice)
+}

@@ -4,6 +4,7 @@ import codec
 import file_details
 import io
 import sha256
+import system
 import ./schedule { Fingerprint }
 
 // Says that the result with this hash was compiled from this fingerprint.
@@ -27,22 +28,29 @@ pub type Store {
   top: Path,
   // A kept result is a file in here, named after its stamp.
   folder: Path,
+  // The limit on kept results that no variant has installed.
+  max_bytes: Int,
+  // The latest time of use. The next is later still, even if the clock has been put back.
+  latest: Moment = Moment.epoch(),
   kept: Map<Fingerprint, Kept> = Map(),
   // The stamp of each variant's installed result, and the variants that have each fingerprint.
   stamps: Map<Text, Stamp> = Map(),
   holders: Map<Fingerprint, Set<Text>> = Map(),
 }
 
-type Kept { stamp: Stamp }
+// `last_used` is also the file's date, which is how the next start knows it.
+type Kept { stamp: Stamp, size: Size, last_used: Moment }
 
-pub fn Store.open(top: Path) -> Store {
-  var store = Store { top, folder: "{top}/.shaderwatch/kept" }
+pub fn Store.open(top: Path, max_bytes: Int) -> Store {
+  var store = Store { top, folder: "{top}/.shaderwatch/kept", max_bytes }
   io.make_folders(store.folder)
   for entry in io.list(store.folder) {
     if stamp_named(entry.name) is some(stamp)
         and entry.stat.kind == :file
         and not store.kept.has(stamp.fingerprint) {
-      store.kept[stamp.fingerprint] = Kept { stamp }
+      last_used = entry.stat.modified.moment()
+      store.kept[stamp.fingerprint] = Kept { stamp, size: entry.stat.size, last_used }
+      store.latest = max(store.latest, last_used)
     } else {
       io.remove_tree("{store.folder}/{entry.name}", durable: false)
     }
@@ -109,9 +117,10 @@ fn Store.any_holder(self, fingerprint: Fingerprint) -> Text? {
 
 // Takes over the file at `path`, which a compiler has just written.
 pub fn Store.keep(edit self, fingerprint: Fingerprint, path: Path) {
-  stamp = Stamp { fingerprint, hash: sha256.sha256(io.read(path)) }
+  bytes = io.read(path)
+  stamp = Stamp { fingerprint, hash: sha256.sha256(bytes) }
   io.rename(path, @clear_place_for(stamp), durable: false)
-  @kept[fingerprint] = Kept { stamp }
+  @note_use(stamp, bytes.size)
 }
 
 // Makes sure that a variant's result is kept, as it's about to be replaced.
@@ -120,7 +129,55 @@ pub fn Store.keep_result_of(edit self, variant: Str) {
   if @kept.has(fingerprint) and @holders[fingerprint].size > 1 { return }
   found = @find(fingerprint) else return
   if not @kept.has(fingerprint) { found.copy_to(@clear_place_for(found.stamp)) }
-  @kept[fingerprint] = Kept { stamp: found.stamp }
+  @note_use(found.stamp, found.bytes.size)
+}
+
+fn Store.note_use(edit self, stamp: Stamp, size: Size) {
+  @latest = max(Clock.now(), @latest + 1us)
+  @kept[stamp.fingerprint] = Kept { stamp, size, last_used: @latest }
+  date = system.FileTime.of(@latest)
+
+  // It may have just been removed, or be another user's. At worst it then goes out of turn.
+  file_details.set_times(@kept_path(stamp), date, date) catch io.Error {
+    reason: :missing | :denied,
+    ..,
+  } {}
+}
+
+// Removes kept results until the limit holds, but none that's `awaited`. Returns false if it ran
+// out of time first.
+pub fn Store.trim(edit self, awaited: Set<Fingerprint>, time: Duration) -> Bool {
+  // With no room at all, a copy of an installed result mustn't stand in for it either.
+  counted =
+    @kept.values().filter(kept => @max_bytes == 0 or not @holders.has(kept.stamp.fingerprint))
+  room =
+    @max_bytes - counted.filter(kept => awaited.has(kept.stamp.fingerprint)).sum(kept => kept.size)
+  oldest_first = counted
+    .filter(kept => not awaited.has(kept.stamp.fingerprint))
+    .sorted_by(kept => kept.last_used)
+  deadline = Clock.monotonic() + time
+  for kept in oldest_first[..count_to_remove(oldest_first.map(kept => kept.size), room)] {
+    @remove(kept.stamp.fingerprint)
+    if Clock.monotonic() >= deadline { return false }
+  }
+
+  true
+}
+
+// How many have to go from the front, for the rest to fit.
+fn count_to_remove(sizes: [Size], room: Int) -> Int {
+  claim 0 <= result <= sizes.size and sizes[result..].sum() <= max(room, 0)
+  claim if result > 0 { sizes[result - 1..].sum() > room }
+
+  var count = sizes.size, left = room
+  while count > 0 and sizes[count - 1] <= left {
+    invariant left == room - sizes[count..].sum() and (left >= 0 or count == sizes.size)
+
+    count -= 1
+    left -= sizes[count]
+  }
+
+  count
 }
 
 fn Store.clear_place_for(edit self, stamp: Stamp) -> Path {
