@@ -347,13 +347,14 @@ test "a save that the system doesn't report still keeps a result out" with scena
   // The last of these come after the last poll, and before the compile has ended.
   saved_at = each(0..30) * 10ms + 700ms
   path = each("src/sky.frag", "src/dusk.h", "shaders.txt")
+  options = each("", "--reuse")
   with_project(() => {
     write_file("shaders.txt", "search lib\nshader sky src/sky.frag")
     write_file("src/sky.frag", `#include "dusk.h"`)
     write_file("lib/dusk.h", "dusk")
     write_file("night.frag", "night")
     wait(1s)  // So that the start needn't wait for these files.
-    watcher = start_command(`watch shaders.txt -o out --poll -- cc {in} {out}`)
+    watcher = start_command("watch shaders.txt -o out --poll {options} -- cc \{in} \{out}")
     wait(saved_at)
     expect read_file("out/sky") is none
     write_file(path, if path == "shaders.txt" { "shader sky night.frag" } else { "night" })
@@ -1187,6 +1188,7 @@ test "no result replaces a source, however and whenever it comes to be one" with
   route = each(Route.all)
   onset = each(Onset.all)
   is_header = each(false, true)
+  options = each("", "--reuse")
   with_project(() => {
     write_file(route.file, "a day of work")
     if route.link is some((path, target)) { make_link(path, target) }
@@ -1200,7 +1202,7 @@ test "no result replaces a source, however and whenever it comes to be one" with
     }
 
     if onset == :at_start { write_file(saved, text) }
-    process = start_command(build_command)
+    process = start_command("build shaders.txt -o out -j 2 {options} -- cc \{in} \{out}")
     wait(500ms)
     match onset {
       :at_start => {}
@@ -1830,5 +1832,155 @@ test "the results that have been out of use the longest go first" with scenarios
 
     expect kept_files().map(path => "{(read_file(path) else "").trim()}").sorted()
       == ["c", "large 1", "large 3", "large 4"]
+  })
+}
+
+test "whenever the power fails, a copied result is whole, and no wrong one is reused"
+    with scenarios {
+  operation = each(1..=400)
+  with_project(() => {
+    write_file("shaders.txt", "shader sky src/sky.frag")
+    write_file("src/sky.frag", "day")
+    _ = run_command(build_command)
+    write_file("src/sky.frag", "night")
+    (_, cut) = sim.pause_at_file_operation(operation, 1m, () => build_reusing(), _ => power_loss())
+    if operation == 400 { expect cut is none }  // So no operation was left out.
+    expect read_file("out/sky") is some("day" | "night")
+    for text in ["night", "day"] {
+      write_file("src/sky.frag", text)
+      expect build_reusing().exit_code == 0 and read_file("out/sky") == text
+    }
+  })
+}
+
+// The rest compares the watcher of the three shaders with a model.
+type Shader = a | b | c
+
+// `text` is what the fake compiler is given.
+table Draft | source: Str          | text: Str? {
+  a         | "a"                  | "a"
+  b         | "b"                  | "b"
+  red       | "red"                | "red"
+  also_red  | "#if 1\nred\n#endif" | "red"
+  blue      | "blue"               | "blue"
+  typo      | "typo"               | "typo"
+  broken    | "#if 0"              | none
+}
+
+type Move = save(Shader, Shader?, Draft) | list_or_unlist(Shader) | look_at(Shader) | restart
+
+type Trio {
+  options: Text,
+  watcher: HostProcess,
+  texts: List<Text?> = ["a", "b", "c"],
+  listed: List<Shader> = [:a, :b, :c],
+  on_screen: List<Shader> = [],
+}
+
+fn Trio.carry_out(edit self, move: Move) {
+  match move {
+    :save(first, second, draft) => for shader in [first, second else first] {
+      write_file("{shader.name}/s", draft.source)
+      @texts[Int(shader)] = draft.text
+    }
+    :list_or_unlist(shader) => {
+      @listed = Shader.all.filter(other => @listed.has(other) != (other == shader))
+      write_file("shaders.txt", @listed.map(one => "shader {one.name} {one.name}/s").join("\n"))
+    }
+    :look_at(shader) => {
+      @on_screen = [shader]
+      write_file("visible", shader.name)
+    }
+    :restart => {
+      @watcher.signal(:kill)
+      expect @watcher.wait_for_exit(2s) == 128 + 9
+      @watcher = start_command(
+        "watch shaders.txt -o out --reuse --visible visible {@options} -- cc \{in} \{out}"
+      )
+    }
+  }
+}
+
+fn Trio.text(self, shader: Shader) -> Text? {
+  if @listed.has(shader) { @texts[Int(shader)] } else { none }
+}
+
+fn Trio.working_text(self, shader: Shader) -> Text? {
+  if @text(shader) == "typo" { none } else { @text(shader) }
+}
+
+fn Trio.expect_idle(self) {
+  working = @listed.filter(shader => @working_text(shader) is not none)
+  for shader in working { expect shader.result() == @text(shader) }
+  failing = @listed.size - working.size
+  expect @watcher.stdout().ends_with("idle: {working.size} up to date, {failing} failing\n")
+  expect not has_work_files()
+}
+
+fn Shader.result(self) -> Text {
+  read_file("out/{@name}") else panic("a result is never removed")
+}
+
+type Moves = List<Move> where it.size <= 16
+
+test "after each move, just the texts without an outcome are compiled, once each" (
+  moves: Moves,
+  keeps: Bool,
+) with scenarios {
+  options = if keeps { "-j 1" } else { "-j 1 --keep 0" }
+  with_project(() => {
+    var trial = Trio { options, watcher: watch_trio(options) }
+    var reusable = List<Text>(), failed = List<Shader>()
+    for move in moves {
+      before = Shader.all.map(shader => shader.result())
+      reusable = if keeps { reusable + before } else { before }
+      trial.carry_out(move)
+      failed.retain(shader => {
+        move != :restart and trial.listed.has(shader) and trial.working_text(shader) is none
+      })
+
+      var expected = List<Text>()
+      for text in (trial.on_screen + Shader.all).filter_map(shader => trial.text(shader)) {
+        is_known = if text == "typo" { not failed.is_empty() } else { reusable.has(text) }
+        if not is_known { expected.push_unique(text) }
+      }
+
+      expect next_compiles() == expected
+      trial.expect_idle()
+      for at, shader in Shader.all {
+        expect shader.result() == (trial.working_text(shader) else before[at])
+        if trial.text(shader) == "typo" { failed.push_unique(shader) }
+      }
+    }
+  })
+}
+
+type TimedMoves = List<(Move, Gap)> where it.size <= 16
+
+test "whatever is saved and when, results are current, and none is compiled again" (
+  moves: TimedMoves,
+  options: Options,
+  keeps: Bool,
+) with scenarios {
+  // A copy can be renamed at any moment, and no watcher can keep it out if a save lands meanwhile.
+  sim.set_max_delay(0ms)
+  words = if keeps { "{options.words}" } else { "{options.words} --keep 0" }
+  with_project(() => {
+    var trial = Trio { options: words, watcher: watch_trio(words) }, installed = Set<Text>()
+    for (move, gap) in moves + [(Move.look_at(:a), Gap.long)] {
+      before = Shader.all.map(shader => shader.result())
+      installed.extend(before)
+      remove_file("compiled")
+      trial.carry_out(move)
+      wait(gap.time)
+      for at, shader in Shader.all {
+        expect shader.result() == before[at] or shader.result() == trial.working_text(shader)
+      }
+
+      compiled = (read_file("compiled") else "").lines().map(line => "{line}")
+      expect Set.of(compiled).size == compiled.size
+      if keeps { expect not compiled.any(text => installed.has(text)) }
+      if gap == :long { trial.expect_idle() }
+    }
   })
 }
