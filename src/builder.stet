@@ -494,6 +494,9 @@ fn Builder.start_compile(edit self, id: Int) {
 // Concludes all of the variants on screen, and then others for a short time.
 fn Builder.conclude_ready(edit self, on_screen: [Int]) {
   for id in on_screen { @conclude(id) }
+
+  // One that's held back keeps its turn while variants are being examined, but not during a save.
+  if @options.reuses and on_screen.any(id => @held_back.has(id)) and @has_unexamined() { return }
   deadline = Clock.monotonic() + time_slice
   while @ready.pop_front() is some(id) {
     @conclude(id)

@@ -41,9 +41,9 @@ save("first")
 Path("shaders.txt").write_text("shader lit lit.frag\n" + "".join(f"switch S{n}\n" for n in range(SWITCHES)))
 Path("visible").write_text(VISIBLE)
 COMPILER = 'echo >> compiled; while [ -e hold ]; do sleep 0.05; done; cksum < "$0" > "$1"; chmod 700 "$1"'
-watcher = subprocess.Popen(
-    [os.environ["PROGRAM"], "watch", "shaders.txt", "-o", "out", "--reuse", "-j", "4", "--visible", "visible",
-     "--", "sh", "-c", COMPILER, "{in}", "{out}"], stdout=subprocess.PIPE, text=True)
+ARGUMENTS = ["shaders.txt", "-o", "out", "--reuse", "-j", "4", "--visible", "visible",
+             "--", "sh", "-c", COMPILER, "{in}", "{out}"]
+watcher = subprocess.Popen([os.environ["PROGRAM"], "watch", *ARGUMENTS], stdout=subprocess.PIPE, text=True)
 signal.signal(signal.SIGALRM, give_up)
 signal.alarm(600)
 try:
@@ -84,3 +84,10 @@ try:
 finally:
     watcher.terminate()
     watcher.wait()
+
+# No result can replace an unknown file until every variant is examined. The screen is still first.
+for path in first:
+    path.unlink()
+Path("out", VISIBLE).write_text("changed by hand")
+built = subprocess.run([os.environ["PROGRAM"], "build", *ARGUMENTS], check=True, stdout=subprocess.PIPE, text=True)
+assert built.stdout.startswith(f"installed {VISIBLE}\n") and compiles() == 4 * TEXTS
