@@ -86,6 +86,9 @@ type Builder {
       none => @progress[id].compile is :idle
     }
   }
+  claim every id, variant in @progress {
+    if variant.compile is :running(used) { @variants[id].attempt?.fingerprint == used }
+  }
   claim every key, attempt in @attempts {
     every id in attempt.variants { 0 <= id < @variants.size and @variants[id].attempt == key }
   }
@@ -198,6 +201,13 @@ fn Builder.reload_manifest(edit self) {
 
 // Tells the schedule, and stops a compile that it no longer has a use for.
 fn Builder.want(edit self, id: Int, wanted: Wanted) {
+  claim 0 <= id < @progress.size
+    and @progress[id].wanted == wanted
+    and @has_only_moved(id, old self)
+  claim if @options.reuses and wanted is :text(fingerprint) and @progress[id].can_start() {
+    @is_new(fingerprint)
+  }
+
   @progress[id].want(wanted)
   if @options.reuses { @regroup(id) }
   key = @variants[id].attempt else return
@@ -206,6 +216,20 @@ fn Builder.want(edit self, id: Int, wanted: Wanted) {
   } else if wanted is :text(_) | :unlisted {
     @ready.push_back(id)
   }
+}
+
+// Whether nothing has changed since but this variant's progress, and the attempts.
+spec fn Builder.has_only_moved(self, id: Int, earlier: Builder) -> Bool {
+  identical(@options, earlier.options)
+    and identical(@sources, earlier.sources)
+    and identical(@ids, earlier.ids)
+    and @progress.size == earlier.progress.size
+    and (every other, before in earlier.progress { other == id or @progress[other] == before })
+    and every other, before in earlier.variants {
+      @variants[other].name == before.name
+        and @variants[other].recipe == before.recipe
+        and @variants[other].inputs == before.inputs
+    }
 }
 
 fn Builder.stop(edit self, key: AttemptKey) {
@@ -370,6 +394,10 @@ fn Builder.examine(edit self, id: Int) -> (ActiveText, Fingerprint)? {
       and fingerprint == @options.compiler.fingerprint(@variants[id].file_name(), text.bytes)
   }
 
+  claim if succeeds and result is some((_, fingerprint)) and @options.reuses {
+    not @progress[id].can_start() or @is_new(fingerprint)
+  }
+
   claim if succeeds and result is none { @progress[id].wanted is :being_saved | :broken }
 
   // Whatever is at the other paths, this is its text for as long as its inputs stay as they are.
@@ -459,36 +487,41 @@ fn Builder.start_compile(edit self, id: Int) {
 
   // The schedule is told the fingerprint of the very bytes that are saved for this variant's job,
   // and those are the text that's just been worked out.
-  claim before Progress.start(_, used) {
-    last Results.prepare(_, file_name, bytes) returned _
-      and used == compiler_used.fingerprint(file_name, bytes)
-      and last Builder.examine(_, id) returned some((text, _))
+  claim before Builder.launch(_, launched, key, job) {
+    last Results.prepare(_, file_name, bytes) returned made
+      and job.input == made.input
+      and key.fingerprint == compiler_used.fingerprint(file_name, bytes)
+      and last Builder.examine(_, launched) returned some((text, _))
       and bytes == text.bytes
   }
 
-  claim before Compiler.start(_, job) {
-    last Results.prepare returned made and job.input == made.input
-  }
-
-  claim if succeeds {
-    every Compiler.start(_, job) returned _ {
-      @variants[id].attempt is some(key) and @attempts[key].job?.input == job.input
-    }
+  // With --reuse, that text has no compile, no remembered failure and no known result.
+  claim before Builder.launch(builder, _, key, _) {
+    if builder.options.reuses { key.owner is none and builder.is_new(key.fingerprint) }
   }
 
   // The texts of all the variants would take too much memory to keep.
   (text, fingerprint) = @examine(id) else return
   if not @progress[id].can_start() { return }
   job = @results.prepare(@variants[id].file_name(), text.bytes)
+  @launch(id, AttemptKey { fingerprint, owner: if @options.reuses { none } else { id } }, job)
+  if @options.reuses { @gather(fingerprint) }
+}
+
+fn Builder.launch(edit self, id: Int, key: AttemptKey, job: Job) {
+  require not @attempts.has(key)
+  claim before Compiler.start(_, given) { given.input == job.input }
+  claim if succeeds {
+    @progress[id].compile == :running(key.fingerprint) and @attempt_of(id)?.job?.input == job.input
+  }
+
   started = @options.compiler.start(job)
-  key = AttemptKey { fingerprint, owner: if @options.reuses { none } else { id } }
   if not @compilers.add(key, started, @options.compiler.time_limit, compiler.stop_options) {
-    panic("a text has one compile at a time")
+    panic("a compiler has an attempt")
   }
 
   @attempts[key] = Attempt { job }
   @join(id, key)
-  if @options.reuses { @gather(fingerprint) }
 }
 
 // Concludes all of the variants on screen, and then others for a short time.

@@ -28,6 +28,10 @@ fn Builder.regroup(edit self, id: Int) {
   if @attempts[key].is_stopped { @progress[id].abandon() }
 }
 
+spec fn Builder.is_new(self, fingerprint: Fingerprint) -> Bool {
+  not @attempts.has(AttemptKey { fingerprint, owner: none }) and not @results.may_have(fingerprint)
+}
+
 // Has every variant that's waiting for this text join the compile that has just started.
 fn Builder.gather(edit self, fingerprint: Fingerprint) {
   for id in 0..@progress.size {
@@ -58,7 +62,13 @@ fn Builder.store_outcome(edit self, key: AttemptKey, job: Job, has_result: Bool)
 
 // Leaves the attempt's variants in need of a compile.
 fn Builder.dissolve(edit self, key: AttemptKey) {
-  for id in @attempts[key].variants.keys() { @leave(id) }
+  ids = @attempts[key].variants.keys()
+  for at, id in ids {
+    invariant every other, variant in @variants { variant.attempt != key or ids[at..].has(other) }
+
+    @leave(id)
+  }
+
   _ = @attempts.swap_remove(key)
 }
 

@@ -103,9 +103,17 @@ pub fn Progress.give_way(edit self) {
 }
 
 // The compile that it has joined was already being stopped.
-pub fn Progress.abandon(edit self) { @compile = :abandoned }
+pub fn Progress.abandon(edit self) {
+  claim self == Progress { ..old self, compile: :abandoned }
 
-pub fn Progress.forget_failure(edit self) { @failed = none }
+  @compile = :abandoned
+}
+
+pub fn Progress.forget_failure(edit self) {
+  claim self == Progress { ..old self, failed: none }
+
+  @failed = none
+}
 
 // Leaves a compile without using its outcome.
 pub fn Progress.release(edit self) {

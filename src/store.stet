@@ -37,6 +37,10 @@ pub type Store {
   stamps: Map<Text, Stamp> = Map(),
   holders: Map<Fingerprint, Set<Text>> = Map(),
 }
+  claim every fingerprint, kept in @kept { kept.stamp.fingerprint == fingerprint }
+  claim every fingerprint, names in @holders {
+    every name in names { @stamps.get(name)?.fingerprint == fingerprint }
+  }
 
 // `last_used` is also the file's date, which is how the next start knows it.
 type Kept { stamp: Stamp, size: Size, last_used: Moment }
