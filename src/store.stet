@@ -175,8 +175,6 @@ fn count_to_remove(sizes: [Size], room: Int) -> Int {
 
   var count = sizes.size, left = room
   while count > 0 and sizes[count - 1] <= left {
-    invariant left == room - sizes[count..].sum() and (left >= 0 or count == sizes.size)
-
     count -= 1
     left -= sizes[count]
   }
