@@ -1970,14 +1970,14 @@ test "whatever is saved and when, results are current, and none is compiled agai
     for (move, gap) in moves + [(Move.look_at(:a), Gap.long)] {
       before = Shader.all.map(shader => shader.result())
       installed.extend(before)
-      remove_file("compiled")
+      logged = read_file("compiled")?.size else 0  // Removing it could fail a running compiler.
       trial.carry_out(move)
       wait(gap.time)
       for at, shader in Shader.all {
         expect shader.result() == before[at] or shader.result() == trial.working_text(shader)
       }
 
-      compiled = (read_file("compiled") else "").lines().map(line => "{line}")
+      compiled = (read_file("compiled") else "")[logged..].lines().map(line => "{line}")
       expect Set.of(compiled).size == compiled.size
       if keeps { expect not compiled.any(text => installed.has(text)) }
       if gap == :long { trial.expect_idle() }
