@@ -5,6 +5,8 @@ const word_bytes = ascii_set_where(c => c is 'a'..='z' | 'A'..='Z' | '0'..='9' |
 
 // Returns the switches that are used, in their order. `text` is the active text without them.
 pub fn among(switches: [Define], text: [u8], predefined: [Define]) -> List<Define> {
+  require every switch in switches { not switch.name.is_empty() }
+
   if switches.is_empty() { return [] }
   var values = predefined.map(define => define.value).join("\n"), used = Set<Text>()
   text_joins_words = joins_words(text)
