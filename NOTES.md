@@ -1,8 +1,7 @@
 # Notes
 
 ## Open questions
-- Should `--keep` drop the result of a compile that ended while one of its variants had no text? Rule 1 needs it, since half an `#if` in an untaken branch would otherwise cause a second compile. So it counts towards the limit, but stays while that variant waits for it, even over the limit or with 0.
-- How long should the screen wait for the place of a shared compile whose variants have all lost its text? The same save may have given that text to another variant, and ruling that out takes seconds if there are tens of thousands. The watcher looks for 0.2 s, and then stops the compile. If the screen doesn't need the place, it looks at them all.
+- Should `show --reuse` define a switch that only an `arguments` line brings into the code, as `-DLEVEL=QUALITY` does in a text that uses LEVEL? The ticket says that `show` prints what it did before, but leaving QUALITY out would break rule 9. So in just that case the switch counts as used, and `show --reuse` prints its `#define`.
 
 ## Rules that must always hold
 1. An edit inside a branch that a variant doesn't take never recompiles that variant.
@@ -12,9 +11,12 @@
 5. No variant that's off screen starts compiling while one that's on screen is waiting to.
 6. A condition never guesses at `true` or a `GL_` name.
 7. No variant is compiled from a file that hasn't settled.
-8. A variant only ever gets a result that was compiled from exactly its current text and file name, by the current command.
+8. A variant only ever gets a result that was compiled from exactly its current text and file name, by the current command with its shader's current arguments.
 9. Leaving out a switch never changes the code that the compiler gets after expanding macros, apart from line numbers.
 10. With `--reuse`, no text is compiled while a good result for it is installed or kept, or its compile is running.
+11. A failed or stopped compile's output is never kept for reuse.
+12. The compiler gets its shader's words in order, each as one argument, with only `{in}` and `{out}` changed.
+13. With no `arguments` line and no `{args}`, the compiler gets the command as it was given, and results from before there were such lines stay up to date.
 
 ## Other rules
 - A save counts as over once the files have been left alone for `--settle` (50 ms), and no program has the changed file open for writing. Until then the variants that use it are neither compiled nor installed. Linux can't tell about writers of another user's file, which gets only the settling time.
@@ -28,6 +30,9 @@
 - A compile fails unless it exits with 0 within `--timeout`, writes a result that isn't empty, and leaves no process running for over a second.
 - A variant that failed is tried again when its text changes, or at the next start. A message that several variants share is shown once for each save, and only its first 64 KB.
 - The next start compiles only what has changed, including a result that was changed or removed by hand, which a running watcher doesn't notice. It notices another command line, but not a new version of the same compiler: remove .shaderwatch in the `--out` folder for that, while no watcher is running.
+- A change to a shader's arguments counts as another text for each of its variants, in all of these rules. What counts is the command with the words in place, so spreading them over other lines, or moving the last ones from the command to the manifest, compiles nothing.
+- A zero byte in an `arguments` line makes the manifest invalid, as no program can be given one. Arguments that are too long for Linux mean that the compiler can't be started.
+- `{in}` and `{out}` are filled in once, so they're plain text in a file's or a folder's name.
 - An invalid manifest stops a start, but a running watcher carries on with the last valid one. A variant that leaves the manifest keeps its last result.
 - The watcher exits with 2 if the compiler can't be started, if the `--out` folder can't be written or another watcher has it, or if a result would replace a source or a link to one. A source is the manifest, or a file that some variant reaches. So the first result to replace a file from elsewhere waits until every variant has been examined.
 - A result replaces any other file in its place, even one that the watcher didn't make.
@@ -41,7 +46,9 @@
 
 ## Other rules with `--reuse`
 - A name can be spelled with any digits, even ones that aren't in the text, as `__LINE__` may supply them. `%:%:`, which is C's other spelling of `##`, counts as `##`.
-- The rules above for stopping a compile, and for keeping its outcome, apply once they hold for every variant that shares it. But a result that's finished is kept under `--keep` even if no variant wants it any more. Nothing is kept from a compile that was stopped.
+- The rules above for stopping a compile, and for keeping its outcome, apply once they hold for every variant that shares it. But a result that's finished is kept under `--keep` even if no variant wants it any more.
+- The result of a compile that ended while one of its variants had no text stays while that variant waits for it, even over `--keep` or with 0, as rule 1 needs. It counts towards the limit.
+- If the screen needs the place of a compile whose variants have all lost its text, the watcher looks for another variant with that text for 0.2 s, and then stops the compile. If the screen doesn't need the place, it looks at them all.
 - A variant that comes to have a text whose failure is remembered fails with no compile. One that has no text, or is being saved, still remembers its failure.
 - Results and failures that are off screen are handed out in the order that they became ready.
 - The result of a variant that has left the manifest still counts as installed. So does one that was changed by hand, until the watcher tries to copy it or starts again.
