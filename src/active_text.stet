@@ -10,13 +10,15 @@ import ./used_switches
 pub data Define { name: Text, value: Text }
 
 // `switches` are written into the text. `predefined` aren't, since the compiler has them already.
-// `undefined` has the names that the compiler is known to lack.
+// `undefined` has the names that the compiler is known to lack. `arguments` are for the compiler's
+// command, and conditions don't see them.
 pub data Recipe {
   path: Text,
   search_path: List<Text> = [],
   switches: List<Define> = [],
   predefined: List<Define> = [],
   undefined: List<Text> = [],
+  arguments: Frozen<List<Text>> = Frozen.of([]),
   // Conditions see every switch either way.
   omits_unused_switches: Bool = false,
 }

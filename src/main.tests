@@ -1469,7 +1469,7 @@ test "whatever is saved and when, results follow a model" (session: Session, opt
   })
 }
 
-// The rest is about --reuse.
+// These are about --reuse.
 test "show --reuse defines only the switches that the active text names" with scenarios {
   lines = "switch FOG\nswitch QUALITY 1 2\nswitch DEBUG\nswitch TAPS 4 16\nswitch WET"
   source = """
@@ -1982,5 +1982,28 @@ test "whatever is saved and when, results are current, and none is compiled agai
       if keeps { expect not compiled.any(text => installed.has(text)) }
       if gap == :long { trial.expect_idle() }
     }
+  })
+}
+
+// The rest is about a shader's own arguments.
+test "list and show ignore a shader's arguments, and so do conditions" with scenarios {
+  source = "#ifdef PIXEL\npixel();\n#else\nother();\n#endif\n"
+  lines = "arguments -DPIXEL -E PSMain\nswitch FOG"
+  with_project(() => {
+    expect run_on_shader("list m.txt", source, lines) == CommandResult { stdout: "a\na+FOG\n" }
+    expect run_on_shader("show m.txt a+FOG", source, lines)
+      == CommandResult { stdout: "#define FOG 1\nother();\n" }
+  })
+}
+
+test "an arguments line with no words, or before any shader, is refused" with scenarios {
+  (listing, place) = each(
+    ("shader a a.hlsl\narguments -E Main\narguments\n", "m.txt:3"),
+    ("search lib\narguments -E Main\nshader a a.hlsl\n", "m.txt:2"),
+  )
+  with_project(() => {
+    write_file("m.txt", listing)
+    listed = run_command("list m.txt")
+    expect listed.exit_code == 2 and listed.stdout == "" and listed.stderr.contains(place)
   })
 }

@@ -18,7 +18,7 @@ const word_bytes = ascii_set_where(c => c is 'a'..='z' | 'A'..='Z' | '0'..='9' |
 
 // A switch with no values is either undefined or 1.
 type Switch { name: Text, values: List<Text> }
-type Shader { name: Text, path: Text, switches: List<Switch> = [] }
+type Shader { name: Text, path: Text, switches: List<Switch> = [], arguments: List<Text> = [] }
 
 type Draft {
   path: Text,
@@ -65,12 +65,14 @@ fn Draft.add_line(edit self, line: Str) {
     "switch" if not name.is_empty() => {
       @add_switch(Switch { name, values: rest.words().map(value => "{value}") })
     }
+    "arguments" if not argument.is_empty() => @add_arguments(argument)
     "search" => fail invalid("expected `search FOLDER`")
     "predefined" => fail invalid("expected `predefined NAME VALUE`")
     "undefined" => fail invalid("expected `undefined NAME`")
     "shader" => fail invalid("expected `shader NAME FILE`")
     "switch" => fail invalid("expected `switch NAME` or `switch NAME VALUE...`")
-    else => fail invalid("expected search, predefined, undefined, shader or switch")
+    "arguments" => fail invalid("expected `arguments WORD...`")
+    else => fail invalid("expected search, predefined, undefined, shader, switch or arguments")
   }
 
   @check_for_contradiction(name)
@@ -107,6 +109,14 @@ fn Draft.add_switch(edit self, take switch: Switch) {
   shader.switches.push(switch)
 }
 
+fn Draft.add_arguments(edit self, words: Str) {
+  edit shader = @shaders.last() else fail invalid("arguments have to follow their shader")
+
+  // No program can be given one, and a fingerprint separates the arguments by them.
+  if words.has(0) { fail invalid("an argument can't have a zero byte") }
+  for word in words.words() { shader.arguments.push(word) }
+}
+
 fn check_macro_name(name: Str) {
   if tokens.cut_name(name).0 != name { fail invalid("{name} can't be a macro's name") }
 }
@@ -121,6 +131,7 @@ fn check_word(word: Str) {
 fn Draft.variants(self) -> Manifest {
   var variants = Map<Text, Recipe>()
   for shader in @shaders {
+    arguments = Frozen.of(shader.arguments)
     for (name, switches) in shader.combinations(max_variants - variants.size) {
       if name.size > max_name_bytes { fail invalid("{name} is too long for a file's name") }
       variants[name] = Recipe {
@@ -129,6 +140,7 @@ fn Draft.variants(self) -> Manifest {
         switches,
         predefined: @predefined,
         undefined: @undefined,
+        arguments,
       }
     }
   }

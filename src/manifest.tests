@@ -22,7 +22,7 @@ test "paths start from the manifest's folder, and may have spaces" {
 
 test "a mistake names its line" {
   expect complaint("\nshaders a b")
-    == "m:2: expected search, predefined, undefined, shader or switch"
+    == "m:2: expected search, predefined, undefined, shader, switch or arguments"
   expect complaint("shader a") == "m:1: expected `shader NAME FILE`"
   expect complaint("switch A") == "m:1: a switch has to follow its shader"
   expect complaint("shader a b\nswitch 1A") == "m:2: 1A can't be a macro's name"
@@ -31,6 +31,25 @@ test "a mistake names its line" {
   expect complaint("predefined A 1\nshader a b\nswitch A")
     == "m:3: A is both predefined and a switch"
   expect complaint("undefined A\npredefined A 1") == "m:2: A is both predefined and undefined"
+}
+
+test "arguments add up in order, for every variant of the shader above them" {
+  text = "shader a a\narguments -T  cs_6_0\nswitch F\n  arguments\t-E Main \nswitch G\n"
+    + "arguments -E\nshader b b\nshader c c\nsearch lib\narguments \"x y\" $HOME * # é\n"
+  variants = parse("m", text)
+  expect variants.keys() == ["a", "a+G", "a+F", "a+F+G", "b", "c"]
+  expect variants[each("a", "a+G", "a+F", "a+F+G")].arguments.value
+    == ["-T", "cs_6_0", "-E", "Main", "-E"]
+  expect variants["b"].arguments.value == []
+  expect variants["c"].arguments.value == ["\"x", "y\"", "$HOME", "*", "#", "é"]
+}
+
+test "an arguments line needs a shader, and words that a program can be given" {
+  expect complaint("shader a a\narguments -E Main\narguments{each("", " \t")}")
+    == "m:3: expected `arguments WORD...`"
+  expect complaint("search lib\narguments -E Main\nshader a a")
+    == "m:2: arguments have to follow their shader"
+  expect complaint("shader a a\narguments -E a\0b") == "m:2: an argument can't have a zero byte"
 }
 
 test "no name is shared, hidden or outside the results' folder" {
