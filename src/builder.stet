@@ -385,13 +385,17 @@ fn Builder.examine_changed(edit self, urgent: [Int], time: Duration) {
 
 fn Variant.file_name(self) -> Str { @recipe.path.cut_last('/').1 else @recipe.path }
 
+fn Builder.compiler_for(self, id: Int) -> Compiler {
+  @options.compiler.for_shader(@variants[id].recipe.arguments.value)
+}
+
 // Works out the variant's text, and tells the schedule. Returns none if it has no text.
 fn Builder.examine(edit self, id: Int) -> (ActiveText, Fingerprint)? {
   spec recipe = (old @variants)[id].recipe
   claim if succeeds { @variants[id].inputs.has(@manifest) }
   claim if succeeds and result is some((text, fingerprint)) {
     @progress[id].wanted == :text(fingerprint)
-      and fingerprint == @options.compiler.fingerprint(@variants[id].file_name(), text.bytes)
+      and fingerprint == @compiler_for(id).fingerprint(@variants[id].file_name(), text.bytes)
   }
 
   claim if succeeds and result is some((_, fingerprint)) and @options.reuses {
@@ -417,7 +421,7 @@ fn Builder.examine(edit self, id: Int) -> (ActiveText, Fingerprint)? {
   }
 
   @note_inputs(id)
-  fingerprint = @options.compiler.fingerprint(@variants[id].file_name(), text.bytes)
+  fingerprint = @compiler_for(id).fingerprint(@variants[id].file_name(), text.bytes)
   @want(id, :text(fingerprint))
   (text, fingerprint)
 }
@@ -483,7 +487,7 @@ fn Builder.running_keys(self) -> List<AttemptKey> {
 }
 
 fn Builder.start_compile(edit self, id: Int) {
-  spec compiler_used = (old @options).compiler
+  spec compiler_used = (old self).compiler_for(id)
 
   // The schedule is told the fingerprint of the very bytes that are saved for this variant's job,
   // and those are the text that's just been worked out.
@@ -515,7 +519,7 @@ fn Builder.launch(edit self, id: Int, key: AttemptKey, job: Job) {
     @progress[id].compile == :running(key.fingerprint) and @attempt_of(id)?.job?.input == job.input
   }
 
-  started = @options.compiler.start(job)
+  started = @compiler_for(id).start(job)
   if not @compilers.add(key, started, @options.compiler.time_limit, compiler.stop_options) {
     panic("a compiler has an attempt")
   }

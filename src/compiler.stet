@@ -5,7 +5,8 @@ import sha256
 import ./results { Job }
 import ./schedule { Fingerprint }
 
-// In `arguments`, {in} stands for the file to compile, and {out} for the one to write.
+// In `arguments`, {in} stands for the file to compile, and {out} for the one to write. One that's
+// just {args} stands for a shader's own, until `for_shader` has put those in.
 pub data Compiler { program: Text, arguments: List<Text>, time_limit: Duration }
 
 // The compiler didn't start, which is no fault of a shader's.
@@ -15,6 +16,17 @@ pub const stop_options = exec.StopOptions { grace: 500ms }
 
 // The rest of a flood of messages wouldn't help anyone.
 const max_message_bytes = 64 << 10
+
+// Returns the command for a shader whose own arguments are `words`.
+pub fn Compiler.for_shader(self, words: [Text]) -> Compiler {
+  arguments = if @arguments.has(`{args}`) {
+    @arguments.flat_map(argument => if argument == `{args}` { copy words } else { [argument] })
+  } else {
+    @arguments + words
+  }
+
+  Compiler { program: @program, arguments, time_limit: @time_limit }
+}
 
 pub fn Compiler.fingerprint(self, file_name: Str, text: [u8]) -> Fingerprint {
   // No word can hold a zero byte, so different commands can't run together into the same bytes.

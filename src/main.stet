@@ -29,7 +29,7 @@ data ShowOptions {
 data BuildOptions {
   manifest: cli.File,  // the list of shaders and their switches
   compiler: cli.Setting,  // the compiler to run, after --
-  arguments: List<Text>,  // its arguments, with {in} for the source and {out} for the result
+  arguments: List<Text>,  // its arguments: {in} is the source, {out} the result, {args} a shader's
   out: cli.File,  // where to install the results
   visible: cli.File?,  // the game's list of the variants on screen, which are compiled first
   jobs: Jobs?,  // how many compilers to run at once (default: one for each CPU)
