@@ -36,7 +36,7 @@ pub fn Compiler.fingerprint(self, file_name: Str, text: [u8]) -> Fingerprint {
 }
 
 pub fn Compiler.start(self, job: Job) -> exec.StartResult {
-  arguments = @arguments.map(word => word.replace(`{in}`, job.input).replace(`{out}`, job.output))
+  arguments = @arguments.map(word => filled_in(word, job))
   options = exec.Start {
     output: :file(job.log_path(), :truncate),
     error: :same_as_output,
@@ -45,6 +45,11 @@ pub fn Compiler.start(self, job: Job) -> exec.StartResult {
   }
 
   exec.start(exec.any_program(@program, arguments), options)
+}
+
+// The input's own path may have {out} in it, which has to stay.
+fn filled_in(word: Str, job: Job) -> Text {
+  word.split_text(`{in}`).map(piece => piece.replace(`{out}`, job.output)).join(job.input)
 }
 
 // `failure` is none if there's a result to install.

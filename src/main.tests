@@ -2141,3 +2141,14 @@ test "after each edit of the arguments, just the commands without a result are r
     }
   })
 }
+
+test "a placeholder in a file's or a folder's name is plain text" with scenarios {
+  (file, folder) = each((`{out}.hlsl`, "out"), (`{in}.hlsl`, "out"), ("a.hlsl", `{out}`))
+  with_project(() => {
+    write_file(file, "day")
+    write_file("shaders.txt", "shader a {file}\narguments \{in}")
+    expect run_command("build shaders.txt -o {folder} -- hlsl \{in} \{out}").exit_code == 0
+    result = read_file("{folder}/a") else ""
+    expect result.starts_with("day[/here/{folder}/") and result.ends_with("/{file}]")
+  })
+}
