@@ -46,6 +46,7 @@
 
 ## Other rules with `--reuse`
 - A name can be spelled with any digits, even ones that aren't in the text, as `__LINE__` may supply them. `%:%:`, which is C's other spelling of `##`, counts as `##`.
+- A word of an `arguments` line that looks like `-DNAME=VALUE`, `/DNAME=VALUE` or `NAME=VALUE` is taken for a macro. Its value can use a switch, but only if NAME is used itself, by the same rules as a switch.
 - The rules above for stopping a compile, and for keeping its outcome, apply once they hold for every variant that shares it. But a result that's finished is kept under `--keep` even if no variant wants it any more.
 - The result of a compile that ended while one of its variants had no text stays while that variant waits for it, even over `--keep` or with 0, as rule 1 needs. It counts towards the limit.
 - If the screen needs the place of a compile whose variants have all lost its text, the watcher looks for another variant with that text for 0.2 s, and then stops the compile. If the screen doesn't need the place, it looks at them all.

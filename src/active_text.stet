@@ -35,7 +35,11 @@ pub fn Recipe.macros(self) -> conditions.Macros {
 
 // The switches to define for the compiler. `text` is the active text without them.
 pub fn Recipe.switches_for(self, text: [u8]) -> List<Define> {
-  if @omits_unused_switches { used_switches.among(@switches, text, @predefined) } else { @switches }
+  if @omits_unused_switches {
+    used_switches.among(@switches, text, @predefined, @arguments.value)
+  } else {
+    @switches
+  }
 }
 
 pub fn lines_defining(switches: [Define]) -> List<u8> {

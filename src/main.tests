@@ -2152,3 +2152,13 @@ test "a placeholder in a file's or a folder's name is plain text" with scenarios
     expect result.starts_with("day[/here/{folder}/") and result.ends_with("/{file}]")
   })
 }
+
+test "--reuse leaves in a switch that a shader's -D brings into its code" with scenarios {
+  with_project(() => {
+    list_shaders("shader a a\narguments -Da=LOD -Db=FOG\nswitch LOD 1 2\nswitch FOG")
+    expect run_command("show --reuse shaders.txt a+LOD=2+FOG").stdout == "#define LOD 2\na\n"
+    expect build_hlsl(options: "--reuse").exit_code == 0
+    expect next_compiles().count(line => line.starts_with("#define LOD")) == 2
+    expect read_file("out/a+LOD=2+FOG") == "#define LOD 2\na[-Da=LOD][-Db=FOG]"
+  })
+}

@@ -1,8 +1,11 @@
 // `switches` is like "A=1 B=A", and the result like "A B".
-fn used_in(text: Str, switches: Str, predefined: Str = "0") -> Text {
+fn used_in(text: Str, switches: Str, predefined: Str = "0", arguments: Str = "") -> Text {
   defines =
     switches.words().map(word => Define { name: word.cut('=').0, value: word.cut('=').1 else "1" })
-  among(defines, text, [Define { name: "P", value: predefined }]).map(used => used.name).join(" ")
+  words = arguments.words().map(word => "{word}")
+  among(defines, text, [Define { name: "P", value: predefined }], words)
+    .map(used => used.name)
+    .join(" ")
 }
 
 expect used_in("", "FOG") == ""
@@ -17,6 +20,15 @@ expect used_in("USE_ FOG", "USE_FOG", predefined: "a##b") == "USE_FOG"
 expect used_in("USE_ FOG %:%:", "USE_FOG") == "USE_FOG"
 expect used_in("## A AB BC", "ABC A07A ABB") == "ABC A07A"
 expect used_in("## USE_ KIND", "USE_SKIN USE_FOG KIND=SKIN OTHER=FOG") == "USE_SKIN KIND"
+
+test "an argument uses a switch only by the value of a macro that's used" {
+  defining = each("-DL=A", "/DL=A+1", "-D L=A", "-DL(x)=x*A", "-DL=0 -DL=A", "-DM=A -DL=M")
+  expect used_in("L", "A B", arguments: defining) == "A"
+  expect used_in("LL", "A B", arguments: defining) == ""
+  expect used_in("C", "A B C=L", arguments: defining) == "A C"
+  expect used_in("L", "A B", arguments: "-E A -DB -DL -DA=1 -D=B =B -L=B") == ""
+  expect used_in("J(A, B)", "AB", arguments: "-DJ(x,y)=x##y") == "AB"
+}
 
 // The rest compares it with the ticket's words, on an alphabet that's small enough to collide.
 table Piece | spelling: Str {

@@ -9,7 +9,7 @@ from pathlib import Path
 PROGRAM = os.environ["PROGRAM"]
 PARTS = ["A", "B", "C", "_"]
 SWITCHES = ["A", "B", "AB", "BC", "A_C", "CC", "A0", "B1", "C12"]
-WORDS = PARTS * 3 + SWITCHES + ["P", "M", "1", "2", "__COUNTER__"]
+WORDS = PARTS * 3 + SWITCHES + ["P", "M", "G", "1", "2", "__COUNTER__"]
 
 
 def output(*command, text=None):
@@ -31,15 +31,16 @@ shortened = 0
 for seed in range(300):
     random.seed(seed)
     switches = [(name, random.choice(WORDS)) for name in random.sample(SWITCHES, 7)]
-    predefined = random.choice(WORDS)
-    Path("m").write_text(f"predefined P {predefined}\nshader s s\n"
+    predefined, argument = random.choice(WORDS), f"-DG={random.choice(WORDS)}"
+    Path("m").write_text(f"predefined P {predefined}\nshader s s\narguments {argument}\n"
                          + "".join(f"switch {name} {value}\n" for name, value in switches))
     Path("s").write_text(f"#define join(x, y) x {random.choice(['##', '##', '%:%:', '+'])} y\n"
                          f"#define expand_and_join(x, y) join(x, y)\n#define M {term(0)}\n"
                          f"{term(1)} {term(1)} {term(2)} // {term(0)}\n")
     variant = "s" + "".join(f"+{name}={value}" for name, value in switches)
     whole, short = (output(PROGRAM, "show", *flags, "m", variant) for flags in [[], ["--reuse"]])
-    expected, found = (output("cpp", "-P", f"-DP={predefined}", text=text).split() for text in [whole, short])
+    expected, found = (output("cpp", "-P", f"-DP={predefined}", argument, text=text).split()
+                       for text in [whole, short])
     assert found == expected, (seed, short)
     shortened += short != whole
 assert shortened > 150, shortened
