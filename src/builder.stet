@@ -491,9 +491,10 @@ fn Builder.start_compile(edit self, id: Int) {
 
   // The schedule is told the fingerprint of the very bytes that are saved for this variant's job,
   // and those are the text that's just been worked out.
-  claim before Builder.launch(_, launched, key, job) {
+  claim before Builder.launch(builder, launched, key, job) {
     last Results.prepare(_, file_name, bytes) returned made
       and job.input == made.input
+      and builder.compiler_for(launched) == compiler_used
       and key.fingerprint == compiler_used.fingerprint(file_name, bytes)
       and last Builder.examine(_, launched) returned some((text, _))
       and bytes == text.bytes
@@ -514,7 +515,10 @@ fn Builder.start_compile(edit self, id: Int) {
 
 fn Builder.launch(edit self, id: Int, key: AttemptKey, job: Job) {
   require not @attempts.has(key)
-  claim before Compiler.start(_, given) { given.input == job.input }
+  claim before Compiler.start(used, given) {
+    used == (old self).compiler_for(id) and given.input == job.input
+  }
+
   claim if succeeds {
     @progress[id].compile == :running(key.fingerprint) and @attempt_of(id)?.job?.input == job.input
   }

@@ -19,6 +19,14 @@ const max_message_bytes = 64 << 10
 
 // Returns the command for a shader whose own arguments are `words`.
 pub fn Compiler.for_shader(self, words: [Text]) -> Compiler {
+  claim result.program == @program
+  claim if not @arguments.has(`{args}`) { result.arguments == @arguments + words }
+  claim if @arguments.has(`{args}`) { result.arguments == spliced(@arguments, words) }
+
+  // Nothing is lost, of the shader's words or of the command.
+  claim every word in words { result.arguments.has(word) }
+  claim every word in @arguments { word == `{args}` or result.arguments.has(word) }
+
   arguments = if @arguments.has(`{args}`) {
     @arguments.flat_map(argument => if argument == `{args}` { copy words } else { [argument] })
   } else {
@@ -26,6 +34,12 @@ pub fn Compiler.for_shader(self, words: [Text]) -> Compiler {
   }
 
   Compiler { program: @program, arguments, time_limit: @time_limit }
+}
+
+// The command with `words` in the place of each {args}.
+spec fn spliced(command: [Text], words: [Text]) -> [Text] {
+  last = command.last() else return []
+  spliced(command[..command.size - 1], words) + if last == `{args}` { words } else { [last] }
 }
 
 pub fn Compiler.fingerprint(self, file_name: Str, text: [u8]) -> Fingerprint {
@@ -36,7 +50,6 @@ pub fn Compiler.fingerprint(self, file_name: Str, text: [u8]) -> Fingerprint {
 }
 
 pub fn Compiler.start(self, job: Job) -> exec.StartResult {
-  arguments = @arguments.map(word => filled_in(word, job))
   options = exec.Start {
     output: :file(job.log_path(), :truncate),
     error: :same_as_output,
@@ -44,7 +57,17 @@ pub fn Compiler.start(self, job: Job) -> exec.StartResult {
     group: :tree(1s),
   }
 
-  exec.start(exec.any_program(@program, arguments), options)
+  exec.start(exec.any_program(@program, @arguments_for(job)), options)
+}
+
+fn Compiler.arguments_for(self, job: Job) -> List<Text> {
+  // Each stays one argument, in its place, and only one with a placeholder is changed.
+  claim result.size == @arguments.size
+  claim every at, word in @arguments {
+    result[at] == word or word.contains(`{in}`) or word.contains(`{out}`)
+  }
+
+  @arguments.map(word => filled_in(word, job))
 }
 
 // The input's own path may have {out} in it, which has to stay.
