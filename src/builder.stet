@@ -2,6 +2,7 @@
 part reuse
 
 import children { Children }
+import exec
 import tasks
 import ./active_text { ActiveText, NoText, Recipe }
 import ./compiler { Compiler, Outcome }
@@ -233,6 +234,8 @@ spec fn Builder.has_only_moved(self, id: Int, earlier: Builder) -> Bool {
 }
 
 fn Builder.stop(edit self, key: AttemptKey) {
+  claim @attempts.get(key)?.is_stopped == true
+
   if @attempts[key].is_running() { @compilers.stop(key) }
   @attempts[key].is_stopped = true
 }
@@ -311,6 +314,12 @@ fn Builder.failing_count(self) -> Int {
 fn Builder.has_unexamined(self) -> Bool { @progress.any(variant => variant.wanted is :unexamined) }
 
 fn Builder.wait(edit self) {
+  claim before Builder.end_compile(_, key, ending) {
+    last Children<AttemptKey>.next returned some(:exited(ended, how))
+      and ended == key
+      and how == ending
+  }
+
   // If it's idle and hasn't said so, there are more kept results to remove.
   has_more_to_do = @is_busy and (@has_unexamined() or not @ready.is_empty() or @is_idle())
   until_due = min(@sources.time_until_due(), @screen.time_until_due())
@@ -320,13 +329,38 @@ fn Builder.wait(edit self) {
   for id in touched { @sources.suspect(id) }
   while @compilers.next() is some(event) {
     :exited(key, ending) = event else panic("a compiler has no pipes")
-    job = @attempts[key].job else panic("a compiler has a job")
-    outcome = @options.compiler.outcome(job, ending)
-    @attempts[key].outcome = outcome
-    for id in @attempts[key].variants.keys().sorted() { @ready.push_back(id) }
-    if @options.reuses {
-      @store_outcome(key, job, has_result: outcome.failure is none)
-    }
+    @end_compile(key, ending)
+  }
+}
+
+fn Builder.end_compile(edit self, key: AttemptKey, ending: exec.RunResult) {
+  spec attempt = (old @attempts).get(key)
+
+  // A failed or stopped compile's output is never kept.
+  claim before Results.keep(_, job, _) {
+    attempt?.is_stopped == false
+      and ending.status is :exited(0)
+      and ending.complete
+      and last Job.secure_result(secured) returned true
+      and identical(secured, job)
+  }
+
+  // What's kept is this compile's own output, under its own fingerprint.
+  claim before Results.keep(_, job, fingerprint) {
+    attempt?.job is some(own) and identical(job, own) and fingerprint == key.fingerprint
+  }
+
+  // Its variants are told just how it was judged.
+  claim if succeeds and @attempts.get(key)?.outcome is some(told) {
+    last Compiler.outcome(_, _, ending) returned judged and told == judged
+  }
+
+  job = @attempts[key].job else panic("a compiler has a job")
+  outcome = @options.compiler.outcome(job, ending)
+  @attempts[key].outcome = outcome
+  for id in @attempts[key].variants.keys().sorted() { @ready.push_back(id) }
+  if @options.reuses {
+    @store_outcome(key, job, has_result: outcome.failure is none)
   }
 }
 

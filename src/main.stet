@@ -1,4 +1,5 @@
 // shaderwatch: compiles only the shader variants that an edit can reach.
+import children
 import cli
 import io
 import sockets
@@ -11,6 +12,7 @@ import ./manifest { InvalidManifest }
 import ./results
 import ./schedule
 import ./sources { Sources }
+import ./store
 import ./watches { Watches }
 
 // Compiles only the shader variants that an edit can reach.
@@ -60,6 +62,14 @@ BuildOptions is cli.Cli {
 
 // Every result is installed by the one function whose claim says when it may be.
 claim never uses results.Results.install except [builder.Builder.conclude]
+
+// A compiler's output is kept only by the one function whose claim says when it may be.
+claim never uses results.Results.keep except [builder.Builder.end_compile]
+claim never uses store.Store.keep except [results.Results.keep]
+claim never uses builder.Builder.end_compile except [builder.Builder.wait]
+
+// A compile that's stopped is marked as such, unless the watcher is exiting.
+claim never uses children.Children.stop except [builder.Builder.stop, children.Children.stop_all]
 
 // Every compile is started in its turn, and with the fingerprint of what it's given.
 claim never uses builder.Builder.start_compile except [builder.Builder.start_compiles]

@@ -1590,6 +1590,18 @@ fn kept_files() -> List<Text> {
   main_host().edit_disk(disk => disk.files.keys()).filter(path => path.contains("/kept/"))
 }
 
+test "what a failed or stopped compile wrote isn't kept" with scenarios {
+  text = each("typo", "crash", "stuck")
+  with_project(() => {
+    _ = start_watching("--reuse")
+    before = kept_files().sorted()
+    write_file("src/sky.frag", text)
+    expect next_compiles() == [text]
+    write_file("src/sky.frag", "#include <light.h>\nsky")
+    expect next_compiles() == [] and kept_files().sorted() == before and not has_work_files()
+  })
+}
+
 type Damage = intact | removed | cut_short | altered
 
 fn Damage.befall(self, path: Str) {

@@ -109,6 +109,10 @@ pub fn Results.prepare_copy(edit self, variant: Str, fingerprint: Fingerprint) -
 }
 
 pub fn Results.keep(edit self, job: Job, fingerprint: Fingerprint) {
+  claim before Store.keep(_, given, path) {
+    given == fingerprint and identical(path, job.output_path())
+  }
+
   if edit @store is some(kept) { kept.keep(fingerprint, job.output_path()) }
 }
 

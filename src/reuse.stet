@@ -55,6 +55,8 @@ fn Builder.one_for_each_text(self, ids: [Int]) -> List<Int> {
 
 // Moves the result of a compile that has just ended to the store, where variants copy it from.
 fn Builder.store_outcome(edit self, key: AttemptKey, job: Job, has_result: Bool) {
+  claim identical(@attempts, old @attempts) or not @attempts.has(key)
+
   if has_result and not @attempts[key].is_stopped { @results.keep(job, key.fingerprint) }
   job.remove()
   if @attempts[key].is_stopped or @attempts[key].variants.is_empty() { @dissolve(key) }

@@ -42,6 +42,13 @@ pub type Store {
     every name in names { @stamps.get(name)?.fingerprint == fingerprint }
   }
 
+  // While it's open, a result only becomes known by being handed to `keep`, or by being installed.
+  claim every pub method except [keep, note_installed] {
+    every fingerprint: Fingerprint {
+      (old self).may_have(fingerprint) or not @may_have(fingerprint)
+    }
+  }
+
 // `last_used` is also the file's date, which is how the next start knows it.
 type Kept { stamp: Stamp, size: Size, last_used: Moment }
 
