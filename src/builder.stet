@@ -550,7 +550,8 @@ fn Builder.start_compile(edit self, id: Int) {
 fn Builder.launch(edit self, id: Int, key: AttemptKey, job: Job) {
   require not @attempts.has(key)
   claim before Compiler.start(used, given) {
-    used == (old self).compiler_for(id) and given.input == job.input
+    used == (old @options).compiler.for_shader((old @variants)[id].recipe.arguments.value)
+      and given.input == job.input
   }
 
   claim if succeeds {
