@@ -2174,3 +2174,35 @@ test "--reuse leaves in a switch that a shader's -D brings into its code" with s
     expect read_file("out/a+LOD=2+FOG") == "#define LOD 2\na[-Da=LOD][-Db=FOG]"
   })
 }
+
+// The rest is about where a comment begins.
+test "a quoted /* in an untaken branch compiles nothing, and loses no code" with scenarios {
+  edited = each("#error include 'lights/*.h' first", "don't use data/*.bin")
+  rest = "#else\nfloat fog = 1.0; /* thick */\nfloat sun = 2.0;\n#endif\nfloat end;\n"
+  command = `build m.txt -o out -j 1 --settle 0s -- cc {in} {out}`
+  with_project(() => {
+    expect run_on_shader(command, "#ifdef OLD\n#error include the lights first\n{rest}")
+      == CommandResult { stdout: "installed a\nidle: 1 up to date, 0 failing\n" }
+    expect run_on_shader(command, "#ifdef OLD\n{edited}\n{rest}")
+      == CommandResult { stdout: "idle: 1 up to date, 0 failing\n" }
+    expect read_file("out/a") == "float fog = 1.0; float sun = 2.0; float end;"
+  })
+}
+
+test "a single quote hides comments, but not one in a number or an include's name" with scenarios {
+  source = [
+    "#if 0\ndon't use data/*.bin\n#else\nfloat fog; /* it's thick */\n#endif",
+    `int a = '\'/*'; // one`,
+    "int b = 'x//y'; /* two */",
+    "int c = 1'000; /* three\n#error never\n*/",
+    "#include <ann's.h> // four",
+    `say("it's"); // five`,
+  ].join("\n")
+  with_project(() => {
+    write_file("ann's.h", "float ann;\n")
+    expect run_on_shader("show m.txt a", source, "search .") == CommandResult {
+      stdout: "float fog;\nint a = '\\'/*';\nint b = 'x//y';\nint c = 1'000;\nfloat ann;\n"
+        + "say(\"it's\");\n",
+    }
+  })
+}
