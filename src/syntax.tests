@@ -58,3 +58,48 @@ test "a directive that can't be followed is a mistake" {
 test "any bytes can be parsed" (file: List<u8>) {
   expect parse(file).map(line => line.number).is_sorted()
 }
+
+// The rest builds lines that look as if they had comments, and have none.
+table Quoted | text: Str {
+  block      | "/*"
+  line       | "//"
+  close      | "*/"
+  letter     | "a"
+  digit      | "1"
+  single     | `\'`
+  double     | `\"`
+  backslash  | `\\`
+}
+
+// What a quote stands beside decides whether it begins anything.
+table Word     | form: Str {
+  string       | `"'@"`
+  character    | `'"@'`
+  prefixed     | "u8'@'"
+  after_number | "1'/@'"
+  decimal      | "1'000"
+  hexadecimal  | "0xFF'FF'FF'FF"
+  fraction     | "1.'5e-1'0'0"
+}
+
+fn spell(form: Str, inside: [Quoted]) -> Text {
+  form.replace("@", inside.map(part => part.text).join(""))
+}
+
+test "a comment begins just where no quote is open" (
+  words: List<(Word, List<Quoted>)>,
+  last: List<Quoted>,
+) {
+  code = words.map(((word, inside)) => " {spell(word.form, inside)}").join("")
+  expect numbered("a{code}/*\n*/b// c\nd") == "1:a{code} b|3:d"
+
+  unclosed = spell(each("don't@.", "x1'0@.", "\"@."), last)
+  expect numbered("a{code} {unclosed}\nb/**/c") == "1:a{code} {unclosed}|2:b c"
+}
+
+test "nothing begins in an include's name" (inside: List<Quoted>) {
+  directive = each("#include", " # include ", "#include_next", "#import")
+  line = directive + spell(each("<@>", "<'@>"), inside)
+  expect numbered("{line}/*\n*/\nb") == "1:{line}|3:b"
+  expect numbered("{directive}\"a\\\"/*\n*/\nb") == "1:{directive}\"a\\\"|3:b"
+}
