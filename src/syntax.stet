@@ -75,7 +75,7 @@ fn add_without_comments(edit text: List<u8>, line: [u8], number: Int, open_since
       text.push(' ')
       rest = rest[1..]
     } else {
-      size = size_of_piece(rest)
+      size = size_of_piece(rest, text)
       text.extend(rest[..size])
       rest = rest[size..]
     }
@@ -84,24 +84,52 @@ fn add_without_comments(edit text: List<u8>, line: [u8], number: Int, open_since
   comment_start
 }
 
-// The size of the string or character that `text` begins with, or else 1.
-fn size_of_piece(text: [u8]) -> Int {
-  match text {
-    ['"', ..] => size_of_string(text)
-    ['\'', '\\', _, '\'', ..] => 4
-    ['\'', _, '\'', ..] => 3
-    else => 1
+// The size of what `text` begins with, in which no comment can begin. `before` is the line so far.
+fn size_of_piece(text: [u8], before: [u8]) -> Int {
+  match text[0] {
+    '<' | '"' if awaits_file_name(before) and size_of_file_name(text) is some(size) => size
+    '"' | '\'' => size_of_quotation(text)
+    '0'..='9' => size_of_number(text)
+    // A name is taken whole, since a digit in one, as in u8'a', begins no number.
+    else => max(text.find_where(byte => not is_in_word(byte)) else text.size, 1)
   }
 }
 
-// A string that isn't closed ends with its line.
-fn size_of_string(text: [u8]) -> Int {
+fn is_in_word(byte: u8) -> Bool {
+  byte is 'a'..='z' | 'A'..='Z' | '0'..='9' | '_' | '$' | 0x80..=0xff
+}
+
+fn awaits_file_name(line: [u8]) -> Bool {
+  directive = line.trim().strip_prefix("#") else return false
+  ["include", "include_next", "import", "embed"].any(name => directive.trim_start() == name.bytes)
+}
+
+// A backslash escapes nothing here. Returns none if the name isn't closed.
+fn size_of_file_name(text: [u8]) -> Int? {
+  text[1..].find(if text[0] == '<' { '>' } else { '"' }).map(size => size + 2)
+}
+
+// A quote that isn't closed ends with its line.
+fn size_of_quotation(text: [u8]) -> Int {
   var at = 1
-  while at < text.size and text[at] != '"' {
+  while at < text.size and text[at] != text[0] {
     at += if text[at] == '\\' { 2 } else { 1 }
   }
 
   min(at + 1, text.size)
+}
+
+// Goes as far as C's preprocessor does, through such numbers as 1'000, 0xFF'FF and 1.5e-3f.
+fn size_of_number(text: [u8]) -> Int {
+  var at = 1
+  loop {
+    match text[at..] {
+      ['e' | 'E' | 'p' | 'P', '+' | '-', ..] => at += 2
+      ['\'', 'a'..='z' | 'A'..='Z' | '0'..='9' | '_', ..] => at += 2
+      [next, ..] if next == '.' or is_in_word(next) => at += 1
+      else => return at
+    }
+  }
 }
 
 fn parse_line(number: Int, text: [u8]) -> Line? {
