@@ -211,6 +211,30 @@ test "a predefined name can't also be a switch, or undefined" with scenarios {
   })
 }
 
+test "a predefined name can't be given another value, even under another shader" with scenarios {
+  with_project(() => {
+    write_file(
+      "m.txt",
+      "shader sky s.hlsl\n  arguments -D__STAGE=0\n  predefined __STAGE 0\n"
+        + "shader skin s.hlsl\n  arguments -D__STAGE=1\n  predefined __STAGE 1\n",
+    )
+    expect run_command(each("list m.txt", `build m.txt -o out -- cc {in} {out}`)) == CommandResult {
+      exit_code: 2,
+      stderr: "shaderwatch: m.txt:6: __STAGE is already predefined as 0, for every shader\n",
+    }
+  })
+}
+
+test "a predefined line applies to every shader, and may be repeated" with scenarios {
+  lines = "predefined __MODEL 6\nswitch __STAGE 0\n"
+    + "shader skin a.frag\npredefined __MODEL 6\npredefined WAVES 1\nswitch __STAGE 1"
+  source = "#if __STAGE == 0 && __MODEL == 6 && WAVES\npixel\n#else\nvertex\n#endif\n"
+  with_project(() => {
+    expect run_on_shader("show m.txt a+__STAGE=0", source, lines)
+      == CommandResult { stdout: "#define __STAGE 0\npixel\n" }
+  })
+}
+
 test "a condition follows C's rules for unsigned numbers" with scenarios {
   source = """
     #if ~0u > 0
