@@ -107,3 +107,41 @@ test "a variant has the macros that it's named for, unless lines contradict" (
 
   expect contradicted.is_empty()
 }
+
+table Value | text: Str {
+  zero      | "0"
+  one       | "1"
+  sum       | "1 + 1"
+  tight_sum | "1+1"
+}
+
+// None stands for a `shader` line.
+test "every predefined line holds for every variant, or the first that can't is named" (
+  lines: List<(Name, Value)?>,
+) {
+  var text = ""
+  for at, line in lines {
+    text.add(match line {
+      some((name, value)) => "predefined {name.name} {value.text}{" ".repeat(at % 2)}\n"
+      none => "shader s{at} s\n"
+    })
+  }
+
+  given = lines.filter_map(line => line)
+  variants = parse("m", "{text}shader last s") catch e {
+    (place, reason) = e.message.cut(' ')
+    at = (place.trim_prefix("m:").trim_suffix(":").to_int() else panic("{e.message}")) - 1
+    some((name, value)) = lines[at] else panic("{e.message}")
+    expect reason?.starts_with(name.name) == true
+    expect Value.all.any(other => other != value and lines[..at].has((name, other)))
+    expect complaint(text.lines()[..at].join("\n")) == "none"
+    return
+  }
+
+  for _, recipe in variants {
+    for (name, value) in given {
+      expect recipe.macros().defined[name.name] == :plain(tokens.split(value.text))
+      expect given.all(other => other.0 != name or other.1 == value)
+    }
+  }
+}
