@@ -37,6 +37,7 @@
 - The watcher exits with 2 if the compiler can't be started, if the `--out` folder can't be written or another watcher has it, or if a result would replace a source or a link to one. A source is the manifest, or a file that some variant reaches. So the first result to replace a file from elsewhere waits until every variant has been examined.
 - A result replaces any other file in its place, even one that the watcher didn't make.
 - A variant fails if it reaches something that the watcher can't follow: a macro with arguments in a condition, an include named by a macro, `#include_next`, `#import`, `#embed`, or `#pragma push_macro` or `pop_macro`.
+- Two `predefined` values count as the same only if they're written the same, apart from the space around them. So `1` and `01` clash, and so do `1+1` and `1 + 1`.
 - An `#undef` doesn't stand in for an `undefined` line, and nor does a switch that's off. So a `GL_` name is refused after either, unless it has that line.
 - In a condition, a signed overflow is a mistake, and so are a division by zero, a shift by less than 0 or over 63, and a decimal number from 2^63 up that has no `u`.
 - In every file a line ends with LF, CR LF or CR, and a byte order mark is ignored.

@@ -53,10 +53,7 @@ fn Draft.add_line(edit self, line: Str) {
   (name, rest) = cut_word(argument)
   match keyword {
     "search" if not argument.is_empty() => @search_path.push(beside(@path, argument))
-    "predefined" if not rest.is_empty() => {
-      check_macro_name(name)
-      @predefined.push(Define { name, value: rest })
-    }
+    "predefined" if not rest.is_empty() => @add_predefined(name, rest)
     "undefined" if not name.is_empty() and rest.is_empty() => {
       check_macro_name(name)
       @undefined.push(name)
@@ -85,6 +82,15 @@ fn Draft.check_for_contradiction(self, name: Str) {
   if @shaders.any(shader => shader.switches.any(switch => switch.name == name)) {
     fail invalid("{name} is both predefined and a switch")
   }
+}
+
+fn Draft.add_predefined(edit self, name: Str, value: Str) {
+  check_macro_name(name)
+  if @predefined.first_where(other => other.name == name and other.value != value) is some(other) {
+    fail invalid("{name} is already predefined as {other.value}, for every shader")
+  }
+
+  @predefined.push(Define { name, value })
 }
 
 fn Draft.add_shader(edit self, name: Str, path: Str) {
