@@ -2199,6 +2199,36 @@ test "--reuse leaves in a switch that a shader's -D brings into its code" with s
   })
 }
 
+test "--reuse leaves in a switch however an argument spells its macro" with scenarios {
+  word = each("--define-macro=a=QUALITY", "-Wp,-Da=QUALITY")
+  with_project(() => {
+    list_shaders("shader a a\narguments {word}\nswitch QUALITY 1 2")
+    expect build_hlsl(options: "--reuse").exit_code == 0
+    for level in 1..=2 {
+      expect read_file("out/a+QUALITY={level}") == "#define QUALITY {level}\na[{word}]"
+    }
+  })
+}
+
+test "show --reuse defines each switch that its own shader's arguments name" with scenarios {
+  lines = """
+    arguments --define-macro=LEVEL=QUALITY -Wp,-DSTEPS=TAPS
+    arguments -DSPARE=WET -DLIMIT=FOG_MAX
+    switch QUALITY 1 2
+    switch TAPS 4 16
+    switch WET
+    switch FOG
+    switch DEBUG
+    shader b a.frag
+    arguments -DLEVEL=DEBUG
+    """
+  source = "int q = LEVEL + STEPS + LIMIT;\n"
+  with_project(() => {
+    expect run_on_shader("show --reuse m.txt a+QUALITY=2+TAPS=4+WET+FOG+DEBUG", source, lines)
+      == CommandResult { stdout: "#define QUALITY 2\n#define TAPS 4\n#define WET 1\n{source}" }
+  })
+}
+
 // The rest is about where a comment begins.
 test "a quoted /* in an untaken branch compiles nothing, and loses no code" with scenarios {
   edited = each("#error include 'lights/*.h' first", "don't use data/*.bin")
