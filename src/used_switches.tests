@@ -38,6 +38,7 @@ table Piece | spelling: Str {
   digit     | "2"
   dot       | "."
   minus     | "-"
+  equals    | "="
   paste     | "##"
 }
 
@@ -50,7 +51,13 @@ fn can_be_joined(name: Str, words: [Text]) -> Bool {
     or words.any(word => name.strip_prefix(word) is some(rest) and can_be_joined(rest, words))
 }
 
-test "matches a plain model" (text: List<Piece>, predefined: Few, drawn: List<(Few, Few)>) {
+test "matches a plain model" (
+  text: List<Piece>,
+  predefined: Few,
+  drawn: List<(Few, Few)>,
+  drawn_arguments: List<Few>,
+) {
+  arguments = drawn_arguments.map(word => spell(word))
   var switches = List<Define>()
   for (ending, value) in drawn {
     name = "A{spell(ending.filter(piece => piece is :a | :b | :line | :digit))}"
@@ -61,13 +68,16 @@ test "matches a plain model" (text: List<Piece>, predefined: Few, drawn: List<(F
 
   var used = List<Define>()
   for _ in switches {
-    all = ([spell(text), spell(predefined)] + used.map(switch => switch.value)).join(".")
-    words = all.split_in(ascii_set(".-#")).filter(word => word != "").map(word => "{word}")
+    all = ([spell(text), spell(predefined)] + arguments + used.map(switch => switch.value)).join(
+      "."
+    )
+    words = all.split_in(ascii_set(".-=#")).filter(word => word != "").map(word => "{word}")
     parts = words + List.filled_by(10, digit => "{digit}")
     used = switches.filter(switch => {
       words.has(switch.name) or (all.contains("##") and can_be_joined(switch.name, parts))
     })
   }
 
-  expect among(switches, spell(text), [Define { name: "P", value: spell(predefined) }]) == used
+  expect among(switches, spell(text), [Define { name: "P", value: spell(predefined) }], arguments)
+    == used
 }

@@ -10,6 +10,8 @@ PROGRAM = os.environ["PROGRAM"]
 PARTS = ["A", "B", "C", "_"]
 SWITCHES = ["A", "B", "AB", "BC", "A_C", "CC", "A0", "B1", "C12"]
 WORDS = PARTS * 3 + SWITCHES + ["P", "M", "G", "1", "2", "__COUNTER__"]
+SPELLINGS = ["-DG=", "-D G=", "--define-macro=G=", "--define-macro G=", "-Wp,-DG=", "-Wp,-DH=0,-D,G=",
+             "-Xpreprocessor -DG="]
 
 
 def output(*command, text=None):
@@ -28,19 +30,19 @@ if not shutil.which("cpp"):
     raise SystemExit
 
 shortened = 0
-for seed in range(300):
+for seed in range(600):
     random.seed(seed)
     switches = [(name, random.choice(WORDS)) for name in random.sample(SWITCHES, 7)]
-    predefined, argument = random.choice(WORDS), f"-DG={random.choice(WORDS)}"
-    Path("m").write_text(f"predefined P {predefined}\nshader s s\narguments {argument}\n"
+    predefined, arguments = random.choice(WORDS), random.choice(SPELLINGS) + random.choice(WORDS)
+    Path("m").write_text(f"predefined P {predefined}\nshader s s\narguments {arguments}\n"
                          + "".join(f"switch {name} {value}\n" for name, value in switches))
     Path("s").write_text(f"#define join(x, y) x {random.choice(['##', '##', '%:%:', '+'])} y\n"
                          f"#define expand_and_join(x, y) join(x, y)\n#define M {term(0)}\n"
                          f"{term(1)} {term(1)} {term(2)} // {term(0)}\n")
     variant = "s" + "".join(f"+{name}={value}" for name, value in switches)
     whole, short = (output(PROGRAM, "show", *flags, "m", variant) for flags in [[], ["--reuse"]])
-    expected, found = (output("cpp", "-P", f"-DP={predefined}", argument, text=text).split()
+    expected, found = (output("cpp", "-P", f"-DP={predefined}", *arguments.split(), text=text).split()
                        for text in [whole, short])
     assert found == expected, (seed, short)
     shortened += short != whole
-assert shortened > 150, shortened
+assert shortened > 300, shortened
