@@ -1,7 +1,7 @@
 # Notes
 
 ## Open questions
-- Should `show --reuse` define a switch that only an `arguments` line brings into the code, as `-DLEVEL=QUALITY` does in a text that uses LEVEL? The ticket says that `show` prints what it did before, but leaving QUALITY out would break rule 9. So in just that case the switch counts as used, and `show --reuse` prints its `#define`.
+None.
 
 ## Rules that must always hold
 1. An edit inside a branch that a variant doesn't take never recompiles that variant.
@@ -12,7 +12,7 @@
 6. A condition never guesses at `true` or a `GL_` name.
 7. No variant is compiled from a file that hasn't settled.
 8. A variant only ever gets a result that was compiled from exactly its current text and file name, by the current command with its shader's current arguments.
-9. Leaving out a switch never changes the code that the compiler gets after expanding macros, apart from line numbers.
+9. Leaving out a switch never changes the code that the compiler gets after expanding macros, apart from line numbers, however the shader's arguments spell a macro.
 10. With `--reuse`, no text is compiled while a good result for it is installed or kept, or its compile is running.
 11. A failed or stopped compile's output is never kept for reuse.
 12. The compiler gets its shader's words in order, each as one argument, with only `{in}` and `{out}` changed.
@@ -47,7 +47,6 @@
 
 ## Other rules with `--reuse`
 - A name can be spelled with any digits, even ones that aren't in the text, as `__LINE__` may supply them. `%:%:`, which is C's other spelling of `##`, counts as `##`.
-- A word of an `arguments` line that looks like `-DNAME=VALUE`, `/DNAME=VALUE` or `NAME=VALUE` is taken for a macro. Its value can use a switch, but only if NAME is used itself, by the same rules as a switch.
 - The rules above for stopping a compile, and for keeping its outcome, apply once they hold for every variant that shares it. But a result that's finished is kept under `--keep` even if no variant wants it any more.
 - The result of a compile that ended while one of its variants had no text stays while that variant waits for it, even over `--keep` or with 0, as rule 1 needs. It counts towards the limit.
 - If the screen needs the place of a compile whose variants have all lost its text, the watcher looks for another variant with that text for 0.2 s, and then stops the compile. If the screen doesn't need the place, it looks at them all.

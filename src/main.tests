@@ -2189,13 +2189,14 @@ test "a placeholder in a file's or a folder's name is plain text" with scenarios
   })
 }
 
-test "--reuse leaves in a switch that a shader's -D brings into its code" with scenarios {
+test "--reuse leaves in a switch that a shader's -D names, used or not" with scenarios {
   with_project(() => {
-    list_shaders("shader a a\narguments -Da=LOD -Db=FOG\nswitch LOD 1 2\nswitch FOG")
-    expect run_command("show --reuse shaders.txt a+LOD=2+FOG").stdout == "#define LOD 2\na\n"
+    list_shaders("shader a a\narguments -Da=LOD -Db=FOG\nswitch LOD 1 2\nswitch FOG\nswitch WET")
+    text = "#define LOD 2\n#define FOG 1\na"
+    expect run_command("show --reuse shaders.txt a+LOD=2+FOG+WET").stdout == "{text}\n"
     expect build_hlsl(options: "--reuse").exit_code == 0
-    expect next_compiles().count(line => line.starts_with("#define LOD")) == 2
-    expect read_file("out/a+LOD=2+FOG") == "#define LOD 2\na[-Da=LOD][-Db=FOG]"
+    expect next_compiles().count(line => line.starts_with("#define LOD")) == 4
+    expect read_file("out/a+LOD=2+FOG+WET") == "{text}[-Da=LOD][-Db=FOG]"
   })
 }
 

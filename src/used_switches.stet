@@ -1,11 +1,10 @@
 // Finds the switches that a compiler could come upon as it expands the macros in a text.
 import ./active_text { Define }
-import ./tokens
 
 const word_bytes = ascii_set_where(c => c is 'a'..='z' | 'A'..='Z' | '0'..='9' | '_')
 
 // Returns the switches that are used, in their order. `text` is the active text without them.
-// `arguments` are the shader's own.
+// `arguments` are the shader's own. Compilers spell macros in many ways, so any may be a value.
 pub fn among(
   switches: [Define],
   text: [u8],
@@ -15,32 +14,22 @@ pub fn among(
   require every switch in switches { not switch.name.is_empty() }
 
   if switches.is_empty() { return [] }
-  var values = predefined.map(define => define.value).join("\n"), used = Set<Int>()
-  macros = switches + arguments.filter_map(word => macro_defined_by(word))
+  var values = (predefined.map(define => define.value) + arguments).join("\n"), used = Set<Int>()
   text_joins_words = joins_words(text)
 
-  // A macro's value may use another macro, even an earlier one.
+  // A switch's value may use another switch, even an earlier one.
   loop {
     known = used.size
-    for at, macro in macros {
+    for at, switch in switches {
       can_join = text_joins_words or joins_words(values)
-      if not used.has(at) and is_spelled(macro.name, text, values, can_join) {
+      if not used.has(at) and is_spelled(switch.name, text, values, can_join) {
         used.add(at)
-        values.add("\n{macro.value}")
+        values.add("\n{switch.value}")
       }
     }
 
-    if used.size == known {
-      return used.keys().sorted().filter_map(at => switches.get(at))
-    }
+    if used.size == known { return used.keys().sorted().map(at => switches[at]) }
   }
-}
-
-// Knows -DNAME=VALUE, /DNAME=VALUE and the NAME=VALUE that follows a -D. NAME may have parameters.
-fn macro_defined_by(argument: Str) -> Define? {
-  (head, value) = argument.cut('=')
-  name = tokens.cut_name(head.strip_prefix("-D") else head.trim_prefix("/D")).0
-  if name.is_empty() { none } else { Define { name, value: try value } }
 }
 
 // A compiler that's built on C's preprocessor takes %:%: for ##.

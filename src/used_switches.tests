@@ -21,13 +21,14 @@ expect used_in("USE_ FOG %:%:", "USE_FOG") == "USE_FOG"
 expect used_in("## A AB BC", "ABC A07A ABB") == "ABC A07A"
 expect used_in("## USE_ KIND", "USE_SKIN USE_FOG KIND=SKIN OTHER=FOG") == "USE_SKIN KIND"
 
-test "an argument uses a switch only by the value of a macro that's used" {
-  defining = each("-DL=A", "/DL=A+1", "-D L=A", "-DL(x)=x*A", "-DL=0 -DL=A", "-DM=A -DL=M")
-  expect used_in("L", "A B", arguments: defining) == "A"
-  expect used_in("LL", "A B", arguments: defining) == ""
+test "an argument uses the switches that it names, whether or not its macro is used" {
+  defining = each("-DL=A", "/DL=A+1", "-D L=A", "-DL(x)=x*A", "-DL=0 -DL=A", "-DM=A -DL=M", "/DL#A")
+  expect used_in(each("L", "LL"), "A B", arguments: defining) == "A"
   expect used_in("C", "A B C=L", arguments: defining) == "A C"
-  expect used_in("L", "A B", arguments: "-E A -DB -DL -DA=1 -D=B =B -L=B") == ""
+  expect used_in("L", "A B", arguments: "-E A -DB -DL -DA=1 -D=B =B -L=B") == "A B"
+  expect used_in("L", "A B", arguments: "-DB -DA=1 -DL=A_B") == ""
   expect used_in("J(A, B)", "AB", arguments: "-DJ(x,y)=x##y") == "AB"
+  expect used_in("", "AB", arguments: "A B # #") == ""
 }
 
 // The rest compares it with the ticket's words, on an alphabet that's small enough to collide.
