@@ -2261,3 +2261,147 @@ test "a single quote hides comments, but not one in a number or an include's nam
     }
   })
 }
+
+// The rest is about includes with `..`. Each of these folders has the headers one.h and two.h.
+const folders: [Str] = [".", "s", "s/lib", "lib", "lib/lib", "far", "far/lib", "far/lib/lib"]
+
+// `x` may be any kind of thing.
+table Hop | name: Str {
+  up      | ".."
+  up_too  | "./.."
+  empty   | ".//"
+  lib     | "lib"
+  x       | "x"
+  back    | "x/.."
+}
+
+type Hops = List<Hop> where it.size <= 3
+
+table Stead | target: Str? {
+  missing   | none
+  file      | none
+  folder    | none
+  near      | "lib"
+  deep      | "../far/lib/lib"
+  above     | ".."
+  absolute  | "/here/far/lib"
+}
+
+// Puts something else at s/x or lib/x, or edits the headers in one folder.
+type Shuffle = replace(is_in_lib: Bool, Stead) | rewrite(Folder)
+type Folder = Int where 0 <= it < 8
+type Shuffles = List<Shuffle> where it.size <= 5
+
+// The shader includes one.h by the `first` hops, and that includes two.h by the `second`.
+data Climb { first: Hops, second: Hops }
+
+fn way_by(hops: [Hop]) -> Text { hops.map(hop => "{hop.name}/").join("") }
+
+fn Climb.write_headers(self, folder: Str, round: Int) {
+  write_file("{folder}/one.h", "{folder}:{round}\n#include \"{way_by(@second)}two.h\"")
+  write_file("{folder}/two.h", "{folder}:{round}")
+}
+
+fn Climb.carry_out(self, shuffle: Shuffle, round: Int) {
+  match shuffle {
+    :rewrite(folder) => @write_headers(folders[folder], round)
+    :replace(is_in_lib, stead) => {
+      path = if is_in_lib { "lib/x" } else { "s/x" }
+      main_host().run_function(() => {
+        io.rename(system.any_path(path), "/here/old{round}") catch e { expect e.reason is :missing }
+      })
+
+      if stead.target is some(target) { make_link(path, target) }
+      if stead == :file { write_file(path, "") }
+      if stead == :folder { @write_headers(path, round) }
+    }
+  }
+}
+
+// Hands the system each path as it's written, beside the includer and then on the search path.
+fn find_as_written(folder: Str, way: Str, name: Str) -> (Text, Text)? {
+  main_host().run_function(() => {
+    for start in [folder, "s/../lib/"] {
+      text = io.read_text(system.any_path("{start}{way}{name}")) catch _ { continue }
+      return ("{start}{way}", "{text.cut('\n').0}")
+    }
+
+    none
+  })
+}
+
+fn Climb.result(self) -> Text? {
+  (folder, one) = try find_as_written("s/", way_by(@first), "one.h")
+  "{one} {(try find_as_written(folder, way_by(@second), "two.h")).1}"
+}
+
+test "an include finds what the system does, whatever becomes of the folders on its way" (
+  climb: Climb,
+  shuffles: Shuffles,
+  options: Options,
+) with scenarios {
+  with_project(() => {
+    for folder in folders { climb.write_headers(folder, 0) }
+    write_file("s/a", "#include \"{way_by(climb.first)}one.h\"")
+    write_file("shaders.txt", "search s/../lib\nshader a s/a")
+    watcher = start_watching(options.words)
+    var installed = climb.result()
+    for round, shuffle in shuffles {
+      climb.carry_out(shuffle, round + 1)
+      wanted = climb.result()
+      expect next_compiles() == if wanted is some(text) and text != installed { [text] } else { [] }
+      installed = wanted else installed
+      expect read_file("out/a") == installed
+      expect watcher.stdout().ends_with(if wanted is none { "1 failing\n" } else { "0 failing\n" })
+    }
+
+    expect read_file("out/a") == installed
+  })
+}
+
+test "a result isn't installed once a `..` leads elsewhere, even if that's unreported"
+    with scenarios {
+  // The last of these come after the last poll, and before the compile has ended.
+  saved_at = each(0..30) * 10ms + 700ms
+  options = each("", "--poll")
+  climb = Climb { first: [:back], second: [] }
+  with_project(() => {
+    for folder in ["s", "s/x", "far/lib", "far/lib/lib"] { climb.write_headers(folder, 0) }
+    write_file("s/a", `#include "x/../two.h"`)
+    write_file("shaders.txt", "shader a s/a")
+    wait(1s)  // So that the start needn't wait for these files.
+    watcher = start_command("watch shaders.txt -o out {options} -- cc \{in} \{out}")
+    wait(saved_at)
+    climb.carry_out(:replace(false, :deep), 1)
+    expect next_compiles() == ["s:0", "far/lib:0"] and read_file("out/a") == "far/lib:0"
+    expect watcher.stdout() == "installed a\nidle: 1 up to date, 0 failing\n"
+  })
+}
+
+test "a header that's reached by `..` has its own neighbors, and is named as it's written"
+    with scenarios {
+  source = "#include \"../lib1/one.h\"\n#include \"../lib0/zero.h\"\n#include \"gone/../h.h\"\n"
+  with_project(() => {
+    for (path, text) in [
+      ("m.txt", "search inc\nshader a s/a.frag\n"),
+      ("s/a.frag", source),
+      ("lib1/one.h", "#pragma once\n#include \"../lib0/zero.h\"\none\n"),
+      ("lib0/zero.h", "#pragma once\n#include \"../lib1/one.h\"\n#include \"near.h\"\nzero\n"),
+      ("lib0/near.h", "near zero\n"),
+      ("lib1/near.h", "near one\n"),
+      ("s/h.h", "beside\n"),
+      ("inc/h.h", "searched\n"),
+      ("inc/gone/other.h", "other\n"),
+    ] {
+      write_file(path, text)
+    }
+
+    expect run_command("show m.txt a")
+      == CommandResult { stdout: "near zero\nzero\none\nsearched\n" }
+    (text, message) = each(("#error stop here", "#error stop here"), ("typo", "unknown word"))
+    write_file("lib0/near.h", text)
+    built = run_command(`build m.txt -o out --poll -j 1 --settle 0s -- cc {in} {out}`)
+    expect built.exit_code == 1 and built.stdout == "failed a\nidle: 0 up to date, 1 failing\n"
+    expect built.stderr.starts_with("s/../lib1/../lib0/near.h:1: {message}\n")
+  })
+}
