@@ -57,6 +57,50 @@ pub fn real_path_of(path: Str) -> Text? {
   }
 }
 
+// Where a walk ended, by a path that has no links, and has `..` only at its start.
+pub type End = file(Text) | folder(Text) | nowhere
+
+// Linux gives up on a path after this many links.
+const max_links = 40
+
+// Follows `path` as the kernel does, as far as the first name that's neither a folder nor a link.
+// Each name is passed to `visit`, with its folder, before it's looked up.
+pub fn walk<E>(path: Str, visit: fn(Str, Str) fails E) -> End {
+  var reached = if path.starts_with("/") { "/" } else { "." }
+  var names = names_last_first(path), link_count = 0
+  while names.pop() is some(name) {
+    visit(reached, name)
+    next = if reached == "/" { "/{name}" } else { "{reached}/{name}" }
+    stat = io.stat_no_follow(system.any_path(next)) else return :nowhere
+    match stat.kind {
+      :folder => reached = if name == ".." { folder_above(reached) } else { next }
+      :file => return :file(next)
+      :link if link_count < max_links => {
+        link_count += 1
+        target = system.decode_file_name(file_details.link_target(system.any_path(next)))
+        if target.starts_with("/") { reached = "/" }
+        names.append(names_last_first(target))
+      }
+      else => return :nowhere
+    }
+  }
+
+  :folder(reached)
+}
+
+fn names_last_first(path: Str) -> List<Text> {
+  path.split('/').filter(name => name != "" and name != ".").map(name => "{name}").reversed()
+}
+
+// This is only right for a path that has no links.
+fn folder_above(folder: Str) -> Text {
+  (above, name) = folder.cut_last('/')
+  if name is none or name == ".." { "{folder}/.." } else if above.is_empty() { "/" } else { above }
+}
+
+expect ["./a/b", "./a", ".", "./..", "/a", "/"].map(folder => folder_above(folder))
+  == ["./a", ".", "./..", "./../..", "/", "/"]
+
 // Linux can't tell for a file that's another user's, and then only the settling time protects it.
 fn has_writer(contents: Contents) -> Bool {
   :file(real_path, _) = contents else return false

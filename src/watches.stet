@@ -3,11 +3,10 @@
 // What's at a path changes when its file is written, but also when any name on the way is created,
 // removed or renamed, or a link is pointed elsewhere. So this follows each path as the kernel does,
 // and watches every folder that it passes through, as far as the first name that's missing.
-import file_details
-import io
 import system
 import tasks
 import unix { Change, Watch, Watcher }
+import ./disk
 
 // A name in a watched folder. The empty name stands for the watched file or folder itself.
 type Spot { watch: Int, name: Text }
@@ -18,9 +17,6 @@ pub type Watches {
   spots_of_path: Map<Int, List<Spot>> = Map(),
   paths_at_spot: Map<Spot, Set<Int>> = Map(),
 }
-
-// Linux gives up on a path after this many links.
-const max_links = 40
 
 // If the system has no watcher to spare, it's the same as `disabled`.
 pub fn Watches.open() -> Watches {
@@ -49,29 +45,10 @@ pub fn Watches.forget(edit self, id: Int) {
 }
 
 fn Watches.walk(edit self, id: Int, path: Str) {
-  var reached = if path.starts_with("/") { "/" } else { "." }
-  var names = names_last_first(path), link_count = 0
-  while names.pop() is some(name) {
-    @add(id, reached, name)
-    next = if reached == "/" { "/{name}" } else { "{reached}/{name}" }
-    stat = io.stat_no_follow(system.any_path(next)) else return
-    match stat.kind {
-      :folder => reached = next
-      // The file has a watch of its own, for writes through another of its hard links.
-      :file => return @add(id, next, "")
-      :link if link_count < max_links => {
-        link_count += 1
-        target = system.decode_file_name(file_details.link_target(system.any_path(next)))
-        if target.starts_with("/") { reached = "/" }
-        names.append(names_last_first(target))
-      }
-      else => return
-    }
-  }
-}
+  end = disk.walk(path, (folder, name) => @add(id, folder, name))
 
-fn names_last_first(path: Str) -> List<Text> {
-  path.split('/').filter(name => name != "" and name != ".").map(name => "{name}").reversed()
+  // The file has a watch of its own, for writes through another of its hard links.
+  if end is :file(found) { @add(id, found, "") }
 }
 
 // The system gives a folder the same watch each time, and ends it when the folder is removed.
