@@ -7,7 +7,7 @@ None.
 1. An edit inside a branch that a variant doesn't take never recompiles that variant.
 2. A result built from superseded text is never installed, however long it was kept.
 3. A failed compile leaves the last working variant in place, and the game never sees half a result.
-4. Every variant whose active text changed is rebuilt, even if the change is a new file that hides an older one.
+4. Every variant whose active text changed is rebuilt, even if the change is a new file that hides an older one, and however its includes are written.
 5. No variant that's off screen starts compiling while one that's on screen is waiting to.
 6. A condition never guesses at `true` or a `GL_` name.
 7. No variant is compiled from a file that hasn't settled.
@@ -38,6 +38,7 @@ None.
 - A result replaces any other file in its place, even one that the watcher didn't make.
 - A variant fails if it reaches something that the watcher can't follow: a macro with arguments in a condition, an include named by a macro, `#include_next`, `#import`, `#embed`, or `#pragma push_macro` or `pop_macro`.
 - Two `predefined` values count as the same only if they're written the same, apart from the space around them. So `1` and `01` clash, and so do `1+1` and `1 + 1`.
+- Messages name a header by its path as it was written, with every `..`. Only `waiting for … to be closed` uses the shortened path, as many includes may share that.
 - An `#undef` doesn't stand in for an `undefined` line, and nor does a switch that's off. So a `GL_` name is refused after either, unless it has that line.
 - In a condition, a signed overflow is a mistake, and so are a division by zero, a shift by less than 0 or over 63, and a decimal number from 2^63 up that has no `u`.
 - In every file a line ends with LF, CR LF or CR, and a byte order mark is ignored.

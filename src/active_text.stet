@@ -46,8 +46,14 @@ pub fn lines_defining(switches: [Define]) -> List<u8> {
   switches.map(define => "#define {define.name} {define.value}\n").join("").into_bytes()
 }
 
-// What's at a path. `real_path` is the same however the file was reached.
-pub type Source = missing | being_saved | unreadable(Text) | file(real_path: Text, List<Line>)
+// What's at a path. `real_path` is the same however the file was reached, and `direct_path` leads
+// to the folder with no links or detours.
+pub type Source =
+  | missing
+  | being_saved
+  | unreadable(Text)
+  | file(real_path: Text, List<Line>)
+  | folder(direct_path: Text)
 
 // Why a variant has no active text.
 pub type NoText = mistake(Text) | being_saved(path: Text)
@@ -94,7 +100,7 @@ pub fn expand(recipe: Recipe, edit files: any Files) -> ActiveText {
   }
 
   var expansion = Expansion { search_path: recipe.search_path, macros: recipe.macros() }
-  if not expansion.add_file(recipe.path, 0, edit files) {
+  if not expansion.add_file(recipe.path, recipe.path, 0, edit files) {
     fail NoText.mistake("{recipe.path}: no such file")
   }
 
@@ -124,34 +130,41 @@ fn Expansion.with_switches(self, recipe: Recipe) -> ActiveText {
   }
 }
 
-// The file whose lines are being added.
-type Place { path: Str, real_path: Str, file: Int, depth: Int }
+// The file whose lines are being added. Messages name it by `written`, which isn't shortened.
+type Place { path: Str, written: Str, real_path: Str, file: Int, depth: Int }
 
 fn Place.mistake(self, line_number: Int, message: Str) -> NoText {
-  :mistake("{@path}:{line_number}: {message}")
+  :mistake("{@written}:{line_number}: {message}")
 }
 
 // Returns false if there's no file at `path`.
-fn Expansion.add_file(edit self, path: Str, depth: Int, edit files: any Files) -> Bool {
+fn Expansion.add_file(
+  edit self,
+  path: Str,
+  written: Str,
+  depth: Int,
+  edit files: any Files,
+) -> Bool {
   spec is_missing = succeeds and not result
   claim if is_missing { identical(self, old self) }
   claim every disk: Disk {
     if files.agrees_with(disk) {
       outcome = meaning.after_file(disk, (old self).state(), path, depth)
       (old files).agrees_with(disk)
-        and is_missing == (meaning.source_at(disk, path) is :missing)
+        and is_missing == meaning.has_no_file(disk, path)
         and (is_missing or @is_at(outcome, succeeds))
     }
   }
 
   source = files.look_up(path)
   match source.value {
-    :missing => return false
-    :being_saved => fail NoText.being_saved(path)
-    :unreadable(reason) => fail NoText.mistake("{path}: {reason}")
+    :missing | :folder(_) => return false
+    :being_saved => fail NoText.being_saved(written)
+    :unreadable(reason) => fail NoText.mistake("{written}: {reason}")
     :file(real_path, lines) => if not @included_once.has(real_path) {
-      @paths.push(path)
-      @add_lines(Place { path, real_path, file: @paths.size - 1, depth }, lines, edit files)
+      @paths.push(written)
+      place = Place { path, written, real_path, file: @paths.size - 1, depth }
+      @add_lines(place, lines, edit files)
     }
   }
 
@@ -293,15 +306,47 @@ fn Expansion.add_include(
     invariant identical(self, old self)
     invariant every disk: Disk {
       if files.agrees_with(disk) {
-        (old files).agrees_with(disk)
-          and every earlier in 0..at { meaning.source_at(disk, paths[earlier]) is :missing }
+        (old files).agrees_with(disk) and every earlier in 0..at {
+          meaning.has_no_file(disk, meaning.shortened(disk, paths[earlier]))
+        }
       }
     }
 
-    if @add_file(path, place.depth + 1, edit files) { return }
+    short = shorten(path, edit files)
+    written = if at == 0 and include.is_quoted { beside(place.written, include.name) } else { path }
+    if @add_file(short, written, place.depth + 1, edit files) { return }
   }
 
   fail place.mistake(line_number, "can't find {include.name}")
+}
+
+// Each path is read, kept and watched by itself, and `..` gives a header another for every folder
+// that it's included from. So the part up to the last `..` is replaced by where it leads. Only the
+// disk can say where that is, as the name before a `..` may be a link, or be missing.
+fn shorten(path: Str, edit files: any Files) -> Text {
+  claim every disk: Disk {
+    if files.agrees_with(disk) {
+      (old files).agrees_with(disk) and result == meaning.shortened(disk, path)
+    }
+  }
+
+  Climb { way, rest } = climb_in(path) else return path
+  source = files.look_up(way)
+  match source.value {
+    :folder(direct_path) => direct_path + rest
+    // The include has to wait for it.
+    :being_saved => way
+    else => path
+  }
+}
+
+// A path that's cut after its last `..`.
+pub data Climb { way: Text, rest: Text }
+
+pub fn climb_in(path: Str) -> Climb? {
+  (before, after) = path.cut_last_text("/../")
+  name = try after
+  Climb { way: "{before}/..", rest: "/{name}" }
 }
 
 // The paths at which an include is looked for. A file at one hides those at the later ones.

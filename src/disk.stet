@@ -4,7 +4,13 @@ import io
 import system
 
 // `being_saved` means that a program has the file open for writing, so it may be incomplete.
-pub type Contents = missing | being_saved | unreadable(Text) | file(real_path: Text, List<u8>)
+// A folder's `direct_path` has no links. It's relative if it can be, as the project may be renamed.
+pub type Contents =
+  | missing
+  | being_saved
+  | unreadable(Text)
+  | file(real_path: Text, List<u8>)
+  | folder(direct_path: Text)
 
 // Returns what's at `path`. `known` is what was there before: a file that still has those contents
 // counts as complete, even if a writer has it open.
@@ -35,11 +41,20 @@ pub fn read_as_is(path: Str) -> Contents {
     Contents.file(io.real_path(place), bytes)
   } catch e {
     match e.reason {
-      :missing | :not_folder | :is_folder => :missing
+      :missing | :not_folder => :missing
+      :is_folder => folder_at(path)
       :changed => :being_saved
       else => :unreadable("{e.reason}")
     }
   }
+}
+
+// If the way can't be followed, all that's known is that there's no file.
+fn folder_at(path: Str) -> Contents {
+  claim result is :folder(_) | :missing
+
+  end = walk(path, (_, _) => {}) catch _ { return :missing }
+  if end is :folder(direct_path) { :folder(direct_path) } else { :missing }
 }
 
 // How long ago the file was last changed, or 0 if that can't be told. A program can date a file in

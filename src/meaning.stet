@@ -11,6 +11,20 @@ pub type Disk = Map<Text, Source>
 
 pub spec fn source_at(disk: Disk, path: Text) -> Source { disk.get(path) else :missing }
 
+pub spec fn has_no_file(disk: Disk, path: Text) -> Bool {
+  source_at(disk, path) is :missing | :folder(_)
+}
+
+// Where an include is looked up, if it's written as `path`.
+pub spec fn shortened(disk: Disk, path: Text) -> Text {
+  climb = active_text.climb_in(path) else return path
+  match source_at(disk, climb.way) {
+    :folder(direct_path) => direct_path + climb.rest
+    :being_saved => climb.way
+    else => path
+  }
+}
+
 // A line without its number, which an edit further up would change.
 pub spec data Statement { kind: Kind, text: List<u8> }
 
@@ -130,8 +144,8 @@ pub spec fn after_include(disk: Disk, place: Place, state: State, include: Inclu
   }
 
   paths = candidates(include, place.path, state.search_path) else return :no_text
-  at = paths.find_where(path => source_at(disk, path) is not :missing) else return :no_text
-  after_file(disk, state, paths[at], place.depth + 1)
+  at = paths.find_where(path => not has_no_file(disk, shortened(disk, path))) else return :no_text
+  after_file(disk, state, shortened(disk, paths[at]), place.depth + 1)
 }
 
 pub spec fn after_file(disk: Disk, state: State, path: Text, depth: Int) -> Outcome {

@@ -130,7 +130,7 @@ pub fn Sources.manifest(edit self, path: Str) -> Manifest? {
   match @entries[id].contents {
     :file(_, bytes) => manifest.parse(path, bytes)
     :being_saved => none
-    :missing => fail InvalidManifest { message: "{path}: no such file" }
+    :missing | :folder(_) => fail InvalidManifest { message: "{path}: no such file" }
     :unreadable(reason) => fail InvalidManifest { message: "{path}: {reason}" }
   }
 }
@@ -226,6 +226,7 @@ fn source_of(contents: Contents) -> Source {
     :being_saved => :being_saved
     :unreadable(reason) => :unreadable(reason)
     :file(real_path, bytes) => :file(real_path, syntax.parse(bytes))
+    :folder(direct_path) => :folder(direct_path)
   }
 }
 

@@ -3,12 +3,12 @@ import system
 import server/scenarios { main_host, write_file }
 import ./active_text { Recipe }
 
-// How a shader's folder, which has a `sub` in it, leads to the headers. `top` is the shortest name
-// for the project's folder that can be told from that.
+// How a shader's folder, which has a `sub` in it, leads to the headers. `top` is what that comes to
+// once the shader's own folder is out of it.
 table Way  | spelling: Str    | top: Str {
   up       | "../"            | "."
-  dotted   | "./.././"        | "."
-  doubled  | "..//"           | "."
+  dotted   | "./.././"        | "./."
+  doubled  | "..//"           | "./"
   down_up  | "sub/../../"     | "."
   detour   | "../lib0/../"    | "."
   too_far  | "../../here/"    | "../here"
@@ -19,9 +19,8 @@ table Way  | spelling: Str    | top: Str {
 data Shader { way: Way, is_linked: Bool }
 type Shaders = List<Shader> where it.size <= 8
 
-test "a header is kept once, however many shaders climb to it and by whatever ways" (
-  shaders: Shaders,
-) with scenarios {
+test "shaders that climb to a header share it, whichever folders they start from" (shaders: Shaders)
+    with scenarios {
   scenarios.run(() => 0, autostart: false, () => {
     // Each header includes all of the earlier ones.
     var includes = ""

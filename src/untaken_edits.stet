@@ -4,7 +4,8 @@
 // the variant reaches it. That covers a header that's included twice, or by two names.
 import ./active_text { Recipe }
 import ./meaning {
-  Disk, Group, Outcome, Place, State, Statement, after_lines, source_at, statements,
+  Disk, Group, Outcome, Place, State, Statement, after_lines, has_no_file, shortened, source_at,
+  statements,
 }
 import ./syntax { Include }
 
@@ -111,8 +112,8 @@ proof fn include_is_same(marked: Disk, disk: Disk, place: Place, state: State, i
 
   if place.depth < active_text.max_include_depth {
     if meaning.candidates(include, place.path, state.search_path) is some(paths) {
-      if paths.find_where(path => source_at(marked, path) is not :missing) is some(at) {
-        file_is_same(marked, disk, state, paths[at], place.depth + 1)
+      if paths.find_where(path => not has_no_file(marked, shortened(marked, path))) is some(at) {
+        file_is_same(marked, disk, state, shortened(marked, paths[at]), place.depth + 1)
       }
     }
   }
