@@ -7,7 +7,7 @@ None.
 1. An edit inside a branch that a variant doesn't take never recompiles that variant.
 2. A result built from superseded text is never installed, however long it was kept.
 3. A failed compile leaves the last working variant in place, and the game never sees half a result.
-4. Every variant whose active text changed is rebuilt, even if the change is a new file that hides an older one, and however its includes are written.
+4. Every variant whose active text changed is rebuilt, even if the change is a new file that hides an older one, however its includes are written, and with or without `--poll`.
 5. No variant that's off screen starts compiling while one that's on screen is waiting to.
 6. A condition never guesses at `true` or a `GL_` name.
 7. No variant is compiled from a file that hasn't settled.
@@ -24,6 +24,7 @@ None.
 - A variant on screen keeps its turn during that wait, so none that's off screen starts. If the file changes again, the others go ahead.
 - A file that keeps changing holds up the variants that use it until it stops, and the others for 20 settling times at most. One that's polled, or rewritten all the time, counts as left alone once it's found with the same contents after the settling time.
 - A disk that doesn't report changes, such as a network share, needs `--poll`. A path that can't be watched is polled without it.
+- A poll starts every 250 ms, or as soon as the last has ended, and it takes one more to end a save. But while there are variants to examine, compile or install, each poll is followed by a rest that's twice as long, so a save may take longer to be noticed and to end. A poll that ends a save may come before the last one's rest. One that was put off is made before `idle` is printed.
 - A compile is stopped as soon as its variant has another text, or leaves the manifest. If the variant has no text, as when an include is missing, the compile runs on until a variant on screen needs its place. Starting it afresh later doesn't count as a recompile. No other compile is stopped to make room, even if it's off screen or its files are being saved.
 - If a compile ends while its variant has no text, its outcome is kept, whether that's a result or a failure. It's used if the same text comes back, and dropped if another text comes, the variant leaves the manifest or the watcher exits. Meanwhile the variant counts as failing, `idle` is still printed and `build` still exits.
 - A visible list that's missing or empty leaves the game's last one in force. Any list that stood for a second counts, whether or not the watcher was idle. Unknown names in it are ignored.

@@ -267,7 +267,7 @@ fn Builder.work(edit self) {
     if not @is_busy and not @options.keeps_watching { return }
 
     // Waiting comes between reading a file and using it, in case it was caught in another save.
-    @sources.catch_up()
+    @sources.catch_up(is_building: @has_work())
     @wait()
   }
 }
@@ -282,7 +282,7 @@ fn Builder.advance(edit self) {
   @start_compiles(on_screen)
   @make_room(on_screen)
   if @options.max_kept_bytes == 0 and @has_served_all() { _ = @trim() }
-  if @is_idle() and @trim() {
+  if @is_idle() and not @sources.owes_poll() and @trim() {
     report.idle(@progress.count(variant => variant.is_current()), @failing_count())
     @is_busy = false
   }
@@ -307,6 +307,14 @@ fn Builder.is_idle(self) -> Bool {
     and @progress.all(variant => variant.compile is :idle or variant.wanted is :broken)
 }
 
+// Whether there's anything to do but wait for saves.
+fn Builder.has_work(self) -> Bool {
+  if not @is_busy { return false }
+  @attempts.any((_, attempt) => attempt.outcome is none)
+    or not @ready.is_empty()
+    or @progress.any(variant => variant.is_waiting())
+}
+
 fn Builder.failing_count(self) -> Int {
   @progress.count(variant => variant.wanted is not :unlisted and not variant.is_current())
 }
@@ -320,7 +328,7 @@ fn Builder.wait(edit self) {
       and how == ending
   }
 
-  // If it's idle and hasn't said so, there are more kept results to remove.
+  // If it's idle and hasn't said so, there's a poll to make up, or more kept results to remove.
   has_more_to_do = @is_busy and (@has_unexamined() or not @ready.is_empty() or @is_idle())
   until_due = min(@sources.time_until_due(), @screen.time_until_due())
   pause = if has_more_to_do { 1ms } else { max(until_due, 1ms) }

@@ -9,6 +9,7 @@ import ./active_text { Files, Source }
 import ./disk { Contents }
 import ./manifest { InvalidManifest, Manifest }
 import ./meaning
+import ./pace { Pace }
 import ./syntax
 import ./watches { Watches }
 
@@ -26,7 +27,7 @@ pub type Sources {
   recent: Map<Int, MonotonicTime> = Map(),
   // The paths that may change with no event to say so.
   polled: Set<Int> = Set(),
-  next_poll: MonotonicTime,
+  pace: Pace,
   // The paths whose readers have to be examined again.
   pub readonly changed: Set<Int> = Set(),
   // The paths that have been looked up since `take_tried`.
@@ -60,8 +61,6 @@ type Entry {
 // When the first and the latest of the suspects came up.
 type Settling { first: MonotonicTime, latest: MonotonicTime }
 
-const poll_interval = 250ms
-
 // One file that's rewritten all the time holds up the others for this many settling times at most.
 const max_settling_times = 20
 
@@ -72,7 +71,7 @@ pub fn Sources.new(
   take watches: Watches = Watches.disabled(),
   settling_time: Duration = 0s,
 ) -> Sources {
-  Sources { watches, settling_time, next_poll: Clock.monotonic() }
+  Sources { watches, settling_time, pace: Pace.new(Clock.monotonic()) }
 }
 
 // Begins with the file at `path`, and waits until that has settled or the task is canceled.
@@ -296,8 +295,9 @@ fn Sources.has_settled(self, now: MonotonicTime) -> Bool {
   @settled_at() is some(due) and now >= due
 }
 
-// Polls if it's time to, and reads the suspects if they've settled.
-pub fn Sources.catch_up(edit self) {
+// Polls if it's time to, and reads the suspects if they've settled. `is_building` says
+// whether there's work that a poll would hold up.
+pub fn Sources.catch_up(edit self, is_building: Bool = false) {
   // A path is only cleared of suspicion by reading it.
   claim every id, entry in @entries {
     if (old @suspects).has(id) { @suspects.has(id) or was_read_again(entry) }
@@ -305,12 +305,13 @@ pub fn Sources.catch_up(edit self) {
 
   // No event says that the save of a polled path is still going on, so it takes a poll to end one.
   now = Clock.monotonic()
-  if now >= @next_poll or @has_settled(now) {
+  is_polling = @pace.should_poll(now, @settled_at(), is_building)
+  if is_polling {
     @poll()
-    @next_poll = now + poll_interval
+    @pace.note_poll(now, Clock.monotonic())
   }
 
-  is_save_over = @has_settled(now)
+  is_save_over = is_polling and @has_settled(now)
   if is_save_over { @settling = none }
   for id in @suspects.keys() {
     invariant @reports_changes_since(old self)
@@ -388,11 +389,14 @@ fn Sources.poll_for_now(edit self, id: Int) {
 pub fn Sources.time_until_due(self) -> Duration {
   if not @changed.is_empty() { return 0s }
   now = Clock.monotonic()
-  until_poll = if @polled.is_empty() { forever } else { @next_poll - now }
-  until_save_ends = if @settled_at() is some(due) { due - now } else { forever }
+  needs_poll = not @polled.is_empty() or @settling is not none
+  until_poll = if needs_poll { @pace.next_start(@settled_at()) - now } else { forever }
   until_file_settles = if @recent.values().min() is some(due) { due - now } else { forever }
-  min(until_poll, min(until_save_ends, until_file_settles))
+  min(until_poll, until_file_settles)
 }
+
+// Whether a poll was put off, so that there may be a save which would otherwise have been noticed.
+pub fn Sources.owes_poll(self) -> Bool { @pace.is_behind }
 
 // The files that a program has changed and still has open. A suspect may have just been closed.
 pub fn Sources.still_open(self) -> List<Text> {
