@@ -28,6 +28,8 @@ pub type Sources {
   // The paths that may change with no event to say so.
   polled: Set<Int> = Set(),
   pace: Pace,
+  // Those of them that a program had open for writing when they were last read.
+  open_files: Set<Int> = Set(),
   // The paths whose readers have to be examined again.
   pub readonly changed: Set<Int> = Set(),
   // The paths that have been looked up since `take_tried`.
@@ -209,6 +211,7 @@ fn Sources.load(edit self, id: Int) -> Bool {
   needs_polling = not is_watched or contents is :being_saved | :unreadable(_)
   if needs_polling { @polled.add(id) } else { @polled.swap_remove(id) }
   if contents == entry.contents { return false }
+  if contents is :being_saved { @open_files.add(id) } else { @open_files.swap_remove(id) }
   entry = Entry {
     path: entry.path,
     contents,
@@ -400,7 +403,5 @@ pub fn Sources.owes_poll(self) -> Bool { @pace.is_behind }
 
 // The files that a program has changed and still has open. A suspect may have just been closed.
 pub fn Sources.still_open(self) -> List<Text> {
-  @polled
-    .filter(id => @entries[id].contents is :being_saved and not @suspects.has(id))
-    .map(id => @entries[id].path)
+  @open_files.filter(id => not @suspects.has(id)).map(id => @entries[id].path)
 }
