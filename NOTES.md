@@ -22,7 +22,7 @@ None.
 - A save counts as over once the files have been left alone for `--settle` (50 ms), and no program has the changed file open for writing. Until then the variants that use it are neither compiled nor installed. Linux can't tell about writers of another user's file, which gets only the settling time.
 - In `watch` and `build` a file that's read for the first time settles too, and so does one that turns up behind a new folder or link. That includes the manifest at a start. Its date says how much of `--settle` is left, so an older one causes no wait, and one dated in the future waits one settling time at most. A file that's missing has no date, and causes no wait. `list` and `show` never wait.
 - A variant on screen keeps its turn during that wait, so none that's off screen starts. If the file changes again, the others go ahead.
-- A file that keeps changing holds up the variants that use it until it stops, and the others for 20 settling times at most. One that's polled, or rewritten all the time, counts as left alone once it's found with the same contents after the settling time.
+- A file that keeps changing holds up the variants that use it until it stops, and the others for 20 settling times at most, plus any wait for a poll. The wait before replacing a file from elsewhere, below, is the exception. One that's polled, or rewritten all the time, counts as left alone once it's found with the same contents after the settling time.
 - A disk that doesn't report changes, such as a network share, needs `--poll`. A path that can't be watched is polled without it.
 - A poll starts every 250 ms, or as soon as the last has ended, and it takes one more to end a save. But while there are variants to examine, compile or install, each poll is followed by a rest that's twice as long, so a save may take longer to be noticed and to end. A poll that ends a save may come before the last one's rest. One that was put off is made before `idle` is printed.
 - A compile is stopped as soon as its variant has another text, or leaves the manifest. If the variant has no text, as when an include is missing, the compile runs on until a variant on screen needs its place. Starting it afresh later doesn't count as a recompile. No other compile is stopped to make room, even if it's off screen or its files are being saved.
@@ -35,9 +35,9 @@ None.
 - A zero byte in an `arguments` line makes the manifest invalid, as no program can be given one. Arguments that are too long for Linux mean that the compiler can't be started.
 - `{in}` and `{out}` are filled in once, so they're plain text in a file's or a folder's name.
 - An invalid manifest stops a start, but a running watcher carries on with the last valid one. A variant that leaves the manifest keeps its last result.
-- The watcher exits with 2 if the compiler can't be started, if the `--out` folder can't be written or another watcher has it, or if a result would replace a source or a link to one. A source is the manifest, or a file that some variant reaches. So the first result to replace a file from elsewhere waits until every variant has been examined.
+- The watcher exits with 2 if the compiler can't be started, if the `--out` folder can't be written or another watcher has it, or if a result would replace a source or a link to one. A source is the manifest, or a file that some variant reaches. So the first result to replace a file from elsewhere waits until every variant has been examined. That may outlast 20 settling times, even on screen, as a variant can't be examined while its files keep changing.
 - A result replaces any other file in its place, even one that the watcher didn't make.
-- A variant fails if it reaches something that the watcher can't follow: a macro with arguments in a condition, an include named by a macro, `#include_next`, `#import`, `#embed`, or `#pragma push_macro` or `pop_macro`.
+- A variant fails if it reaches something that the watcher can't follow: a macro with arguments in a condition (even in an operand that's passed over), an include named by a macro, `#include_next`, `#import`, `#embed`, or `#pragma push_macro` or `pop_macro`.
 - Two `predefined` values count as the same only if they're written the same, apart from the space around them. So `1` and `01` clash, and so do `1+1` and `1 + 1`.
 - Messages name a header by its path as it was written, with every `..`. Only `waiting for … to be closed` uses the shortened path, as many includes may share that.
 - An `#undef` doesn't stand in for an `undefined` line, and nor does a switch that's off. So a `GL_` name is refused after either, unless it has that line.

@@ -50,6 +50,12 @@ test "an operand that's passed over isn't evaluated" {
   expect value("defined __VERSION__ && __VERSION__ > 300") == 0
 }
 
+test "a macro with arguments is refused even in an operand that's passed over" {
+  expect value(each("0 && MAX(1)", "1 || MAX(1)", "1 ? 2 : MAX(1)")) fails InvalidCondition {
+    message: "MAX(…) has arguments, which the watcher doesn't evaluate",
+  }
+}
+
 test "what can't be evaluated is refused, and not guessed" {
   expect complaint("") == "it ends too soon" and complaint("(1") == "it ends too soon"
   expect complaint("1 2") == "unexpected 2" and complaint("defined") == "`defined` needs a name"

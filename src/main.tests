@@ -1264,6 +1264,21 @@ test "a result does replace a file or a link that's no source" with scenarios {
   })
 }
 
+test "a file from elsewhere isn't replaced for as long as any source keeps changing"
+    with scenarios {
+  with_project(() => {
+    write_file("shaders.txt", "shader fog lib/fog.h\nshader sun sun")
+    write_file("visible", "fog")
+    write_file("out/fog", "from another tool")
+    write_file("sun", "sun")
+    _ = start_command(`watch shaders.txt -o out --visible visible -- cc {in} {out}`)
+    Noise.changes_other_shader.go_on(500, 10ms)
+    expect read_file("out/fog") == "from another tool"
+    wait(1s)
+    expect read_file("out/fog") == "fog"
+  })
+}
+
 fn make_link(path: Str, target: Str) {
   main_host().run_function(() => {
     file_details.make_symlink(system.any_path(target), system.any_path(path)) catch e {
