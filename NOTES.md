@@ -22,7 +22,7 @@ None.
 - A save counts as over once the files have been left alone for `--settle` (50 ms), and no program has the changed file open for writing. Until then the variants that use it are neither compiled nor installed. Linux can't tell about writers of another user's file, which gets only the settling time.
 - In `watch` and `build` a file that's read for the first time settles too, and so does one that turns up behind a new folder or link. That includes the manifest at a start. Its date says how much of `--settle` is left, so an older one causes no wait, and one dated in the future waits one settling time at most. A file that's missing has no date, and causes no wait. `list` and `show` never wait.
 - A variant on screen keeps its turn during that wait, so none that's off screen starts. If the file changes again, the others go ahead.
-- A file that keeps changing holds up the variants that use it until it stops, and the others for 20 settling times at most, plus any wait for a poll. The wait before replacing a file from elsewhere, below, is the exception. One that's polled, or rewritten all the time, counts as left alone once it's found with the same contents after the settling time.
+- A file that keeps changing holds up the variants that use it until it stops, and the others for 20 settling times at most, plus any wait for a poll. The wait before replacing a file from elsewhere, below, is the exception. A file that's polled, or rewritten all the time, counts as left alone once it's found with the same contents after the settling time.
 - A disk that doesn't report changes, such as a network share, needs `--poll`. A path that can't be watched is polled without it.
 - A poll starts every 250 ms, or as soon as the last has ended, and it takes one more to end a save. But while there are variants to examine, compile or install, each poll is followed by a rest that's twice as long, so a save may take longer to be noticed and to end. A poll that ends a save may come before the last one's rest. One that was put off is made before `idle` is printed.
 - A compile is stopped as soon as its variant has another text, or leaves the manifest. If the variant has no text, as when an include is missing, the compile runs on until a variant on screen needs its place. Starting it afresh later doesn't count as a recompile. No other compile is stopped to make room, even if it's off screen or its files are being saved.

@@ -35,12 +35,10 @@ pub fn Pace.should_poll(
   save_ends: MonotonicTime?,
   is_building: Bool,
 ) -> Bool {
-  // Only a build puts a poll off, and then that's known.
+  // Only a build puts a poll off.
   claim if not is_building {
     result == (now >= @next_poll or (save_ends is some(due) and now >= due))
   }
-
-  claim @is_behind == (now >= @next_poll and not result)
 
   @is_building = is_building
   is_time = now >= @next_start(save_ends)

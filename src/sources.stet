@@ -28,7 +28,7 @@ pub type Sources {
   // The paths that may change with no event to say so.
   polled: Set<Int> = Set(),
   pace: Pace,
-  // Those of them that a program had open for writing when they were last read.
+  // The files that a program had open for writing when they were last read.
   open_files: Set<Int> = Set(),
   // The paths whose readers have to be examined again.
   pub readonly changed: Set<Int> = Set(),
@@ -298,8 +298,8 @@ fn Sources.has_settled(self, now: MonotonicTime) -> Bool {
   @settled_at() is some(due) and now >= due
 }
 
-// Polls if it's time to, and reads the suspects if they've settled. `is_building` says
-// whether there's work that a poll would hold up.
+// Polls if it's time to, and reads the suspects if they've settled. `is_building` says whether
+// there's work that a poll would hold up.
 pub fn Sources.catch_up(edit self, is_building: Bool = false) {
   // A path is only cleared of suspicion by reading it.
   claim every id, entry in @entries {
