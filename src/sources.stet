@@ -318,9 +318,6 @@ pub fn Sources.catch_up(edit self, is_building: Bool = false) {
   if is_save_over { @settling = none }
   for id in @suspects.keys() {
     invariant @reports_changes_since(old self)
-    invariant every other, entry in @entries {
-      if (old @suspects).has(other) { @suspects.has(other) or was_read_again(entry) }
-    }
 
     match @recent.get(id) {
       some(due) => if now >= due { @settle_recent(id) }
@@ -333,7 +330,6 @@ fn Sources.poll(edit self) {
   claim @reports_changes_since(old self) and every id, _ in old @suspects { @suspects.has(id) }
 
   for id in @polled.keys() {
-    invariant @reports_changes_since(old self)
     invariant every other, _ in old @suspects { @suspects.has(other) }
 
     if @load(id) {
