@@ -2511,3 +2511,74 @@ test "however long a poll takes, an idle watcher starts the next one on time" (
     expect took <= max(lag, 250ms) + 2 * lag + 50ms + 100ms
   })
 }
+
+test "each build compiles what the edits since the last one reach, on screen first" with scenarios {
+  command = `build shaders.txt -o out --visible visible -j 1 --settle 0s -- cc {in} {out}`
+  source = water.replace("LOD > 0", "LOD > 1")
+  idle = "idle: 5 up to date, 0 failing\n"
+  with_project(() => {
+    write_file("visible", "sky\nunknown\nwater+FOG+LOD=1\n")
+    write_file("src/water.frag", source)
+    expect run_command(command) == CommandResult {
+      stdout: "installed sky\ninstalled water+FOG+LOD=1\ninstalled water+LOD=0\n"
+        + "installed water+LOD=1\ninstalled water+FOG+LOD=0\n{idle}",
+    }
+
+    write_file("mods/fog.h", "smog")
+    write_file("src/light.h", "only a quoted include looks here")
+    write_file("src/water.frag", source.replace("waves", "waves\nspray"))
+    expect run_command(command)
+      == CommandResult { stdout: "installed water+FOG+LOD=1\ninstalled water+FOG+LOD=0\n{idle}" }
+
+    write_file("mods/fog.h", "// Thicker.\n\ntypo")
+    expect run_command(command) == CommandResult {
+      exit_code: 1,
+      stdout: "failed water+FOG+LOD=1\nfailed water+FOG+LOD=0\nidle: 3 up to date, 2 failing\n",
+      stderr: "mods/fog.h:3: unknown word\nsrc/water.frag: the compiler exited with 1\n",
+    }
+
+    write_file("mods/fog.h", "// As it was.\nsmog")
+    expect run_command(command) == CommandResult { stdout: idle }
+  })
+}
+
+test "a source from another system keeps its directives, and loses its #line" with scenarios {
+  source = "\u{feff}// Top.\r\n#version 450\r\n#line 40\r\n#ifndef \\\r\nWET\r\ndry();\r\n"
+    + "#elifndef FOG\r\n#include <x//y.h>\r\n#else\r\nfog();\r\n#endif\r\n"
+  with_project(() => {
+    write_file("inc/x/y.h", "one();\rtwo();\r")
+    expect run_on_shader("show m.txt a+WET", source, "search inc\r\nswitch WET\r\n")
+      == CommandResult { stdout: "#version 450\n#define WET 1\none();\ntwo();\n" }
+  })
+}
+
+test "a macro with arguments fails its variant, even where it's passed over" with scenarios {
+  source = "#define AT_LEAST(n) (3 >= n)\n#if defined(NEW) && AT_LEAST(2)\nnew();\n#endif\n"
+  with_project(() => {
+    shown = run_on_shader("show m.txt a", source)
+    expect shown.exit_code == 1 and shown.stdout == "" and shown.stderr.contains("AT_LEAST")
+  })
+}
+
+test "a result never replaces a header that its shader includes" with scenarios {
+  with_project(() => {
+    write_file("m.txt", "search lib\nshader fog.h a.frag\n")
+    write_file("a.frag", "#include <fog.h>\n")
+    expect run_command(`build m.txt -o lib -j 1 --settle 0s -- cc {in} {out}`) == CommandResult {
+      exit_code: 2,
+      stderr: "shaderwatch: a result would replace the source /here/lib/fog.h\n",
+    }
+
+    expect read_file("lib/fog.h") == "fog"
+  })
+}
+
+test "a folder, a shader or an argument may have a predefined macro's name" with scenarios {
+  listing = "predefined FOG 1\nsearch FOG\nshader FOG a.frag\n  arguments FOG\n  switch LOD 1 0\n"
+    + "  switch WET\nundefined LOD\n"
+  with_project(() => {
+    write_file("m.txt", listing)
+    expect run_command("list m.txt")
+      == CommandResult { stdout: "FOG+LOD=1\nFOG+LOD=1+WET\nFOG+LOD=0\nFOG+LOD=0+WET\n" }
+  })
+}
