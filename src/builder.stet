@@ -75,8 +75,8 @@ type Builder {
   ready: Deque<Int> = Deque(),
   // Those whose results have to wait until more is known of the others' sources.
   held_back: Set<Int> = Set(),
-  // Whether something has changed since "idle" was last printed.
-  is_busy: Bool = true,
+  // It's set by any change, and cleared when "idle" is printed.
+  owes_idle_line: Bool = true,
 }
   claim @progress.size == @variants.size
   claim every name, id in @ids { 0 <= id < @variants.size and @variants[id].name == name }
@@ -151,7 +151,7 @@ pub fn run(options: Options, out: Path) -> Bool {
 }
 
 fn Builder.adopt(edit self, take listed: Manifest) {
-  claim @is_busy and @variants.size >= (old self).variants.size
+  claim @owes_idle_line and @variants.size >= (old self).variants.size
   claim every id in 0..@progress.size { @is_marked(id) }
   claim every name, recipe in listed { @has_adopted(name, recipe) }
 
@@ -179,7 +179,7 @@ fn Builder.adopt(edit self, take listed: Manifest) {
     }
   }
 
-  @is_busy = true
+  @owes_idle_line = true
 }
 
 spec fn Builder.has_adopted(self, name: Text, recipe: Recipe) -> Bool {
@@ -190,7 +190,7 @@ spec fn Builder.has_adopted(self, name: Text, recipe: Recipe) -> Bool {
 
 fn Builder.reload_manifest(edit self) {
   claim every id in 0..(old self).progress.size { not (old self).is_marked(id) or @is_marked(id) }
-  claim @is_busy or not old @is_busy
+  claim @owes_idle_line or not old @owes_idle_line
 
   listed = @sources.manifest(@options.manifest_path) catch e {
     @report.explain("{e.message} (carrying on with the last valid manifest)")
@@ -263,11 +263,11 @@ fn Builder.work(edit self) {
   if @options.max_kept_bytes == 0 { _ = @results.trim() }
   while not tasks.is_canceled() {
     @take_changes()
-    if @is_busy { @advance() } else { @screen.catch_up() }
-    if not @is_busy and not @options.keeps_watching { return }
+    if @owes_idle_line { @advance() } else { @screen.catch_up() }
+    if not @owes_idle_line and not @options.keeps_watching { return }
 
     // Waiting comes between reading a file and using it, in case it was caught in another save.
-    @sources.catch_up(is_building: @has_work())
+    @sources.catch_up(is_building: @would_poll_delay_build())
     @wait()
   }
 }
@@ -281,14 +281,15 @@ fn Builder.advance(edit self) {
   @conclude_ready(on_screen)
   @start_compiles(on_screen)
   @make_room(on_screen)
-  if @options.max_kept_bytes == 0 and @has_served_all() { _ = @trim() }
-  if @is_idle() and not @sources.owes_poll() and @trim() {
+  if @options.max_kept_bytes == 0 and not @may_yet_copy_results() { _ = @trim() }
+  if @is_build_complete() and not @sources.owes_poll() and @trim() {
     report.idle(@progress.count(variant => variant.is_current()), @failing_count())
-    @is_busy = false
+    @owes_idle_line = false
   }
 }
 
-fn Builder.is_idle(self) -> Bool {
+// Whether every variant is up to date, has failed or has no text, and no compiler is left.
+fn Builder.is_build_complete(self) -> Bool {
   // It doesn't rest while a variant is owed a compile.
   claim result
     == ((every _, attempt in @attempts { attempt.outcome is not none })
@@ -307,9 +308,9 @@ fn Builder.is_idle(self) -> Bool {
     and @progress.all(variant => variant.compile is :idle or variant.wanted is :broken)
 }
 
-// Whether there's anything to do but wait for saves.
-fn Builder.has_work(self) -> Bool {
-  if not @is_busy { return false }
+// A build that's only waiting for a save to end isn't complete, but loses nothing to a poll.
+fn Builder.would_poll_delay_build(self) -> Bool {
+  if not @owes_idle_line { return false }
   @attempts.any((_, attempt) => attempt.outcome is none)
     or not @ready.is_empty()
     or @progress.any(variant => variant.is_waiting())
@@ -321,6 +322,16 @@ fn Builder.failing_count(self) -> Int {
 
 fn Builder.has_unexamined(self) -> Bool { @progress.any(variant => variant.wanted is :unexamined) }
 
+// How long the loop may sleep, if no compiler ends and no file changes.
+fn Builder.time_until_due(self) -> Duration {
+  // If the build is complete and that hasn't been said, there's a poll to make up or more to trim.
+  if @owes_idle_line and (@has_unexamined() or not @ready.is_empty() or @is_build_complete()) {
+    return 0s
+  }
+
+  min(@sources.time_until_due(), @screen.time_until_due())
+}
+
 fn Builder.wait(edit self) {
   claim before Builder.end_compile(_, key, ending) {
     last Children<AttemptKey>.next returned some(:exited(ended, how))
@@ -328,10 +339,7 @@ fn Builder.wait(edit self) {
       and how == ending
   }
 
-  // If it's idle and hasn't said so, there's a poll to make up, or more kept results to remove.
-  has_more_to_do = @is_busy and (@has_unexamined() or not @ready.is_empty() or @is_idle())
-  until_due = min(@sources.time_until_due(), @screen.time_until_due())
-  pause = if has_more_to_do { 1ms } else { max(until_due, 1ms) }
+  pause = max(@time_until_due(), 1ms)
   (_, touched, _) =
     tasks.race(() => @compilers.wait(), () => @sources.wait_for_events(), () => tasks.sleep(pause))
   for id in touched { @sources.suspect(id) }
@@ -383,7 +391,7 @@ fn Builder.take_changes(edit self) {
   // Every variant with a changed input is marked. Only a new manifest can let one off.
   claim every id, variant in old @variants {
     if any input in variant.inputs { changes.has(input) } {
-      @is_busy
+      @owes_idle_line
         and @is_marked(id)
         and (@progress[id].wanted is :unexamined or changes.has(old @manifest))
     }
@@ -397,7 +405,7 @@ fn Builder.take_changes(edit self) {
   for id in 0..@variants.size {
     if @variants[id].inputs.any(input => changed.has(input)) {
       @want(id, :unexamined)
-      @is_busy = true
+      @owes_idle_line = true
     }
   }
 

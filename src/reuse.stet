@@ -74,9 +74,9 @@ fn Builder.dissolve(edit self, key: AttemptKey) {
   _ = @attempts.swap_remove(key)
 }
 
-// Whether every variant that could use an earlier result has been given it.
-fn Builder.has_served_all(self) -> Bool {
-  @ready.is_empty() and not @progress.any(variant => variant.wanted is :unexamined | :being_saved)
+// Whether some variant may still turn out to have a use for an earlier result.
+fn Builder.may_yet_copy_results(self) -> Bool {
+  not @ready.is_empty() or @progress.any(variant => variant.wanted is :unexamined | :being_saved)
 }
 
 // Works towards the limit on kept results, and returns whether it's done. The result of a compile
