@@ -11,7 +11,7 @@ import ./manifest { Manifest }
 import ./meaning { Disk }
 import ./messages
 import ./report { Report }
-import ./results { Job, Results }
+import ./results { Job, NewResult, Results }
 import ./schedule { Fingerprint, Progress, Wanted }
 import ./screen { Screen }
 import ./sources { Sources }
@@ -612,11 +612,12 @@ fn Builder.conclude(edit self, id: Int) {
   }
 
   // It's this variant's own job, or a copy of the result for its text, and goes under its name.
-  claim before Results.install(_, job, name, fingerprint) {
-    (attempt?.job?.input == job.input
-        or (last Results.prepare_copy(_, _, fingerprint) returned some(made)
-          and made.input == job.input))
-      and name == old @variants[id].name
+  claim before Results.install(_, new, name, fingerprint) {
+    name == old @variants[id].name and match new {
+      :compiled(job) => attempt?.job?.input == job.input
+      :copied(given) =>
+        last Results.prepare_copy(_, _, fingerprint) returned some(made) and identical(made, given)
+    }
   }
 
   claim before Results.install(_, _, _, _) { last Builder.may_replace(_, id) returned true }
@@ -636,15 +637,13 @@ fn Builder.conclude(edit self, id: Int) {
     :discard => {}
     :install(_) if @held_back.has(id) => return
     :install(fingerprint) => {
-      job = if @options.reuses {
-        @results.prepare_copy(name, fingerprint)
+      is_installed = if @options.reuses {
+        @install_copy(id, key)
       } else {
-        @attempts[key].job
+        job = @attempts[key].job else panic("a compile has a job")
+        @install(id, :compiled(job), fingerprint)
       }
 
-      some(made) = job else return @dissolve(key)
-      is_installed = @install(id, made, fingerprint)
-      if @options.reuses { made.remove() }
       if not is_installed { return }
       @pass_on_messages(id, key, outcome.messages)
       report.installed(name)
@@ -663,7 +662,7 @@ fn Builder.conclude(edit self, id: Int) {
 }
 
 // Returns false if it's too soon, or the variant's files have changed.
-fn Builder.install(edit self, id: Int, job: Job, fingerprint: Fingerprint) -> Bool {
+fn Builder.install(edit self, id: Int, new: NewResult, fingerprint: Fingerprint) -> Bool {
   if not @may_replace(id) {
     @held_back.add(id)
     return false
@@ -671,7 +670,7 @@ fn Builder.install(edit self, id: Int, job: Job, fingerprint: Fingerprint) -> Bo
 
   // The system may not have reported a save yet, and it never reports some.
   if not @sources.are_unchanged(@variants[id].inputs) { return false }
-  @results.install(job, @variants[id].name, fingerprint)
+  @results.install(new, @variants[id].name, fingerprint)
   true
 }
 

@@ -11,19 +11,19 @@ pub type Results {
   _lock: io.Lock,
   // It differs from run to run, so a compiler that outlives its watcher can't write into ours.
   run: Int,
-  jobs_made: Int = 0,
+  names_made: Int = 0,
   // There's none without --reuse.
   store: Store?,
 }
 
-// The files of one compile, or else a copy of an earlier result, whose `hash` is known.
-pub type Job {
-  folder: Path,
-  file_name: Text,
-  pub readonly input: Text,
-  pub readonly output: Text,
-  hash: [u8; 32]? = none,
-}
+// The files of one compile, in a folder of their own.
+pub type Job { folder: Path, file_name: Text, pub readonly input: Text, pub readonly output: Text }
+
+// A copy of an earlier result. It's a single file, which lasts until it's installed or removed.
+pub type ResultCopy { path: Path, hash: [u8; 32] }
+
+// A file that's been synced, and is ready to be installed.
+pub type NewResult = compiled(Job) | copied(ResultCopy)
 
 // Another watcher is using the folder.
 pub data InUse {}
@@ -42,20 +42,19 @@ pub fn Results.open(top: Path, reuses: Bool, max_kept_bytes: Int) -> Results {
 pub fn Results.prepare(edit self, file_name: Str, text: [u8]) -> Job {
   claim if succeeds { last io.save(_, saved, _) returned _ and saved == text }
 
-  job = @new_job(file_name)
-  io.save("{job.folder}/{file_name}", text, durable: false)
-  job
-}
-
-fn Results.new_job(edit self, file_name: Str) -> Job {
-  @jobs_made += 1
-  name = "{@run.hex(8)}-{@jobs_made}"
-  folder: Path = "{@top}/.shaderwatch/work/{name}"
+  folder = @new_work_path()
   file_details.make_folder(folder, 0o777, durable: false)
 
   // The compiler is given absolute paths, in case it changes its working folder.
   input = "{io.real_path(folder)}/{file_name}"
+  io.save("{folder}/{file_name}", text, durable: false)
   Job { folder, file_name, input, output: "{input}.out" }
+}
+
+fn Results.new_work_path(edit self) -> Path {
+  @names_made += 1
+  name = "{@run.hex(8)}-{@names_made}"
+  "{@top}/.shaderwatch/work/{name}"
 }
 
 pub fn Job.log_path(self) -> Path { "{@folder}/{@file_name}.log" }
@@ -79,10 +78,16 @@ pub fn Job.secure_result(self) -> Bool {
 }
 
 // Nothing slow comes before the rename, so that it closely follows the last look at the sources.
-pub fn Results.install(edit self, job: Job, variant: Str, fingerprint: Fingerprint) {
-  io.rename(job.output_path(), @result_path(variant), durable: false)
+pub fn Results.install(edit self, new: NewResult, variant: Str, fingerprint: Fingerprint) {
+  path = match new {
+    :compiled(job) => job.output_path()
+    :copied(made) => made.path
+  }
+
+  io.rename(path, @result_path(variant), durable: false)
   io.sync(@top)
-  stamp = Stamp { fingerprint, hash: job.hash else @result_hash(variant) }
+  hash = if new is :copied(made) { made.hash } else { @result_hash(variant) }
+  stamp = Stamp { fingerprint, hash }
   io.save(@stamp_path(variant), stamp.bytes(), durable: false)
   if edit @store is some(kept) { kept.note_installed(variant, stamp) }
 }
@@ -92,9 +97,9 @@ pub fn Results.may_have(self, fingerprint: Fingerprint) -> Bool {
   @store is some(kept) and kept.may_have(fingerprint)
 }
 
-// Returns a job with a copy of an earlier result, to install in place of the variant's, which is
-// kept. Returns none if no good copy is left.
-pub fn Results.prepare_copy(edit self, variant: Str, fingerprint: Fingerprint) -> Job? {
+// Copies an earlier result, to install in place of the variant's, which is kept. Returns none if no
+// good copy is left.
+pub fn Results.prepare_copy(edit self, variant: Str, fingerprint: Fingerprint) -> ResultCopy? {
   claim if succeeds and result is not none {
     last store.Found.copy_to(found, _) returned _ and found.stamp.fingerprint == fingerprint
   }
@@ -102,10 +107,10 @@ pub fn Results.prepare_copy(edit self, variant: Str, fingerprint: Fingerprint) -
   edit kept = @store else return none
   found = try kept.find(fingerprint)
   kept.keep_result_of(variant)
-  job = Job { ..@new_job("copy"), hash: found.stamp.hash }
-  found.copy_to(job.output_path())
-  io.sync(job.output_path())
-  job
+  path = @new_work_path()
+  found.copy_to(path)
+  io.sync(path)
+  ResultCopy { path, hash: found.stamp.hash }
 }
 
 pub fn Results.keep(edit self, job: Job, fingerprint: Fingerprint) {
@@ -154,3 +159,5 @@ fn Results.result_hash(self, variant: Str) -> [u8; 32] {
 }
 
 pub fn Job.remove(self) { io.remove_tree(@folder, durable: false) }
+
+pub fn ResultCopy.remove(self) { io.remove(@path, durable: false) }

@@ -62,6 +62,18 @@ fn Builder.store_outcome(edit self, key: AttemptKey, job: Job, has_result: Bool)
   if @attempts[key].is_stopped or @attempts[key].variants.is_empty() { @dissolve(key) }
 }
 
+// Installs a copy of the attempt's result. Returns false if that has to wait, or none is left.
+fn Builder.install_copy(edit self, id: Int, key: AttemptKey) -> Bool {
+  made = @results.prepare_copy(@variants[id].name, key.fingerprint) else {
+    @dissolve(key)
+    return false
+  }
+
+  is_installed = @install(id, :copied(made), key.fingerprint)
+  if not is_installed { made.remove() }
+  is_installed
+}
+
 // Leaves the attempt's variants in need of a compile.
 fn Builder.dissolve(edit self, key: AttemptKey) {
   ids = @attempts[key].variants.keys()
