@@ -5,6 +5,7 @@ import children { Children }
 import exec
 import tasks
 import ./active_text { ActiveText, NoText, Recipe }
+import ./attempt { Attempt, AttemptKey }
 import ./compiler { Compiler, Outcome }
 import ./disk
 import ./manifest { Manifest }
@@ -39,22 +40,6 @@ pub data WouldReplaceSource { path: Text }
 
 // `inputs` has the ids of the paths that its text depended on when it was last examined.
 type Variant { name: Text, recipe: Recipe, inputs: List<Int> = [], attempt: AttemptKey? = none }
-
-// `owner` is the variant that the text is compiled for. With --reuse it's none, so that equal texts
-// have the same key.
-data AttemptKey { fingerprint: Fingerprint, owner: Int? }
-
-// A compile, and the variants that are waiting for it. `outcome` is none until the compiler has
-// ended. It's kept for as long as one of them has no text. An earlier result is treated as a
-// compile that has ended, and has no job.
-type Attempt {
-  job: Job?,
-  outcome: Outcome? = none,
-  is_stopped: Bool = false,
-  variants: Set<Int> = Set(),
-}
-
-fn Attempt.is_running(self) -> Bool { @outcome is none and not @is_stopped }
 
 // A variant's id is its position in both `variants` and `progress`. It keeps that even if it leaves
 // the manifest.
@@ -140,10 +125,7 @@ pub fn run(options: Options, out: Path) -> Bool {
 
   // A canceled task can't remove files, and leaves them to the next start.
   if not tasks.is_canceled() {
-    for _, kept in builder.attempts {
-      if kept.job is some(job) { job.remove() }
-    }
-
+    for _, edit left in builder.attempts { left.remove_folder() }
     _ = builder.results.trim()
   }
 
@@ -212,7 +194,7 @@ fn Builder.want(edit self, id: Int, wanted: Wanted) {
   @progress[id].want(wanted)
   if @options.reuses { @regroup(id) }
   key = @variants[id].attempt else return
-  if @attempts[key].outcome is none {
+  if not @attempts[key].has_ended() {
     if @progress[id].compile is :abandoned { @stop(key) }
   } else if wanted is :text(_) | :unlisted {
     @ready.push_back(id)
@@ -255,7 +237,7 @@ fn Builder.leave(edit self, id: Int) {
   @variants[id].attempt = none
   edit attempt = @attempts[key]
   attempt.variants.swap_remove(id)
-  if attempt.variants.is_empty() and attempt.outcome is not none { _ = @attempts.swap_remove(key) }
+  if attempt.variants.is_empty() and attempt.has_ended() { _ = @attempts.swap_remove(key) }
 }
 
 fn Builder.work(edit self) {
@@ -275,7 +257,8 @@ fn Builder.work(edit self) {
 fn Builder.advance(edit self) {
   @screen.refresh()
   on_screen = @screen.names.filter_map(name => @ids.get(name))
-  @examine_changed(@attempts.filter_map((key, _) => key.owner) + on_screen, time_slice)
+  owners = @attempts.filter_map((key, _) => if key.scope is :own(id) { id } else { none })
+  @examine_changed(owners + on_screen, time_slice)
   @report.explain_wait(@sources.still_open())
   @stop_deserted()
   @conclude_ready(on_screen)
@@ -292,7 +275,7 @@ fn Builder.advance(edit self) {
 fn Builder.is_build_complete(self) -> Bool {
   // It doesn't rest while a variant is owed a compile.
   claim result
-    == ((every _, attempt in @attempts { attempt.outcome is not none })
+    == ((every _, attempt in @attempts { attempt.stage is not :compiling(_) })
       and every variant in @progress {
         match variant.wanted {
           :text(current) =>
@@ -303,7 +286,7 @@ fn Builder.is_build_complete(self) -> Bool {
         }
       })
 
-  @attempts.all((_, attempt) => attempt.outcome is not none)
+  @attempts.all((_, attempt) => attempt.has_ended())
     and not @progress.any(variant => variant.is_waiting() or variant.wanted is :being_saved)
     and @progress.all(variant => variant.compile is :idle or variant.wanted is :broken)
 }
@@ -311,7 +294,7 @@ fn Builder.is_build_complete(self) -> Bool {
 // A build that's only waiting for a save to end isn't complete, but loses nothing to a poll.
 fn Builder.would_poll_delay_build(self) -> Bool {
   if not @owes_idle_line { return false }
-  @attempts.any((_, attempt) => attempt.outcome is none)
+  @attempts.any((_, attempt) => not attempt.has_ended())
     or not @ready.is_empty()
     or @progress.any(variant => variant.is_waiting())
 }
@@ -363,21 +346,20 @@ fn Builder.end_compile(edit self, key: AttemptKey, ending: exec.RunResult) {
 
   // What's kept is this compile's own output, under its own fingerprint.
   claim before Results.keep(_, job, fingerprint) {
-    attempt?.job is some(own) and identical(job, own) and fingerprint == key.fingerprint
+    attempt?.stage is some(:compiling(own))
+      and identical(job, own)
+      and fingerprint == key.fingerprint
   }
 
   // Its variants are told just how it was judged.
-  claim if succeeds and @attempts.get(key)?.outcome is some(told) {
+  claim if succeeds and @attempts.get(key)?.stage is some(:ended(_, told) | :cleared(told)) {
     last Compiler.outcome(_, _, ending) returned judged and told == judged
   }
 
-  job = @attempts[key].job else panic("a compiler has a job")
-  outcome = @options.compiler.outcome(job, ending)
-  @attempts[key].outcome = outcome
+  :compiling(job) = copy @attempts[key].stage else panic("a compiler ends just once")
+  @attempts[key].stage = :ended(job, @options.compiler.outcome(job, ending))
   for id in @attempts[key].variants.keys().sorted() { @ready.push_back(id) }
-  if @options.reuses {
-    @store_outcome(key, job, has_result: outcome.failure is none)
-  }
+  if key.scope is :all_with_text { @store_outcome(key, job) }
 }
 
 // Whether the variant will be examined again, unless it has left the manifest.
@@ -503,7 +485,7 @@ fn Builder.start_compiles(edit self, on_screen: [Int]) {
       or not any urgent in on_screen { builder.progress.get(urgent)?.is_waiting() == true }
   }
 
-  while @attempts.count((_, attempt) => attempt.outcome is none) < @options.max_jobs {
+  while @attempts.count((_, attempt) => not attempt.has_ended()) < @options.max_jobs {
     id = schedule.next_to_start(@progress, on_screen) else return
     if not on_screen.has(id) and on_screen.any(urgent => @awaits_recent_file(urgent)) { return }
     @start_compile(id)
@@ -552,15 +534,18 @@ fn Builder.start_compile(edit self, id: Int) {
 
   // With --reuse, that text has no compile, no remembered failure and no known result.
   claim before Builder.launch(builder, _, key, _) {
-    if builder.options.reuses { key.owner is none and builder.is_new(key.fingerprint) }
+    if builder.options.reuses {
+      key.scope is :all_with_text and builder.is_new(key.fingerprint)
+    }
   }
 
   // The texts of all the variants would take too much memory to keep.
   (text, fingerprint) = @examine(id) else return
   if not @progress[id].can_start() { return }
   job = @results.prepare(@variants[id].file_name(), text.bytes)
-  @launch(id, AttemptKey { fingerprint, owner: if @options.reuses { none } else { id } }, job)
-  if @options.reuses { @gather(fingerprint) }
+  key = @key_for(id, fingerprint)
+  @launch(id, key, job)
+  if key.scope is :all_with_text { @gather(fingerprint) }
 }
 
 fn Builder.launch(edit self, id: Int, key: AttemptKey, job: Job) {
@@ -571,7 +556,9 @@ fn Builder.launch(edit self, id: Int, key: AttemptKey, job: Job) {
   }
 
   claim if succeeds {
-    @progress[id].compile == :running(key.fingerprint) and @attempt_of(id)?.job?.input == job.input
+    @progress[id].compile == :running(key.fingerprint)
+      and @attempt_of(id)?.stage is some(:compiling(own))
+      and own.input == job.input
   }
 
   started = @compiler_for(id).start(job)
@@ -579,7 +566,7 @@ fn Builder.launch(edit self, id: Int, key: AttemptKey, job: Job) {
     panic("a compiler has an attempt")
   }
 
-  @attempts[key] = Attempt { job }
+  @attempts[key] = Attempt { stage: :compiling(job) }
   @join(id, key)
 }
 
@@ -603,8 +590,9 @@ fn Builder.conclude(edit self, id: Int) {
   // A result is installed only if its compile succeeded, its text is the one that's wanted, and all
   // the files behind that text have just been read again and found the same.
   claim before Results.install(_, _, _, fingerprint) {
-    attempt?.outcome is some(ended)
-      and ended.failure is none
+    attempt is some(ended)
+      and (ended.stage is :earlier_result
+        or (ended.stage is :ended(_, outcome) | :cleared(outcome) and outcome.failure is none))
       and (old @progress[id]).compile == :running(fingerprint)
       and (old @progress[id]).wanted == :text(fingerprint)
       and last Sources.are_unchanged(_, checked) returned true
@@ -614,7 +602,7 @@ fn Builder.conclude(edit self, id: Int) {
   // It's this variant's own job, or a copy of the result for its text, and goes under its name.
   claim before Results.install(_, new, name, fingerprint) {
     name == old @variants[id].name and match new {
-      :compiled(job) => attempt?.job?.input == job.input
+      :compiled(job) => attempt?.stage is some(:ended(own, _)) and own.input == job.input
       :copied(given) =>
         last Results.prepare_copy(_, _, fingerprint) returned some(made) and identical(made, given)
     }
@@ -629,36 +617,37 @@ fn Builder.conclude(edit self, id: Int) {
 
   if @progress[id].compile is :idle { return }
   key = @variants[id].attempt else panic("a compile has an attempt")
-  outcome = @attempts[key].outcome else return
-  has_result = outcome.failure is none
-  name = @variants[id].name
+  if not @attempts[key].has_ended() { return }
+  has_result = @attempts[key].has_result()
   match @progress[id].verdict(has_result) {
     :not_yet => return
     :discard => {}
-    :install(_) if @held_back.has(id) => return
-    :install(fingerprint) => {
-      is_installed = if @options.reuses {
-        @install_copy(id, key)
-      } else {
-        job = @attempts[key].job else panic("a compile has a job")
-        @install(id, :compiled(job), fingerprint)
-      }
-
-      if not is_installed { return }
-      @pass_on_messages(id, key, outcome.messages)
-      report.installed(name)
+    :install(_) => {
+      if @held_back.has(id) or not @install_from(key, id) { return }
+      @explain_outcome(id, key)
+      report.installed(@variants[id].name)
     }
     :report_failure => {
       if not @sources.are_unchanged(@variants[id].inputs) { return }
-      @pass_on_messages(id, key, outcome.messages)
-      if outcome.failure is some(why) { @report.explain("{@variants[id].recipe.path}: {why}") }
-      report.failed(name)
+      @explain_outcome(id, key)
+      report.failed(@variants[id].name)
     }
   }
 
-  if not @options.reuses and @attempts[key].job is some(job) { job.remove() }
+  @attempts[key].remove_folder()
   @progress[id].finish(has_result)
-  if has_result or not @options.reuses { @leave(id) }
+
+  // A variant stays in a shared attempt that has failed, which is how others find that failure.
+  if has_result or key.scope is :own(_) { @leave(id) }
+}
+
+// Returns whether the attempt's result was installed.
+fn Builder.install_from(edit self, key: AttemptKey, id: Int) -> Bool {
+  match @attempts[key].stage {
+    :ended(job, _) => @install(id, :compiled(job), key.fingerprint)
+    :cleared(_) | :earlier_result => @install_copy(id, key)
+    :compiling(_) => panic("only an attempt that has ended has a result")
+  }
 }
 
 // Returns false if it's too soon, or the variant's files have changed.
@@ -690,11 +679,18 @@ fn Builder.may_replace(self, id: Int) -> Bool {
     or not @progress.any(variant => variant.wanted is :unexamined | :being_saved)
 }
 
+// Passes on what the compiler printed, if there was one, and why it failed.
+fn Builder.explain_outcome(edit self, id: Int, key: AttemptKey) {
+  :ended(_, outcome) | :cleared(outcome) = copy @attempts[key].stage else return
+  @pass_on_messages(id, outcome)
+  if outcome.failure is some(why) { @report.explain("{@variants[id].recipe.path}: {why}") }
+}
+
 // The lines are traced through the files as they are now. Their active text is still the one that
 // was compiled, but an edit to another branch may have moved its lines.
-fn Builder.pass_on_messages(edit self, id: Int, key: AttemptKey, printed: Str) {
-  if printed.is_empty() { return }
-  job = @attempts[key].job else panic("only a compiler prints messages")
+fn Builder.pass_on_messages(edit self, id: Int, outcome: Outcome) {
+  if outcome.messages.is_empty() { return }
   (text, _) = @examine(id) else panic("a compile is only reported while its text is current")
-  @report.explain(messages.trace_back(printed, job.input, @variants[id].recipe.path, text))
+  shader = @variants[id].recipe.path
+  @report.explain(messages.trace_back(outcome.messages, outcome.input, shader, text))
 }

@@ -75,8 +75,8 @@ fn filled_in(word: Str, job: Job) -> Text {
   word.split_text(`{in}`).map(piece => piece.replace(`{out}`, job.output)).join(job.input)
 }
 
-// `failure` is none if there's a result to install.
-pub data Outcome { failure: Text?, messages: Text }
+// `failure` is none if there's a result to install. `messages` name the source by the path `input`.
+pub data Outcome { failure: Text?, messages: Text, input: Text }
 
 pub fn Compiler.outcome(self, job: Job, run: exec.RunResult) -> Outcome {
   // A compile succeeds if it exits with 0, leaves nothing running and has written a result.
@@ -97,7 +97,7 @@ pub fn Compiler.outcome(self, job: Job, run: exec.RunResult) -> Outcome {
     :failed(reason) => fail CannotRun { message: "can't run {@program}: {reason}" }
   }
 
-  Outcome { failure, messages: read_messages(job) }
+  Outcome { failure, messages: read_messages(job), input: job.input }
 }
 
 // The log is beside the compiler's input, so a script that tidies up may have removed it.

@@ -6,6 +6,7 @@ import sockets
 import system
 import unix
 import ./active_text { Recipe }
+import ./attempt { Attempt }
 import ./builder
 import ./compiler { CannotRun, Compiler }
 import ./manifest { InvalidManifest }
@@ -67,6 +68,9 @@ claim never uses results.Results.install except [builder.Builder.conclude]
 claim never uses results.Results.keep except [builder.Builder.end_compile]
 claim never uses store.Store.keep except [results.Results.keep]
 claim never uses builder.Builder.end_compile except [builder.Builder.wait]
+
+// A job's folder is removed only by the attempt that has it.
+claim never uses results.Job.remove except [Attempt.remove_folder]
 
 // A compile that's stopped is marked as such, unless the watcher is exiting.
 claim never uses children.Children.stop except [builder.Builder.stop, children.Children.stop_all]

@@ -1,6 +1,10 @@
 // What --reuse adds to the event loop.
 part of builder
 
+fn Builder.key_for(self, id: Int, fingerprint: Fingerprint) -> AttemptKey {
+  AttemptKey { fingerprint, scope: if @options.reuses { :all_with_text } else { :own(id) } }
+}
+
 // A variant that has left the manifest keeps its result, and another may have a use for it.
 fn Builder.find_unlisted_results(edit self) {
   for name in @results.stamped_variants() {
@@ -16,10 +20,10 @@ fn Builder.regroup(edit self, id: Int) {
   if @progress[id].compile is not :running(_) and @progress[id].failed is none { @leave(id) }
   :text(fingerprint) = @progress[id].wanted else return
   if not @progress[id].can_start() { return }
-  key = AttemptKey { fingerprint, owner: none }
+  key = AttemptKey.shared(fingerprint)
   if not @attempts.has(key) {
     if not @results.may_have(fingerprint) { return }
-    @attempts[key] = Attempt { job: none, outcome: Outcome { failure: none, messages: "" } }
+    @attempts[key] = Attempt { stage: :earlier_result }
   }
 
   @join(id, key)
@@ -29,7 +33,7 @@ fn Builder.regroup(edit self, id: Int) {
 }
 
 spec fn Builder.is_new(self, fingerprint: Fingerprint) -> Bool {
-  not @attempts.has(AttemptKey { fingerprint, owner: none }) and not @results.may_have(fingerprint)
+  not @attempts.has(AttemptKey.shared(fingerprint)) and not @results.may_have(fingerprint)
 }
 
 // Has every variant that's waiting for this text join the compile that has just started.
@@ -54,11 +58,12 @@ fn Builder.one_for_each_text(self, ids: [Int]) -> List<Int> {
 }
 
 // Moves the result of a compile that has just ended to the store, where variants copy it from.
-fn Builder.store_outcome(edit self, key: AttemptKey, job: Job, has_result: Bool) {
-  claim identical(@attempts, old @attempts) or not @attempts.has(key)
+fn Builder.store_outcome(edit self, key: AttemptKey, job: Job) {
+  if @attempts[key].has_result() and not @attempts[key].is_stopped {
+    @results.keep(job, key.fingerprint)
+  }
 
-  if has_result and not @attempts[key].is_stopped { @results.keep(job, key.fingerprint) }
-  job.remove()
+  @attempts[key].remove_folder()
   if @attempts[key].is_stopped or @attempts[key].variants.is_empty() { @dissolve(key) }
 }
 
@@ -94,6 +99,9 @@ fn Builder.may_yet_copy_results(self) -> Bool {
 // Works towards the limit on kept results, and returns whether it's done. The result of a compile
 // stays while a variant without text is waiting for it, as it does without --reuse.
 fn Builder.trim(edit self) -> Bool {
-  awaited = @attempts.filter_map((key, attempt) => attempt.job.map(_ => key.fingerprint))
+  awaited = @attempts.filter_map((key, attempt) => {
+    if attempt.stage is :earlier_result { none } else { key.fingerprint }
+  })
+
   @results.trim(Set.of(awaited), time_slice)
 }
