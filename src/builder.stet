@@ -1,4 +1,4 @@
-// The event loop, which carries out the schedule's decisions.
+// The event loop, which carries out the schedule's decisions. What --reuse adds is in reuse.stet.
 part reuse
 
 import children { Children }
@@ -28,11 +28,6 @@ pub data Options {
   only_polls: Bool,
   reuses: Bool,
   max_kept_bytes: Int,
-}
-
-fn Options.applied_to(self, take listed: Manifest) -> Manifest {
-  for _, edit recipe in listed { recipe.omits_unused_switches = @reuses }
-  listed
 }
 
 // A variant is named after a source file, and its result would go in that file's folder.
@@ -81,10 +76,6 @@ type Builder {
 
 // How long it works on variants that are off screen before it looks for saves again.
 const time_slice = 10ms
-
-// How long it looks for a variant with a shared compile's text, before stopping that for the
-// screen.
-const reprieve = 200ms
 
 // Builds until the task is canceled or, without `keeps_watching`, until there's nothing left to do.
 // Returns whether every variant is up to date.
@@ -187,12 +178,10 @@ fn Builder.want(edit self, id: Int, wanted: Wanted) {
   claim 0 <= id < @progress.size
     and @progress[id].wanted == wanted
     and @has_only_moved(id, old self)
-  claim if @options.reuses and wanted is :text(fingerprint) and @progress[id].can_start() {
-    @is_new(fingerprint)
-  }
+  claim if wanted is :text(fingerprint) and @progress[id].can_start() { @is_new(fingerprint) }
 
   @progress[id].want(wanted)
-  if @options.reuses { @regroup(id) }
+  @regroup(id)
   key = @variants[id].attempt else return
   if not @attempts[key].has_ended() {
     if @progress[id].compile is :abandoned { @stop(key) }
@@ -241,8 +230,7 @@ fn Builder.leave(edit self, id: Int) {
 }
 
 fn Builder.work(edit self) {
-  if @options.reuses { @find_unlisted_results() }
-  if @options.max_kept_bytes == 0 { _ = @results.trim() }
+  @take_stock_of_results()
   while not tasks.is_canceled() {
     @take_changes()
     if @owes_idle_line { @advance() } else { @screen.catch_up() }
@@ -264,7 +252,7 @@ fn Builder.advance(edit self) {
   @conclude_ready(on_screen)
   @start_compiles(on_screen)
   @make_room(on_screen)
-  if @options.max_kept_bytes == 0 and not @may_yet_copy_results() { _ = @trim() }
+  @trim_early()
   if @is_build_complete() and not @sources.owes_poll() and @trim() {
     report.idle(@progress.count(variant => variant.is_current()), @failing_count())
     @owes_idle_line = false
@@ -430,7 +418,7 @@ fn Builder.examine(edit self, id: Int) -> (ActiveText, Fingerprint)? {
       and fingerprint == @compiler_for(id).fingerprint(@variants[id].file_name(), text.bytes)
   }
 
-  claim if succeeds and result is some((_, fingerprint)) and @options.reuses {
+  claim if succeeds and result is some((_, fingerprint)) {
     not @progress[id].can_start() or @is_new(fingerprint)
   }
 
@@ -500,7 +488,8 @@ fn Builder.awaits_recent_file(self, id: Int) -> Bool {
 
 // Stops compiles whose variants have no text, for as long as those on screen need their places.
 fn Builder.make_room(edit self, on_screen: [Int]) {
-  if @options.reuses and @next_to_stop(on_screen) is not none { @examine_changed([], reprieve) }
+  first = @next_to_stop(on_screen) else return
+  if first.scope is :all_with_text { @look_for_other_sharers() }
   while @next_to_stop(on_screen) is some(key) {
     for id in @attempts[key].variants { @progress[id].give_way() }
     @stop(key)
@@ -510,7 +499,7 @@ fn Builder.make_room(edit self, on_screen: [Int]) {
 fn Builder.next_to_stop(self, on_screen: [Int]) -> AttemptKey? {
   keys = @running_keys()
   running = keys.map(key => @attempts[key].variants.keys())
-  urgent = if @options.reuses { @one_for_each_text(on_screen) } else { copy on_screen }
+  urgent = @one_for_each_place(on_screen)
   keys[try schedule.next_to_stop(@progress, urgent, running, @options.max_jobs)]
 }
 
@@ -573,9 +562,7 @@ fn Builder.launch(edit self, id: Int, key: AttemptKey, job: Job) {
 // Concludes all of the variants on screen, and then others for a short time.
 fn Builder.conclude_ready(edit self, on_screen: [Int]) {
   for id in on_screen { @conclude(id) }
-
-  // One that's held back keeps its turn while variants are being examined, but not during a save.
-  if @options.reuses and on_screen.any(id => @held_back.has(id)) and @has_unexamined() { return }
+  if @copies_wait_for_screen(on_screen) { return }
   deadline = Clock.monotonic() + time_slice
   while @ready.pop_front() is some(id) {
     @conclude(id)
