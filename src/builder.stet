@@ -237,8 +237,9 @@ fn Builder.work(edit self) {
     if not @owes_idle_line and not @options.keeps_watching { return }
 
     // Waiting comes between reading a file and using it, in case it was caught in another save.
-    @sources.catch_up(is_building: @would_poll_delay_build())
-    @wait()
+    is_building = @would_poll_delay_build()
+    @sources.catch_up(is_building)
+    @wait(@time_until_due(is_building))
   }
 }
 
@@ -294,23 +295,23 @@ fn Builder.failing_count(self) -> Int {
 fn Builder.has_unexamined(self) -> Bool { @progress.any(variant => variant.wanted is :unexamined) }
 
 // How long the loop may sleep, if no compiler ends and no file changes.
-fn Builder.time_until_due(self) -> Duration {
+fn Builder.time_until_due(self, is_building: Bool) -> Duration {
   // If the build is complete and that hasn't been said, there's a poll to make up or more to trim.
   if @owes_idle_line and (@has_unexamined() or not @ready.is_empty() or @is_build_complete()) {
     return 0s
   }
 
-  min(@sources.time_until_due(), @screen.time_until_due())
+  min(@sources.time_until_due(is_building), @screen.time_until_due())
 }
 
-fn Builder.wait(edit self) {
+fn Builder.wait(edit self, longest: Duration) {
   claim before Builder.end_compile(_, key, ending) {
     last Children<AttemptKey>.next returned some(:exited(ended, how))
       and ended == key
       and how == ending
   }
 
-  pause = max(@time_until_due(), 1ms)
+  pause = max(longest, 1ms)
   (_, touched, _) =
     tasks.race(() => @compilers.wait(), () => @sources.wait_for_events(), () => tasks.sleep(pause))
   for id in touched { @sources.suspect(id) }

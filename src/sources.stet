@@ -9,7 +9,7 @@ import ./active_text { Files, Source }
 import ./disk { Contents }
 import ./manifest { InvalidManifest, Manifest }
 import ./meaning
-import ./pace { Pace }
+import ./polling { Polling }
 import ./syntax
 import ./watches { Watches }
 
@@ -25,9 +25,7 @@ pub type Sources {
   settling: Settling? = none,
   // The suspects whose only sign is a recent date. Each settles by itself, at the time given here.
   recent: Map<Int, MonotonicTime> = Map(),
-  // The paths that may change with no event to say so.
-  polled: Set<Int> = Set(),
-  pace: Pace,
+  polling: Polling,
   // The files that a program had open for writing when they were last read.
   open_files: Set<Int> = Set(),
   // The paths whose readers have to be examined again.
@@ -73,7 +71,7 @@ pub fn Sources.new(
   take watches: Watches = Watches.disabled(),
   settling_time: Duration = 0s,
 ) -> Sources {
-  Sources { watches, settling_time, pace: Pace.new(Clock.monotonic()) }
+  Sources { watches, settling_time, polling: Polling.new(Clock.monotonic()) }
 }
 
 // Begins with the file at `path`, and waits until that has settled or the task is canceled.
@@ -88,8 +86,8 @@ pub fn Sources.starting_with<E>(
   id = files.id_of(path)
   while files.is_being_saved(id) and not tasks.is_canceled() {
     longest = meanwhile(files)
-    files.catch_up()
-    pause = max(min(files.time_until_due(), longest), 1ms)
+    files.catch_up(is_building: false)
+    pause = max(min(files.time_until_due(is_building: false), longest), 1ms)
     (touched, _) = tasks.race(() => files.wait_for_events(), () => tasks.sleep(pause))
     for other in touched { files.suspect(other) }
     files.changed.clear()  // It has no readers yet.
@@ -200,7 +198,7 @@ fn Sources.load(edit self, id: Int) -> Bool {
 
   // The path is watched first, so that no change can come unseen between the two, or else polled.
   claim before disk.read(_, _) { Watches.follow(_, id, path) returned _ }
-  claim Watches.follow returned true or @polled.has(id)
+  claim Watches.follow returned true or @polling.paths.has(id)
   claim was_read_again(@entries[id])
   claim identical(@entries, (old @entries).with_item_at(id, @entries[id]))
   claim result or identical(@entries, old @entries)
@@ -209,7 +207,7 @@ fn Sources.load(edit self, id: Int) -> Bool {
   is_watched = @watches.follow(id, entry.path)
   contents = disk.read(entry.path, entry.contents)
   needs_polling = not is_watched or contents is :being_saved | :unreadable(_)
-  if needs_polling { @polled.add(id) } else { @polled.swap_remove(id) }
+  if needs_polling { @polling.paths.add(id) } else { @polling.paths.swap_remove(id) }
   if contents == entry.contents { return false }
   if contents is :being_saved { @open_files.add(id) } else { @open_files.swap_remove(id) }
   entry = Entry {
@@ -300,7 +298,7 @@ fn Sources.has_settled(self, now: MonotonicTime) -> Bool {
 
 // Polls if it's time to, and reads the suspects if they've settled. `is_building` says whether
 // there's work that a poll would hold up.
-pub fn Sources.catch_up(edit self, is_building: Bool = false) {
+pub fn Sources.catch_up(edit self, is_building: Bool) {
   // A path is only cleared of suspicion by reading it.
   claim every id, entry in @entries {
     if (old @suspects).has(id) { @suspects.has(id) or was_read_again(entry) }
@@ -308,10 +306,12 @@ pub fn Sources.catch_up(edit self, is_building: Bool = false) {
 
   // No event says that the save of a polled path is still going on, so it takes a poll to end one.
   now = Clock.monotonic()
-  is_polling = @pace.should_poll(now, @settled_at(), is_building)
+  is_polling = now >= @polling.next_start(@settled_at(), is_building)
   if is_polling {
     @poll()
-    @pace.note_poll(now, Clock.monotonic())
+    @polling.note_poll(now, Clock.monotonic(), is_building)
+  } else {
+    @polling.note_no_poll(now)
   }
 
   is_save_over = is_polling and @has_settled(now)
@@ -329,7 +329,7 @@ pub fn Sources.catch_up(edit self, is_building: Bool = false) {
 fn Sources.poll(edit self) {
   claim @reports_changes_since(old self) and every id, _ in old @suspects { @suspects.has(id) }
 
-  for id in @polled.keys() {
+  for id in @polling.paths.keys() {
     invariant every other, _ in old @suspects { @suspects.has(other) }
 
     if @load(id) {
@@ -345,7 +345,7 @@ fn Sources.settle(edit self, id: Int, now: MonotonicTime) {
 
   has_changed = @load(id)
   @changed.add(id)
-  has_no_recent_event = not @polled.has(id) and now >= @suspects[id] + @settling_time
+  has_no_recent_event = not @polling.paths.has(id) and now >= @suspects[id] + @settling_time
   has_steady_contents = now >= @entries[id].found_at + @settling_time
   if not has_no_recent_event and not has_steady_contents { return @suspect(id) }
   _ = @suspects.swap_remove(id)
@@ -378,24 +378,29 @@ spec fn Sources.has_only_read(self, id: Int, earlier: Sources) -> Bool {
 }
 
 fn Sources.poll_for_now(edit self, id: Int) {
-  claim every Watches.forget(_, ignored) returned _ { @polled.has(ignored) }
+  claim every Watches.forget(_, ignored) returned _ { @polling.paths.has(ignored) }
 
   @watches.forget(id)
-  @polled.add(id)
+  @polling.paths.add(id)
 }
 
 // How long it is until `catch_up` or `take_changed` has something to do.
-pub fn Sources.time_until_due(self) -> Duration {
+pub fn Sources.time_until_due(self, is_building: Bool) -> Duration {
   if not @changed.is_empty() { return 0s }
   now = Clock.monotonic()
-  needs_poll = not @polled.is_empty() or @settling is not none
-  until_poll = if needs_poll { @pace.next_start(@settled_at()) - now } else { forever }
+  needs_poll = not @polling.paths.is_empty() or @settling is not none
+  until_poll = if needs_poll {
+    @polling.next_start(@settled_at(), is_building) - now
+  } else {
+    forever
+  }
+
   until_file_settles = if @recent.values().min() is some(due) { due - now } else { forever }
   min(until_poll, until_file_settles)
 }
 
 // Whether a poll was put off, so that there may be a save which would otherwise have been noticed.
-pub fn Sources.owes_poll(self) -> Bool { @pace.is_behind }
+pub fn Sources.owes_poll(self) -> Bool { @polling.is_behind }
 
 // The files that a program has changed and still has open. A suspect may have just been closed.
 pub fn Sources.still_open(self) -> List<Text> {
