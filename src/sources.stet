@@ -1,31 +1,23 @@
 // Remembers what was found at each path that a variant has looked at, so that a file is read and
-// parsed once however many variants include it.
-//
-// A save may take several steps, such as a rename and then a write. So a path that seems to have
-// changed is only a suspect at first, and counts as being saved until things have settled.
-// So does a file that was changed just before it was first found.
+// parsed once however many variants include it. It reads a path again when `Settling` or
+// `Polling` says to.
 import tasks
 import ./active_text { Files, Source }
 import ./disk { Contents }
 import ./manifest { InvalidManifest, Manifest }
 import ./meaning
 import ./polling { Polling }
+import ./settling { Settling }
 import ./syntax
 import ./watches { Watches }
 
 // A path's id is its position in `entries`.
 pub type Sources {
   watches: Watches,
-  // How long the files have to be left alone before a save counts as over.
-  settling_time: Duration,
+  settling: Settling,
+  polling: Polling,
   ids: Map<Text, Int> = Map(),
   entries: List<Entry> = [],
-  // Each has the time of the latest sign that it's changing.
-  suspects: Map<Int, MonotonicTime> = Map(),
-  settling: Settling? = none,
-  // The suspects whose only sign is a recent date. Each settles by itself, at the time given here.
-  recent: Map<Int, MonotonicTime> = Map(),
-  polling: Polling,
   // The files that a program had open for writing when they were last read.
   open_files: Set<Int> = Set(),
   // The paths whose readers have to be examined again.
@@ -45,33 +37,22 @@ spec fn Sources.reports_changes_since(self, earlier: Sources) -> Bool {
     and @changed.has_all(earlier.changed)
     and every id, entry in earlier.entries {
       @changed.has(id)
-        or (identical(@entries[id], entry) and @suspects.has(id) == earlier.suspects.has(id))
+        or (identical(@entries[id], entry) and @is_suspect(id) == earlier.is_suspect(id))
     }
 }
 
-type Entry {
-  path: Text,
-  contents: Contents,
-  source: Frozen<Source>,
-  // When it was first found to have these contents.
-  found_at: MonotonicTime,
-}
+type Entry { path: Text, contents: Contents, source: Frozen<Source> }
   claim @source.value == source_of(@contents)
-
-// When the first and the latest of the suspects came up.
-type Settling { first: MonotonicTime, latest: MonotonicTime }
-
-// One file that's rewritten all the time holds up the others for this many settling times at most.
-const max_settling_times = 20
-
-// A date can be a clock tick early, and the files of one save are written a little apart.
-const date_margin = 50ms
 
 pub fn Sources.new(
   take watches: Watches = Watches.disabled(),
   settling_time: Duration = 0s,
 ) -> Sources {
-  Sources { watches, settling_time, polling: Polling.new(Clock.monotonic()) }
+  Sources {
+    watches,
+    settling: Settling.new(settling_time),
+    polling: Polling.new(Clock.monotonic()),
+  }
 }
 
 // Begins with the file at `path`, and waits until that has settled or the task is canceled.
@@ -102,14 +83,14 @@ pub Sources is Files {
   fn look_up(edit self, path: Str) -> Frozen<Source> {
     id = @id_of(path)
     @tried.add(id)
-    if @suspects.has(id) { Frozen.of(Source.being_saved) } else { @entries[id].source }
+    if @is_suspect(id) { Frozen.of(Source.being_saved) } else { @entries[id].source }
   }
 }
 
 // What `look_up` gives for this path.
 pub spec fn Sources.answer(self, id: Int) -> Source? {
   entry = try @entries.get(id)
-  if @suspects.has(id) { Source.being_saved } else { entry.source.value }
+  if @is_suspect(id) { Source.being_saved } else { entry.source.value }
 }
 
 // Whether `disk` has what `look_up` gives for each of these paths.
@@ -125,7 +106,7 @@ pub fn Sources.take_tried(edit self) -> Set<Int> { replace(edit @tried, Set()) }
 // Returns none while the manifest is being saved.
 pub fn Sources.manifest(edit self, path: Str) -> Manifest? {
   id = @id_of(path)
-  if @suspects.has(id) { return none }
+  if @is_suspect(id) { return none }
   match @entries[id].contents {
     :file(_, bytes) => manifest.parse(path, bytes)
     :being_saved => none
@@ -147,50 +128,48 @@ pub fn Sources.has_file_within(self, real_path: Str) -> Bool {
   })
 }
 
+fn Sources.is_suspect(self, id: Int) -> Bool { @settling.suspects.has(id) }
+
 // Whether it's too soon to say what's at this path.
 pub fn Sources.is_being_saved(self, id: Int) -> Bool {
-  @suspects.has(id) or @entries[id].contents is :being_saved
+  @is_suspect(id) or @entries[id].contents is :being_saved
 }
 
 // Reads the path if it's new.
 pub fn Sources.id_of(edit self, path: Str) -> Int {
   // A file that's read for the first time counts as being saved, unless it's old enough.
   claim if not (old @ids).has(path) and @entries[result].contents is :file(_, _) {
-    @is_being_saved(result) or (last disk.age_of(path) returned age and age >= @settling_time)
+    @is_being_saved(result) or (last disk.age_of(path) returned age and age >= @settling.time)
   }
 
   if @ids.get(path) is some(known) { return known }
   id = @entries.size
   @ids[path] = id
-  source = Frozen.of(Source.missing)
-  @entries.push(Entry { path, contents: :missing, source, found_at: Clock.monotonic() })
+  @entries.push(Entry { path, contents: :missing, source: Frozen.of(Source.missing) })
+  @settling.note_new_contents(id, Clock.monotonic())
   _ = @load(id)
   @suspect_if_recent(id)
   id
 }
 
-// There were no events for a file before it was found, so only its date can show a save.
 fn Sources.suspect_if_recent(edit self, id: Int) {
-  claim identical(self, Sources { ..old self, suspects: @suspects, recent: @recent })
+  claim identical(self, Sources { ..old self, settling: @settling })
+  claim @settling.time == old @settling.time
   claim every other: Int {
-    other == id or @suspects.has(other) == (old @suspects).has(other)
+    other == id or @is_suspect(other) == (old self).is_suspect(other)
   }
 
   claim if @entries[id].contents is :file(_, _) {
-    @suspects.has(id)
-      or (last disk.age_of(@entries[id].path) returned age and age >= @settling_time)
+    @is_suspect(id) or (last disk.age_of(@entries[id].path) returned age and age >= @settling.time)
   }
 
   if @entries[id].contents is not :file(_, _) { return }
   age = disk.age_of(@entries[id].path)
-  if age >= @settling_time { return }
-  now = Clock.monotonic()
-  @suspects[id] = now
-  @recent[id] = now + @settling_time - max(age - date_margin, 0s)
+  @settling.note_age(id, age, Clock.monotonic())
 }
 
 // Whether a file is waiting out the settling time only because of its date.
-pub fn Sources.is_recent(self, id: Int) -> Bool { @recent.has(id) }
+pub fn Sources.is_recent(self, id: Int) -> Bool { @settling.has_only_recent_date(id) }
 
 // Returns whether the path has changed.
 fn Sources.load(edit self, id: Int) -> Bool {
@@ -210,13 +189,8 @@ fn Sources.load(edit self, id: Int) -> Bool {
   if needs_polling { @polling.paths.add(id) } else { @polling.paths.swap_remove(id) }
   if contents == entry.contents { return false }
   if contents is :being_saved { @open_files.add(id) } else { @open_files.swap_remove(id) }
-  entry = Entry {
-    path: entry.path,
-    contents,
-    source: Frozen.of(source_of(contents)),
-    found_at: Clock.monotonic(),
-  }
-
+  entry = Entry { path: entry.path, contents, source: Frozen.of(source_of(contents)) }
+  @settling.note_new_contents(id, Clock.monotonic())
   true
 }
 
@@ -235,45 +209,43 @@ pub fn Sources.wait_for_events(self) -> List<Int> { @watches.next() }
 
 pub fn Sources.suspect(edit self, id: Int) {
   claim every other: Int {
-    @suspects.has(other) == (other == id or (old @suspects).has(other))
+    @is_suspect(other) == (other == id or (old self).is_suspect(other))
   }
 
-  now = Clock.monotonic()
-  @settling = Settling { first: @settling?.first else now, latest: now }
-  if not @suspects.has(id) { @changed.add(id) }
-  @suspects[id] = now
-  _ = @recent.swap_remove(id)
+  if not @is_suspect(id) { @changed.add(id) }
+  @settling.note_change(id, Clock.monotonic())
 }
 
 // Reads these paths again, and returns whether they all still hold what's remembered of them.
 pub fn Sources.are_unchanged(edit self, ids: [Int]) -> Bool {
-  claim identical(@entries, old @entries) and every id, _ in old @suspects { @suspects.has(id) }
+  claim identical(@entries, old @entries)
+    and every id, _ in old @settling.suspects { @is_suspect(id) }
   claim if result {
-    every id in ids { not @suspects.has(id) and was_read_again(@entries[id]) }
+    every id in ids { not @is_suspect(id) and was_read_again(@entries[id]) }
   }
 
   // If not, one of them will be read again once it has settled.
   claim if not result {
-    any id in ids { @suspects.has(id) }
+    any id in ids { @is_suspect(id) }
   }
 
   for at, id in ids {
-    invariant every done in ids[..at] { @suspects.has(done) or was_read_again(@entries[done]) }
+    invariant every done in ids[..at] { @is_suspect(done) or was_read_again(@entries[done]) }
 
     entry = @entries[id]
-    if not @suspects.has(id) and disk.read(entry.path, entry.contents) != entry.contents {
+    if not @is_suspect(id) and disk.read(entry.path, entry.contents) != entry.contents {
       @suspect(id)
     }
   }
 
   // The first of them may have been saved while the others were being read.
   for id in @watches.pending() {
-    invariant every done in ids { @suspects.has(done) or was_read_again(@entries[done]) }
+    invariant every done in ids { @is_suspect(done) or was_read_again(@entries[done]) }
 
     @suspect(id)
   }
 
-  not ids.any(id => @suspects.has(id))
+  not ids.any(id => @is_suspect(id))
 }
 
 spec fn was_read_again(entry: Entry) -> Bool {
@@ -282,18 +254,11 @@ spec fn was_read_again(entry: Entry) -> Bool {
 
 // Returns the paths whose readers have to be examined again, and forgets them.
 pub fn Sources.take_changed(edit self) -> Set<Int> {
-  claim result == old @changed and identical(@entries, old @entries) and @suspects == old @suspects
+  claim result == old @changed
+    and identical(@entries, old @entries)
+    and @settling.suspects == old @settling.suspects
 
   replace(edit @changed, Set())
-}
-
-fn Sources.settled_at(self) -> MonotonicTime? {
-  Settling { first, latest } = try @settling
-  min(latest + @settling_time, first + @settling_time * max_settling_times)
-}
-
-fn Sources.has_settled(self, now: MonotonicTime) -> Bool {
-  @settled_at() is some(due) and now >= due
 }
 
 // Polls if it's time to, and reads the suspects if they've settled. `is_building` says whether
@@ -301,12 +266,12 @@ fn Sources.has_settled(self, now: MonotonicTime) -> Bool {
 pub fn Sources.catch_up(edit self, is_building: Bool) {
   // A path is only cleared of suspicion by reading it.
   claim every id, entry in @entries {
-    if (old @suspects).has(id) { @suspects.has(id) or was_read_again(entry) }
+    if (old self).is_suspect(id) { @is_suspect(id) or was_read_again(entry) }
   }
 
   // No event says that the save of a polled path is still going on, so it takes a poll to end one.
   now = Clock.monotonic()
-  is_polling = now >= @polling.next_start(@settled_at(), is_building)
+  is_polling = now >= @polling.next_start(@settling.save_ends(), is_building)
   if is_polling {
     @poll()
     @polling.note_poll(now, Clock.monotonic(), is_building)
@@ -314,23 +279,23 @@ pub fn Sources.catch_up(edit self, is_building: Bool) {
     @polling.note_no_poll(now)
   }
 
-  is_save_over = is_polling and @has_settled(now)
-  if is_save_over { @settling = none }
-  for id in @suspects.keys() {
+  is_save_over = is_polling and @settling.end_save_if_due(now)
+  for id in @settling.suspects.keys() {
     invariant @reports_changes_since(old self)
 
-    match @recent.get(id) {
-      some(due) => if now >= due { @settle_recent(id) }
-      none => if is_save_over { @settle(id, now) }
+    match @settling.suspects[id] {
+      :recent_date(until) => if now >= until { @settle_recent(id) }
+      :changed(_) => if is_save_over { @settle(id, now) }
     }
   }
 }
 
 fn Sources.poll(edit self) {
-  claim @reports_changes_since(old self) and every id, _ in old @suspects { @suspects.has(id) }
+  claim @reports_changes_since(old self)
+    and every id, _ in old @settling.suspects { @is_suspect(id) }
 
   for id in @polling.paths.keys() {
-    invariant every other, _ in old @suspects { @suspects.has(other) }
+    invariant every other, _ in old @settling.suspects { @is_suspect(other) }
 
     if @load(id) {
       @changed.add(id)
@@ -345,10 +310,9 @@ fn Sources.settle(edit self, id: Int, now: MonotonicTime) {
 
   has_changed = @load(id)
   @changed.add(id)
-  has_no_recent_event = not @polling.paths.has(id) and now >= @suspects[id] + @settling_time
-  has_steady_contents = now >= @entries[id].found_at + @settling_time
-  if not has_no_recent_event and not has_steady_contents { return @suspect(id) }
-  _ = @suspects.swap_remove(id)
+  has_no_recent_event = not @polling.paths.has(id) and @settling.is_quiet(id, now)
+  if not has_no_recent_event and not @settling.is_steady(id, now) { return @suspect(id) }
+  @settling.clear_suspect(id)
 
   // The path may lead through a new folder or link, to a file that wasn't being watched.
   if has_changed { @suspect_if_recent(id) }
@@ -363,8 +327,7 @@ fn Sources.settle_recent(edit self, id: Int) {
 
   @changed.add(id)
   if @load(id) { return @suspect(id) }
-  _ = @suspects.swap_remove(id)
-  _ = @recent.swap_remove(id)
+  @settling.clear_suspect(id)
 }
 
 // Whether this is the only path that may have changed since, and its readers will be told.
@@ -373,7 +336,7 @@ spec fn Sources.has_only_read(self, id: Int, earlier: Sources) -> Bool {
     and @changed.has(id)
     and @changed.has_all(earlier.changed)
     and every other: Int {
-      other == id or @suspects.has(other) == earlier.suspects.has(other)
+      other == id or @is_suspect(other) == earlier.is_suspect(other)
     }
 }
 
@@ -388,15 +351,11 @@ fn Sources.poll_for_now(edit self, id: Int) {
 pub fn Sources.time_until_due(self, is_building: Bool) -> Duration {
   if not @changed.is_empty() { return 0s }
   now = Clock.monotonic()
-  needs_poll = not @polling.paths.is_empty() or @settling is not none
-  until_poll = if needs_poll {
-    @polling.next_start(@settled_at(), is_building) - now
-  } else {
-    forever
-  }
-
-  until_file_settles = if @recent.values().min() is some(due) { due - now } else { forever }
-  min(until_poll, until_file_settles)
+  save_ends = @settling.save_ends()
+  needs_poll = not @polling.paths.is_empty() or save_ends is not none
+  until_poll = if needs_poll { @polling.next_start(save_ends, is_building) - now } else { forever }
+  until_date_ends = if @settling.next_date_ends() is some(due) { due - now } else { forever }
+  min(until_poll, until_date_ends)
 }
 
 // Whether a poll was put off, so that there may be a save which would otherwise have been noticed.
@@ -404,5 +363,5 @@ pub fn Sources.owes_poll(self) -> Bool { @polling.is_behind }
 
 // The files that a program has changed and still has open. A suspect may have just been closed.
 pub fn Sources.still_open(self) -> List<Text> {
-  @open_files.filter(id => not @suspects.has(id)).map(id => @entries[id].path)
+  @open_files.filter(id => not @is_suspect(id)).map(id => @entries[id].path)
 }
