@@ -47,7 +47,8 @@ pub fn lines_defining(switches: [Define]) -> List<u8> {
 }
 
 // What's at a path. `real_path` is the same however the file was reached, and `direct_path` leads
-// to the folder with no links or detours.
+// to the folder with no links or detours. `being_saved` means that it's too soon to tell, either
+// because a file is being written, or because the path has yet to settle.
 pub type Source =
   | missing
   | being_saved

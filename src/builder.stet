@@ -9,6 +9,7 @@ import ./attempt { Attempt, AttemptKey }
 import ./compiler { Compiler, Outcome }
 import ./disk
 import ./manifest { Manifest }
+import ./manifest_file
 import ./meaning { Disk }
 import ./messages
 import ./report { Report }
@@ -94,7 +95,7 @@ pub fn run(options: Options, out: Path) -> Bool {
   )
 
   if tasks.is_canceled() { return false }
-  listed = files.first_manifest(options.manifest_path)
+  listed = manifest_file.read_first(edit files, options.manifest_path)
   manifest_id = files.id_of(options.manifest_path)
   var builder = Builder {
     options,
@@ -165,7 +166,7 @@ fn Builder.reload_manifest(edit self) {
   claim every id in 0..(old self).progress.size { not (old self).is_marked(id) or @is_marked(id) }
   claim @owes_idle_line or not old @owes_idle_line
 
-  listed = @sources.manifest(@options.manifest_path) catch e {
+  listed = manifest_file.read(edit @sources, @options.manifest_path) catch e {
     @report.explain("{e.message} (carrying on with the last valid manifest)")
     return
   }

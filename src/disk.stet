@@ -3,11 +3,12 @@ import file_details
 import io
 import system
 
-// `being_saved` means that a program has the file open for writing, so it may be incomplete.
-// A folder's `direct_path` has no links. It's relative if it can be, as the project may be renamed.
+// `being_written` means that a program has the file open for writing, or changed it during the
+// read. A folder's `direct_path` has no links. It's relative if it can be, as the project may be
+// renamed.
 pub type Contents =
   | missing
-  | being_saved
+  | being_written
   | unreadable(Text)
   | file(real_path: Text, List<u8>)
   | folder(direct_path: Text)
@@ -16,7 +17,7 @@ pub type Contents =
 // counts as complete, even if a writer has it open.
 pub fn read(path: Str, known: Contents = :missing) -> Contents {
   // It never answers from `known` alone.
-  claim result is :being_saved or (last read_as_is(path) returned found and result == found)
+  claim result is :being_written or (last read_as_is(path) returned found and result == found)
 
   // New contents were there both before and after the file was found to have no writer.
   claim if result is :file(_, _) and result != known {
@@ -29,7 +30,7 @@ pub fn read(path: Str, known: Contents = :missing) -> Contents {
   if found == known or found is not :file(_, _) { return found }
 
   // A writer that finished between the read and this test shows in the second read.
-  if has_writer(found) or read_as_is(path) != found { :being_saved } else { found }
+  if has_writer(found) or read_as_is(path) != found { :being_written } else { found }
 }
 
 pub fn read_as_is(path: Str) -> Contents {
@@ -43,7 +44,7 @@ pub fn read_as_is(path: Str) -> Contents {
     match e.reason {
       :missing | :not_folder => :missing
       :is_folder => folder_at(path)
-      :changed => :being_saved
+      :changed => :being_written
       else => :unreadable("{e.reason}")
     }
   }

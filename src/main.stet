@@ -10,6 +10,7 @@ import ./attempt { Attempt }
 import ./builder
 import ./compiler { CannotRun, Compiler }
 import ./manifest { InvalidManifest }
+import ./manifest_file
 import ./results
 import ./schedule
 import ./sources { Sources }
@@ -127,13 +128,13 @@ fn build(options: BuildOptions, keeps_watching: Bool) -> u8 {
 
 fn list(manifest_path: Str) -> u8 {
   var files = Sources.new()
-  for name, _ in files.first_manifest(manifest_path) { Console.print(name) }
+  for name, _ in manifest_file.read_first(edit files, manifest_path) { Console.print(name) }
   0
 }
 
 fn show(manifest_path: Str, variant: Str, omits_unused_switches: Bool) -> u8 {
   var files = Sources.new()
-  variants = files.first_manifest(manifest_path)
+  variants = manifest_file.read_first(edit files, manifest_path)
   recipe = variants.get(variant) else fail Fatal { message: "there's no variant named {variant}" }
   text = active_text.expand(Recipe { ..recipe, omits_unused_switches }, edit files) catch reason {
     match reason {

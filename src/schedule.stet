@@ -7,7 +7,7 @@ pub type Fingerprint = [u8; 32]
 // What a variant should be built from.
 pub type Wanted =
   | unexamined   // One of its files has changed, and its text hasn't been worked out again yet.
-  | being_saved  // One of its files is still being written.
+  | being_saved  // One of its files is being written, or has yet to settle.
   | broken       // It has no text, as when an include is missing.
   | unlisted     // It has left the manifest.
   | text(Fingerprint)

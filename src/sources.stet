@@ -4,7 +4,6 @@
 import tasks
 import ./active_text { Files, Source }
 import ./disk { Contents }
-import ./manifest { InvalidManifest, Manifest }
 import ./meaning
 import ./polling { Polling }
 import ./settling { Settling }
@@ -103,21 +102,9 @@ pub spec fn Sources.agrees_at(self, ids: [Int], disk: meaning.Disk) -> Bool {
 // Returns the paths that have been looked up, and forgets them.
 pub fn Sources.take_tried(edit self) -> Set<Int> { replace(edit @tried, Set()) }
 
-// Returns none while the manifest is being saved.
-pub fn Sources.manifest(edit self, path: Str) -> Manifest? {
-  id = @id_of(path)
-  if @is_suspect(id) { return none }
-  match @entries[id].contents {
-    :file(_, bytes) => manifest.parse(path, bytes)
-    :being_saved => none
-    :missing | :folder(_) => fail InvalidManifest { message: "{path}: no such file" }
-    :unreadable(reason) => fail InvalidManifest { message: "{path}: {reason}" }
-  }
-}
-
-// Reads the manifest at the start, when there's no earlier one to carry on with.
-pub fn Sources.first_manifest(edit self, path: Str) -> Manifest {
-  @manifest(path) else fail InvalidManifest { message: "{path} is still being written" }
+// Returns none while the path is a suspect, as what's remembered of it may be out of date.
+pub fn Sources.settled_contents(self, id: Int) -> read Contents? {
+  if @is_suspect(id) { none } else { @entries[id].contents }
 }
 
 // Whether this is a file that's been read, or a folder above one.
@@ -132,7 +119,7 @@ fn Sources.is_suspect(self, id: Int) -> Bool { @settling.suspects.has(id) }
 
 // Whether it's too soon to say what's at this path.
 pub fn Sources.is_being_saved(self, id: Int) -> Bool {
-  @is_suspect(id) or @entries[id].contents is :being_saved
+  @is_suspect(id) or @entries[id].contents is :being_written
 }
 
 // Reads the path if it's new.
@@ -185,10 +172,10 @@ fn Sources.load(edit self, id: Int) -> Bool {
   edit entry = @entries[id]
   is_watched = @watches.follow(id, entry.path)
   contents = disk.read(entry.path, entry.contents)
-  needs_polling = not is_watched or contents is :being_saved | :unreadable(_)
+  needs_polling = not is_watched or contents is :being_written | :unreadable(_)
   if needs_polling { @polling.paths.add(id) } else { @polling.paths.swap_remove(id) }
   if contents == entry.contents { return false }
-  if contents is :being_saved { @open_files.add(id) } else { @open_files.swap_remove(id) }
+  if contents is :being_written { @open_files.add(id) } else { @open_files.swap_remove(id) }
   entry = Entry { path: entry.path, contents, source: Frozen.of(source_of(contents)) }
   @settling.note_new_contents(id, Clock.monotonic())
   true
@@ -197,7 +184,7 @@ fn Sources.load(edit self, id: Int) -> Bool {
 fn source_of(contents: Contents) -> Source {
   match contents {
     :missing => :missing
-    :being_saved => :being_saved
+    :being_written => :being_saved
     :unreadable(reason) => :unreadable(reason)
     :file(real_path, bytes) => :file(real_path, syntax.parse(bytes))
     :folder(direct_path) => :folder(direct_path)
