@@ -81,19 +81,8 @@ const time_slice = 10ms
 // Builds until the task is canceled or, without `keeps_watching`, until there's nothing left to do.
 // Returns whether every variant is up to date.
 pub fn run(options: Options, out: Path) -> Bool {
-  events = if options.only_polls { Watches.disabled() } else { Watches.open() }
-  var log = Report.new(), visible = Screen.new(options.visible_path)
-  var files = Sources.starting_with(
-    options.manifest_path,
-    events,
-    options.settling_time,
-    waiting => {
-      log.explain_wait(waiting.still_open())
-      visible.catch_up()
-      visible.time_until_due()
-    },
-  )
-
+  var visible = Screen.new(options.visible_path)
+  var files = await_manifest(options, edit visible)
   if tasks.is_canceled() { return false }
   listed = manifest_file.read_first(edit files, options.manifest_path)
   manifest_id = files.id_of(options.manifest_path)
@@ -122,6 +111,23 @@ pub fn run(options: Options, out: Path) -> Bool {
   }
 
   builder.failing_count() == 0
+}
+
+// Starts to watch the manifest, and waits until it has settled or the task is canceled.
+fn await_manifest(options: Options, edit visible: Screen) -> Sources {
+  events = if options.only_polls { Watches.disabled() } else { Watches.open() }
+  var files = Sources.new(events, options.settling_time), log = Report.new()
+  id = files.id_of(options.manifest_path)
+  while files.is_being_saved(id) and not tasks.is_canceled() {
+    log.explain_wait(files.still_open())
+    visible.catch_up()
+    files.catch_up(is_building: false)
+    longest = min(files.time_until_due(is_building: false), visible.time_until_due())
+    files.wait(longest, () => _ = tasks.sleep(forever))
+    _ = files.take_changed()  // No variant has read it yet.
+  }
+
+  files
 }
 
 fn Builder.adopt(edit self, take listed: Manifest) {
@@ -312,10 +318,7 @@ fn Builder.wait(edit self, longest: Duration) {
       and how == ending
   }
 
-  pause = max(longest, 1ms)
-  (_, touched, _) =
-    tasks.race(() => @compilers.wait(), () => @sources.wait_for_events(), () => tasks.sleep(pause))
-  for id in touched { @sources.suspect(id) }
+  @sources.wait(longest, () => @compilers.wait())
   while @compilers.next() is some(event) {
     :exited(key, ending) = event else panic("a compiler has no pipes")
     @end_compile(key, ending)

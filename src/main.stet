@@ -86,8 +86,9 @@ claim never uses schedule.Progress.start except [
   builder.Builder.regroup,
 ]
 
-// No change is forgotten except by the function that marks the variants that it reaches.
-claim never uses Sources.take_changed except [builder.Builder.take_changes]
+// No change is forgotten except by the function that marks the variants that it reaches, or before
+// there are any.
+claim never uses Sources.take_changed except [builder.Builder.take_changes, builder.await_manifest]
 
 // No path loses its events unless it's watched again or polled.
 claim never uses Watches.forget except [Watches.follow, Sources.poll_for_now]

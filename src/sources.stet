@@ -54,28 +54,6 @@ pub fn Sources.new(
   }
 }
 
-// Begins with the file at `path`, and waits until that has settled or the task is canceled.
-// `meanwhile` returns how soon it has to be called again.
-pub fn Sources.starting_with<E>(
-  path: Str,
-  take watches: Watches,
-  settling_time: Duration,
-  meanwhile: fn(Sources) -> Duration fails E,
-) -> Sources {
-  var files = Sources.new(watches, settling_time)
-  id = files.id_of(path)
-  while files.is_being_saved(id) and not tasks.is_canceled() {
-    longest = meanwhile(files)
-    files.catch_up(is_building: false)
-    pause = max(min(files.time_until_due(is_building: false), longest), 1ms)
-    (touched, _) = tasks.race(() => files.wait_for_events(), () => tasks.sleep(pause))
-    for other in touched { files.suspect(other) }
-    files.changed.clear()  // It has no readers yet.
-  }
-
-  files
-}
-
 pub Sources is Files {
   spec fn agrees_with(self, disk: meaning.Disk) -> Bool { @agrees_at(@tried.keys(), disk) }
 
@@ -191,10 +169,15 @@ fn source_of(contents: Contents) -> Source {
   }
 }
 
-// Waits until the system reports something, and returns the paths to `suspect`.
-pub fn Sources.wait_for_events(self) -> List<Int> { @watches.next() }
+// Waits until the system reports a change, `other_event` returns or `longest` has passed.
+pub fn Sources.wait(edit self, longest: Duration, other_event: fn()) {
+  (_, touched, _) =
+    tasks.race(other_event, () => @watches.next(), () => tasks.sleep(max(longest, 1ms)))
+  for id in touched { @suspect(id) }
+}
 
-pub fn Sources.suspect(edit self, id: Int) {
+fn Sources.suspect(edit self, id: Int) {
+  claim @reports_changes_since(old self)
   claim every other: Int {
     @is_suspect(other) == (other == id or (old self).is_suspect(other))
   }
