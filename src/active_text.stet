@@ -2,43 +2,19 @@
 // branches that it doesn't take. The compiler is given this text, and never the files themselves.
 import ./branches { Branches }
 import ./conditions
+import ./include_paths { Climb }
 import ./meaning { Disk }
+import ./recipe { Define, Recipe }
 import ./syntax { Include, Line }
 import ./tokens { Token }
 import ./used_switches
 
-pub data Define { name: Text, value: Text }
-
-// `switches` are written into the text. `predefined` aren't, since the compiler has them already.
-// `undefined` has the names that the compiler is known to lack. `arguments` are for the compiler's
-// command, and conditions don't see them.
-pub data Recipe {
-  path: Text,
-  search_path: List<Text> = [],
-  switches: List<Define> = [],
-  predefined: List<Define> = [],
-  undefined: List<Text> = [],
-  arguments: Frozen<List<Text>> = Frozen.of([]),
-  // Conditions see every switch either way.
-  omits_unused_switches: Bool = false,
-}
-
-// The macros that a condition sees before the first line.
-pub fn Recipe.macros(self) -> conditions.Macros {
-  var macros = conditions.Macros { undefined: @undefined }
-  for define in @predefined + @switches {
-    macros.defined[define.name] = :plain(tokens.split(define.value))
-  }
-
-  macros
-}
-
 // The switches to define for the compiler. `text` is the active text without them.
-pub fn Recipe.switches_for(self, text: [u8]) -> List<Define> {
-  if @omits_unused_switches {
-    used_switches.among(@switches, text, @predefined, @arguments.value)
+pub fn switches_for(recipe: Recipe, text: [u8]) -> List<Define> {
+  if recipe.omits_unused_switches {
+    used_switches.among(recipe.switches, text, recipe.predefined, recipe.arguments.value)
   } else {
-    @switches
+    recipe.switches
   }
 }
 
@@ -121,7 +97,7 @@ type Expansion {
 
 // Defines the switches at the top, but after any #version, since GLSL allows nothing before that.
 fn Expansion.with_switches(self, recipe: Recipe) -> ActiveText {
-  switches = recipe.switches_for(@text)
+  switches = switches_for(recipe, @text)
   origins = List.filled_by(switches.size, at => Origin { file: @paths.size, line_number: at + 1 })
   version_lines = if @version_size > 0 { 1 } else { 0 }
   ActiveText {
@@ -302,7 +278,7 @@ fn Expansion.add_include(
     fail place.mistake(line_number, "there are too many includes")
   }
 
-  paths = candidates(include, place.path, @search_path)
+  paths = include_paths.candidates(include, place.path, @search_path)
   for at, path in paths {
     invariant identical(self, old self)
     invariant every disk: Disk {
@@ -314,7 +290,12 @@ fn Expansion.add_include(
     }
 
     short = shorten(path, edit files)
-    written = if at == 0 and include.is_quoted { beside(place.written, include.name) } else { path }
+    written = if at == 0 and include.is_quoted {
+      include_paths.beside(place.written, include.name)
+    } else {
+      path
+    }
+
     if @add_file(short, written, place.depth + 1, edit files) { return }
   }
 
@@ -331,7 +312,7 @@ fn shorten(path: Str, edit files: any Files) -> Text {
     }
   }
 
-  Climb { way, rest } = climb_in(path) else return path
+  Climb { way, rest } = include_paths.climb_in(path) else return path
   source = files.look_up(way)
   match source.value {
     :folder(direct_path) => direct_path + rest
@@ -339,28 +320,6 @@ fn shorten(path: Str, edit files: any Files) -> Text {
     :being_saved => way
     else => path
   }
-}
-
-// A path that's cut after its last `..`.
-pub data Climb { way: Text, rest: Text }
-
-pub fn climb_in(path: Str) -> Climb? {
-  (before, after) = path.cut_last_text("/../")
-  name = try after
-  Climb { way: "{before}/..", rest: "/{name}" }
-}
-
-// The paths at which an include is looked for. A file at one hides those at the later ones.
-pub fn candidates(include: Include, includer: Str, search_path: [Text]) -> List<Text> {
-  if include.name.starts_with("/") { return [include.name] }
-  on_search_path = search_path.map(folder => "{folder}/{include.name}")
-  if include.is_quoted { [beside(includer, include.name)] + on_search_path } else { on_search_path }
-}
-
-// Resolves `name` from the folder that holds the file at `path`.
-pub fn beside(path: Str, name: Str) -> Text {
-  (folder, file_name) = path.cut_last('/')
-  if file_name is none or name.starts_with("/") { name } else { "{folder}/{name}" }
 }
 
 // The rest is for claims, and puts things in meaning's terms.

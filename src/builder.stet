@@ -4,7 +4,7 @@ part reuse
 import children { Children }
 import exec
 import tasks
-import ./active_text { ActiveText, NoText, Recipe }
+import ./active_text { ActiveText, NoText }
 import ./attempt { Attempt, AttemptKey }
 import ./compiler { Compiler, Outcome }
 import ./disk
@@ -12,6 +12,7 @@ import ./manifest { Manifest }
 import ./manifest_file
 import ./meaning { Disk }
 import ./messages
+import ./recipe { Recipe }
 import ./report { Report }
 import ./results { Job, NewResult, Results }
 import ./schedule { Fingerprint, Progress, Wanted }

@@ -5,12 +5,13 @@ import io
 import sockets
 import system
 import unix
-import ./active_text { Recipe }
+import ./active_text
 import ./attempt { Attempt }
 import ./builder
 import ./compiler { CannotRun, Compiler }
 import ./manifest { InvalidManifest }
 import ./manifest_file
+import ./recipe { Recipe }
 import ./results
 import ./schedule
 import ./sources { Sources }

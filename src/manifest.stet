@@ -1,5 +1,6 @@
 // Parses the manifest, which lists the shaders and their switches, into a recipe for each variant.
-import ./active_text { Define, Recipe, beside }
+import ./include_paths { beside }
+import ./recipe { Define, Recipe }
 import ./text_file
 import ./tokens
 

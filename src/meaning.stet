@@ -1,8 +1,10 @@
 // Says what a variant's active text is, as plainly as it can be said. None of this is built. The
 // code in active_text is proved to follow it, so keep the two apart however alike they look.
-import ./active_text { Recipe, Source }
+import ./active_text { Source }
 import ./branches { Stage }
 import ./conditions { Macro, Macros }
+import ./include_paths
+import ./recipe { Recipe }
 import ./syntax { Include, Kind, Line }
 import ./tokens { Token }
 
@@ -17,7 +19,7 @@ pub spec fn has_no_file(disk: Disk, path: Text) -> Bool {
 
 // Where an include is looked up, if it's written as `path`.
 pub spec fn shortened(disk: Disk, path: Text) -> Text {
-  climb = active_text.climb_in(path) else return path
+  climb = include_paths.climb_in(path) else return path
   match source_at(disk, climb.way) {
     :folder(direct_path) => direct_path + climb.rest
     :being_saved => climb.way
@@ -204,11 +206,11 @@ fn with_path(take paths: Set<Text>, path: Text) -> Set<Text>? {
 }
 
 pub fn candidates(include: Include, includer: Text, search_path: SearchPath) -> List<Text>? {
-  active_text.candidates(include, includer, search_path.folders)
+  include_paths.candidates(include, includer, search_path.folders)
 }
 
 fn first_macros(recipe: Recipe) -> Macros? { recipe.macros() }
 
 fn switch_lines(recipe: Recipe, text: [u8]) -> List<u8>? {
-  active_text.lines_defining(recipe.switches_for(text))
+  active_text.lines_defining(active_text.switches_for(recipe, text))
 }

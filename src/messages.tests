@@ -1,5 +1,6 @@
-import ./active_text { Define, Recipe }
+import ./active_text
 import ./fake_files { FakeFiles }
+import ./recipe { Define, Recipe }
 
 // The text's lines are #version, the switch, b and c.
 fn traced(messages: Str) -> Text {

@@ -1,7 +1,8 @@
 import file_details
 import system
 import server/scenarios { main_host, write_file }
-import ./active_text { Recipe }
+import ./active_text
+import ./recipe { Recipe }
 
 // How a shader's folder, which has a `sub` in it, leads to the headers. `top` is what that comes to
 // once the shader's own folder is out of it.

@@ -2,11 +2,12 @@
 //
 // To say that a variant doesn't take some lines, put an #error line in their place, and ask whether
 // the variant reaches it. That covers a header that's included twice, or by two names.
-import ./active_text { Recipe }
+import ./active_text
 import ./meaning {
   Disk, Group, Outcome, Place, State, Statement, after_lines, has_no_file, shortened, source_at,
   statements,
 }
+import ./recipe { Recipe }
 import ./syntax { Include }
 
 const mark = "#error edited here"

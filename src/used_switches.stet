@@ -1,5 +1,5 @@
 // Finds the switches that a compiler could come upon as it expands the macros in a text.
-import ./active_text { Define }
+import ./recipe { Define }
 
 const word_bytes = ascii_set_where(c => c is 'a'..='z' | 'A'..='Z' | '0'..='9' | '_')
 
