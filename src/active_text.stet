@@ -278,24 +278,18 @@ fn Expansion.add_include(
     fail place.mistake(line_number, "there are too many includes")
   }
 
-  paths = include_paths.candidates(include, place.path, @search_path)
-  for at, path in paths {
+  candidates = include_paths.candidates(include, place.path, @search_path)
+  for at, candidate in candidates {
     invariant identical(self, old self)
     invariant every disk: Disk {
       if files.agrees_with(disk) {
-        (old files).agrees_with(disk) and every earlier in 0..at {
-          meaning.has_no_file(disk, meaning.shortened(disk, paths[earlier]))
-        }
+        (old files).agrees_with(disk)
+          and every earlier in 0..at { meaning.is_passed_over(disk, candidates[earlier].path) }
       }
     }
 
-    short = shorten(path, edit files)
-    written = if at == 0 and include.is_quoted {
-      include_paths.beside(place.written, include.name)
-    } else {
-      path
-    }
-
+    written = candidate.as_written(include, place.written)
+    short = shorten(candidate.path, edit files) else fail NoText.being_saved(written)
     if @add_file(short, written, place.depth + 1, edit files) { return }
   }
 
@@ -304,8 +298,9 @@ fn Expansion.add_include(
 
 // Each path is read, kept and watched by itself, and `..` gives a header another for every folder
 // that it's included from. So the part up to the last `..` is replaced by where it leads. Only the
-// disk can say where that is, as the name before a `..` may be a link, or be missing.
-fn shorten(path: Str, edit files: any Files) -> Text {
+// disk can say where that is, as the name before a `..` may be a link, or be missing. Returns none
+// if it's too soon to tell.
+fn shorten(path: Str, edit files: any Files) -> Text? {
   claim every disk: Disk {
     if files.agrees_with(disk) {
       (old files).agrees_with(disk) and result == meaning.shortened(disk, path)
@@ -316,8 +311,7 @@ fn shorten(path: Str, edit files: any Files) -> Text {
   source = files.look_up(way)
   match source.value {
     :folder(direct_path) => direct_path + rest
-    // The include has to wait for it.
-    :being_saved => way
+    :being_saved => none
     else => path
   }
 }

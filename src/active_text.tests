@@ -57,6 +57,13 @@ test "an include depends on every place where it was looked for" {
   expect files.tried == ["s/main", "s/a", "first/a", "second/a", "first/b"]
 }
 
+test "an include waits until it's known where its `..` leads" {
+  var files = FakeFiles.new([("s/main", `#include "../h"`), ("s/../h", "old"), ("first/../h", "")])
+  files.files["s/.."] = :being_saved
+  recipe = Recipe { path: "s/main", search_path: ["first"] }
+  expect expand(recipe, edit files) fails NoText.being_saved("s/../h")
+}
+
 test "an absolute include is only looked for in one place" {
   expect text_of("#include </a>", [], [("/a", "top"), ("first//a", "other")]) == "top\n"
   expect text_of("#include </a>", [], [("first//a", "other")]) fails NoText.mistake(_)

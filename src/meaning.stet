@@ -3,7 +3,7 @@
 import ./active_text { Source }
 import ./branches { Stage }
 import ./conditions { Macro, Macros }
-import ./include_paths
+import ./include_paths { Candidate }
 import ./recipe { Recipe }
 import ./syntax { Include, Kind, Line }
 import ./tokens { Token }
@@ -17,14 +17,19 @@ pub spec fn has_no_file(disk: Disk, path: Text) -> Bool {
   source_at(disk, path) is :missing | :folder(_)
 }
 
-// Where an include is looked up, if it's written as `path`.
-pub spec fn shortened(disk: Disk, path: Text) -> Text {
+// Where an include is looked up, if it's written as `path`. It's none until that's known.
+pub spec fn shortened(disk: Disk, path: Text) -> Text? {
   climb = include_paths.climb_in(path) else return path
   match source_at(disk, climb.way) {
     :folder(direct_path) => direct_path + climb.rest
-    :being_saved => climb.way
+    :being_saved => none
     else => path
   }
+}
+
+// Whether the search for an include goes on to the next place.
+pub spec fn is_passed_over(disk: Disk, path: Text) -> Bool {
+  shortened(disk, path) is some(short) and has_no_file(disk, short)
 }
 
 // A line without its number, which an edit further up would change.
@@ -145,9 +150,10 @@ pub spec fn after_include(disk: Disk, place: Place, state: State, include: Inclu
     return :no_text
   }
 
-  paths = candidates(include, place.path, state.search_path) else return :no_text
-  at = paths.find_where(path => not has_no_file(disk, shortened(disk, path))) else return :no_text
-  after_file(disk, state, shortened(disk, paths[at]), place.depth + 1)
+  places = candidates(include, place.path, state.search_path) else return :no_text
+  at = places.find_where(candidate => not is_passed_over(disk, candidate.path)) else return :no_text
+  path = shortened(disk, places[at].path) else return :no_text
+  after_file(disk, state, path, place.depth + 1)
 }
 
 pub spec fn after_file(disk: Disk, state: State, path: Text, depth: Int) -> Outcome {
@@ -205,7 +211,7 @@ fn with_path(take paths: Set<Text>, path: Text) -> Set<Text>? {
   paths
 }
 
-pub fn candidates(include: Include, includer: Text, search_path: SearchPath) -> List<Text>? {
+pub fn candidates(include: Include, includer: Text, search_path: SearchPath) -> List<Candidate>? {
   include_paths.candidates(include, includer, search_path.folders)
 }
 

@@ -4,7 +4,7 @@
 // the variant reaches it. That covers a header that's included twice, or by two names.
 import ./active_text
 import ./meaning {
-  Disk, Group, Outcome, Place, State, Statement, after_lines, has_no_file, shortened, source_at,
+  Disk, Group, Outcome, Place, State, Statement, after_lines, is_passed_over, shortened, source_at,
   statements,
 }
 import ./recipe { Recipe }
@@ -112,9 +112,11 @@ proof fn include_is_same(marked: Disk, disk: Disk, place: Place, state: State, i
   )
 
   if place.depth < active_text.max_include_depth {
-    if meaning.candidates(include, place.path, state.search_path) is some(paths) {
-      if paths.find_where(path => not has_no_file(marked, shortened(marked, path))) is some(at) {
-        file_is_same(marked, disk, state, shortened(marked, paths[at]), place.depth + 1)
+    if meaning.candidates(include, place.path, state.search_path) is some(places) {
+      if places.find_where(candidate => not is_passed_over(marked, candidate.path)) is some(at) {
+        if shortened(marked, places[at].path) is some(path) {
+          file_is_same(marked, disk, state, path, place.depth + 1)
+        }
       }
     }
   }
