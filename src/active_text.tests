@@ -33,7 +33,8 @@ test "switches come after #version, and predefined macros aren't written" {
     == "#version 450\n#define A 1\nv\n"
 }
 
-test "a switch wins over a predefined macro, as it does for the compiler" {
+// A manifest that has both is refused, so only a recipe that's built by hand gets here.
+test "a switch would win over a predefined macro, though no manifest allows both" {
   expect text_of("#if VULKAN == 1\nv\n#endif", ["VULKAN"]) == "#define VULKAN 1\nv\n"
 }
 

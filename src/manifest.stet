@@ -15,7 +15,10 @@ const max_name_bytes = 255
 // Each switch multiplies the variants, so a few too many would otherwise use up all the memory.
 const max_variants = 1_000_000
 
-const word_bytes = ascii_set_where(c => c is 'a'..='z' | 'A'..='Z' | '0'..='9' | '_' | '.' | '-')
+// What a shader's name or a switch's value may have, as those become parts of a variant's name.
+// Without + and =, no two variants can get the same name.
+const name_part_bytes =
+  ascii_set_where(c => c is 'a'..='z' | 'A'..='Z' | '0'..='9' | '_' | '.' | '-')
 
 // A switch with no values is either undefined or 1.
 type Switch { name: Text, values: List<Text> }
@@ -55,10 +58,7 @@ fn Draft.add_line(edit self, line: Str) {
   match keyword {
     "search" if not argument.is_empty() => @search_path.push(beside(@path, argument))
     "predefined" if not rest.is_empty() => @add_predefined(name, rest)
-    "undefined" if not name.is_empty() and rest.is_empty() => {
-      check_macro_name(name)
-      @undefined.push(name)
-    }
+    "undefined" if not name.is_empty() and rest.is_empty() => @add_undefined(name)
     "shader" if not rest.is_empty() => @add_shader(name, beside(@path, rest))
     "switch" if not name.is_empty() => {
       @add_switch(Switch { name, values: rest.words().map(value => "{value}") })
@@ -72,13 +72,16 @@ fn Draft.add_line(edit self, line: Str) {
     "arguments" => fail invalid("expected `arguments WORD...`")
     else => fail invalid("expected search, predefined, undefined, shader, switch or arguments")
   }
-
-  @check_for_contradiction(name)
 }
 
-// The compiler has a predefined macro in every variant, so nothing else can say that it's off.
+// Call it once a line about this macro has been added. The compiler has a predefined macro in every
+// variant, so no line can give it another value, or say that it's off.
 fn Draft.check_for_contradiction(self, name: Str) {
-  if not @predefined.any(define => define.name == name) { return }
+  first = @predefined.first_where(define => define.name == name) else return
+  if @predefined.any(define => define.name == name and define.value != first.value) {
+    fail invalid("{name} is already predefined as {first.value}, for every shader")
+  }
+
   if @undefined.has(name) { fail invalid("{name} is both predefined and undefined") }
   if @shaders.any(shader => shader.switches.any(switch => switch.name == name)) {
     fail invalid("{name} is both predefined and a switch")
@@ -87,15 +90,18 @@ fn Draft.check_for_contradiction(self, name: Str) {
 
 fn Draft.add_predefined(edit self, name: Str, value: Str) {
   check_macro_name(name)
-  if @predefined.first_where(other => other.name == name and other.value != value) is some(other) {
-    fail invalid("{name} is already predefined as {other.value}, for every shader")
-  }
-
   @predefined.push(Define { name, value })
+  @check_for_contradiction(name)
+}
+
+fn Draft.add_undefined(edit self, name: Str) {
+  check_macro_name(name)
+  @undefined.push(name)
+  @check_for_contradiction(name)
 }
 
 fn Draft.add_shader(edit self, name: Str, path: Str) {
-  check_word(name)
+  check_name_part(name)
   if name.starts_with(".") { fail invalid("a shader's name can't begin with a dot") }
   if @shaders.any(shader => shader.name == name) { fail invalid("{name} is listed twice") }
   @shaders.push(Shader { name, path })
@@ -109,11 +115,12 @@ fn Draft.add_switch(edit self, take switch: Switch) {
   }
 
   for index, value in switch.values {
-    check_word(value)
+    check_name_part(value)
     if switch.values[..index].has(value) { fail invalid("{value} is listed twice") }
   }
 
   shader.switches.push(switch)
+  @check_for_contradiction(switch.name)
 }
 
 fn Draft.add_arguments(edit self, words: Str) {
@@ -128,9 +135,8 @@ fn check_macro_name(name: Str) {
   if tokens.cut_name(name).0 != name { fail invalid("{name} can't be a macro's name") }
 }
 
-// Without + and =, no two variants can get the same name.
-fn check_word(word: Str) {
-  if word.bytes.skip(0, word_bytes) < word.size {
+fn check_name_part(word: Str) {
+  if word.bytes.skip(0, name_part_bytes) < word.size {
     fail invalid("{word} may only have letters, digits, _, . and -")
   }
 }

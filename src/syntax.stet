@@ -91,11 +91,13 @@ fn size_of_piece(text: [u8], before: [u8]) -> Int {
     '"' | '\'' => size_of_quotation(text)
     '0'..='9' => size_of_number(text)
     // A name is taken whole, since a digit in one, as in u8'a', begins no number.
-    else => max(text.find_where(byte => not is_in_word(byte)) else text.size, 1)
+    else => max(text.find_where(byte => not is_in_cpp_word(byte)) else text.size, 1)
   }
 }
 
-fn is_in_word(byte: u8) -> Bool {
+// It allows more than `tokens.name_bytes`, because comments have to begin just where they do for
+// cpp. That takes `$` and bytes that aren't ASCII as part of a name or a number.
+fn is_in_cpp_word(byte: u8) -> Bool {
   byte is 'a'..='z' | 'A'..='Z' | '0'..='9' | '_' | '$' | 0x80..=0xff
 }
 
@@ -126,7 +128,7 @@ fn size_of_number(text: [u8]) -> Int {
     match text[at..] {
       ['e' | 'E' | 'p' | 'P', '+' | '-', ..] => at += 2
       ['\'', 'a'..='z' | 'A'..='Z' | '0'..='9' | '_', ..] => at += 2
-      [next, ..] if next == '.' or is_in_word(next) => at += 1
+      [next, ..] if next == '.' or is_in_cpp_word(next) => at += 1
       else => return at
     }
   }

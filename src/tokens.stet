@@ -34,7 +34,8 @@ pub table Symbol | spelling: Str | precedence: Int {
 // condition, so it's only a mistake once it's evaluated.
 pub type Token = number(Number) | name(Text) | symbol(Symbol) | other(Text)
 
-const name_bytes = ascii_set_where(c => c is 'a'..='z' | 'A'..='Z' | '0'..='9' | '_')
+// What a macro's name may have, in a source, a condition or the manifest.
+pub const name_bytes = ascii_set_where(c => c is 'a'..='z' | 'A'..='Z' | '0'..='9' | '_')
 const number_bytes = ascii_set_where(c => c is 'a'..='z' | 'A'..='Z' | '0'..='9' | '_' | '.')
 const integer_suffixes = ascii_set("uUlL")
 

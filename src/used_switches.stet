@@ -1,7 +1,6 @@
 // Finds the switches that a compiler could come upon as it expands the macros in a text.
 import ./recipe { Define }
-
-const word_bytes = ascii_set_where(c => c is 'a'..='z' | 'A'..='Z' | '0'..='9' | '_')
+import ./tokens { name_bytes }
 
 // Returns the switches that are used, in their order. `text` is the active text without them.
 // `arguments` are the shader's own. Compilers spell macros in many ways, so any may be a value.
@@ -9,7 +8,7 @@ pub fn among(
   switches: [Define],
   text: [u8],
   predefined: [Define],
-  arguments: [Text] = [],
+  arguments: [Text],
 ) -> List<Define> {
   require every switch in switches { not switch.name.is_empty() }
 
@@ -56,8 +55,8 @@ fn each_word_that_begins(name: [u8], text: [u8], found: fn(Int)) {
   var end = 0
   while text[end..].find(name[0]) is some(offset) {
     start = end + offset
-    end = text.skip(start + 1, word_bytes)
-    is_whole = start == 0 or not word_bytes.has(text[start - 1])
+    end = text.skip(start + 1, name_bytes)
+    is_whole = start == 0 or not name_bytes.has(text[start - 1])
     if is_whole and name.starts_with(text[start..end]) { found(end - start) }
   }
 }

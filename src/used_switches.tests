@@ -31,7 +31,8 @@ test "an argument uses the switches that it names, whether or not its macro is u
   expect used_in("", "AB", arguments: "A B # #") == ""
 }
 
-// The rest compares it with the ticket's words, on an alphabet that's small enough to collide.
+// The model below follows README.md's rule for a used switch, on an alphabet that's small enough to
+// collide.
 table Piece | spelling: Str {
   a         | "A"
   b         | "B"
