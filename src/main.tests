@@ -86,7 +86,52 @@ fn with_project(scene: fn()) {
   )
 }
 
-const build_command = `build shaders.txt -o out -j 2 -- cc {in} {out}`
+// The end of a command line, for the first of those compilers.
+const cc = `cc {in} {out}`
+
+fn command_line(verb: Str, options: Str, compiler: Str = cc) -> Text {
+  "{verb} shaders.txt -o out {options} -- {compiler}"
+}
+
+fn run_build(options: Str = "-j 2", compiler: Str = cc) -> CommandResult {
+  run_command(command_line("build", options, compiler))
+}
+
+// A `watch` or a `build` that runs beside the test.
+type Watcher { command: Text, process: HostProcess }
+
+fn Watcher.start(options: Str = "", compiler: Str = cc, verb: Str = "watch") -> Watcher {
+  command = command_line(verb, options, compiler)
+  Watcher { command, process: start_command(command) }
+}
+
+fn start_build(options: Str = "-j 2") -> Watcher { Watcher.start(options, verb: "build") }
+
+// Starts a watcher, and lets it build everything.
+fn start_watching(options: Str = "-j 2") -> Watcher {
+  watcher = Watcher.start(options)
+  _ = next_compiles()
+  watcher
+}
+
+fn Watcher.kill(self) {
+  @process.signal(:kill)
+  expect @wait_for_exit(1s) == 128 + 9
+}
+
+fn Watcher.terminate(self, time_limit: Duration = 2s) {
+  @process.signal(:term)
+  expect @wait_for_exit(time_limit) == 128 + 15
+}
+
+// Runs the same command, once the last run has been killed or terminated.
+fn Watcher.start_again(edit self) { @process = start_command(@command) }
+
+fn Watcher.wait_for_exit(self, time_limit: Duration) -> Int? { @process.wait_for_exit(time_limit) }
+
+fn Watcher.stdout(self) -> Text { @process.stdout() }
+
+fn Watcher.stderr(self) -> Text { @process.stderr() }
 
 test "list names the variants, and show prints one's text" with scenarios {
   with_project(() => {
@@ -261,7 +306,7 @@ test "a condition follows C's rules for unsigned numbers" with scenarios {
 
 test "build compiles and installs every variant" with scenarios {
   with_project(() => {
-    built = run_command(build_command)
+    built = run_build()
     expect built.exit_code == 0 and built.stderr == "" and built.stdout.count("installed ") == 5
     expect built.stdout.ends_with("idle: 5 up to date, 0 failing\n")
     expect read_file("out/sky") == "light sky"
@@ -280,9 +325,9 @@ table Mishap | text: Str           | message: Str {
 test "a failed compile leaves the last working variant, and is explained once" with scenarios {
   mishap = each(Mishap.all)
   with_project(() => {
-    expect run_command(build_command).exit_code == 0
+    expect run_build().exit_code == 0
     write_file("lib/fog.h", mishap.text)
-    second = start_command(build_command)
+    second = start_build()
     expect second.wait_for_exit(1h) == 1
     expect second.stdout().contains("failed water+FOG+LOD=0\n")
     expect second.stdout().ends_with("idle: 3 up to date, 2 failing\n")
@@ -296,7 +341,7 @@ test "a compiler that can't be used stops the build" with scenarios {
     expect run_command(`build shaders.txt -o out -- cc {in}`).stderr
       == "shaderwatch: the compiler's arguments have to include \{out}\n"
     Exec.only_scripts = true
-    expect run_command(build_command) == CommandResult {
+    expect run_build() == CommandResult {
       exit_code: 2,
       stderr: "shaderwatch: can't run cc: no such file or folder\n",
     }
@@ -305,9 +350,9 @@ test "a compiler that can't be used stops the build" with scenarios {
 
 test "only one watcher at a time uses a folder" with scenarios {
   with_project(() => {
-    first = start_command(build_command)
+    first = start_build()
     wait(500ms)
-    expect run_command(build_command) == CommandResult {
+    expect run_build() == CommandResult {
       exit_code: 2,
       stderr: "shaderwatch: another shaderwatch is using the --out folder\n",
     }
@@ -319,7 +364,7 @@ test "only one watcher at a time uses a folder" with scenarios {
 test "a result isn't installed if its text is replaced while it's compiled" with scenarios {
   path = each("lib/light.h", "mods/light.h")
   with_project(() => {
-    process = start_command(build_command)
+    process = start_build()
     wait(500ms)
     write_file(path, "lamp")
     expect process.wait_for_exit(1m) == 0
@@ -330,20 +375,13 @@ test "a result isn't installed if its text is replaced while it's compiled" with
 
 test "a compile carries on through an edit that it can't reach" with scenarios {
   with_project(() => {
-    process = start_command(build_command)
+    process = start_build()
     wait(500ms)
     write_file("src/water.frag", water.replace("#ifdef FOG", "#ifdef FOG\nmist"))
     expect process.wait_for_exit(1m) == 0
     expect read_file("compiled")?.lines().size == 5
     expect read_file("out/water+FOG+LOD=0") == "FOG 1 LOD 0 light mist fog water"
   })
-}
-
-// Starts a watcher, and lets it build everything.
-fn start_watching(options: Str = "-j 2") -> HostProcess {
-  process = start_command("watch shaders.txt -o out {options} -- cc \{in} \{out}")
-  _ = next_compiles()
-  process
 }
 
 // Lets the watcher finish, and returns the texts that were compiled since the last call.
@@ -391,7 +429,7 @@ test "a save that the system doesn't report still keeps a result out" with scena
     write_file("lib/dusk.h", "dusk")
     write_file("night.frag", "night")
     wait(1s)  // So that the start needn't wait for these files.
-    watcher = start_command("watch shaders.txt -o out --poll {options} -- cc \{in} \{out}")
+    watcher = Watcher.start("--poll {options}")
     wait(saved_at)
     expect read_file("out/sky") is none
     write_file(path, if path == "shaders.txt" { "shader sky night.frag" } else { "night" })
@@ -568,7 +606,7 @@ test "a kept result is dropped if another text comes, or its variant leaves" wit
 test "build exits while an outcome is kept, and leaves no files behind" with scenarios {
   with_project(() => {
     write_file("shaders.txt", "search lib\nshader sky src/sky.frag")
-    process = start_command(build_command)
+    process = start_build()
     wait(500ms)
     write_file("src/sky.frag", "#if 0\n#if A\n#endif")
     expect process.wait_for_exit(2s) == 1
@@ -679,9 +717,7 @@ test "a header that's still growing isn't built when it's first read" with scena
     for number in 0..10 {
       header.add("{number}\n")
       write_file("lib/new.h", header)
-      if is_at_start and number == 0 {
-        _ = start_command(`build shaders.txt -o out --settle 1s -- cc {in} {out}`)
-      }
+      if is_at_start and number == 0 { _ = start_build("--settle 1s") }
 
       wait(300ms)
     }
@@ -719,8 +755,8 @@ test "only the end of a new file is compiled, however it's come upon" (new: NewF
     write_file("sun", "sun")
     write_file("fog", "#include <fog.h>")
     if new.debut == :linked { write_file("mods/notes", "") }
-    watcher = start_watching(options)
-    if new.debut is :at_start | :as_manifest { watcher.signal(:kill) }
+    var watcher = start_watching(options)
+    if new.debut is :at_start | :as_manifest { watcher.kill() }
     for step, pause in new.pauses + [1] {
       is_manifest = new.debut == :as_manifest
       write_file(
@@ -730,8 +766,7 @@ test "only the end of a new file is compiled, however it's come upon" (new: NewF
       if new.is_dated_ahead { set_date(new.debut.file, Clock.now() + 1h) }
       if step == min(new.lead, new.pauses.size) {
         match new.debut {
-          :at_start | :as_manifest =>
-            _ = start_command("watch shaders.txt -o out {options} -- cc \{in} \{out}")
+          :at_start | :as_manifest => watcher.start_again()
           :included => write_file("fog", "#include <new.h>")
           :listed => write_file("shaders.txt", listing.replace("fog fog", "fog lib/new.h"))
           :linked => make_link("mods/fog.h", "../lib/new.h")
@@ -764,7 +799,7 @@ test "a start waits for what's left of the settling time, and list and show neve
   with_project(() => {
     set_dates(Clock.now() - age)
     began = Clock.monotonic()
-    _ = start_command("build shaders.txt -o out -j 5 --settle 10s {options} -- cc \{in} \{out}")
+    _ = start_build("-j 5 --settle 10s {options}")
     expect run_command("list shaders.txt").exit_code == 0
     expect run_command("show shaders.txt sky").stdout == "light\nsky\n"
     expect Clock.monotonic() - began < 200ms
@@ -784,7 +819,7 @@ test "a file from the future waits one settling time, even while another keeps c
     move_clock(2h)
     write_file("lib/light.h", "lamp")
     move_clock(0s - 2h)
-    _ = start_command(`watch shaders.txt -o out --settle 1s -- cc {in} {out}`)
+    _ = Watcher.start("--settle 1s")
     Noise.changes_other_shader.go_on(4, 200ms)
     expect read_file("compiled") is none
     Noise.changes_other_shader.go_on(2, 200ms)
@@ -795,7 +830,7 @@ test "a file from the future waits one settling time, even while another keeps c
 test "a start doesn't judge a manifest that's half written" with scenarios {
   with_project(() => {
     write_file("shaders.txt", "shader sky")
-    process = start_command(`build shaders.txt -o out --settle 1s -- cc {in} {out}`)
+    process = start_build("--settle 1s")
     wait(500ms)
     write_file("shaders.txt", "shader sky lib/fog.h")
     expect process.wait_for_exit(1m) == 0 and read_file("out/sky") == "fog"
@@ -805,7 +840,7 @@ test "a start doesn't judge a manifest that's half written" with scenarios {
 test "a start waits for the manifest to be closed, and list doesn't" with scenarios {
   with_project(() => {
     file = io.open_to_write("shaders.txt")
-    process = start_command(build_command)
+    process = start_build()
     wait(5s)
     expect run_command("list shaders.txt").stderr
       == "shaderwatch: shaders.txt is still being written\n"
@@ -818,10 +853,10 @@ test "a start waits for the manifest to be closed, and list doesn't" with scenar
 
 test "a signal ends the wait for the manifest" with scenarios {
   with_project(() => {
-    process = start_command(`watch shaders.txt -o out --settle 1h -- cc {in} {out}`)
+    watcher = Watcher.start("--settle 1h")
     wait(1s)
-    process.signal(:term)
-    expect process.wait_for_exit(1s) == 128 + 15 and process.stderr() == ""
+    watcher.terminate(1s)
+    expect watcher.stderr() == ""
   })
 }
 
@@ -883,7 +918,7 @@ test "a file that's rewritten all the time doesn't hold up the others" with scen
 test "as many compilers run at once as --jobs says" with scenarios {
   jobs = each(1..=5)
   with_project(() => {
-    _ = start_command("build shaders.txt -o out -j {jobs} -- cc \{in} \{out}")
+    _ = start_build("-j {jobs}")
     wait(500ms)
     expect read_file("compiled")?.lines().size == jobs
   })
@@ -922,8 +957,7 @@ test "a compile of superseded text is stopped, and so is any at a signal" with s
     expect next_compiles() == ["stuck"]
     write_file("src/sky.frag", "stuck again")
     expect next_compiles() == ["stuck again"]
-    watcher.signal(:term)
-    expect watcher.wait_for_exit(2s) == 128 + 15
+    watcher.terminate()
     expect watcher.stderr() == "" and read_file("out/sky") == "light sky"
   })
 }
@@ -1086,7 +1120,7 @@ test "the last list that stood for a second counts, whatever was going on" (
 test "a byte order mark doesn't hide the most urgent variant" with scenarios {
   with_project(() => {
     write_file("visible", "\u{feff}sky\r\n")
-    built = run_command(`build shaders.txt -o out -j 1 --visible visible -- cc {in} {out}`)
+    built = run_build("-j 1 --visible visible")
     expect built.stdout.starts_with("installed sky\n")
   })
 }
@@ -1100,7 +1134,7 @@ test "every file means the same with any line ending, and with a byte order mark
     write_file("visible", "sky\nwater+FOG+LOD=0\n")
     text = read_file(path) else panic("it's in the project")
     write_file(path, "{mark}{text.replace("\n", ending)}")
-    built = run_command(`build shaders.txt -o out -j 1 --visible visible -- cc {in} {out}`)
+    built = run_build("-j 1 --visible visible")
     expect built.stderr.starts_with("lib/light.h:5: unknown word\n")
     expect next_compiles() == [
       "sky",
@@ -1114,17 +1148,17 @@ test "every file means the same with any line ending, and with a byte order mark
 
 test "the next run compiles only what has changed since" with scenarios {
   with_project(() => {
-    _ = run_command(build_command)
-    expect run_command(build_command).stdout == "idle: 5 up to date, 0 failing\n"
+    _ = run_build()
+    expect run_build().stdout == "idle: 5 up to date, 0 failing\n"
     _ = next_compiles()
     write_file("src/water.frag", "#if LOD == 2\nspray\n#endif\n{water}")
     write_file("out/sky", "damaged")
     remove_file("out/water+LOD=0")
-    _ = run_command(build_command)
+    _ = run_build()
     expect next_compiles().sorted() == ["LOD 0 light water", "light sky"]
 
     // Another command line may give other results.
-    _ = run_command(`build shaders.txt -o out -- cc {in} /{out}`)
+    _ = run_build("", `cc {in} /{out}`)
     expect next_compiles().size == 5
   })
 }
@@ -1135,21 +1169,16 @@ test "whenever the power fails, each result is whole, and the next run mends the
   with_project(() => {
     write_file("shaders.txt", "shader sky src/sky.frag")
     write_file("src/sky.frag", "day")
-    _ = run_command(build_command)
+    _ = run_build()
     write_file("src/sky.frag", "night")
-    (_, cut) = sim.pause_at_file_operation(
-      operation,
-      1m,
-      () => run_command(build_command),
-      _ => power_loss(),
-    )
+    (_, cut) = sim.pause_at_file_operation(operation, 1m, () => run_build(), _ => power_loss())
     if operation == 220 { expect cut is none }  // So no operation was left out.
     expect read_file("out/sky") is some("day" | "night")
 
     // The stamp and the result may be from different runs, and neither text may be taken for built.
     text = each("day", "night")
     write_file("src/sky.frag", text)
-    expect run_command(build_command).exit_code == 0 and read_file("out/sky") == text
+    expect run_build().exit_code == 0 and read_file("out/sky") == text
   })
 }
 
@@ -1183,12 +1212,11 @@ test "a message is shown again at the next save, and a flood is cut short" with 
 
 test "no compile leaves files behind, even if the watcher is killed" with scenarios {
   with_project(() => {
-    killed = start_command(build_command)
+    killed = start_build()
     wait(500ms)
-    killed.signal(:kill)
-    expect killed.wait_for_exit(1s) == 128 + 9
+    killed.kill()
     write_file("lib/fog.h", "typo")
-    expect run_command(build_command).exit_code == 1
+    expect run_build().exit_code == 1
     expect read_file("out/sky") is not none and not has_work_files()
   })
 }
@@ -1239,7 +1267,7 @@ test "no result replaces a source, however and whenever it comes to be one" with
     }
 
     if onset == :at_start { write_file(saved, text) }
-    process = start_command("build shaders.txt -o out -j 2 {options} -- cc \{in} \{out}")
+    process = start_build("-j 2 {options}")
     wait(500ms)
     match onset {
       :at_start => {}
@@ -1260,7 +1288,7 @@ test "a result does replace a file or a link that's no source" with scenarios {
   with_project(() => {
     write_file(route.file, "from another tool")
     if route.link is some((path, target)) { make_link(path, target) }
-    expect run_command(build_command).exit_code == 0 and read_file("out/sky") == "light sky"
+    expect run_build().exit_code == 0 and read_file("out/sky") == "light sky"
   })
 }
 
@@ -1271,7 +1299,7 @@ test "a file from elsewhere isn't replaced for as long as any source keeps chang
     write_file("visible", "fog")
     write_file("out/fog", "from another tool")
     write_file("sun", "sun")
-    _ = start_command(`watch shaders.txt -o out --visible visible -- cc {in} {out}`)
+    _ = Watcher.start("--visible visible")
     Noise.changes_other_shader.go_on(500, 10ms)
     expect read_file("out/fog") == "from another tool"
     wait(1s)
@@ -1386,16 +1414,15 @@ fn Model.idle_line(self) -> Text {
 fn Variant.result(self) -> Text? { read_file("out/{@file}") }
 
 // A watcher, and the model of the project that it watches.
-type Trial { model: Model, command: Text, watcher: HostProcess }
+type Trial { model: Model, watcher: Watcher }
 
 fn Trial.start(options: Str) -> Trial {
   var model = Model {}
   for save in [Save.manifest(:full), :header(:red), :plain_branch(:red)] { model.save(save) }
   write_file("t", "other\n#include <h>")
-  command = "watch shaders.txt -o out {options} --visible visible -- cc \{in} \{out}"
-  watcher = start_command(command)
+  watcher = Watcher.start("{options} --visible visible")
   expect next_compiles().sorted() == ["FANCY 1 red red", "other red", "plain red"]
-  Trial { model, command, watcher }
+  Trial { model, watcher }
 }
 
 fn Trial.carry_out(edit self, step: Step) {
@@ -1406,13 +1433,12 @@ fn Trial.carry_out(edit self, step: Step) {
       write_file("visible", @model.on_screen.map(variant => variant.file).join("\n"))
     }
     :restart(is_killed, meanwhile) => {
-      @watcher.signal(if is_killed { :kill } else { :term })
-      expect @watcher.wait_for_exit(2s) == 128 + if is_killed { 9 } else { 15 }
+      if is_killed { @watcher.kill() } else { @watcher.terminate() }
       if meanwhile is some(save) { @model.save(save) }
 
       // An invalid manifest would stop the start.
       @model.save(:manifest(@model.listing))
-      @watcher = start_command(@command)
+      @watcher.start_again()
     }
   }
 }
@@ -1561,9 +1587,7 @@ test "show --reuse defines the switches that a value names, or that ## can spell
   })
 }
 
-fn build_reusing(options: Str = "") -> CommandResult {
-  run_command("build shaders.txt -o out --reuse -j 1 {options} -- cc \{in} \{out}")
-}
+fn build_reusing(options: Str = "") -> CommandResult { run_build("--reuse -j 1 {options}") }
 
 test "an undo compiles nothing, even after a restart" with scenarios {
   is_restarted = each(false, true)
@@ -1571,7 +1595,7 @@ test "an undo compiles nothing, even after a restart" with scenarios {
     watcher = start_watching("--reuse")
     write_file("src/sky.frag", "night")
     expect next_compiles() == ["night"]
-    if is_restarted { watcher.signal(:kill) }
+    if is_restarted { watcher.kill() }
     write_file("src/sky.frag", "#include <light.h>\nsky")
     if is_restarted {
       expect build_reusing().stdout == "installed sky\nidle: 5 up to date, 0 failing\n"
@@ -1603,7 +1627,7 @@ test "a result isn't reused for another file name or command" with scenarios {
     write_file("lib/light.h", "fog")
     write_file("shaders.txt", "shader a lib/light.h")
     _ = build_reusing()
-    _ = run_command(`build shaders.txt -o out --reuse -- cc {in} /{out}`)
+    _ = run_build("--reuse", `cc {in} /{out}`)
     expect next_compiles() == ["fog", "fog", "fog"]
   })
 }
@@ -1611,7 +1635,7 @@ test "a result isn't reused for another file name or command" with scenarios {
 test "a start accepts a folder that was left with or without --reuse" with scenarios {
   with_project(() => {
     write_file("shaders.txt", "shader a lib/fog.h\nshader gone lib/light.h")
-    _ = run_command(build_command)
+    _ = run_build()
     _ = next_compiles()
     write_file("shaders.txt", "shader a lib/fog.h\nshader renamed lib/light.h")
     for text in ["smog", "fog"] {
@@ -1620,7 +1644,7 @@ test "a start accepts a folder that was left with or without --reuse" with scena
     }
 
     expect next_compiles() == ["smog"] and read_file("out/renamed") == "light"
-    expect run_command(build_command).stdout == "idle: 2 up to date, 0 failing\n"
+    expect run_build().stdout == "idle: 2 up to date, 0 failing\n"
     main_host().run_function(() => io.remove_tree("out/.shaderwatch") catch e { panic("{e}") })
     expect build_reusing().exit_code == 0 and next_compiles() == ["fog", "light"]
   })
@@ -1658,7 +1682,7 @@ test "a damaged result is never reused, and only the last good copy is missed" w
   with_project(() => {
     write_file("shaders.txt", "shader a lib/fog.h")
     watcher = start_watching("--reuse")
-    if is_restarted { watcher.signal(:kill) }
+    if is_restarted { watcher.kill() }
     kept.befall(kept_files()[0])
     installed.befall("out/a")
     write_file("shaders.txt", "shader b lib/fog.h")
@@ -1713,7 +1737,7 @@ test "a shared failure names each variant's own lines" with scenarios {
 const trio = "shader a a/s\nshader b b/s\nshader c c/s"
 
 // Watches three shaders whose files have the same name. Each one's text is its own name.
-fn watch_trio(options: Str = "-j 3") -> HostProcess {
+fn watch_trio(options: Str = "-j 3") -> Watcher {
   write_file("shaders.txt", trio)
   for name in ["a", "b", "c"] { write_file("{name}/s", name) }
   start_watching("--reuse --visible visible {options}")
@@ -1825,7 +1849,7 @@ test "a failure is remembered until its last variant has another text, or has le
 
 test "--keep needs --reuse, and takes any number from 0 up" with scenarios {
   with_project(() => {
-    expect run_command(`build shaders.txt -o out --keep 10 -- cc {in} {out}`)
+    expect run_build("--keep 10")
       == CommandResult { exit_code: 2, stderr: "shaderwatch: --keep needs --reuse\n" }
     expect build_reusing("--keep=-1").exit_code == 2
     expect build_reusing("--keep {Int.max_value()}").exit_code == 0
@@ -1890,7 +1914,7 @@ test "the results that have been out of use the longest go first" with scenarios
     }
 
     if is_restarted {
-      watcher.signal(:kill)
+      watcher.kill()
       expect build_reusing("--keep 1").exit_code == 0
     }
 
@@ -1905,7 +1929,7 @@ test "whenever the power fails, a copied result is whole, and no wrong one is re
   with_project(() => {
     write_file("shaders.txt", "shader sky src/sky.frag")
     write_file("src/sky.frag", "day")
-    _ = run_command(build_command)
+    _ = run_build()
     write_file("src/sky.frag", "night")
     (_, cut) = sim.pause_at_file_operation(operation, 1m, () => build_reusing(), _ => power_loss())
     if operation == 400 { expect cut is none }  // So no operation was left out.
@@ -1934,8 +1958,7 @@ table Draft | source: Str          | text: Str? {
 type Move = save(Shader, Shader?, Draft) | list_or_unlist(Shader) | look_at(Shader) | restart
 
 type Trio {
-  options: Text,
-  watcher: HostProcess,
+  watcher: Watcher,
   texts: List<Text?> = ["a", "b", "c"],
   listed: List<Shader> = [:a, :b, :c],
   on_screen: List<Shader> = [],
@@ -1956,11 +1979,8 @@ fn Trio.carry_out(edit self, move: Move) {
       write_file("visible", shader.name)
     }
     :restart => {
-      @watcher.signal(:kill)
-      expect @watcher.wait_for_exit(2s) == 128 + 9
-      @watcher = start_command(
-        "watch shaders.txt -o out --reuse --visible visible {@options} -- cc \{in} \{out}"
-      )
+      @watcher.kill()
+      @watcher.start_again()
     }
   }
 }
@@ -1993,7 +2013,7 @@ test "after each move, just the texts without an outcome are compiled, once each
 ) with scenarios {
   options = if keeps { "-j 1" } else { "-j 1 --keep 0" }
   with_project(() => {
-    var trial = Trio { options, watcher: watch_trio(options) }
+    var trial = Trio { watcher: watch_trio(options) }
     var reusable = List<Text>(), failed = List<Shader>()
     for move in moves {
       before = Shader.all.map(shader => shader.result())
@@ -2030,7 +2050,7 @@ test "whatever is saved and when, results are current, and none is compiled agai
   sim.set_max_delay(0ms)
   words = if keeps { "{options.words}" } else { "{options.words} --keep 0" }
   with_project(() => {
-    var trial = Trio { options: words, watcher: watch_trio(words) }, installed = Set<Text>()
+    var trial = Trio { watcher: watch_trio(words) }, installed = Set<Text>()
     for (move, gap) in moves + [(Move.look_at(:a), Gap.long)] {
       before = Shader.all.map(shader => shader.result())
       installed.extend(before)
@@ -2074,7 +2094,7 @@ test "an arguments line with no words, or before any shader, is refused" with sc
 
 // `ending` is the end of the compiler's command.
 fn build_hlsl(ending: Str = "", options: Str = "") -> CommandResult {
-  run_command("build shaders.txt -o out -j 1 {options} -- hlsl \{in} \{out} {ending}")
+  run_build("-j 1 {options}", "hlsl \{in} \{out} {ending}")
 }
 
 // Lists shaders that have the one-word source files a and b.
@@ -2127,7 +2147,7 @@ test "a change of arguments stops a compile, and ends a failure" with scenarios 
   options = each("", "--reuse")
   with_project(() => {
     list_shaders("shader a a\narguments first")
-    watcher = start_command("watch shaders.txt -o out -j 1 {options} -- hlsl \{in} \{out}")
+    watcher = Watcher.start("-j 1 {options}", `hlsl {in} {out}`)
     expect next_compiles() == ["a[first]"]
     for word in ["stuck", "typo", "another_typo"] {
       write_file("shaders.txt", "shader a a\narguments {word}")
@@ -2170,10 +2190,10 @@ test "after each edit of the arguments, just the commands without a result are r
   reuses: Bool,
 ) with scenarios {
   options = if reuses { "--reuse" } else { "" }
-  command = "watch shaders.txt -o out -j 2 {options} -- hlsl \{in} \{out} \{args} -O3"
   with_project(() => {
     list_shaders("")
-    var watcher = start_command(command), known = List<Text>()
+    var watcher = Watcher.start("-j 2 {options}", `hlsl {in} {out} {args} -O3`)
+    var known = List<Text>()
     for change in edits {
       profiles = change.of_shaders
       wanted = profiles.map(profile => "a{profile.given}[-O3]")
@@ -2185,9 +2205,9 @@ test "after each edit of the arguments, just the commands without a result are r
         known.push(result)
       }
 
-      if change.is_restarted { watcher.signal(:kill) }
+      if change.is_restarted { watcher.kill() }
       write_file("shaders.txt", listing)
-      if change.is_restarted { watcher = start_command(command) }
+      if change.is_restarted { watcher.start_again() }
       expect next_compiles().sorted() == expected.sorted()
       for at, result in wanted { expect read_file("out/s{at}") == result }
     }
@@ -2386,7 +2406,7 @@ test "a result isn't installed once a `..` leads elsewhere, even if that's unrep
     write_file("s/a", `#include "x/../two.h"`)
     write_file("shaders.txt", "shader a s/a")
     wait(1s)  // So that the start needn't wait for these files.
-    watcher = start_command("watch shaders.txt -o out {options} -- cc \{in} \{out}")
+    watcher = Watcher.start("{options}")
     wait(saved_at)
     climb.carry_out(:replace(false, :deep), 1)
     expect next_compiles() == ["s:0", "far/lib:0"] and read_file("out/a") == "far/lib:0"
@@ -2427,7 +2447,7 @@ type Tenths = Int where 0 <= it <= 30
 
 // Each poll takes `lag`. The scene begins once the watcher is idle. A save of `many` then takes
 // 32 seconds to compile.
-fn with_slow_polls(lag: Duration, is_partly_watched: Bool, scene: fn(HostProcess)) {
+fn with_slow_polls(lag: Duration, is_partly_watched: Bool, scene: fn(Watcher)) {
   sim.set_max_delay(0ms)  // The time that simulated calls take would come on top.
   scenarios.run(
     () => {
@@ -2513,13 +2533,13 @@ test "however long a poll takes, an idle watcher starts the next one on time" (
 }
 
 test "each build compiles what the edits since the last one reach, on screen first" with scenarios {
-  command = `build shaders.txt -o out --visible visible -j 1 --settle 0s -- cc {in} {out}`
+  options = "--visible visible -j 1 --settle 0s"
   source = water.replace("LOD > 0", "LOD > 1")
   idle = "idle: 5 up to date, 0 failing\n"
   with_project(() => {
     write_file("visible", "sky\nunknown\nwater+FOG+LOD=1\n")
     write_file("src/water.frag", source)
-    expect run_command(command) == CommandResult {
+    expect run_build(options) == CommandResult {
       stdout: "installed sky\ninstalled water+FOG+LOD=1\ninstalled water+LOD=0\n"
         + "installed water+LOD=1\ninstalled water+FOG+LOD=0\n{idle}",
     }
@@ -2527,18 +2547,18 @@ test "each build compiles what the edits since the last one reach, on screen fir
     write_file("mods/fog.h", "smog")
     write_file("src/light.h", "only a quoted include looks here")
     write_file("src/water.frag", source.replace("waves", "waves\nspray"))
-    expect run_command(command)
+    expect run_build(options)
       == CommandResult { stdout: "installed water+FOG+LOD=1\ninstalled water+FOG+LOD=0\n{idle}" }
 
     write_file("mods/fog.h", "// Thicker.\n\ntypo")
-    expect run_command(command) == CommandResult {
+    expect run_build(options) == CommandResult {
       exit_code: 1,
       stdout: "failed water+FOG+LOD=1\nfailed water+FOG+LOD=0\nidle: 3 up to date, 2 failing\n",
       stderr: "mods/fog.h:3: unknown word\nsrc/water.frag: the compiler exited with 1\n",
     }
 
     write_file("mods/fog.h", "// As it was.\nsmog")
-    expect run_command(command) == CommandResult { stdout: idle }
+    expect run_build(options) == CommandResult { stdout: idle }
   })
 }
 
