@@ -72,9 +72,12 @@ fn fake_hlsl_compiler() -> u8 {
   if result.contains("typo") { 1 } else { 0 }
 }
 
-fn with_project(scene: fn()) {
+// Runs the scene on a machine that has the project's files and both compilers.
+fn with_project(scene: fn()) { with_program(main, scene) }
+
+fn with_program(program: concurrent fn() -> u8, scene: fn()) {
   scenarios.run(
-    main,
+    program,
     autostart: false,
     files: project,
     other_programs: name => match name {
@@ -1082,7 +1085,7 @@ test "a list that the game wrote while the watcher was idle stays in force" with
 type Activity = idle | compiling | waiting_for_save | waiting_for_manifest
 
 // A list stands for a second and some tenths. After it the file is empty or missing for a while.
-data Showing { variant: Variant, extra: Pause?, is_removed: Bool, blank: Pause? }
+data Showing { variant: ModelVariant, extra: Pause?, is_removed: Bool, blank: Pause? }
 type Showings = List<Showing> where 1 <= it.size <= 4
 
 test "the last list that stood for a second counts, whatever was going on" (
@@ -1163,23 +1166,35 @@ test "the next run compiles only what has changed since" with scenarios {
   })
 }
 
-test "whenever the power fails, each result is whole, and the next run mends the rest"
-    with scenarios {
-  operation = each(1..=220)
+// Builds "day", and cuts the power at each file operation of a build of "night" with these options.
+// Then each of `later_texts` has to be built right. That build has under `max_operations`.
+fn check_power_failures(options: Str, max_operations: Int, later_texts: [Str]) {
+  operation = each(1..=max_operations)
   with_project(() => {
     write_file("shaders.txt", "shader sky src/sky.frag")
     write_file("src/sky.frag", "day")
     _ = run_build()
     write_file("src/sky.frag", "night")
-    (_, cut) = sim.pause_at_file_operation(operation, 1m, () => run_build(), _ => power_loss())
-    if operation == 220 { expect cut is none }  // So no operation was left out.
+    (_, cut) =
+      sim.pause_at_file_operation(operation, 1m, () => run_build(options), _ => power_loss())
+    if operation == max_operations { expect cut is none }  // So no operation was left out.
     expect read_file("out/sky") is some("day" | "night")
-
-    // The stamp and the result may be from different runs, and neither text may be taken for built.
-    text = each("day", "night")
-    write_file("src/sky.frag", text)
-    expect run_build().exit_code == 0 and read_file("out/sky") == text
+    for text in later_texts {
+      write_file("src/sky.frag", text)
+      expect run_build(options).exit_code == 0 and read_file("out/sky") == text
+    }
   })
+}
+
+test "whenever the power fails, each result is whole, and the next run mends the rest"
+    with scenarios {
+  // The stamp and the result may be from different runs, and neither text may be taken for built.
+  check_power_failures("-j 2", 220, [each("day", "night")])
+}
+
+test "whenever the power fails, a copied result is whole, and no wrong one is reused"
+    with scenarios {
+  check_power_failures("--reuse -j 1", 400, ["night", "day"])
 }
 
 test "an error that many variants share is shown once, at its line in the source" with scenarios {
@@ -1319,10 +1334,10 @@ fn make_link(path: Str, target: Str) {
 type Word = red | blue | typo
 
 // Each one's text begins with its `mark`.
-table Variant | file: Str | mark: Str {
-  plain       | "s"       | "plain"
-  fancy       | "s+FANCY" | "FANCY 1"
-  other       | "t"       | "other"
+table ModelVariant | file: Str | mark: Str {
+  plain            | "s"       | "plain"
+  fancy            | "s+FANCY" | "FANCY 1"
+  other            | "t"       | "other"
 }
 
 table Listing   | text: Str {
@@ -1332,7 +1347,7 @@ table Listing   | text: Str {
   invalid       | "shader"
 }
 
-type Save =
+type Revision =
   | plain_branch(Word)
   | fancy_branch(Word)
   | header(Word)
@@ -1342,9 +1357,9 @@ type Save =
   | manifest(Listing)
 
 type Step =
-  | save(Save)
-  | look_at(first: Variant, second: Variant?)
-  | restart(is_killed: Bool, meanwhile: Save?)
+  | save(Revision)
+  | look_at(first: ModelVariant, second: ModelVariant?)
+  | restart(is_killed: Bool, meanwhile: Revision?)
 
 // `listing` is the last valid one.
 type Model {
@@ -1355,11 +1370,11 @@ type Model {
   unused: List<Word> = [],
   has_half_an_if: Bool = false,
   listing: Listing = :full,
-  on_screen: List<Variant> = [],
+  on_screen: List<ModelVariant> = [],
 }
 
 // Writes only the file that the save is about, so that no other event can make up for a missed one.
-fn Model.save(edit self, save: Save) {
+fn Model.save(edit self, save: Revision) {
   match save {
     :plain_branch(word) => @plain = word
     :fancy_branch(word) => @fancy = word
@@ -1386,7 +1401,7 @@ fn Model.save(edit self, save: Save) {
 
 // What the fake compiler makes of the variant, or would if it had no typo. It's none for one that
 // isn't in the manifest. Half an #if doesn't change it, and so mustn't lead to another compile.
-fn Model.text(self, variant: Variant) -> Text? {
+fn Model.text(self, variant: ModelVariant) -> Text? {
   header = if @listing == :lib_first { @header } else { @hiding else @header }
   match variant {
     :plain => "plain {@plain.name}"
@@ -1396,29 +1411,29 @@ fn Model.text(self, variant: Variant) -> Text? {
   }
 }
 
-fn Model.buildable_text(self, variant: Variant) -> Text? {
+fn Model.buildable_text(self, variant: ModelVariant) -> Text? {
   if @has_half_an_if and variant != :other { none } else { @text(variant) }
 }
 
-fn Model.working_text(self, variant: Variant) -> Text? {
+fn Model.working_text(self, variant: ModelVariant) -> Text? {
   text = try @buildable_text(variant)
   if text.contains("typo") { none } else { text }
 }
 
 fn Model.idle_line(self) -> Text {
-  listed = Variant.all.count(variant => @text(variant) is not none)
-  working = Variant.all.count(variant => @working_text(variant) is not none)
+  listed = ModelVariant.all.count(variant => @text(variant) is not none)
+  working = ModelVariant.all.count(variant => @working_text(variant) is not none)
   "idle: {working} up to date, {listed - working} failing\n"
 }
 
-fn Variant.result(self) -> Text? { read_file("out/{@file}") }
+fn ModelVariant.result(self) -> Text? { read_file("out/{@file}") }
 
 // A watcher, and the model of the project that it watches.
 type Trial { model: Model, watcher: Watcher }
 
 fn Trial.start(options: Str) -> Trial {
   var model = Model {}
-  for save in [Save.manifest(:full), :header(:red), :plain_branch(:red)] { model.save(save) }
+  for save in [Revision.manifest(:full), :header(:red), :plain_branch(:red)] { model.save(save) }
   write_file("t", "other\n#include <h>")
   watcher = Watcher.start("{options} --visible visible")
   expect next_compiles().sorted() == ["FANCY 1 red red", "other red", "plain red"]
@@ -1449,7 +1464,7 @@ test "after each step, exactly what it reached is compiled, on screen first" (st
     with scenarios {
   with_project(() => {
     var trial = Trial.start("-j 1")
-    var installed = Variant.all.map(variant => trial.model.text(variant))
+    var installed = ModelVariant.all.map(variant => trial.model.text(variant))
     var failed: List<Text?> = [none, none, none]
     for step in steps {
       trial.carry_out(step)
@@ -1457,7 +1472,7 @@ test "after each step, exactly what it reached is compiled, on screen first" (st
       if step is :restart(_, _) { failed = [none, none, none] }
 
       var urgent = List<Text>(), others = List<Text>()
-      for variant in model.on_screen + Variant.all {
+      for variant in model.on_screen + ModelVariant.all {
         at = Int(variant)
         text = model.buildable_text(variant) else continue
         if failed[at] == text { continue }
@@ -1470,7 +1485,7 @@ test "after each step, exactly what it reached is compiled, on screen first" (st
       compiled = next_compiles()
       expect compiled.first_items(urgent.size) == urgent
       expect compiled[urgent.size..].sorted() == others.sorted()
-      expect Variant.all.map(variant => variant.result()) == installed
+      expect ModelVariant.all.map(variant => variant.result()) == installed
       expect trial.watcher.stdout().ends_with(model.idle_line())
     }
   })
@@ -1486,33 +1501,34 @@ table Gap | time: Duration {
 
 // Lets time pass with no saves. A result may only change to that of the current text.
 fn Model.watch_results(self, time: Duration) {
-  before = Variant.all.map(variant => variant.result())
+  before = ModelVariant.all.map(variant => variant.result())
   wait(time)
-  for at, variant in Variant.all {
+  for at, variant in ModelVariant.all {
     now = variant.result()
     expect now == before[at] or (now is not none and now == @working_text(variant))
   }
 }
 
-table Options | words: Str {
-  serial      | "-j 1"
-  parallel    | "-j 2"
-  polling     | "-j 2 --poll"
+// The options that a watcher is started with.
+table Setup | words: Str {
+  serial    | "-j 1"
+  parallel  | "-j 2"
+  polling   | "-j 2 --poll"
 }
 
 type Session = List<(Step, Gap)> where it.size <= 12
 
-test "whatever is saved and when, results follow a model" (session: Session, options: Options)
+test "whatever is saved and when, results follow a model" (session: Session, setup: Setup)
     with scenarios {
   // Polls let a compile end at any moment. If a rename took time, a save could land between the
   // last check and the rename, and no watcher can keep that result out.
-  if options == :polling { sim.set_max_delay(0ms) }
+  if setup == :polling { sim.set_max_delay(0ms) }
   with_project(() => {
-    var trial = Trial.start(options.words)
+    var trial = Trial.start(setup.words)
 
     // The most and the fewest times that each variant may be compiled.
     var most = [0, 0, 0], fewest = [0, 0, 0]
-    var settled = Variant.all.map(variant => trial.model.text(variant))
+    var settled = ModelVariant.all.map(variant => trial.model.text(variant))
 
     // The last step saves nothing, and lets the watcher finish.
     for (step, gap) in session + [(Step.look_at(:plain, none), Gap.long)] {
@@ -1521,14 +1537,14 @@ test "whatever is saved and when, results follow a model" (session: Session, opt
       before = copy trial.model
       trial.carry_out(step)
       model = trial.model
-      for at, variant in Variant.all {
+      for at, variant in ModelVariant.all {
         if model.text(variant) != before.text(variant) or step is :restart(_, _) { most[at] += 1 }
       }
 
       model.watch_results(gap.time)
       if gap != :long { continue }
       compiled = (read_file("compiled") else "").lines().map(line => "{line}")
-      for at, variant in Variant.all {
+      for at, variant in ModelVariant.all {
         text = model.buildable_text(variant) else continue
         expect text == settled[at] or compiled.has(text)
         if model.working_text(variant) is none { continue }
@@ -1541,7 +1557,7 @@ test "whatever is saved and when, results follow a model" (session: Session, opt
     }
 
     compiled = next_compiles()
-    for at, variant in Variant.all {
+    for at, variant in ModelVariant.all {
       expect fewest[at] <= compiled.count(text => text.starts_with(variant.mark)) <= most[at]
     }
   })
@@ -1923,55 +1939,37 @@ test "the results that have been out of use the longest go first" with scenarios
   })
 }
 
-test "whenever the power fails, a copied result is whole, and no wrong one is reused"
-    with scenarios {
-  operation = each(1..=400)
-  with_project(() => {
-    write_file("shaders.txt", "shader sky src/sky.frag")
-    write_file("src/sky.frag", "day")
-    _ = run_build()
-    write_file("src/sky.frag", "night")
-    (_, cut) = sim.pause_at_file_operation(operation, 1m, () => build_reusing(), _ => power_loss())
-    if operation == 400 { expect cut is none }  // So no operation was left out.
-    expect read_file("out/sky") is some("day" | "night")
-    for text in ["night", "day"] {
-      write_file("src/sky.frag", text)
-      expect build_reusing().exit_code == 0 and read_file("out/sky") == text
-    }
-  })
-}
-
 // The rest compares the watcher of the three shaders with a model.
-type Shader = a | b | c
+type Member = a | b | c
 
 // `text` is what the fake compiler is given.
-table Draft | source: Str          | text: Str? {
-  a         | "a"                  | "a"
-  b         | "b"                  | "b"
-  red       | "red"                | "red"
-  also_red  | "#if 1\nred\n#endif" | "red"
-  blue      | "blue"               | "blue"
-  typo      | "typo"               | "typo"
-  broken    | "#if 0"              | none
+table Wording | source: Str          | text: Str? {
+  a           | "a"                  | "a"
+  b           | "b"                  | "b"
+  red         | "red"                | "red"
+  also_red    | "#if 1\nred\n#endif" | "red"
+  blue        | "blue"               | "blue"
+  typo        | "typo"               | "typo"
+  broken      | "#if 0"              | none
 }
 
-type Move = save(Shader, Shader?, Draft) | list_or_unlist(Shader) | look_at(Shader) | restart
+type Move = save(Member, Member?, Wording) | list_or_unlist(Member) | look_at(Member) | restart
 
 type Trio {
   watcher: Watcher,
   texts: List<Text?> = ["a", "b", "c"],
-  listed: List<Shader> = [:a, :b, :c],
-  on_screen: List<Shader> = [],
+  listed: List<Member> = [:a, :b, :c],
+  on_screen: List<Member> = [],
 }
 
 fn Trio.carry_out(edit self, move: Move) {
   match move {
-    :save(first, second, draft) => for shader in [first, second else first] {
-      write_file("{shader.name}/s", draft.source)
-      @texts[Int(shader)] = draft.text
+    :save(first, second, wording) => for shader in [first, second else first] {
+      write_file("{shader.name}/s", wording.source)
+      @texts[Int(shader)] = wording.text
     }
     :list_or_unlist(shader) => {
-      @listed = Shader.all.filter(other => @listed.has(other) != (other == shader))
+      @listed = Member.all.filter(other => @listed.has(other) != (other == shader))
       write_file("shaders.txt", @listed.map(one => "shader {one.name} {one.name}/s").join("\n"))
     }
     :look_at(shader) => {
@@ -1985,11 +1983,11 @@ fn Trio.carry_out(edit self, move: Move) {
   }
 }
 
-fn Trio.text(self, shader: Shader) -> Text? {
+fn Trio.text(self, shader: Member) -> Text? {
   if @listed.has(shader) { @texts[Int(shader)] } else { none }
 }
 
-fn Trio.working_text(self, shader: Shader) -> Text? {
+fn Trio.working_text(self, shader: Member) -> Text? {
   if @text(shader) == "typo" { none } else { @text(shader) }
 }
 
@@ -2001,7 +1999,7 @@ fn Trio.expect_idle(self) {
   expect not has_work_files()
 }
 
-fn Shader.result(self) -> Text {
+fn Member.result(self) -> Text {
   read_file("out/{@name}") else panic("a result is never removed")
 }
 
@@ -2014,9 +2012,9 @@ test "after each move, just the texts without an outcome are compiled, once each
   options = if keeps { "-j 1" } else { "-j 1 --keep 0" }
   with_project(() => {
     var trial = Trio { watcher: watch_trio(options) }
-    var reusable = List<Text>(), failed = List<Shader>()
+    var reusable = List<Text>(), failed = List<Member>()
     for move in moves {
-      before = Shader.all.map(shader => shader.result())
+      before = Member.all.map(shader => shader.result())
       reusable = if keeps { reusable + before } else { before }
       trial.carry_out(move)
       failed.retain(shader => {
@@ -2024,14 +2022,14 @@ test "after each move, just the texts without an outcome are compiled, once each
       })
 
       var expected = List<Text>()
-      for text in (trial.on_screen + Shader.all).filter_map(shader => trial.text(shader)) {
+      for text in (trial.on_screen + Member.all).filter_map(shader => trial.text(shader)) {
         is_known = if text == "typo" { not failed.is_empty() } else { reusable.has(text) }
         if not is_known { expected.push_unique(text) }
       }
 
       expect next_compiles() == expected
       trial.expect_idle()
-      for at, shader in Shader.all {
+      for at, shader in Member.all {
         expect shader.result() == (trial.working_text(shader) else before[at])
         if trial.text(shader) == "typo" { failed.push_unique(shader) }
       }
@@ -2043,21 +2041,21 @@ type TimedMoves = List<(Move, Gap)> where it.size <= 16
 
 test "whatever is saved and when, results are current, and none is compiled again" (
   moves: TimedMoves,
-  options: Options,
+  setup: Setup,
   keeps: Bool,
 ) with scenarios {
   // A copy can be renamed at any moment, and no watcher can keep it out if a save lands meanwhile.
   sim.set_max_delay(0ms)
-  words = if keeps { "{options.words}" } else { "{options.words} --keep 0" }
+  words = if keeps { "{setup.words}" } else { "{setup.words} --keep 0" }
   with_project(() => {
     var trial = Trio { watcher: watch_trio(words) }, installed = Set<Text>()
     for (move, gap) in moves + [(Move.look_at(:a), Gap.long)] {
-      before = Shader.all.map(shader => shader.result())
+      before = Member.all.map(shader => shader.result())
       installed.extend(before)
       logged = read_file("compiled")?.size else 0  // Removing it could fail a running compiler.
       trial.carry_out(move)
       wait(gap.time)
-      for at, shader in Shader.all {
+      for at, shader in Member.all {
         expect shader.result() == before[at] or shader.result() == trial.working_text(shader)
       }
 
@@ -2329,16 +2327,16 @@ type Folder = Int where 0 <= it < 8
 type Shuffles = List<Shuffle> where it.size <= 5
 
 // The shader includes one.h by the `first` hops, and that includes two.h by the `second`.
-data Climb { first: Hops, second: Hops }
+data IncludeChain { first: Hops, second: Hops }
 
 fn way_by(hops: [Hop]) -> Text { hops.map(hop => "{hop.name}/").join("") }
 
-fn Climb.write_headers(self, folder: Str, round: Int) {
+fn IncludeChain.write_headers(self, folder: Str, round: Int) {
   write_file("{folder}/one.h", "{folder}:{round}\n#include \"{way_by(@second)}two.h\"")
   write_file("{folder}/two.h", "{folder}:{round}")
 }
 
-fn Climb.carry_out(self, shuffle: Shuffle, round: Int) {
+fn IncludeChain.carry_out(self, shuffle: Shuffle, round: Int) {
   match shuffle {
     :rewrite(folder) => @write_headers(folders[folder], round)
     :replace(is_in_lib, stead) => {
@@ -2366,25 +2364,25 @@ fn find_as_written(folder: Str, way: Str, name: Str) -> (Text, Text)? {
   })
 }
 
-fn Climb.result(self) -> Text? {
+fn IncludeChain.result(self) -> Text? {
   (folder, one) = try find_as_written("s/", way_by(@first), "one.h")
   "{one} {(try find_as_written(folder, way_by(@second), "two.h")).1}"
 }
 
 test "an include finds what the system does, whatever becomes of the folders on its way" (
-  climb: Climb,
+  chain: IncludeChain,
   shuffles: Shuffles,
-  options: Options,
+  setup: Setup,
 ) with scenarios {
   with_project(() => {
-    for folder in folders { climb.write_headers(folder, 0) }
-    write_file("s/a", "#include \"{way_by(climb.first)}one.h\"")
+    for folder in folders { chain.write_headers(folder, 0) }
+    write_file("s/a", "#include \"{way_by(chain.first)}one.h\"")
     write_file("shaders.txt", "search s/../lib\nshader a s/a")
-    watcher = start_watching(options.words)
-    var installed = climb.result()
+    watcher = start_watching(setup.words)
+    var installed = chain.result()
     for round, shuffle in shuffles {
-      climb.carry_out(shuffle, round + 1)
-      wanted = climb.result()
+      chain.carry_out(shuffle, round + 1)
+      wanted = chain.result()
       expect next_compiles() == if wanted is some(text) and text != installed { [text] } else { [] }
       installed = wanted else installed
       expect read_file("out/a") == installed
@@ -2400,15 +2398,15 @@ test "a result isn't installed once a `..` leads elsewhere, even if that's unrep
   // The last of these come after the last poll, and before the compile has ended.
   saved_at = each(0..30) * 10ms + 700ms
   options = each("", "--poll")
-  climb = Climb { first: [:back], second: [] }
+  chain = IncludeChain { first: [:back], second: [] }
   with_project(() => {
-    for folder in ["s", "s/x", "far/lib", "far/lib/lib"] { climb.write_headers(folder, 0) }
+    for folder in ["s", "s/x", "far/lib", "far/lib/lib"] { chain.write_headers(folder, 0) }
     write_file("s/a", `#include "x/../two.h"`)
     write_file("shaders.txt", "shader a s/a")
     wait(1s)  // So that the start needn't wait for these files.
     watcher = Watcher.start("{options}")
     wait(saved_at)
-    climb.carry_out(:replace(false, :deep), 1)
+    chain.carry_out(:replace(false, :deep), 1)
     expect next_compiles() == ["s:0", "far/lib:0"] and read_file("out/a") == "far/lib:0"
     expect watcher.stdout() == "installed a\nidle: 1 up to date, 0 failing\n"
   })
@@ -2449,12 +2447,8 @@ type Tenths = Int where 0 <= it <= 30
 // 32 seconds to compile.
 fn with_slow_polls(lag: Duration, is_partly_watched: Bool, scene: fn(Watcher)) {
   sim.set_max_delay(0ms)  // The time that simulated calls take would come on top.
-  scenarios.run(
-    () => {
-      with Disk = SlowDisk { lag } { main() }
-    },
-    autostart: false,
-    other_programs: _ => fake_compiler() catch _ { 70 },
+  with_program(
+    () => main_on_slow_disk(lag),
     () => {
       switches = List.filled_by(5, number => "switch S{number}\n").join("")
       write_file("shaders.txt", "shader sun sun\nshader lag slow\nshader many many\n{switches}")
@@ -2467,6 +2461,10 @@ fn with_slow_polls(lag: Duration, is_partly_watched: Bool, scene: fn(Watcher)) {
       scene(watcher)
     },
   )
+}
+
+fn main_on_slow_disk(lag: Duration) -> u8 {
+  with Disk = SlowDisk { lag } { main() }
 }
 
 fn time_until(is_done: fn() -> Bool) -> Duration {
