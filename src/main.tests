@@ -1,140 +1,20 @@
 // These tests run the real main on a simulated machine. The scripts in test/ use a real one.
-import exec
-import file_details
 import io
 import sim
 import system
-import tasks
 import server/scenarios {
-  CommandResult, HostProcess, becomes_true, main_host, move_clock, power_loss, read_file,
-  remove_file, run_command, set_disk_fault, start_command, wait, write_file,
+  CommandResult, becomes_true, main_host, move_clock, power_loss, read_file, remove_file,
+  run_command, set_disk_fault, wait, write_file,
 }
-import ./slow_disk { SlowDisk }
-
-const manifest_text = """
-  search mods
-  search lib
-  shader water src/water.frag
-    switch FOG
-    switch LOD 0 1
-  shader sky src/sky.frag
-  """
-
-const water = """
-  #include <light.h>
-  #ifdef FOG
-  #include "fog.h"
-  #endif
-  #if LOD > 0
-  waves
-  #endif
-  water
-  """
-
-const project: [(Str, [u8])] = [
-  ("shaders.txt", manifest_text.bytes),
-  ("src/water.frag", water.bytes),
-  ("src/sky.frag", "#include <light.h>\nsky".bytes),
-  ("lib/light.h", "light".bytes),
-  ("lib/fog.h", "fog".bytes),
-]
-
-// Takes a second, and writes the text on one line. A word in the text can make it go wrong, after
-// it has written half a result. It lists what it was given in the file `compiled`.
-fn fake_compiler() -> u8 {
-  [input, output] = Env.args() else return 64
-  lines = io.read_text("{input}").lines().map(line => line.replace("#define ", ""))
-  result = lines.join(" ")
-  io.append_lines("compiled", "{result}\n")
-  io.save("{output}", if result.contains("silent") { "" } else { "half" })
-  _ = tasks.sleep(if result.contains("stuck") { 24h } else { 1s })
-  if result.contains("chatty") { io.print_error("warning\n".repeat(10_000)) }
-  if result.contains("crash") { Signals.exit_with_signal(:term) }
-  if lines.find_where(line => line.ends_with("typo")) is some(index) {
-    io.print_error("{input.text()}:{index + 1}: unknown word")
-    return 1
-  }
-
-  size = if result.contains("large") { 500_000 } else { 0 }
-  if not result.contains("silent") { io.save("{output}", result.pad_end(size)) }
-  0
+import ./scenes/helpers/other_programs { Noise, Pause, make_link, save_slowly, set_date }
+import ./scenes/helpers/project {
+  main_on_slow_disk, manifest_text, project, run_on_shader, water, with_program, with_project,
 }
-
-// Takes any arguments after its two files. It takes a second, and writes the text and then those.
-fn fake_hlsl_compiler() -> u8 {
-  arguments = Env.args()
-  [input, output, ..] = arguments else return 64
-  given = arguments[2..].map(argument => "[{argument.text()}]").join("")
-  result = "{io.read_text("{input}").trim()}{given}"
-  io.append_lines("compiled", "{result}\n")
-  _ = tasks.sleep(if result.contains("stuck") { 24h } else { 1s })
-  io.save("{output}", result)
-  if result.contains("typo") { 1 } else { 0 }
+import ./scenes/helpers/trio { save_in, trio, watch_trio }
+import ./scenes/helpers/watcher {
+  Gap, Setup, Watcher, build_reusing, has_work_files, kept_files, next_compiles, run_build,
+  start_build, start_watching,
 }
-
-// Runs the scene on a machine that has the project's files and both compilers.
-fn with_project(scene: fn()) { with_program(main, scene) }
-
-fn with_program(program: concurrent fn() -> u8, scene: fn()) {
-  scenarios.run(
-    program,
-    autostart: false,
-    files: project,
-    other_programs: name => match name {
-      "cc" => fake_compiler() catch _ { 70 }
-      "hlsl" => fake_hlsl_compiler() catch _ { 70 }
-      else => 127
-    },
-    scene,
-  )
-}
-
-// The end of a command line, for the first of those compilers.
-const cc = `cc {in} {out}`
-
-fn command_line(verb: Str, options: Str, compiler: Str = cc) -> Text {
-  "{verb} shaders.txt -o out {options} -- {compiler}"
-}
-
-fn run_build(options: Str = "-j 2", compiler: Str = cc) -> CommandResult {
-  run_command(command_line("build", options, compiler))
-}
-
-// A `watch` or a `build` that runs beside the test.
-type Watcher { command: Text, process: HostProcess }
-
-fn Watcher.start(options: Str = "", compiler: Str = cc, verb: Str = "watch") -> Watcher {
-  command = command_line(verb, options, compiler)
-  Watcher { command, process: start_command(command) }
-}
-
-fn start_build(options: Str = "-j 2") -> Watcher { Watcher.start(options, verb: "build") }
-
-// Starts a watcher, and lets it build everything.
-fn start_watching(options: Str = "-j 2") -> Watcher {
-  watcher = Watcher.start(options)
-  _ = next_compiles()
-  watcher
-}
-
-fn Watcher.kill(self) {
-  @process.signal(:kill)
-  expect @wait_for_exit(1s) == 128 + 9
-}
-
-fn Watcher.terminate(self, time_limit: Duration = 2s) {
-  @process.signal(:term)
-  expect @wait_for_exit(time_limit) == 128 + 15
-}
-
-// Runs the same command, once the last run has been killed or terminated.
-fn Watcher.start_again(edit self) { @process = start_command(@command) }
-
-fn Watcher.wait_for_exit(self, time_limit: Duration) -> Int? { @process.wait_for_exit(time_limit) }
-
-fn Watcher.stdout(self) -> Text { @process.stdout() }
-
-fn Watcher.stderr(self) -> Text { @process.stderr() }
 
 test "list names the variants, and show prints one's text" with scenarios {
   with_project(() => {
@@ -157,13 +37,6 @@ test "a mistake in a shader exits with 1, and one in the setup with 2" with scen
     expect run_command("list nowhere")
       == CommandResult { exit_code: 2, stderr: "shaderwatch: nowhere: no such file\n" }
   })
-}
-
-// Runs the command where m.txt has one shader, a, and then these `lines`.
-fn run_on_shader(command: Str, source: Str, lines: Str = "") -> CommandResult {
-  write_file("m.txt", "shader a a.frag\n{lines}")
-  write_file("a.frag", source)
-  run_command(command)
 }
 
 test "a variant fails if it asks whether the compiler has a GL_ name" with scenarios {
@@ -387,14 +260,6 @@ test "a compile carries on through an edit that it can't reach" with scenarios {
   })
 }
 
-// Lets the watcher finish, and returns the texts that were compiled since the last call.
-fn next_compiles() -> List<Text> {
-  wait(10s)
-  compiled = read_file("compiled") else ""
-  remove_file("compiled")
-  compiled.lines().map(line => "{line}")
-}
-
 test "a save compiles just the variants that it reaches" with scenarios {
   options = each("-j 1", "-j 1 --poll")
   with_project(() => {
@@ -561,10 +426,6 @@ fn keep_outcome_of(text: Str) {
   expect next_compiles() == [text] and read_file("out/sky") == "light sky"
 }
 
-fn has_work_files() -> Bool {
-  main_host().edit_disk(disk => disk.files.keys()).any(path => path.contains(".shaderwatch/work/"))
-}
-
 test "a kept outcome is used if its text comes back, a failure too" with scenarios {
   (text, result, event) =
     each(("night", "night", "installed sky"), ("typo", "light sky", "failed sky"))
@@ -618,14 +479,6 @@ test "build exits while an outcome is kept, and leaves no files behind" with sce
   })
 }
 
-fn save_slowly(path: Str, first_part: Str, rest: Str) {
-  file = io.open_to_write(system.any_path(path))
-  file.resize(0)
-  file.add(first_part)
-  _ = tasks.sleep(5s)
-  file.add(rest)
-}
-
 test "nothing is built from a file that a writer still has open" with scenarios {
   (path, first_part, rest) =
     each(("src/sky.frag", "night", " falls"), ("shaders.txt", "shader sky night.frag", ".new"))
@@ -665,23 +518,6 @@ test "a save lasts for as long as its steps keep coming" with scenarios {
   })
 }
 
-// What another program does all the while. It may keep a save waiting, but not for good.
-type Noise = quiet | changes_other_shader | rewrites_same_text
-
-fn Noise.go_on(self, ticks: Int, tick: Duration) {
-  for _ in 0..ticks {
-    match self {
-      :quiet => {}
-      :changes_other_shader => write_file("sun", "{read_file("sun") else ""}!")
-      :rewrites_same_text => write_file("fog", "#include <fog.h>")
-    }
-
-    wait(tick)
-  }
-}
-
-// Time passes in ticks, and five of them are the settling time.
-type Pause = Int where 1 <= it <= 4
 type Pauses = List<Pause> where it.size <= 60
 type Lead = Int where 0 <= it <= 120
 
@@ -873,13 +709,6 @@ test "a variant on screen keeps its turn while its new header settles" with scen
     write_file("lib/new.h", "new")
     expect next_compiles()
       == ["new", "FOG 1 LOD 0 light smog water", "FOG 1 LOD 1 light smog waves water"]
-  })
-}
-
-fn set_date(path: Str, date: Moment) {
-  time = system.FileTime.of(date)
-  main_host().run_function(() => {
-    file_details.set_times(system.any_path(path), time, time) catch e { panic("{e}") }
   })
 }
 
@@ -1322,15 +1151,6 @@ test "a file from elsewhere isn't replaced for as long as any source keeps chang
   })
 }
 
-fn make_link(path: Str, target: Str) {
-  main_host().run_function(() => {
-    file_details.make_symlink(system.any_path(target), system.any_path(path)) catch e {
-      panic("{e}")
-    }
-  })
-}
-
-// The rest compares a watcher with a model of a small project.
 type Word = red | blue | typo
 
 // Each one's text begins with its `mark`.
@@ -1491,14 +1311,6 @@ test "after each step, exactly what it reached is compiled, on screen first" (st
   })
 }
 
-// A compile takes a second.
-table Gap | time: Duration {
-  instant | 5ms
-  brief   | 300ms
-  close   | 1050ms
-  long    | 5s
-}
-
 // Lets time pass with no saves. A result may only change to that of the current text.
 fn Model.watch_results(self, time: Duration) {
   before = ModelVariant.all.map(variant => variant.result())
@@ -1507,13 +1319,6 @@ fn Model.watch_results(self, time: Duration) {
     now = variant.result()
     expect now == before[at] or (now is not none and now == @working_text(variant))
   }
-}
-
-// The options that a watcher is started with.
-table Setup | words: Str {
-  serial    | "-j 1"
-  parallel  | "-j 2"
-  polling   | "-j 2 --poll"
 }
 
 type Session = List<(Step, Gap)> where it.size <= 12
@@ -1563,7 +1368,6 @@ test "whatever is saved and when, results follow a model" (session: Session, set
   })
 }
 
-// These are about --reuse.
 test "show --reuse defines only the switches that the active text names" with scenarios {
   lines = "switch FOG\nswitch QUALITY 1 2\nswitch DEBUG\nswitch TAPS 4 16\nswitch WET"
   source = """
@@ -1602,8 +1406,6 @@ test "show --reuse defines the switches that a value names, or that ## can spell
     }
   })
 }
-
-fn build_reusing(options: Str = "") -> CommandResult { run_build("--reuse -j 1 {options}") }
 
 test "an undo compiles nothing, even after a restart" with scenarios {
   is_restarted = each(false, true)
@@ -1664,10 +1466,6 @@ test "a start accepts a folder that was left with or without --reuse" with scena
     main_host().run_function(() => io.remove_tree("out/.shaderwatch") catch e { panic("{e}") })
     expect build_reusing().exit_code == 0 and next_compiles() == ["fog", "light"]
   })
-}
-
-fn kept_files() -> List<Text> {
-  main_host().edit_disk(disk => disk.files.keys()).filter(path => path.contains("/kept/"))
 }
 
 test "what a failed or stopped compile wrote isn't kept" with scenarios {
@@ -1748,21 +1546,6 @@ test "a shared failure names each variant's own lines" with scenarios {
 
     expect next_compiles() == ["typo", "typo"] and not has_work_files()
   })
-}
-
-const trio = "shader a a/s\nshader b b/s\nshader c c/s"
-
-// Watches three shaders whose files have the same name. Each one's text is its own name.
-fn watch_trio(options: Str = "-j 3") -> Watcher {
-  write_file("shaders.txt", trio)
-  for name in ["a", "b", "c"] { write_file("{name}/s", name) }
-  start_watching("--reuse --visible visible {options}")
-}
-
-// Gives the watcher a moment to see it, which is less than a compile takes.
-fn save_in(shaders: Str, text: Str) {
-  for name in shaders.words() { write_file("{name}/s", text) }
-  wait(300ms)
 }
 
 test "a shared compile is on screen if any variant is, and that one is served first"
@@ -1939,7 +1722,6 @@ test "the results that have been out of use the longest go first" with scenarios
   })
 }
 
-// The rest compares the watcher of the three shaders with a model.
 type Member = a | b | c
 
 // `text` is what the fake compiler is given.
@@ -2067,7 +1849,6 @@ test "whatever is saved and when, results are current, and none is compiled agai
   })
 }
 
-// The rest is about a shader's own arguments.
 test "list and show ignore a shader's arguments, and so do conditions" with scenarios {
   source = "#ifdef PIXEL\npixel();\n#else\nother();\n#endif\n"
   lines = "arguments -DPIXEL -E PSMain\nswitch FOG"
@@ -2264,7 +2045,6 @@ test "show --reuse defines each switch that its own shader's arguments name" wit
   })
 }
 
-// The rest is about where a comment begins.
 test "a quoted /* in an untaken branch compiles nothing, and loses no code" with scenarios {
   edited = each("#error include 'lights/*.h' first", "don't use data/*.bin")
   rest = "#else\nfloat fog = 1.0; /* thick */\nfloat sun = 2.0;\n#endif\nfloat end;\n"
@@ -2296,7 +2076,7 @@ test "a single quote hides comments, but not one in a number or an include's nam
   })
 }
 
-// The rest is about includes with `..`. Each of these folders has the headers one.h and two.h.
+// Each of these folders has the headers one.h and two.h.
 const folders: [Str] = [".", "s", "s/lib", "lib", "lib/lib", "far", "far/lib", "far/lib/lib"]
 
 // `x` may be any kind of thing.
@@ -2440,7 +2220,6 @@ test "a header that's reached by `..` has its own neighbors, and is named as it'
   })
 }
 
-// The rest is about polls that take long.
 type Tenths = Int where 0 <= it <= 30
 
 // Each poll takes `lag`. The scene begins once the watcher is idle. A save of `many` then takes
@@ -2461,10 +2240,6 @@ fn with_slow_polls(lag: Duration, is_partly_watched: Bool, scene: fn(Watcher)) {
       scene(watcher)
     },
   )
-}
-
-fn main_on_slow_disk(lag: Duration) -> u8 {
-  with Disk = SlowDisk { lag } { main() }
 }
 
 fn time_until(is_done: fn() -> Bool) -> Duration {
