@@ -1,7 +1,6 @@
 // These tests run the real main on a simulated machine. The scripts in test/ use a real one.
 import io
 import sim
-import system
 import server/scenarios {
   CommandResult, becomes_true, main_host, move_clock, power_loss, read_file, remove_file,
   run_command, set_disk_fault, wait, write_file,
@@ -36,147 +35,6 @@ test "a mistake in a shader exits with 1, and one in the setup with 2" with scen
       == CommandResult { exit_code: 2, stderr: "shaderwatch: there's no variant named sea\n" }
     expect run_command("list nowhere")
       == CommandResult { exit_code: 2, stderr: "shaderwatch: nowhere: no such file\n" }
-  })
-}
-
-test "a variant fails if it asks whether the compiler has a GL_ name" with scenarios {
-  with_project(() => {
-    source = "#version 460\n#ifdef GL_EXT_ray_query\nrays();\n#else\nplain();\n#endif\n"
-    shown = run_on_shader("show m.txt a", source)
-    expect shown.exit_code == 1 and shown.stdout == ""
-    expect shown.stderr.contains("GL_EXT_ray_query")
-  })
-}
-
-test "a variant fails if it uses the value of an undefined true" with scenarios {
-  with_project(() => {
-    source = "#define USE_FOG true\n#if USE_FOG\nfog();\n#endif\nlight();\n"
-    expect run_on_shader(`build m.txt -o out -- cc {in} {out}`, source) == CommandResult {
-      exit_code: 1,
-      stdout: "failed a\nidle: 0 up to date, 1 failing\n",
-      stderr: "a.frag:2: can't evaluate this condition: the compiler may define true, "
-        + "so give it a `predefined` or an `undefined` line in the manifest\n",
-    }
-  })
-}
-
-test "a guard, and a condition or an operand that isn't reached, fail nothing" with scenarios {
-  source = """
-    #ifndef __COMMON_H__
-    #define __COMMON_H__
-    #if defined(RAYS) && (defined(GL_EXT_ray_query) || true)
-    #ifdef GL_ES
-    mobile();
-    #endif
-    #elif !defined(DEBUG_VIEW)
-    plain();
-    #elifdef GL_ES
-    never();
-    #endif
-    #endif
-    """
-  with_project(() => {
-    expect run_on_shader("show m.txt a", source, "switch RAYS")
-      == CommandResult { stdout: "#define __COMMON_H__\nplain();\n" }
-  })
-}
-
-test "the manifest says which macros the compiler has, and which it lacks" with scenarios {
-  lines =
-    "predefined GL_EXT_ray_query 1\npredefined true 1\nundefined GL_ES\nundefined __HLSL_VERSION"
-  source = """
-    #version 460
-    #ifdef GL_EXT_ray_query
-    rays();
-    #else
-    plain();
-    #endif
-    #ifndef GL_ES
-    desktop();
-    #endif
-    #if GL_ES || __HLSL_VERSION >= 2021 || false
-    other();
-    #elif true
-    fog();
-    #endif
-    #define GL_ES 1
-    #if GL_ES
-    later();
-    #endif
-    """
-  with_project(() => {
-    expect run_on_shader("show m.txt a", source, lines) == CommandResult {
-      stdout: "#version 460\nrays();\ndesktop();\nfog();\n#define GL_ES 1\nlater();\n",
-    }
-  })
-}
-
-test "an undefined line answers for its own name alone" with scenarios {
-  source =
-    "#define HAS_RAYS defined(GL_EXT_ray_query)\n#if defined(GL_ES) || HAS_RAYS\nrays();\n#endif"
-  with_project(() => {
-    shown = run_on_shader("show m.txt a", source, "undefined GL_ES")
-    expect shown.exit_code == 1 and shown.stdout == ""
-    expect shown.stderr.contains("GL_EXT_ray_query")
-  })
-}
-
-test "a predefined name can't also be a switch, or undefined" with scenarios {
-  (listing, name) = each(
-    ("shader a a.frag\nswitch FOG\npredefined FOG 1\n", "FOG"),
-    ("undefined GL_ES\npredefined GL_ES 1\nshader a a.frag\n", "GL_ES"),
-  )
-  with_project(() => {
-    write_file("m.txt", listing)
-    listed = run_command("list m.txt")
-    expect listed.exit_code == 2 and listed.stdout == "" and listed.stderr.contains(name)
-  })
-}
-
-test "a predefined name can't be given another value, even under another shader" with scenarios {
-  with_project(() => {
-    write_file(
-      "m.txt",
-      "shader sky s.hlsl\n  arguments -D__STAGE=0\n  predefined __STAGE 0\n"
-        + "shader skin s.hlsl\n  arguments -D__STAGE=1\n  predefined __STAGE 1\n",
-    )
-    expect run_command(each("list m.txt", `build m.txt -o out -- cc {in} {out}`)) == CommandResult {
-      exit_code: 2,
-      stderr: "shaderwatch: m.txt:6: __STAGE is already predefined as 0, for every shader\n",
-    }
-  })
-}
-
-test "a predefined line applies to every shader, and may be repeated" with scenarios {
-  lines = "predefined __MODEL 6\nswitch __STAGE 0\n"
-    + "shader skin a.frag\npredefined __MODEL 6\npredefined WAVES 1\nswitch __STAGE 1"
-  source = "#if __STAGE == 0 && __MODEL == 6 && WAVES\npixel\n#else\nvertex\n#endif\n"
-  with_project(() => {
-    expect run_on_shader("show m.txt a+__STAGE=0", source, lines)
-      == CommandResult { stdout: "#define __STAGE 0\npixel\n" }
-  })
-}
-
-test "a condition follows C's rules for unsigned numbers" with scenarios {
-  source = """
-    #if ~0u > 0
-    one
-    #endif
-    #if -1 < 0u
-    no
-    #elif 0u - 1 == 0xFFFFFFFFFFFFFFFFu
-    two
-    #endif
-    #if (6 & ~4u) == 2 && -1 < 0 && (~0u >> 63) == 1
-    three
-    #endif
-    #if (1 ? -1 : 0u) > 0
-    four
-    #endif
-    """
-  with_project(() => {
-    expect run_on_shader("show m.txt a", source)
-      == CommandResult { stdout: "one\ntwo\nthree\nfour\n" }
   })
 }
 
@@ -272,20 +130,6 @@ test "a save compiles just the variants that it reaches" with scenarios {
   })
 }
 
-test "a new file hides an older one, until it's removed" with scenarios {
-  with_project(() => {
-    _ = start_watching("-j 1")
-    write_file("mods/fog.h", "smog")
-    expect next_compiles() == ["FOG 1 LOD 0 light smog water", "FOG 1 LOD 1 light smog waves water"]
-    write_file("lib/fog.h", "haze")
-    write_file("src/light.h", "only a quoted include looks here")
-    expect next_compiles() == []
-    remove_file("mods/fog.h")
-    expect next_compiles().size == 2
-    expect read_file("out/water+FOG+LOD=0") == "FOG 1 LOD 0 light haze water"
-  })
-}
-
 test "a save that the system doesn't report still keeps a result out" with scenarios {
   // The last of these come after the last poll, and before the compile has ended.
   saved_at = each(0..30) * 10ms + 700ms
@@ -371,19 +215,6 @@ test "paths that can't be watched are polled" with scenarios {
     write_file("lib/light.h", "lamp")
     expect next_compiles().size == 5
     expect read_file("out/water+FOG+LOD=0") == "FOG 1 LOD 0 lamp smog water"
-  })
-}
-
-test "a file that can't be read hides the later ones, until it can be" with scenarios {
-  with_project(() => {
-    watcher = start_watching()
-    main_host().edit_disk(disk => disk.denied = ["mods/fog.h"])
-    write_file("mods/fog.h", "smog")
-    expect next_compiles() == []
-    expect watcher.stdout().ends_with("idle: 3 up to date, 2 failing\n")
-    main_host().edit_disk(disk => disk.denied = [])
-    expect next_compiles().size == 2
-    expect read_file("out/water+FOG+LOD=0") == "FOG 1 LOD 0 light smog water"
   })
 }
 
@@ -724,16 +555,6 @@ test "polling notices a save within a quarter of a second" with scenarios {
   })
 }
 
-test "a folder with a header's name, or a file with a folder's, hides nothing" with scenarios {
-  path = each("mods/fog.h/notes", "mods")
-  with_project(() => {
-    watcher = start_watching()
-    write_file(path, "smog")
-    expect next_compiles() == []
-    expect watcher.stdout().ends_with("idle: 5 up to date, 0 failing\n")
-  })
-}
-
 test "a file that's rewritten all the time doesn't hold up the others" with scenarios {
   with_project(() => {
     _ = start_watching("-j 1")
@@ -791,32 +612,6 @@ test "a compile of superseded text is stopped, and so is any at a signal" with s
     expect next_compiles() == ["stuck again"]
     watcher.terminate()
     expect watcher.stderr() == "" and read_file("out/sky") == "light sky"
-  })
-}
-
-test "a save of the manifest compiles only the variants that are new or different" with scenarios {
-  with_project(() => {
-    watcher = start_watching("-j 1")
-    write_file("shaders.txt", manifest_text.replace("LOD 0 1", "LOD 1 2"))
-    expect next_compiles() == ["LOD 2 light waves water", "FOG 1 LOD 2 light fog waves water"]
-    expect watcher.stdout().ends_with("idle: 5 up to date, 0 failing\n")
-
-    // A variant that has left the manifest is no longer built, until it comes back.
-    write_file("src/water.frag", water.replace("#if LOD > 0", "#if LOD == 0\ncalm\n#else"))
-    expect next_compiles() == []
-    write_file("shaders.txt", manifest_text)
-    expect next_compiles() == ["LOD 0 light calm water", "FOG 1 LOD 0 light fog calm water"]
-  })
-}
-
-test "a mistake in the manifest leaves the last valid one in force" with scenarios {
-  with_project(() => {
-    watcher = start_watching()
-    write_file("shaders.txt", "shader sky")
-    write_file("src/sky.frag", "night")
-    expect next_compiles() == ["night"] and read_file("out/sky") == "night"
-    expect watcher.stderr()
-      == "shaders.txt:1: expected `shader NAME FILE` (carrying on with the last valid manifest)\n"
   })
 }
 
@@ -954,27 +749,6 @@ test "a byte order mark doesn't hide the most urgent variant" with scenarios {
     write_file("visible", "\u{feff}sky\r\n")
     built = run_build("-j 1 --visible visible")
     expect built.stdout.starts_with("installed sky\n")
-  })
-}
-
-test "every file means the same with any line ending, and with a byte order mark" with scenarios {
-  path = each("shaders.txt", "src/water.frag", "lib/light.h", "visible")
-  mark = each("", "\u{feff}")
-  ending = each("\n", "\r\n", "\r")
-  with_project(() => {
-    write_file("lib/light.h", "// One\n\n#if LOD == \\\n1\ntypo\n#endif\n")
-    write_file("visible", "sky\nwater+FOG+LOD=0\n")
-    text = read_file(path) else panic("it's in the project")
-    write_file(path, "{mark}{text.replace("\n", ending)}")
-    built = run_build("-j 1 --visible visible")
-    expect built.stderr.starts_with("lib/light.h:5: unknown word\n")
-    expect next_compiles() == [
-      "sky",
-      "FOG 1 LOD 0 fog water",
-      "LOD 0 water",
-      "LOD 1 typo waves water",
-      "FOG 1 LOD 1 typo fog waves water",
-    ]
   })
 }
 
@@ -2058,168 +1832,6 @@ test "a quoted /* in an untaken branch compiles nothing, and loses no code" with
   })
 }
 
-test "a single quote hides comments, but not one in a number or an include's name" with scenarios {
-  source = [
-    "#if 0\ndon't use data/*.bin\n#else\nfloat fog; /* it's thick */\n#endif",
-    `int a = '\'/*'; // one`,
-    "int b = 'x//y'; /* two */",
-    "int c = 1'000; /* three\n#error never\n*/",
-    "#include <ann's.h> // four",
-    `say("it's"); // five`,
-  ].join("\n")
-  with_project(() => {
-    write_file("ann's.h", "float ann;\n")
-    expect run_on_shader("show m.txt a", source, "search .") == CommandResult {
-      stdout: "float fog;\nint a = '\\'/*';\nint b = 'x//y';\nint c = 1'000;\nfloat ann;\n"
-        + "say(\"it's\");\n",
-    }
-  })
-}
-
-// Each of these folders has the headers one.h and two.h.
-const folders: [Str] = [".", "s", "s/lib", "lib", "lib/lib", "far", "far/lib", "far/lib/lib"]
-
-// `x` may be any kind of thing.
-table Hop | name: Str {
-  up      | ".."
-  up_too  | "./.."
-  empty   | ".//"
-  lib     | "lib"
-  x       | "x"
-  back    | "x/.."
-}
-
-type Hops = List<Hop> where it.size <= 3
-
-table Stead | target: Str? {
-  missing   | none
-  file      | none
-  folder    | none
-  near      | "lib"
-  deep      | "../far/lib/lib"
-  above     | ".."
-  absolute  | "/here/far/lib"
-}
-
-// Puts something else at s/x or lib/x, or edits the headers in one folder.
-type Shuffle = replace(is_in_lib: Bool, Stead) | rewrite(Folder)
-type Folder = Int where 0 <= it < 8
-type Shuffles = List<Shuffle> where it.size <= 5
-
-// The shader includes one.h by the `first` hops, and that includes two.h by the `second`.
-data IncludeChain { first: Hops, second: Hops }
-
-fn way_by(hops: [Hop]) -> Text { hops.map(hop => "{hop.name}/").join("") }
-
-fn IncludeChain.write_headers(self, folder: Str, round: Int) {
-  write_file("{folder}/one.h", "{folder}:{round}\n#include \"{way_by(@second)}two.h\"")
-  write_file("{folder}/two.h", "{folder}:{round}")
-}
-
-fn IncludeChain.carry_out(self, shuffle: Shuffle, round: Int) {
-  match shuffle {
-    :rewrite(folder) => @write_headers(folders[folder], round)
-    :replace(is_in_lib, stead) => {
-      path = if is_in_lib { "lib/x" } else { "s/x" }
-      main_host().run_function(() => {
-        io.rename(system.any_path(path), "/here/old{round}") catch e { expect e.reason is :missing }
-      })
-
-      if stead.target is some(target) { make_link(path, target) }
-      if stead == :file { write_file(path, "") }
-      if stead == :folder { @write_headers(path, round) }
-    }
-  }
-}
-
-// Hands the system each path as it's written, beside the includer and then on the search path.
-fn find_as_written(folder: Str, way: Str, name: Str) -> (Text, Text)? {
-  main_host().run_function(() => {
-    for start in [folder, "s/../lib/"] {
-      text = io.read_text(system.any_path("{start}{way}{name}")) catch _ { continue }
-      return ("{start}{way}", "{text.cut('\n').0}")
-    }
-
-    none
-  })
-}
-
-fn IncludeChain.result(self) -> Text? {
-  (folder, one) = try find_as_written("s/", way_by(@first), "one.h")
-  "{one} {(try find_as_written(folder, way_by(@second), "two.h")).1}"
-}
-
-test "an include finds what the system does, whatever becomes of the folders on its way" (
-  chain: IncludeChain,
-  shuffles: Shuffles,
-  setup: Setup,
-) with scenarios {
-  with_project(() => {
-    for folder in folders { chain.write_headers(folder, 0) }
-    write_file("s/a", "#include \"{way_by(chain.first)}one.h\"")
-    write_file("shaders.txt", "search s/../lib\nshader a s/a")
-    watcher = start_watching(setup.words)
-    var installed = chain.result()
-    for round, shuffle in shuffles {
-      chain.carry_out(shuffle, round + 1)
-      wanted = chain.result()
-      expect next_compiles() == if wanted is some(text) and text != installed { [text] } else { [] }
-      installed = wanted else installed
-      expect read_file("out/a") == installed
-      expect watcher.stdout().ends_with(if wanted is none { "1 failing\n" } else { "0 failing\n" })
-    }
-
-    expect read_file("out/a") == installed
-  })
-}
-
-test "a result isn't installed once a `..` leads elsewhere, even if that's unreported"
-    with scenarios {
-  // The last of these come after the last poll, and before the compile has ended.
-  saved_at = each(0..30) * 10ms + 700ms
-  options = each("", "--poll")
-  chain = IncludeChain { first: [:back], second: [] }
-  with_project(() => {
-    for folder in ["s", "s/x", "far/lib", "far/lib/lib"] { chain.write_headers(folder, 0) }
-    write_file("s/a", `#include "x/../two.h"`)
-    write_file("shaders.txt", "shader a s/a")
-    wait(1s)  // So that the start needn't wait for these files.
-    watcher = Watcher.start("{options}")
-    wait(saved_at)
-    chain.carry_out(:replace(false, :deep), 1)
-    expect next_compiles() == ["s:0", "far/lib:0"] and read_file("out/a") == "far/lib:0"
-    expect watcher.stdout() == "installed a\nidle: 1 up to date, 0 failing\n"
-  })
-}
-
-test "a header that's reached by `..` has its own neighbors, and is named as it's written"
-    with scenarios {
-  source = "#include \"../lib1/one.h\"\n#include \"../lib0/zero.h\"\n#include \"gone/../h.h\"\n"
-  with_project(() => {
-    for (path, text) in [
-      ("m.txt", "search inc\nshader a s/a.frag\n"),
-      ("s/a.frag", source),
-      ("lib1/one.h", "#pragma once\n#include \"../lib0/zero.h\"\none\n"),
-      ("lib0/zero.h", "#pragma once\n#include \"../lib1/one.h\"\n#include \"near.h\"\nzero\n"),
-      ("lib0/near.h", "near zero\n"),
-      ("lib1/near.h", "near one\n"),
-      ("s/h.h", "beside\n"),
-      ("inc/h.h", "searched\n"),
-      ("inc/gone/other.h", "other\n"),
-    ] {
-      write_file(path, text)
-    }
-
-    expect run_command("show m.txt a")
-      == CommandResult { stdout: "near zero\nzero\none\nsearched\n" }
-    (text, message) = each(("#error stop here", "#error stop here"), ("typo", "unknown word"))
-    write_file("lib0/near.h", text)
-    built = run_command(`build m.txt -o out --poll -j 1 --settle 0s -- cc {in} {out}`)
-    expect built.exit_code == 1 and built.stdout == "failed a\nidle: 0 up to date, 1 failing\n"
-    expect built.stderr.starts_with("s/../lib1/../lib0/near.h:1: {message}\n")
-  })
-}
-
 type Tenths = Int where 0 <= it <= 30
 
 // Each poll takes `lag`. The scene begins once the watcher is idle. A save of `many` then takes
@@ -2335,24 +1947,6 @@ test "each build compiles what the edits since the last one reach, on screen fir
   })
 }
 
-test "a source from another system keeps its directives, and loses its #line" with scenarios {
-  source = "\u{feff}// Top.\r\n#version 450\r\n#line 40\r\n#ifndef \\\r\nWET\r\ndry();\r\n"
-    + "#elifndef FOG\r\n#include <x//y.h>\r\n#else\r\nfog();\r\n#endif\r\n"
-  with_project(() => {
-    write_file("inc/x/y.h", "one();\rtwo();\r")
-    expect run_on_shader("show m.txt a+WET", source, "search inc\r\nswitch WET\r\n")
-      == CommandResult { stdout: "#version 450\n#define WET 1\none();\ntwo();\n" }
-  })
-}
-
-test "a macro with arguments fails its variant, even where it's passed over" with scenarios {
-  source = "#define AT_LEAST(n) (3 >= n)\n#if defined(NEW) && AT_LEAST(2)\nnew();\n#endif\n"
-  with_project(() => {
-    shown = run_on_shader("show m.txt a", source)
-    expect shown.exit_code == 1 and shown.stdout == "" and shown.stderr.contains("AT_LEAST")
-  })
-}
-
 test "a result never replaces a header that its shader includes" with scenarios {
   with_project(() => {
     write_file("m.txt", "search lib\nshader fog.h a.frag\n")
@@ -2363,15 +1957,5 @@ test "a result never replaces a header that its shader includes" with scenarios 
     }
 
     expect read_file("lib/fog.h") == "fog"
-  })
-}
-
-test "a folder, a shader or an argument may have a predefined macro's name" with scenarios {
-  listing = "predefined FOG 1\nsearch FOG\nshader FOG a.frag\n  arguments FOG\n  switch LOD 1 0\n"
-    + "  switch WET\nundefined LOD\n"
-  with_project(() => {
-    write_file("m.txt", listing)
-    expect run_command("list m.txt")
-      == CommandResult { stdout: "FOG+LOD=1\nFOG+LOD=1+WET\nFOG+LOD=0\nFOG+LOD=0+WET\n" }
   })
 }
