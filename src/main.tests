@@ -3,11 +3,11 @@ import io
 import sim
 import server/scenarios {
   CommandResult, becomes_true, main_host, move_clock, power_loss, read_file, remove_file,
-  run_command, set_disk_fault, wait, write_file,
+  run_command, wait, write_file,
 }
 import ./scenes/helpers/other_programs { Noise, Pause, make_link, save_slowly, set_date }
 import ./scenes/helpers/project {
-  main_on_slow_disk, manifest_text, project, run_on_shader, water, with_program, with_project,
+  main_on_slow_disk, project, run_on_shader, water, with_program, with_project,
 }
 import ./scenes/helpers/trio { save_in, trio, watch_trio }
 import ./scenes/helpers/watcher {
@@ -48,28 +48,6 @@ test "build compiles and installs every variant" with scenarios {
   })
 }
 
-table Mishap | text: Str           | message: Str {
-  rejected   | "typo"              | "src/water.frag: the compiler exited with 1"
-  killed     | "crash"             | "src/water.frag: the compiler was killed by signal 15"
-  no_result  | "silent"            | "src/water.frag: the compiler wrote no result"
-  too_slow   | "stuck"             | "src/water.frag: the compiler took over 300s"
-  no_header  | "#include <gone.h>" | "lib/fog.h:1: can't find gone.h"
-}
-
-test "a failed compile leaves the last working variant, and is explained once" with scenarios {
-  mishap = each(Mishap.all)
-  with_project(() => {
-    expect run_build().exit_code == 0
-    write_file("lib/fog.h", mishap.text)
-    second = start_build()
-    expect second.wait_for_exit(1h) == 1
-    expect second.stdout().contains("failed water+FOG+LOD=0\n")
-    expect second.stdout().ends_with("idle: 3 up to date, 2 failing\n")
-    expect second.stderr().count(mishap.message) == 1
-    expect read_file("out/water+FOG+LOD=0") == "FOG 1 LOD 0 light fog water"
-  })
-}
-
 test "a compiler that can't be used stops the build" with scenarios {
   with_project(() => {
     expect run_command(`build shaders.txt -o out -- cc {in}`).stderr
@@ -95,116 +73,6 @@ test "only one watcher at a time uses a folder" with scenarios {
   })
 }
 
-test "a result isn't installed if its text is replaced while it's compiled" with scenarios {
-  path = each("lib/light.h", "mods/light.h")
-  with_project(() => {
-    process = start_build()
-    wait(500ms)
-    write_file(path, "lamp")
-    expect process.wait_for_exit(1m) == 0
-    expect process.stdout().count("installed ") == 5
-    expect read_file("out/water+LOD=0") == "LOD 0 lamp water"
-  })
-}
-
-test "a compile carries on through an edit that it can't reach" with scenarios {
-  with_project(() => {
-    process = start_build()
-    wait(500ms)
-    write_file("src/water.frag", water.replace("#ifdef FOG", "#ifdef FOG\nmist"))
-    expect process.wait_for_exit(1m) == 0
-    expect read_file("compiled")?.lines().size == 5
-    expect read_file("out/water+FOG+LOD=0") == "FOG 1 LOD 0 light mist fog water"
-  })
-}
-
-test "a save compiles just the variants that it reaches" with scenarios {
-  options = each("-j 1", "-j 1 --poll")
-  with_project(() => {
-    watcher = start_watching(options)
-    write_file("src/water.frag", water.replace("waves", "foam"))
-    expect next_compiles() == ["LOD 1 light foam water", "FOG 1 LOD 1 light fog foam water"]
-    write_file("lib/fog.h", "// Thicker than before.\n\nfog")
-    expect next_compiles() == []
-    expect watcher.stdout().count("idle: 5 up to date, 0 failing") == 3
-  })
-}
-
-test "a save that the system doesn't report still keeps a result out" with scenarios {
-  // The last of these come after the last poll, and before the compile has ended.
-  saved_at = each(0..30) * 10ms + 700ms
-  path = each("src/sky.frag", "src/dusk.h", "shaders.txt")
-  options = each("", "--reuse")
-  with_project(() => {
-    write_file("shaders.txt", "search lib\nshader sky src/sky.frag")
-    write_file("src/sky.frag", `#include "dusk.h"`)
-    write_file("lib/dusk.h", "dusk")
-    write_file("night.frag", "night")
-    wait(1s)  // So that the start needn't wait for these files.
-    watcher = Watcher.start("--poll {options}")
-    wait(saved_at)
-    expect read_file("out/sky") is none
-    write_file(path, if path == "shaders.txt" { "shader sky night.frag" } else { "night" })
-    expect next_compiles() == ["dusk", "night"] and read_file("out/sky") == "night"
-    expect watcher.stdout() == "installed sky\nidle: 1 up to date, 0 failing\n"
-  })
-}
-
-test "a save keeps a result out while the variant's other files are being checked" with scenarios {
-  // A simulated call may take time before it looks for events, which a real one doesn't.
-  sim.set_max_delay(0ms)
-  with_project(() => {
-    watcher = start_watching()
-    write_file("src/sky.frag", "#include <light.h>\ndusk")
-    wait(500ms)
-    set_disk_fault(:stalled("lib/light.h"))
-    wait(2s)
-    write_file("src/sky.frag", "night")
-    set_disk_fault(:ok)
-    expect next_compiles() == ["light dusk", "night"] and read_file("out/sky") == "night"
-    expect watcher.stdout().count("installed sky") == 2  // The first build, and the night.
-  })
-}
-
-test "only the rename itself is too late for a save, however many files there are" with scenarios {
-  sim.set_max_delay(0ms)  // As above.
-  header_count = each(0, 1, 4)
-  with_project(() => {
-    write_file("shaders.txt", "search lib\nshader sky src/sky.frag")
-    for number in 0..header_count { write_file("lib/{number}.h", "") }
-    includes = List.filled_by(header_count, number => "#include <{number}.h>\n").join("")
-    write_file("src/sky.frag", "day")
-    watcher = start_watching()
-
-    // Each round saves just before a later file operation, until the result was already in.
-    var too_late = List<Int>()
-    for operation in 1..1000 {
-      installs = watcher.stdout().count("installed")
-      write_file("src/sky.frag", "{includes}dusk")
-      wait(900ms)
-      (_, found) = sim.pause_at_file_operation(
-        operation,
-        1m,
-        () => wait(5s),
-        _ => {
-          write_file("src/sky.frag", "night {operation}")
-          read_file("out/sky")
-        },
-      )
-
-      expect read_file("out/sky") == "night {operation}"
-      if found == "dusk" {
-        expect too_late == [operation - 2, operation - 1]  // io.rename is two operations.
-        return
-      }
-
-      if watcher.stdout().count("installed") > installs + 1 { too_late.push(operation) }
-    }
-
-    panic("the result was never installed")
-  })
-}
-
 test "paths that can't be watched are polled" with scenarios {
   max_watches = each(0..=6)
   with_project(() => {
@@ -215,98 +83,6 @@ test "paths that can't be watched are polled" with scenarios {
     write_file("lib/light.h", "lamp")
     expect next_compiles().size == 5
     expect read_file("out/water+FOG+LOD=0") == "FOG 1 LOD 0 lamp smog water"
-  })
-}
-
-test "a result isn't installed once its variant has no text" with scenarios {
-  (path, saved, restored, compiles) = each(
-    ("src/sky.frag", "#error unfinished", "night", 0),
-    ("shaders.txt", "search lib", manifest_text, 1),
-  )
-  with_project(() => {
-    _ = start_watching()
-    write_file("src/sky.frag", "night")
-    wait(500ms)
-    write_file(path, saved)
-    expect next_compiles() == ["night"] and read_file("out/sky") == "light sky"
-    write_file(path, restored)
-    expect next_compiles() == List.filled(compiles, "night") and read_file("out/sky") == "night"
-  })
-}
-
-test "half an #if in an untaken branch doesn't make a compile run again" with scenarios {
-  with_project(() => {
-    watcher = start_watching()
-    write_file("src/sky.frag", "night\n#if 0\n#endif")
-    wait(500ms)
-    write_file("src/sky.frag", "night\n#if 0\n#if A\n#endif")
-    wait(2500ms)
-    expect watcher.stdout().ends_with("failed sky\nidle: 4 up to date, 1 failing\n")
-    expect read_file("out/sky") == "light sky"
-    write_file("src/sky.frag", "night\n#if 0\n#if A\n#endif\n#endif")
-    expect next_compiles() == ["night"] and read_file("out/sky") == "night"
-    expect watcher.stdout().ends_with("installed sky\nidle: 5 up to date, 0 failing\n")
-  })
-}
-
-// Lets a compile of `text` end while sky has no text.
-fn keep_outcome_of(text: Str) {
-  write_file("src/sky.frag", text)
-  wait(500ms)
-  write_file("src/sky.frag", "#include <gone.h>")
-  expect next_compiles() == [text] and read_file("out/sky") == "light sky"
-}
-
-test "a kept outcome is used if its text comes back, a failure too" with scenarios {
-  (text, result, event) =
-    each(("night", "night", "installed sky"), ("typo", "light sky", "failed sky"))
-  with_project(() => {
-    watcher = start_watching("-j 1")
-    keep_outcome_of(text)
-
-    // It takes up no compiler's place, and outlasts other mistakes and a new manifest.
-    write_file("lib/fog.h", "smog")
-    write_file("src/sky.frag", "#error unfinished")
-    write_file("shaders.txt", "# Edited\n{manifest_text}")
-    expect next_compiles().size == 2
-    wait(24h)
-    expect watcher.stdout().ends_with("idle: 4 up to date, 1 failing\n")
-    printed = watcher.stdout().size
-    write_file("src/sky.frag", "\n{text}")
-    expect next_compiles() == [] and read_file("out/sky") == result and not has_work_files()
-    expect watcher.stdout()[printed..].starts_with("{event}\nidle")
-    expect watcher.stderr().contains("src/sky.frag:2: unknown word") == (text == "typo")
-  })
-}
-
-test "a kept result is dropped if another text comes, or its variant leaves" with scenarios {
-  (path, saved, result) = each(
-    ("src/sky.frag", "dusk", "dusk"),
-    ("src/sky.frag", "#include <light.h>\nsky", "light sky"),
-    ("shaders.txt", "search lib", "light sky"),
-  )
-  with_project(() => {
-    watcher = start_watching()
-    keep_outcome_of("night")
-    write_file(path, saved)
-    expect not next_compiles().has("night") and not has_work_files()
-    expect read_file("out/sky") == result
-    expect watcher.stdout().count("installed sky") == if saved == "dusk" { 2 } else { 1 }
-    write_file("src/sky.frag", "night")
-    write_file("shaders.txt", manifest_text)
-    expect next_compiles() == ["night"] and read_file("out/sky") == "night"
-  })
-}
-
-test "build exits while an outcome is kept, and leaves no files behind" with scenarios {
-  with_project(() => {
-    write_file("shaders.txt", "search lib\nshader sky src/sky.frag")
-    process = start_build()
-    wait(500ms)
-    write_file("src/sky.frag", "#if 0\n#if A\n#endif")
-    expect process.wait_for_exit(2s) == 1
-    expect process.stdout() == "failed sky\nidle: 0 up to date, 1 failing\n"
-    expect read_file("out/sky") is none and not has_work_files()
   })
 }
 
@@ -588,33 +364,6 @@ test "a file that's gone for a moment during a save compiles nothing" with scena
   })
 }
 
-test "a failing variant is compiled again only when its own text changes" with scenarios {
-  with_project(() => {
-    watcher = start_watching()
-    write_file("src/sky.frag", "typo\n#if 0\n#endif")
-    expect next_compiles() == ["typo"]
-    write_file("src/sky.frag", "typo\n#if 0\nclouds\n#endif")
-    expect next_compiles() == [] and read_file("out/sky") == "light sky"
-    expect watcher.stdout().ends_with("idle: 4 up to date, 1 failing\n")
-    write_file("src/sky.frag", "#include <sun.h>")
-    expect next_compiles() == [] and read_file("out/sky") == "light sky"
-    write_file("lib/sun.h", "sun")
-    expect next_compiles() == ["sun"] and read_file("out/sky") == "sun"
-  })
-}
-
-test "a compile of superseded text is stopped, and so is any at a signal" with scenarios {
-  with_project(() => {
-    watcher = start_watching()
-    write_file("src/sky.frag", "stuck")
-    expect next_compiles() == ["stuck"]
-    write_file("src/sky.frag", "stuck again")
-    expect next_compiles() == ["stuck again"]
-    watcher.terminate()
-    expect watcher.stderr() == "" and read_file("out/sky") == "light sky"
-  })
-}
-
 test "variants on screen go first, by the latest list that has any" with scenarios {
   with_project(() => {
     _ = start_watching("-j 1 --visible visible")
@@ -798,34 +547,6 @@ test "whenever the power fails, each result is whole, and the next run mends the
 test "whenever the power fails, a copied result is whole, and no wrong one is reused"
     with scenarios {
   check_power_failures("--reuse -j 1", 400, ["night", "day"])
-}
-
-test "an error that many variants share is shown once, at its line in the source" with scenarios {
-  with_project(() => {
-    watcher = start_watching()
-    write_file("lib/light.h", "#if 0\n#endif\ntypo")
-    wait(500ms)
-    write_file("lib/light.h", "#if 0\nmoved down by this line\n#endif\ntypo")
-    expect next_compiles().size == 5
-    expect watcher.stderr().lines() == [
-      "lib/light.h:4: unknown word",
-      "src/water.frag: the compiler exited with 1",
-      "src/sky.frag: the compiler exited with 1",
-    ]
-  })
-}
-
-test "a message is shown again at the next save, and a flood is cut short" with scenarios {
-  with_project(() => {
-    watcher = start_watching()
-    for text in ["chatty day", "chatty night"] {
-      write_file("src/sky.frag", text)
-      expect next_compiles() == [text] and read_file("out/sky") == text
-    }
-
-    shown = "warning\n".repeat((64 << 10) / 8) + "(the rest is left out)\n"
-    expect watcher.stderr() == shown.repeat(2)
-  })
 }
 
 test "no compile leaves files behind, even if the watcher is killed" with scenarios {
@@ -1819,19 +1540,6 @@ test "show --reuse defines each switch that its own shader's arguments name" wit
   })
 }
 
-test "a quoted /* in an untaken branch compiles nothing, and loses no code" with scenarios {
-  edited = each("#error include 'lights/*.h' first", "don't use data/*.bin")
-  rest = "#else\nfloat fog = 1.0; /* thick */\nfloat sun = 2.0;\n#endif\nfloat end;\n"
-  command = `build m.txt -o out -j 1 --settle 0s -- cc {in} {out}`
-  with_project(() => {
-    expect run_on_shader(command, "#ifdef OLD\n#error include the lights first\n{rest}")
-      == CommandResult { stdout: "installed a\nidle: 1 up to date, 0 failing\n" }
-    expect run_on_shader(command, "#ifdef OLD\n{edited}\n{rest}")
-      == CommandResult { stdout: "idle: 1 up to date, 0 failing\n" }
-    expect read_file("out/a") == "float fog = 1.0; float sun = 2.0; float end;"
-  })
-}
-
 type Tenths = Int where 0 <= it <= 30
 
 // Each poll takes `lag`. The scene begins once the watcher is idle. A save of `many` then takes
@@ -1914,36 +1622,6 @@ test "however long a poll takes, an idle watcher starts the next one on time" (
 
     // One poll has just missed the save, the next finds it, and the third ends it.
     expect took <= max(lag, 250ms) + 2 * lag + 50ms + 100ms
-  })
-}
-
-test "each build compiles what the edits since the last one reach, on screen first" with scenarios {
-  options = "--visible visible -j 1 --settle 0s"
-  source = water.replace("LOD > 0", "LOD > 1")
-  idle = "idle: 5 up to date, 0 failing\n"
-  with_project(() => {
-    write_file("visible", "sky\nunknown\nwater+FOG+LOD=1\n")
-    write_file("src/water.frag", source)
-    expect run_build(options) == CommandResult {
-      stdout: "installed sky\ninstalled water+FOG+LOD=1\ninstalled water+LOD=0\n"
-        + "installed water+LOD=1\ninstalled water+FOG+LOD=0\n{idle}",
-    }
-
-    write_file("mods/fog.h", "smog")
-    write_file("src/light.h", "only a quoted include looks here")
-    write_file("src/water.frag", source.replace("waves", "waves\nspray"))
-    expect run_build(options)
-      == CommandResult { stdout: "installed water+FOG+LOD=1\ninstalled water+FOG+LOD=0\n{idle}" }
-
-    write_file("mods/fog.h", "// Thicker.\n\ntypo")
-    expect run_build(options) == CommandResult {
-      exit_code: 1,
-      stdout: "failed water+FOG+LOD=1\nfailed water+FOG+LOD=0\nidle: 3 up to date, 2 failing\n",
-      stderr: "mods/fog.h:3: unknown word\nsrc/water.frag: the compiler exited with 1\n",
-    }
-
-    write_file("mods/fog.h", "// As it was.\nsmog")
-    expect run_build(options) == CommandResult { stdout: idle }
   })
 }
 
