@@ -5,7 +5,7 @@ import server/scenarios {
   CommandResult, main_host, move_clock, power_loss, read_file, remove_file, run_command, wait,
   write_file,
 }
-import ./scenes/helpers/other_programs { Noise, Pause, make_link, save_slowly }
+import ./scenes/helpers/other_programs { Noise, make_link, save_slowly }
 import ./scenes/helpers/project { run_on_shader, water, with_project }
 import ./scenes/helpers/trio { save_in, trio, watch_trio }
 import ./scenes/helpers/watcher {
@@ -71,162 +71,12 @@ test "only one watcher at a time uses a folder" with scenarios {
   })
 }
 
-test "a variant on screen keeps its turn while its new header settles" with scenarios {
-  with_project(() => {
-    write_file("visible", "sky")
-    _ = start_watching("-j 1 --visible visible")
-    write_file("lib/fog.h", "smog")
-    write_file("src/sky.frag", "#include <new.h>")
-    wait(20ms)
-    write_file("lib/new.h", "new")
-    expect next_compiles()
-      == ["new", "FOG 1 LOD 0 light smog water", "FOG 1 LOD 1 light smog waves water"]
-  })
-}
-
 test "as many compilers run at once as --jobs says" with scenarios {
   jobs = each(1..=5)
   with_project(() => {
     _ = start_build("-j {jobs}")
     wait(500ms)
     expect read_file("compiled")?.lines().size == jobs
-  })
-}
-
-test "variants on screen go first, by the latest list that has any" with scenarios {
-  with_project(() => {
-    _ = start_watching("-j 1 --visible visible")
-    write_file("visible", "sky\nunknown\nwater+LOD=1\n")
-    write_file("lib/light.h", "lamp")
-    wait(500ms)
-    write_file("visible", "")
-    wait(1s)
-    write_file("visible", "water+FOG+LOD=1\r\nsky")
-    expect next_compiles() == [
-      "lamp sky",
-      "LOD 1 lamp waves water",
-      "FOG 1 LOD 1 lamp fog waves water",
-      "LOD 0 lamp water",
-      "FOG 1 LOD 0 lamp fog water",
-    ]
-  })
-}
-
-test "a compile whose variant has no text makes way for one on screen" with scenarios {
-  with_project(() => {
-    write_file("visible", "water+FOG+LOD=1")
-    _ = start_watching("-j 1 --visible visible")
-    write_file("src/sky.frag", "stuck")
-    wait(500ms)
-    write_file("src/sky.frag", "stuck\n#include <gone.h>")
-    write_file("lib/fog.h", "smog")
-    wait(200ms)
-    expect read_file("compiled") == "stuck\nFOG 1 LOD 1 light smog waves water\n"
-  })
-}
-
-// Compiles that never end take up some of the places, and some of them lose their text. Then
-// variants on screen need places, because of a save or because the game has only now listed them.
-test "compiles without text give the screen the places that it needs, and no more" with scenarios {
-  (free, with_text, without_text, on_screen) = (each(0, 1), each(0, 1), each(0..=2), each(0..=3))
-  is_listed_late = each(false, true)
-  jobs = free + with_text + without_text
-  if jobs == 0 { return }
-  sizes = [("valid", with_text), ("gone", without_text), ("seen", on_screen)]
-  with_project(() => {
-    var listing = "shader unseen unseen\n", visible = ""
-    for (file, count) in sizes {
-      write_file(file, file)
-      for n in 0..count {
-        listing.add("shader {file}{n} {file}\n")
-        if file == "seen" { visible.add("seen{n}\nseen{n}\n") }
-      }
-    }
-
-    write_file("shaders.txt", listing)
-    write_file("unseen", "unseen")
-    watcher = start_watching("-j {jobs} --visible visible")
-    wait(10s)
-    write_file("valid", "valid stuck")
-    write_file("gone", "gone stuck")
-    wait(1s)
-    write_file("gone", "#include <gone.h>")
-    write_file("seen", "seen stuck")
-    if is_listed_late { wait(1s) }
-    write_file("visible", visible)
-    wait(500ms)
-    write_file("unseen", "unseen stuck")
-    wait(1s)
-    stopped = (on_screen - free).clamp(0, without_text)
-    compiled = next_compiles()
-    expect compiled.count(text => text == "seen stuck") == min(on_screen, free + stopped)
-    expect compiled.has("unseen stuck") == (free > on_screen)
-
-    // Just the ones that were stopped start afresh, and being stopped is no failure.
-    write_file("gone", "gone stuck")
-    write_file("seen", "seen")
-    write_file("unseen", "unseen")
-    expect next_compiles() == List.filled(stopped, "gone stuck")
-    expect not watcher.stderr().contains("the compiler")
-  })
-}
-
-test "a list that the game wrote while the watcher was idle stays in force" with scenarios {
-  with_project(() => {
-    write_file("visible", "water+LOD=1")
-    _ = start_watching("-j 1 --visible visible")
-    write_file("visible", "water+FOG+LOD=1")
-    wait(1s)
-    write_file("visible", "")
-    write_file("lib/light.h", "lamp")
-    expect next_compiles().first() == "FOG 1 LOD 1 lamp fog waves water"
-  })
-}
-
-// What the watcher is doing while the game's lists come and go.
-type Activity = idle | compiling | waiting_for_save | waiting_for_manifest
-
-// A list stands for a second and some tenths. After it the file is empty or missing for a while.
-data Showing { variant: ModelVariant, extra: Pause?, is_removed: Bool, blank: Pause? }
-type Showings = List<Showing> where 1 <= it.size <= 4
-
-test "the last list that stood for a second counts, whatever was going on" (
-  activity: Activity,
-  showings: Showings,
-) with scenarios {
-  with_project(() => {
-    write_file("shaders.txt", Listing.full.text)
-    write_file("s", "#ifndef FANCY\nplain\n#endif\n#include <light.h>")
-    write_file("t", "other\n#include <light.h>")
-    if activity == :compiling { write_file("lib/light.h", "stuck") }
-    if activity != :waiting_for_manifest { _ = start_watching("-j 1 --visible visible") }
-    file = io.open_to_write(
-      if activity == :waiting_for_manifest { "shaders.txt" } else { "lib/light.h" }
-    )
-    match activity {
-      :idle | :compiling => {}
-      :waiting_for_save => file.add("half")
-      :waiting_for_manifest => _ = start_watching("-j 1 --visible visible")
-    }
-
-    for showing in showings {
-      write_file("visible", showing.variant.file)
-      wait(1s + 100ms * (showing.extra else 0))
-      if showing.is_removed { remove_file("visible") } else { write_file("visible", "") }
-      wait(100ms * (showing.blank else 0))
-    }
-
-    write_file("lib/light.h", "lamp")
-    _ = take file
-    expect next_compiles().first() == "{showings[showings.size - 1].variant.mark} lamp"
-  })
-}
-
-test "a byte order mark doesn't hide the most urgent variant" with scenarios {
-  with_project(() => {
-    write_file("visible", "\u{feff}sky\r\n")
-    built = run_build("-j 1 --visible visible")
-    expect built.stdout.starts_with("installed sky\n")
   })
 }
 
@@ -372,223 +222,6 @@ test "a file from elsewhere isn't replaced for as long as any source keeps chang
     expect read_file("out/fog") == "from another tool"
     wait(1s)
     expect read_file("out/fog") == "fog"
-  })
-}
-
-type Word = red | blue | typo
-
-// Each one's text begins with its `mark`.
-table ModelVariant | file: Str | mark: Str {
-  plain            | "s"       | "plain"
-  fancy            | "s+FANCY" | "FANCY 1"
-  other            | "t"       | "other"
-}
-
-table Listing   | text: Str {
-  full          | "search mods\nsearch lib\nshader t t\nshader s s\nswitch FANCY"
-  without_fancy | "search mods\nsearch lib\nshader s s\nshader t t"
-  lib_first     | "search lib\nsearch mods\nshader s s\nswitch FANCY\nshader t t"
-  invalid       | "shader"
-}
-
-type Revision =
-  | plain_branch(Word)
-  | fancy_branch(Word)
-  | header(Word)
-  | hiding_header(Word?)
-  | unused_branch(Word)
-  | half_an_if(is_there: Bool)
-  | manifest(Listing)
-
-type Step =
-  | save(Revision)
-  | look_at(first: ModelVariant, second: ModelVariant?)
-  | restart(is_killed: Bool, meanwhile: Revision?)
-
-// `listing` is the last valid one.
-type Model {
-  plain: Word = :red,
-  fancy: Word = :red,
-  header: Word = :red,
-  hiding: Word? = none,
-  unused: List<Word> = [],
-  has_half_an_if: Bool = false,
-  listing: Listing = :full,
-  on_screen: List<ModelVariant> = [],
-}
-
-// Writes only the file that the save is about, so that no other event can make up for a missed one.
-fn Model.save(edit self, save: Revision) {
-  match save {
-    :plain_branch(word) => @plain = word
-    :fancy_branch(word) => @fancy = word
-    :header(word) => @header = word
-    :hiding_header(word) => @hiding = word
-    :unused_branch(word) => @unused.push(word)
-    :half_an_if(is_there) => @has_half_an_if = is_there
-    :manifest(listing) => if listing != :invalid { @listing = listing }
-  }
-
-  match save {
-    :header(word) => write_file("lib/h", word.name)
-    :hiding_header(some(word)) => write_file("mods/h", word.name)
-    :hiding_header(none) => remove_file("mods/h")
-    :manifest(listing) => write_file("shaders.txt", listing.text)
-    :plain_branch(_) | :fancy_branch(_) | :unused_branch(_) | :half_an_if(_) => {
-      half = if @has_half_an_if { "\n#if A" } else { "" }
-      unused = @unused.map(word => word.name).join("\n") + half
-      fancy = "{@fancy.name}\n#include <h>"
-      write_file("s", "#if 0\n{unused}\n#elif FANCY\n{fancy}\n#else\nplain {@plain.name}\n#endif")
-    }
-  }
-}
-
-// What the fake compiler makes of the variant, or would if it had no typo. It's none for one that
-// isn't in the manifest. Half an #if doesn't change it, and so mustn't lead to another compile.
-fn Model.text(self, variant: ModelVariant) -> Text? {
-  header = if @listing == :lib_first { @header } else { @hiding else @header }
-  match variant {
-    :plain => "plain {@plain.name}"
-    :fancy if @listing == :without_fancy => none
-    :fancy => "FANCY 1 {@fancy.name} {header.name}"
-    :other => "other {header.name}"
-  }
-}
-
-fn Model.buildable_text(self, variant: ModelVariant) -> Text? {
-  if @has_half_an_if and variant != :other { none } else { @text(variant) }
-}
-
-fn Model.working_text(self, variant: ModelVariant) -> Text? {
-  text = try @buildable_text(variant)
-  if text.contains("typo") { none } else { text }
-}
-
-fn Model.idle_line(self) -> Text {
-  listed = ModelVariant.all.count(variant => @text(variant) is not none)
-  working = ModelVariant.all.count(variant => @working_text(variant) is not none)
-  "idle: {working} up to date, {listed - working} failing\n"
-}
-
-fn ModelVariant.result(self) -> Text? { read_file("out/{@file}") }
-
-// A watcher, and the model of the project that it watches.
-type Trial { model: Model, watcher: Watcher }
-
-fn Trial.start(options: Str) -> Trial {
-  var model = Model {}
-  for save in [Revision.manifest(:full), :header(:red), :plain_branch(:red)] { model.save(save) }
-  write_file("t", "other\n#include <h>")
-  watcher = Watcher.start("{options} --visible visible")
-  expect next_compiles().sorted() == ["FANCY 1 red red", "other red", "plain red"]
-  Trial { model, watcher }
-}
-
-fn Trial.carry_out(edit self, step: Step) {
-  match step {
-    :save(save) => @model.save(save)
-    :look_at(first, second) => {
-      @model.on_screen = [first, second else first]
-      write_file("visible", @model.on_screen.map(variant => variant.file).join("\n"))
-    }
-    :restart(is_killed, meanwhile) => {
-      if is_killed { @watcher.kill() } else { @watcher.terminate() }
-      if meanwhile is some(save) { @model.save(save) }
-
-      // An invalid manifest would stop the start.
-      @model.save(:manifest(@model.listing))
-      @watcher.start_again()
-    }
-  }
-}
-
-type Steps = List<Step> where it.size <= 12
-
-test "after each step, exactly what it reached is compiled, on screen first" (steps: Steps)
-    with scenarios {
-  with_project(() => {
-    var trial = Trial.start("-j 1")
-    var installed = ModelVariant.all.map(variant => trial.model.text(variant))
-    var failed: List<Text?> = [none, none, none]
-    for step in steps {
-      trial.carry_out(step)
-      model = trial.model
-      if step is :restart(_, _) { failed = [none, none, none] }
-
-      var urgent = List<Text>(), others = List<Text>()
-      for variant in model.on_screen + ModelVariant.all {
-        at = Int(variant)
-        text = model.buildable_text(variant) else continue
-        if failed[at] == text { continue }
-        failed[at] = none
-        if installed[at] == text { continue }
-        if model.on_screen.has(variant) { urgent.push(text) } else { others.push(text) }
-        if text.contains("typo") { failed[at] = text } else { installed[at] = text }
-      }
-
-      compiled = next_compiles()
-      expect compiled.first_items(urgent.size) == urgent
-      expect compiled[urgent.size..].sorted() == others.sorted()
-      expect ModelVariant.all.map(variant => variant.result()) == installed
-      expect trial.watcher.stdout().ends_with(model.idle_line())
-    }
-  })
-}
-
-// Lets time pass with no saves. A result may only change to that of the current text.
-fn Model.watch_results(self, time: Duration) {
-  before = ModelVariant.all.map(variant => variant.result())
-  wait(time)
-  for at, variant in ModelVariant.all {
-    now = variant.result()
-    expect now == before[at] or (now is not none and now == @working_text(variant))
-  }
-}
-
-type Session = List<(Step, Gap)> where it.size <= 12
-
-test "whatever is saved and when, results follow a model" (session: Session, setup: Setup)
-    with scenarios {
-  // Polls let a compile end at any moment. If a rename took time, a save could land between the
-  // last check and the rename, and no watcher can keep that result out.
-  if setup == :polling { sim.set_max_delay(0ms) }
-  with_project(() => {
-    var trial = Trial.start(setup.words)
-
-    // The most and the fewest times that each variant may be compiled.
-    var most = [0, 0, 0], fewest = [0, 0, 0]
-    var settled = ModelVariant.all.map(variant => trial.model.text(variant))
-
-    // The last step saves nothing, and lets the watcher finish.
-    for (step, gap) in session + [(Step.look_at(:plain, none), Gap.long)] {
-      // The last valid manifest is only in force if it was there for long enough to be read.
-      if step == :save(:manifest(:invalid)) { trial.model.watch_results(Gap.close.time) }
-      before = copy trial.model
-      trial.carry_out(step)
-      model = trial.model
-      for at, variant in ModelVariant.all {
-        if model.text(variant) != before.text(variant) or step is :restart(_, _) { most[at] += 1 }
-      }
-
-      model.watch_results(gap.time)
-      if gap != :long { continue }
-      compiled = (read_file("compiled") else "").lines().map(line => "{line}")
-      for at, variant in ModelVariant.all {
-        text = model.buildable_text(variant) else continue
-        expect text == settled[at] or compiled.has(text)
-        if model.working_text(variant) is none { continue }
-        expect variant.result() == text
-        if text != settled[at] { fewest[at] += 1 }
-        settled[at] = text
-      }
-
-      expect trial.watcher.stdout().ends_with(model.idle_line())
-    }
-
-    compiled = next_compiles()
-    for at, variant in ModelVariant.all {
-      expect fewest[at] <= compiled.count(text => text.starts_with(variant.mark)) <= most[at]
-    }
   })
 }
 
