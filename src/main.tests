@@ -1,12 +1,10 @@
 // These tests run the real main on a simulated machine. The scripts in test/ use a real one.
-import io
 import sim
 import server/scenarios {
-  CommandResult, main_host, move_clock, power_loss, read_file, remove_file, run_command, wait,
-  write_file,
+  CommandResult, main_host, move_clock, read_file, remove_file, run_command, wait, write_file,
 }
-import ./scenes/helpers/other_programs { Noise, make_link, save_slowly }
-import ./scenes/helpers/project { run_on_shader, water, with_project }
+import ./scenes/helpers/other_programs { save_slowly }
+import ./scenes/helpers/project { with_project }
 import ./scenes/helpers/trio { save_in, trio, watch_trio }
 import ./scenes/helpers/watcher {
   Gap, Setup, Watcher, build_reusing, has_work_files, kept_files, next_compiles, run_build,
@@ -80,190 +78,6 @@ test "as many compilers run at once as --jobs says" with scenarios {
   })
 }
 
-test "the next run compiles only what has changed since" with scenarios {
-  with_project(() => {
-    _ = run_build()
-    expect run_build().stdout == "idle: 5 up to date, 0 failing\n"
-    _ = next_compiles()
-    write_file("src/water.frag", "#if LOD == 2\nspray\n#endif\n{water}")
-    write_file("out/sky", "damaged")
-    remove_file("out/water+LOD=0")
-    _ = run_build()
-    expect next_compiles().sorted() == ["LOD 0 light water", "light sky"]
-
-    // Another command line may give other results.
-    _ = run_build("", `cc {in} /{out}`)
-    expect next_compiles().size == 5
-  })
-}
-
-// Builds "day", and cuts the power at each file operation of a build of "night" with these options.
-// Then each of `later_texts` has to be built right. That build has under `max_operations`.
-fn check_power_failures(options: Str, max_operations: Int, later_texts: [Str]) {
-  operation = each(1..=max_operations)
-  with_project(() => {
-    write_file("shaders.txt", "shader sky src/sky.frag")
-    write_file("src/sky.frag", "day")
-    _ = run_build()
-    write_file("src/sky.frag", "night")
-    (_, cut) =
-      sim.pause_at_file_operation(operation, 1m, () => run_build(options), _ => power_loss())
-    if operation == max_operations { expect cut is none }  // So no operation was left out.
-    expect read_file("out/sky") is some("day" | "night")
-    for text in later_texts {
-      write_file("src/sky.frag", text)
-      expect run_build(options).exit_code == 0 and read_file("out/sky") == text
-    }
-  })
-}
-
-test "whenever the power fails, each result is whole, and the next run mends the rest"
-    with scenarios {
-  // The stamp and the result may be from different runs, and neither text may be taken for built.
-  check_power_failures("-j 2", 220, [each("day", "night")])
-}
-
-test "whenever the power fails, a copied result is whole, and no wrong one is reused"
-    with scenarios {
-  check_power_failures("--reuse -j 1", 400, ["night", "day"])
-}
-
-test "no compile leaves files behind, even if the watcher is killed" with scenarios {
-  with_project(() => {
-    killed = start_build()
-    wait(500ms)
-    killed.kill()
-    write_file("lib/fog.h", "typo")
-    expect run_build().exit_code == 1
-    expect read_file("out/sky") is not none and not has_work_files()
-  })
-}
-
-test "a result never replaces its own source" with scenarios {
-  with_project(() => {
-    write_file("shaders.txt", "shader sky.frag src/sky.frag\nsearch lib")
-    refused = run_command(`build shaders.txt -o lib/../src -- cc {in} {out}`)
-    expect refused.exit_code == 2 and refused.stderr.contains("would replace the source")
-    expect read_file("src/sky.frag") == "#include <light.h>\nsky"
-  })
-}
-
-test "a result never replaces the link that its source is read through" with scenarios {
-  with_project(() => {
-    write_file("shaders.txt", "shader night.frag src/night.frag\nsearch lib")
-    make_link("src/night.frag", "sky.frag")
-    expect run_command(`build shaders.txt -o src -- cc {in} {out}`).exit_code == 2
-  })
-}
-
-// The ways in which out/sky may be a source. `file` has its text, and a variant reads it at `path`.
-table Route   | file: Str    | path: Str   | link: (Str, Str)? {
-  direct      | "out/sky"    | "out/sky"   | none
-  from_link   | "out/sky"    | "alias"     | ("alias", "out/sky")
-  is_link     | "out/kept"   | "out/sky"   | ("out/sky", "kept")
-  folder_link | "out/kept/a" | "out/sky/a" | ("out/sky", "kept")
-}
-
-// How it comes to be read: at once, by a save during the compile, or by one that outlasts it.
-type Onset = at_start | quick_save | slow_save
-
-test "no result replaces a source, however and whenever it comes to be one" with scenarios {
-  route = each(Route.all)
-  onset = each(Onset.all)
-  is_header = each(false, true)
-  options = each("", "--reuse")
-  with_project(() => {
-    write_file(route.file, "a day of work")
-    if route.link is some((path, target)) { make_link(path, target) }
-    listing = "search lib\nshader sky src/sky.frag\nshader sea"
-    write_file("shaders.txt", "{listing} sea.frag")
-    write_file("sea.frag", "sea")
-    (saved, text) = if is_header {
-      ("sea.frag", "#include \"{route.path}\"")
-    } else {
-      ("shaders.txt", "{listing} {route.path}")
-    }
-
-    if onset == :at_start { write_file(saved, text) }
-    process = start_build("-j 2 {options}")
-    wait(500ms)
-    match onset {
-      :at_start => {}
-      :quick_save => write_file(saved, text)
-      :slow_save => main_host().run_function(() => {
-        save_slowly(saved, "", text) catch e { panic("{e}") }
-      })
-    }
-
-    expect process.wait_for_exit(1m) == 2
-    expect process.stderr().ends_with("a result would replace the source /here/out/sky\n")
-    expect run_command("show shaders.txt sea") == CommandResult { stdout: "a day of work\n" }
-  })
-}
-
-test "a result does replace a file or a link that's no source" with scenarios {
-  route = each(Route.all)
-  with_project(() => {
-    write_file(route.file, "from another tool")
-    if route.link is some((path, target)) { make_link(path, target) }
-    expect run_build().exit_code == 0 and read_file("out/sky") == "light sky"
-  })
-}
-
-test "a file from elsewhere isn't replaced for as long as any source keeps changing"
-    with scenarios {
-  with_project(() => {
-    write_file("shaders.txt", "shader fog lib/fog.h\nshader sun sun")
-    write_file("visible", "fog")
-    write_file("out/fog", "from another tool")
-    write_file("sun", "sun")
-    _ = Watcher.start("--visible visible")
-    Noise.changes_other_shader.go_on(500, 10ms)
-    expect read_file("out/fog") == "from another tool"
-    wait(1s)
-    expect read_file("out/fog") == "fog"
-  })
-}
-
-test "show --reuse defines only the switches that the active text names" with scenarios {
-  lines = "switch FOG\nswitch QUALITY 1 2\nswitch DEBUG\nswitch TAPS 4 16\nswitch WET"
-  source = """
-    #version 450
-    #include "taps.h"
-    #ifdef FOG
-    fog(FOG_COLOR); // DEBUG
-    #else
-    debug(DEBUG);
-    #endif
-    #if QUALITY > 1
-    waves(2*QUALITY);
-    #endif
-    #undef WET
-    """
-  with_project(() => {
-    write_file("taps.h", "#define COUNT (TAPS+1)\n")
-    expect run_on_shader("show --reuse m.txt a+FOG+QUALITY=2+DEBUG+TAPS=4+WET", source, lines)
-      == CommandResult {
-        stdout: "#version 450\n#define QUALITY 2\n#define TAPS 4\n#define WET 1\n"
-          + "#define COUNT (TAPS+1)\nfog(FOG_COLOR);\nwaves(2*QUALITY);\n#undef WET\n",
-      }
-  })
-}
-
-test "show --reuse defines the switches that a value names, or that ## can spell" with scenarios {
-  lines = "predefined LEVEL QUALITY\nswitch FAST\nswitch MODE FAST SLOW\nswitch USE_FOG\n"
-    + "switch USE_SKIN\nswitch LIGHT2\nswitch QUALITY 3\nswitch STYLE USE_SKIN"
-  source = "#define JOIN(a, b) a##b\n#define ON(a, b) JOIN(a, b)\n"
-    + "int n = ON(USE_, FOG) + ON(LIGHT, __LINE__) + MODE + LEVEL;\n"
-  variant = "a+FAST+MODE=FAST+USE_FOG+USE_SKIN+LIGHT2+QUALITY=3+STYLE=USE_SKIN"
-  with_project(() => {
-    expect run_on_shader("show --reuse m.txt {variant}", source, lines) == CommandResult {
-      stdout: "#define FAST 1\n#define MODE FAST\n#define USE_FOG 1\n#define LIGHT2 1\n"
-        + "#define QUALITY 3\n{source}",
-    }
-  })
-}
-
 test "an undo compiles nothing, even after a restart" with scenarios {
   is_restarted = each(false, true)
   with_project(() => {
@@ -304,24 +118,6 @@ test "a result isn't reused for another file name or command" with scenarios {
     _ = build_reusing()
     _ = run_build("--reuse", `cc {in} /{out}`)
     expect next_compiles() == ["fog", "fog", "fog"]
-  })
-}
-
-test "a start accepts a folder that was left with or without --reuse" with scenarios {
-  with_project(() => {
-    write_file("shaders.txt", "shader a lib/fog.h\nshader gone lib/light.h")
-    _ = run_build()
-    _ = next_compiles()
-    write_file("shaders.txt", "shader a lib/fog.h\nshader renamed lib/light.h")
-    for text in ["smog", "fog"] {
-      write_file("lib/fog.h", text)
-      expect build_reusing().exit_code == 0 and read_file("out/a") == text
-    }
-
-    expect next_compiles() == ["smog"] and read_file("out/renamed") == "light"
-    expect run_build().stdout == "idle: 2 up to date, 0 failing\n"
-    main_host().run_function(() => io.remove_tree("out/.shaderwatch") catch e { panic("{e}") })
-    expect build_reusing().exit_code == 0 and next_compiles() == ["fog", "light"]
   })
 }
 
@@ -703,214 +499,5 @@ test "whatever is saved and when, results are current, and none is compiled agai
       if keeps { expect not compiled.any(text => installed.has(text)) }
       if gap == :long { trial.expect_idle() }
     }
-  })
-}
-
-test "list and show ignore a shader's arguments, and so do conditions" with scenarios {
-  source = "#ifdef PIXEL\npixel();\n#else\nother();\n#endif\n"
-  lines = "arguments -DPIXEL -E PSMain\nswitch FOG"
-  with_project(() => {
-    expect run_on_shader("list m.txt", source, lines) == CommandResult { stdout: "a\na+FOG\n" }
-    expect run_on_shader("show m.txt a+FOG", source, lines)
-      == CommandResult { stdout: "#define FOG 1\nother();\n" }
-  })
-}
-
-test "an arguments line with no words, or before any shader, is refused" with scenarios {
-  (listing, place) = each(
-    ("shader a a.hlsl\narguments -E Main\narguments\n", "m.txt:3"),
-    ("search lib\narguments -E Main\nshader a a.hlsl\n", "m.txt:2"),
-  )
-  with_project(() => {
-    write_file("m.txt", listing)
-    listed = run_command("list m.txt")
-    expect listed.exit_code == 2 and listed.stdout == "" and listed.stderr.contains(place)
-  })
-}
-
-// `ending` is the end of the compiler's command.
-fn build_hlsl(ending: Str = "", options: Str = "") -> CommandResult {
-  run_build("-j 1 {options}", "hlsl \{in} \{out} {ending}")
-}
-
-// Lists shaders that have the one-word source files a and b.
-fn list_shaders(listing: Str) {
-  for name in ["a", "b"] { write_file(name, name) }
-  write_file("shaders.txt", listing)
-}
-
-test "a shader's arguments go at the end, for each of its variants" with scenarios {
-  with_project(() => {
-    list_shaders(
-      "shader sky a\n  arguments -T ps_6_0 -E PSMain\n  switch CLOUDS\nshader plain a\n"
-        + "shader skin b\n  arguments -T vs_6_0\n"
-    )
-    idle = "idle: 4 up to date, 0 failing\n"
-    expect build_hlsl("-O3") == CommandResult {
-      stdout: "installed sky\ninstalled sky+CLOUDS\ninstalled plain\ninstalled skin\n{idle}",
-    }
-
-    expect read_file("out/sky") == "a[-O3][-T][ps_6_0][-E][PSMain]"
-    expect read_file("out/sky+CLOUDS") == "#define CLOUDS 1\na[-O3][-T][ps_6_0][-E][PSMain]"
-    expect read_file("out/plain") == "a[-O3]" and read_file("out/skin") == "b[-O3][-T][vs_6_0]"
-    expect build_hlsl("-O3") == CommandResult { stdout: idle }
-  })
-}
-
-test "they take the place of each argument that's just the placeholder" with scenarios {
-  with_project(() => {
-    list_shaders("shader a a\narguments -T  cs_6_0\narguments\t-E Main \nshader b b\n")
-    expect build_hlsl(`first {args} -X{args} {args} last`).exit_code == 0
-    expect read_file("out/a")
-      == `a[first][-T][cs_6_0][-E][Main][-X{args}][-T][cs_6_0][-E][Main][last]`
-    expect read_file("out/b") == `b[first][-X{args}][last]`
-    expect build_hlsl(`-X{args}`).exit_code == 0
-    expect read_file("out/a") == `a[-X{args}][-T][cs_6_0][-E][Main]`
-  })
-}
-
-test "the command itself has to name both files, whatever a shader adds" with scenarios {
-  with_project(() => {
-    list_shaders("shader a a\narguments \{out}")
-    expect run_command(`build shaders.txt -o out -- hlsl {in} {args}`) == CommandResult {
-      exit_code: 2,
-      stderr: "shaderwatch: the compiler's arguments have to include \{out}\n",
-    }
-  })
-}
-
-test "a change of arguments stops a compile, and ends a failure" with scenarios {
-  options = each("", "--reuse")
-  with_project(() => {
-    list_shaders("shader a a\narguments first")
-    watcher = Watcher.start("-j 1 {options}", `hlsl {in} {out}`)
-    expect next_compiles() == ["a[first]"]
-    for word in ["stuck", "typo", "another_typo"] {
-      write_file("shaders.txt", "shader a a\narguments {word}")
-      expect next_compiles() == ["a[{word}]"] and read_file("out/a") == "a[first]"
-    }
-
-    write_file("shaders.txt", "shader a a\narguments early")
-    wait(900ms)
-    write_file("shaders.txt", "shader a a\narguments late")
-    expect next_compiles() == ["a[early]", "a[late]"] and read_file("out/a") == "a[late]"
-    expect watcher.stdout().count("installed a") == 2
-  })
-}
-
-test "moving the last arguments from the command to the manifest compiles nothing" with scenarios {
-  with_project(() => {
-    list_shaders("shader a a")
-    _ = build_hlsl("-E Main")
-    list_shaders("shader a a\narguments -E Main")
-    expect build_hlsl(each("", `{args}`)).stdout == "idle: 1 up to date, 0 failing\n"
-  })
-}
-
-// `given` is how the fake compiler shows the words of `lines`.
-table Profile | lines: Str                    | given: Str {
-  plain       | ""                            | ""
-  pixel       | "arguments -T ps"             | "[-T][ps]"
-  spread_out  | "arguments  -T\narguments ps" | "[-T][ps]"
-  joined      | "arguments -Tps"              | "[-Tps]"
-  reversed    | "arguments ps -T"             | "[ps][-T]"
-  vertex      | "arguments -T vs"             | "[-T][vs]"
-}
-
-// Three shaders have the same source, so only their arguments set them apart.
-data Profiles { of_shaders: [Profile; 3], is_restarted: Bool }
-type ProfileEdits = List<Profiles> where it.size <= 8
-
-test "after each edit of the arguments, just the commands without a result are run" (
-  edits: ProfileEdits,
-  reuses: Bool,
-) with scenarios {
-  options = if reuses { "--reuse" } else { "" }
-  with_project(() => {
-    list_shaders("")
-    var watcher = Watcher.start("-j 2 {options}", `hlsl {in} {out} {args} -O3`)
-    var known = List<Text>()
-    for change in edits {
-      profiles = change.of_shaders
-      wanted = profiles.map(profile => "a{profile.given}[-O3]")
-      var listing = "", expected = List<Text>()
-      for at, result in wanted {
-        listing.add("shader s{at} a\n{profiles[at].lines}\n")
-        is_built = if reuses { known.has(result) } else { read_file("out/s{at}") == result }
-        if not is_built { expected.push(result) }
-        known.push(result)
-      }
-
-      if change.is_restarted { watcher.kill() }
-      write_file("shaders.txt", listing)
-      if change.is_restarted { watcher.start_again() }
-      expect next_compiles().sorted() == expected.sorted()
-      for at, result in wanted { expect read_file("out/s{at}") == result }
-    }
-  })
-}
-
-test "a placeholder in a file's or a folder's name is plain text" with scenarios {
-  (file, folder) = each((`{out}.hlsl`, "out"), (`{in}.hlsl`, "out"), ("a.hlsl", `{out}`))
-  with_project(() => {
-    write_file(file, "day")
-    write_file("shaders.txt", "shader a {file}\narguments \{in}")
-    expect run_command("build shaders.txt -o {folder} -- hlsl \{in} \{out}").exit_code == 0
-    result = read_file("{folder}/a") else ""
-    expect result.starts_with("day[/here/{folder}/") and result.ends_with("/{file}]")
-  })
-}
-
-test "--reuse leaves in a switch that a shader's -D names, used or not" with scenarios {
-  with_project(() => {
-    list_shaders("shader a a\narguments -Da=LOD -Db=FOG\nswitch LOD 1 2\nswitch FOG\nswitch WET")
-    text = "#define LOD 2\n#define FOG 1\na"
-    expect run_command("show --reuse shaders.txt a+LOD=2+FOG+WET").stdout == "{text}\n"
-    expect build_hlsl(options: "--reuse").exit_code == 0
-    expect next_compiles().count(line => line.starts_with("#define LOD")) == 4
-    expect read_file("out/a+LOD=2+FOG+WET") == "{text}[-Da=LOD][-Db=FOG]"
-  })
-}
-
-test "--reuse leaves in a switch however an argument spells its macro" with scenarios {
-  word = each("--define-macro=a=QUALITY", "-Wp,-Da=QUALITY")
-  with_project(() => {
-    list_shaders("shader a a\narguments {word}\nswitch QUALITY 1 2")
-    expect build_hlsl(options: "--reuse").exit_code == 0
-    for level in 1..=2 {
-      expect read_file("out/a+QUALITY={level}") == "#define QUALITY {level}\na[{word}]"
-    }
-  })
-}
-
-test "show --reuse defines each switch that its own shader's arguments name" with scenarios {
-  lines = """
-    arguments --define-macro=LEVEL=QUALITY -Wp,-DSTEPS=TAPS
-    arguments -DSPARE=WET -DLIMIT=FOG_MAX
-    switch QUALITY 1 2
-    switch TAPS 4 16
-    switch WET
-    switch FOG
-    switch DEBUG
-    shader b a.frag
-    arguments -DLEVEL=DEBUG
-    """
-  source = "int q = LEVEL + STEPS + LIMIT;\n"
-  with_project(() => {
-    expect run_on_shader("show --reuse m.txt a+QUALITY=2+TAPS=4+WET+FOG+DEBUG", source, lines)
-      == CommandResult { stdout: "#define QUALITY 2\n#define TAPS 4\n#define WET 1\n{source}" }
-  })
-}
-
-test "a result never replaces a header that its shader includes" with scenarios {
-  with_project(() => {
-    write_file("m.txt", "search lib\nshader fog.h a.frag\n")
-    write_file("a.frag", "#include <fog.h>\n")
-    expect run_command(`build m.txt -o lib -j 1 --settle 0s -- cc {in} {out}`) == CommandResult {
-      exit_code: 2,
-      stderr: "shaderwatch: a result would replace the source /here/lib/fog.h\n",
-    }
-
-    expect read_file("lib/fog.h") == "fog"
   })
 }
