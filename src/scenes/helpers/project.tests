@@ -94,3 +94,6 @@ pub fn run_on_shader(command: Str, source: Str, lines: Str = "") -> CommandResul
   write_file("a.frag", source)
   run_command(command)
 }
+
+// Only its variants with FOG depend on `density`.
+pub fn fog_shader(density: Int) -> Text { "light();\n#ifdef FOG\nfog({density});\n#endif\n" }
