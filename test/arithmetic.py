@@ -1,11 +1,10 @@
 #!/usr/bin/env python3
 """Compares the value and type of generated conditions with the C preprocessor's, on 64 bits."""
-import os
 import random
 import re
-import shutil
-import subprocess
 from pathlib import Path
+
+from helpers import PROGRAM, run, skip_without_cpp
 
 VALUES = [0, 1, 2, 7, 2**31, 2**32 - 1, 2**62, 2**63 - 1, 2**63, 2**64 - 2, 2**64 - 1]
 OPERATORS = "|| && == != < <= > >= | ^ & + - * / %".split()
@@ -40,21 +39,14 @@ def probes(condition):
     return "".join(f"#if {test}\n{word}\n#endif\n" for test, word in tests)
 
 
-def run(*command):
-    return subprocess.run(command, capture_output=True, text=True, env={**os.environ, "LC_ALL": "C"})
-
-
-if not shutil.which("cpp"):
-    Path(os.environ["SKIP_FILE"]).write_text("cpp isn't installed")
-    raise SystemExit
-
+skip_without_cpp()
 random.seed(0)
 Path("m").write_text("shader s s\n")
 refusals = 0
 for _ in range(1500):
     condition = expression(3, is_whole=True)
     Path("s").write_text(probes(condition))
-    expected, found = run("cpp", "-P", "s"), run(os.environ["PROGRAM"], "show", "m", "s")
+    expected, found = run("cpp", "-P", "s"), run(PROGRAM, "show", "m", "s")
     if re.search("overflow|division by zero", expected.stderr):
         assert found.returncode == 1 and "is out of range" in found.stderr, condition
         refusals += 1

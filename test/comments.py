@@ -1,10 +1,9 @@
 #!/usr/bin/env python3
 """Puts generated lines in untaken branches. Just where cpp opens a comment, the watcher has to."""
-import os
 import random
-import shutil
-import subprocess
 from pathlib import Path
+
+from helpers import PROGRAM, output, run, skip, skip_without_cpp
 
 PIECES = ["'", "'", '"', "\\", "/*", "/*", "*/", "//", " ", "1", "1", "e", "+", ".", "u8", "$", "é", "<", ">"]
 CPP = ["cpp", "-std=gnu2x", "-P", "-w"]
@@ -21,19 +20,15 @@ def line():
     return random.choice([prose, prose, f"#error {prose}", f"#include {name} {random.choice(['', '/*'])}"])
 
 
-def output(*command):
-    return subprocess.run(command, input="", check=True, stdout=subprocess.PIPE, text=True).stdout
-
-
-if not shutil.which("cpp") or "/*" in subprocess.run(CPP, input="1'0 /**/", capture_output=True, text=True).stdout:
-    Path(os.environ["SKIP_FILE"]).write_text("there's no cpp that knows 1'000")
-    raise SystemExit
+skip_without_cpp()
+if "/*" in run(*CPP, text="1'0 /**/").stdout:
+    skip("cpp doesn't know 1'000")
 
 # A comment that's left open swallows the #else.
 random.seed(0)
 lines = [line() for _ in range(30_000)]
 Path("s").write_text("".join(f"#if 0\n{text}\n#else\n{at} /**/\n#endif\n" for at, text in enumerate(lines)))
 Path("m").write_text("shader s s\n")
-expected, found = set(output(*CPP, "s").split()), set(output(os.environ["PROGRAM"], "show", "m", "s").split())
+expected, found = set(output(*CPP, "s").split()), set(output(PROGRAM, "show", "m", "s").split())
 assert 0 < len(expected) < len(lines)
 assert found == expected, sorted((lines[int(at)] for at in found ^ expected), key=len)[:10]

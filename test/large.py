@@ -1,10 +1,9 @@
 #!/usr/bin/env python3
 """Watches 2,048 variants of some 4,000 lines each, and prints how long each save takes."""
 import os
-import signal
-import subprocess
-import time
 from pathlib import Path
+
+from helpers import watching
 
 SHADERS, SWITCHES, HEADERS = int(os.environ.get("SHADERS", 8)), 8, 20
 VARIANTS = SHADERS * 2**SWITCHES
@@ -27,38 +26,11 @@ Path("shaders.txt").write_text(manifest)
 visible = f"s{SHADERS - 1}+S0+S7"
 Path("visible").write_text(visible)
 
-command = [os.environ["PROGRAM"], "watch", "shaders.txt", "-o", "out", "-j", "4", "--visible", "visible",
-           "--", "sh", "-c", 'cksum < "$0" > "$1"', "{in}", "{out}"]
-watcher = subprocess.Popen(command, stdout=subprocess.PIPE, text=True)
-
-
-def count_installs(step):
-    start, installs = time.monotonic(), 0
-    for line in watcher.stdout:
-        if line.startswith("idle"):
-            assert line == f"idle: {VARIANTS} up to date, 0 failing\n", line
-            print(f"{step}: {installs} installed in {time.monotonic() - start:.2f} s")
-            return installs
-        installs += 1
-        if line == f"installed {visible}\n":
-            print(f"{step}: the one on screen was number {installs}, at {time.monotonic() - start:.2f} s")
-    raise SystemExit("the watcher has quit")
-
-
-def give_up(*_):
-    raise SystemExit("timed out")
-
-
-signal.signal(signal.SIGALRM, give_up)
-signal.alarm(600)
-try:
-    assert count_installs("first build") == VARIANTS
+arguments = ["shaders.txt", "-o", "out", "-j", "4", "--visible", "visible",
+             "--", "sh", "-c", 'cksum < "$0" > "$1"', "{in}", "{out}"]
+with watching(arguments, VARIANTS, visible) as watcher:
+    assert watcher.count_installs("first build") == VARIANTS
     write_header(7, never="float unused;")
-    assert count_installs("a branch that none takes") == 0
+    assert watcher.count_installs("a branch that none takes") == 0
     write_header(7, if_s0="float used;")
-    assert count_installs("a branch that half take") == VARIANTS // 2
-    status = Path(f"/proc/{watcher.pid}/status").read_text().splitlines()
-    print(*(line for line in status if line.startswith("VmHWM")))
-finally:
-    watcher.terminate()
-    watcher.wait()
+    assert watcher.count_installs("a branch that half take") == VARIANTS // 2

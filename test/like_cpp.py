@@ -1,13 +1,11 @@
 #!/usr/bin/env python3
 """Compares each variant's active text with what the C preprocessor keeps, on generated shaders."""
-import os
 import random
 import re
-import shutil
-import subprocess
 from pathlib import Path
 
-PROGRAM = os.environ["PROGRAM"]
+from helpers import PROGRAM, output, skip_without_cpp
+
 MACROS = ["A", "B", "X", "Y"]
 OPERATORS = "|| && == != < <= > >= | ^ & + - *".split()
 HEADERS = 4
@@ -72,20 +70,13 @@ def write_project(top):
     (top / "m").write_text("search first\nsearch second\nshader s src/main\nswitch A\nswitch B 0 2\n")
 
 
-def output(top, *command):
-    return subprocess.run(command, cwd=top, check=True, stdout=subprocess.PIPE, text=True).stdout
-
-
-if not shutil.which("cpp"):
-    Path(os.environ["SKIP_FILE"]).write_text("cpp isn't installed")
-    raise SystemExit
-
+skip_without_cpp()
 for seed in range(150):
     random.seed(seed)
     top = Path(str(seed))
     write_project(top)
-    for variant in output(top, PROGRAM, "list", "m").split():
+    for variant in output(PROGRAM, "list", "m", cwd=top).split():
         defines = [f"-D{switch}" for switch in variant.split("+")[1:]]
-        expected = output(top, "cpp", "-P", "-w", "-Ifirst", "-Isecond", *defines, "src/main")
-        found = output(top, PROGRAM, "show", "m", variant)
+        expected = output("cpp", "-P", "-w", "-Ifirst", "-Isecond", *defines, "src/main", cwd=top)
+        found = output(PROGRAM, "show", "m", variant, cwd=top)
         assert re.findall(r"word\d+", found) == re.findall(r"word\d+", expected), (seed, variant)

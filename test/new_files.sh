@@ -1,6 +1,7 @@
 #!/bin/sh
 # Files that are read for the first time, with the real kernel's dates and events.
 set -eu
+. "$(dirname "$0")/helpers.sh"
 
 printf 'search mods\nsearch lib\nshader sky sky.frag\n' > shaders.txt
 echo '#include <sun.h>' > sky.frag
@@ -22,10 +23,7 @@ grow() {
 }
 
 await() {
-  for _ in $(seq 600); do
-    if grep -qsx "$1" out/sky; then break; fi
-    sleep 0.05
-  done
+  eventually grep -qx "$1" out/sky
   [ "$(cat compiled)" = "$1" ] || { echo "compiled '$(cat compiled)', and not '$1'"; exit 1; }
   : > compiled
 }
@@ -42,8 +40,7 @@ await star
 # A header is growing at a start.
 echo 0 > lib/sun.h
 become watch 2s &
-watcher=$!
-trap 'kill $watcher 2> /dev/null || true' EXIT
+adopt_watcher
 grow lib/sun.h 1 5
 await "$(seq -s ' ' 0 5)"
 

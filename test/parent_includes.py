@@ -4,6 +4,8 @@ import os
 import subprocess
 from pathlib import Path
 
+from helpers import PROGRAM
+
 SHADERS, HEADERS = int(os.environ.get("SHADERS", 500)), 40
 
 
@@ -25,7 +27,7 @@ def write_project(top, is_nested, prefix):
 
 def build(top):
     """Returns seconds of CPU time, which other scripts disturb less than the clock, and megabytes."""
-    command = [os.environ["PROGRAM"], "build", "m.txt", "-o", "out", "--", "cp", "{in}", "{out}"]
+    command = [PROGRAM, "build", "m.txt", "-o", "out", "--", "cp", "{in}", "{out}"]
     _, status, usage = os.wait4(subprocess.Popen(command, cwd=top, stdout=subprocess.DEVNULL).pid, 0)
     assert status == 0
     return usage.ru_utime + usage.ru_stime, usage.ru_maxrss / 1024

@@ -1,12 +1,12 @@
 #!/usr/bin/env python3
 """--poll mustn't slow a build down much, even if a poll takes longer than the time between polls."""
-import os
 import shutil
 import subprocess
 import time
 from pathlib import Path
 
-PROGRAM = os.environ["PROGRAM"]
+from helpers import PROGRAM
+
 SLOW_DISK = ["strace", "-f", "--seccomp-bpf", "-o", "/dev/null", "-e", "trace=openat,openat2",
              "-e", "inject=openat,openat2:delay_enter=500"]
 

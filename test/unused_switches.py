@@ -1,21 +1,15 @@
 #!/usr/bin/env python3
 """Leaving out switches mustn't change what the C preprocessor makes of generated shaders."""
-import os
 import random
-import shutil
-import subprocess
 from pathlib import Path
 
-PROGRAM = os.environ["PROGRAM"]
+from helpers import PROGRAM, output, skip_without_cpp
+
 PARTS = ["A", "B", "C", "_"]
 SWITCHES = ["A", "B", "AB", "BC", "A_C", "CC", "A0", "B1", "C12"]
 WORDS = PARTS * 3 + SWITCHES + ["P", "M", "G", "1", "2", "__COUNTER__"]
 SPELLINGS = ["-DG=", "-D G=", "--define-macro=G=", "--define-macro G=", "-Wp,-DG=", "-Wp,-DH=0,-D,G=",
              "-Xpreprocessor -DG="]
-
-
-def output(*command, text=None):
-    return subprocess.run(command, input=text, check=True, stdout=subprocess.PIPE, text=True).stdout
 
 
 def term(depth):
@@ -25,10 +19,7 @@ def term(depth):
         f"expand_and_join({term(depth - 1)}, {term(0)})"
 
 
-if not shutil.which("cpp"):
-    Path(os.environ["SKIP_FILE"]).write_text("cpp isn't installed")
-    raise SystemExit
-
+skip_without_cpp()
 shortened = 0
 for seed in range(600):
     random.seed(seed)

@@ -2,6 +2,7 @@
 # Runs a watcher against the real kernel: editors' ways of saving, links, folders that move, and
 # compilers that have to be killed.
 set -eu
+. "$(dirname "$0")/helpers.sh"
 
 mkdir -p src sdk/v1 sdk/v2
 ln -s sdk/v1 lib
@@ -31,19 +32,11 @@ chmod +x compiler
 
 "$PROGRAM" watch "$PWD/shaders.txt" -o out -j 2 --settle 300ms -- ./compiler '{in}' '{out}' \
   > events 2> errors &
-watcher=$!
-trap 'kill $watcher 2> /dev/null || true' EXIT
+adopt_watcher
 
 stop() { echo "$step: $1"; cat events errors; exit 1; }
 
-eventually() {
-  for _ in $(seq 600); do
-    if "$@" 2> /dev/null; then return; fi
-    sleep 0.05
-  done
-  stop "timed out waiting for: $*"
-}
-
+await() { eventually "$@" || stop 'it never happened'; }
 holds() { [ "$(cat "$1")" = "$2" ]; }
 has_marks() { [ "$(grep -c '^installed marker' events)" = $marks ]; }
 is_idle() { tail -n 1 events | grep -q '^idle'; }
@@ -55,8 +48,8 @@ marks=0
 expect() {
   marks=$((marks + 1))
   echo $marks > src/marker.frag
-  eventually has_marks
-  eventually is_idle
+  await has_marks
+  await is_idle
   compiled=$(sort compiled | paste -sd ,)
   [ "$compiled" = "$1" ] || stop "compiled '$compiled', and not '$1'"
   holds out/sky+SUN "$2" || stop "installed '$(cat out/sky+SUN)', and not '$2'"
@@ -79,7 +72,7 @@ expect '' 'one glare sky'
 step='a slow save'
 exec 3> src/sky.frag
 printf '#ifdef SUN\n#include <sun.h>\n#endif\n' >&3
-eventually grep -q 'waiting for .*src/sky.frag to be closed' errors
+await grep -q 'waiting for .*src/sky.frag to be closed' errors
 echo sky >&3
 exec 3>&-
 expect 'one sky' 'one sky'
@@ -136,10 +129,10 @@ grep -q 'mods/deep/sun.h:3: unknown word' errors || stop "the error wasn't trace
 
 step='a superseded compile is killed, with what it started'
 echo stuck > mods/deep/sun.h
-eventually test -s sleeper
+await test -s sleeper
 rm -r mods
 expect 'six sky,stuck sky' 'six sky'
-eventually is_gone "$(cat sleeper)"
+await is_gone "$(cat sleeper)"
 
 step='the system drops events'
 kill -STOP $watcher
@@ -151,10 +144,10 @@ expect 'seven sky' 'seven sky'
 step='a signal stops the compilers'
 rm sleeper
 echo stuck > lib/sun.h
-eventually test -s sleeper
+await test -s sleeper
 kill $watcher
 code=0
 wait $watcher || code=$?
 [ $code = 143 ] || stop "it exited with $code"
-eventually is_gone "$(cat sleeper)"
+await is_gone "$(cat sleeper)"
 holds out/sky+SUN 'seven sky' || stop 'the last working result is gone'

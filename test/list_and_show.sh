@@ -1,5 +1,5 @@
 #!/bin/sh
-# Runs the built program, $PROGRAM, on real files.
+# Runs `list` and `show` on real files, and on a pipe.
 set -eu
 
 mkdir lib
