@@ -52,7 +52,8 @@ fn Builder.regroup(edit self, id: Int) {
 }
 
 spec fn Builder.is_new(self, fingerprint: Fingerprint) -> Bool {
-  not @attempts.has(AttemptKey.shared(fingerprint)) and not @results.may_have(fingerprint)
+  not @attempts.has(AttemptKey { fingerprint, scope: :all_with_text })
+    and not @results.may_have(fingerprint)
 }
 
 // Has every variant that's waiting for this text join the compile that has just started.
